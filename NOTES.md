@@ -1,0 +1,19 @@
+# Notes
+
+## Open questions about the spec
+- **Which keys and values?** SPEC.md doesn't say. They are plain values, such as numbers, tuples,
+  arrays and records of those, so that entries sit in the array itself and move as blocks of memory.
+  A Text or a List is refused when the program is built.
+- **Is a change of capacity a respread?** It's taken to be a separate thing. The array is resized,
+  and all of it laid out again, as soon as it's over 3/4 or under 1/4 full, even if the stretch that
+  was edited is fine. Every other move of entries between segments keeps to rule 3.
+- **"Evenly", but with "extra room".** A window is spread evenly unless insertions have clustered
+  in it.
+
+## Rules that must always hold
+1. A scan yields exactly the live keys in its range, in order, each once and with its latest value.
+2. A lookup finds what I last stored under a key, and never a key that I removed.
+3. Respreading touches only the smallest enclosing window that meets its density limit.
+4. Beyond a small minimum size, capacity stays within a fixed multiple of the item count.
+5. A batch leaves the same entries as inserting them one at a time would.
+6. Where my insertions cluster, I get extra room. Elsewhere the entries are spread evenly.
