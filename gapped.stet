@@ -60,6 +60,24 @@ pub fn GappedMap.put(edit self, key: K, value: V) -> ignorable V? {
   none
 }
 
+// Removes a key and returns its value, or returns none if the key isn't there.
+pub fn GappedMap.remove(edit self, key: K) -> ignorable V? {
+  at = @locate(key)
+  if not @is_at(at, key) { return none }
+  value = @slots[at.slot()].value
+  @counts[at.segment] -= 1
+  @slots.copy_items(at.slot() + 1, at.slot(), @counts[at.segment] - at.offset)
+  @size -= 1
+
+  if density.is_too_empty(@size, @capacity()) {
+    @shrink()
+  } else if @counts[at.segment] < density.fewest_in_segment and @height() > 0 {
+    @respread(density.smallest_window(@counts, @height(), at.segment, :sparse), [])
+  }
+
+  value
+}
+
 fn GappedMap.height(self) -> Level { @counts.size.bit_width() - 1 }
 
 fn GappedMap.entries_in(self, segment: Size) -> [Entry<K, V>] {
@@ -118,6 +136,14 @@ fn GappedMap.grow(edit self, arrivals: [Arrival<Entry<K, V>>]) {
   @slots.reserve_exact(capacity - @capacity())
   @slots.grow_to(capacity, arrivals[0].item)
   @respread_all(height, arrivals)
+}
+
+// Halving leaves the array half full, which is far from both of its limits.
+fn GappedMap.shrink(edit self) {
+  height = @height() - 1
+  @respread_all(height, [])
+  @slots.truncate(density.slots_at(height))
+  @slots.shrink_to_fit()
 }
 
 // Spreads all the entries over the slots that an array of this height has.

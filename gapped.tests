@@ -40,10 +40,15 @@ fn Model.remove(edit self, key: Int) -> Int? {
   previous
 }
 
+// Up to `count` keys in a row, from `start` 256ths of the way through.
+fn Model.run_of_keys(self, start: u8, count: u16) -> List<Int> {
+  @entries[@entries.size * start / 256..].first_items(count).map(entry => entry.key)
+}
+
 // A step uses up to 255 keys, so that a short list of steps builds an array of several levels.
 type Pattern = ascending | descending | scattered | narrow
 data Keys { pattern: Pattern, start: u8, count: u8 }
-type Step = put(Keys)
+type Step = put(Keys) | remove(Keys) | remove_run(u8, u16)
 type Steps = List<Step> where it.size <= 24
 
 fn Keys.list(self) -> List<Int> {
@@ -74,8 +79,40 @@ test "it behaves like a sorted list" (steps: Steps) {
         expect map.put(key, value) == model.put(key, value)
         expect map.capacity() <= max(64, 4 * map.size)
       }
+      :remove(keys) => for key in keys.list() {
+        expect map.remove(key) == model.remove(key)
+        expect map.capacity() <= max(64, 4 * map.size)
+      }
+      :remove_run(start, count) => for key in model.run_of_keys(start, count) {
+        expect map.remove(key) == model.remove(key)
+        expect map.capacity() <= max(64, 4 * map.size)
+      }
     }
 
     expect_same_entries(map, model)
+  }
+}
+
+test "capacity follows the size all the way up and back down" {
+  stride = each(1, 4999, 1237)  // The keys are removed forward, backward or all over.
+  var map = IntMap.new()
+  for key in 0..5000 { map.put(key, key) }
+  for n in 0..5000 {
+    key = n * stride % 5000
+    expect map.remove(key) == key and map.remove(key) is none
+    expect map.size <= map.capacity() <= max(64, 4 * map.size)
+  }
+
+  expect map.is_empty() and map.capacity() == 64
+}
+
+test "adding and removing one key at the edge of a resize doesn't resize each time" {
+  var map = IntMap.new()
+  for key in 0..768 { map.put(key, 0) }
+  expect map.capacity() == 1024
+  for _ in 0..10 {
+    map.put(768, 0)
+    map.remove(768)
+    expect map.capacity() == 2048
   }
 }

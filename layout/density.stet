@@ -5,6 +5,7 @@
 // is what makes respreading rare: it leaves each smaller window well inside its own, looser limits.
 
 pub const segment_slots = 64
+pub const fewest_in_segment = segment_slots / 8
 
 // A List holds at most 2^48 items, which is 2^42 segments.
 pub type Level = Int where 0 <= it <= 42
