@@ -6,6 +6,8 @@
 
 pub module
 
+part scan
+
 import ./layout/density { Level, Window, segment_slots }
 import ./layout/fences { Fences }
 import ./layout/moves { Arrival, Mover }
@@ -32,6 +34,7 @@ pub type GappedMap<K: Plain + Key + Ordered, V: Plain> {
 
 // Where a key is, or where it would go. The offset may be just past the segment's last entry.
 data Position { segment: Size, offset: Size }
+Position is Ordered
 
 fn Position.slot(self) -> Int { @segment * segment_slots + @offset }
 

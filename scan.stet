@@ -1,0 +1,103 @@
+// Reading a range of entries in order.
+
+part of gapped
+
+// The entries in a range of keys, in ascending order. It borrows the map.
+pub type Scan<K: Plain + Key + Ordered, V: Plain> {
+  map: read GappedMap<K, V>,
+  // The next entry, and the place where the scan stops. It's empty unless start is before end.
+  start: Position,
+  end: Position,
+}
+
+// Returns a scan of all the entries, which can then be narrowed, as in
+// "map.scan().at_least(10).less_than(20)".
+pub fn GappedMap.scan(self) -> Scan<K, V> {
+  last = @counts.size - 1
+  Scan {
+    map: self,
+    start: Position { segment: 0, offset: 0 },
+    end: Position { segment: last, offset: @counts[last] },
+  }
+}
+
+pub fn Scan.at_least(self, key: K) -> Scan<K, V> {
+  from self
+
+  Scan { ..self, start: max(@start, @map.locate(key)) }
+}
+
+pub fn Scan.greater_than(self, key: K) -> Scan<K, V> {
+  from self
+
+  Scan { ..self, start: max(@start, @map.locate_after(key)) }
+}
+
+pub fn Scan.less_than(self, key: K) -> Scan<K, V> {
+  from self
+
+  Scan { ..self, end: min(@end, @map.locate(key)) }
+}
+
+pub fn Scan.at_most(self, key: K) -> Scan<K, V> {
+  from self
+
+  Scan { ..self, end: min(@end, @map.locate_after(key)) }
+}
+
+fn GappedMap.locate_after(self, key: K) -> Position {
+  at = @locate(key)
+  Position { ..at, offset: at.offset + Int(@is_at(at, key)) }
+}
+
+// The offset at which the scan leaves a segment that it reaches.
+fn Scan.end_in(self, segment: Size) -> Int {
+  if segment == @end.segment { @end.offset } else { @map.counts[segment] }
+}
+
+// Moves the start on to the next entry, if it's in a gap. Returns false if none is left.
+fn Scan.skip_gap(edit self) -> Bool {
+  if @start.segment < @end.segment and @start.offset == @map.counts[@start.segment] {
+    // One step is enough, since only a map's sole segment can be empty.
+    @start = Position { segment: @start.segment + 1, offset: 0 }
+  }
+
+  @start < @end
+}
+
+pub Scan<K, V> is Iterator {
+  fn next(edit self) -> Entry<K, V>? {
+    if not @skip_gap() { return none }
+    entry = @map.slots[@start.slot()]
+    @start.offset += 1
+    entry
+  }
+}
+
+// Returns the entry with the largest key, without passing over the others.
+pub fn Scan.last(self) -> Entry<K, V>? {
+  if @first() is none { return none }
+  if @end.offset > 0 { return @map.slots[@end.slot() - 1] }
+  @map.entries_in(@end.segment - 1).last()
+}
+
+// Counts the entries a segment at a time, without reading them.
+pub fn Scan.count(self) -> Size {
+  if @start >= @end { return 0 }
+  @map.counts[@start.segment..@end.segment].sum() - @start.offset + @end.offset
+}
+
+// A scan's entries as the stretches of the array that lie between its gaps. None is empty.
+pub type Runs<K: Plain + Key + Ordered, V: Plain> { rest: Scan<K, V> }
+
+// This is the fastest way to read many entries, since a loop over a slice can be vectorized.
+pub fn Scan.runs(self) -> Runs<K, V> { Runs { rest: self } }
+
+pub Runs<K, V> is Iterator {
+  fn next(edit self) -> [Entry<K, V>]? {
+    if not @rest.skip_gap() { return none }
+    from = @rest.start.slot()
+    @rest.start.offset = @rest.end_in(@rest.start.segment)
+    @rest.map.slots[from..@rest.start.slot()]
+  }
+}
