@@ -63,6 +63,28 @@ pub fn GappedMap.put(edit self, key: K, value: V) -> ignorable V? {
   none
 }
 
+// Stores entries that may be in any order, and returns how many of their keys were new. If a key is
+// repeated, its last value wins. New entries are merged in together, so a stretch that gets many of
+// them isn't shifted and respread again for each.
+pub fn GappedMap.put_all(edit self, take batch: List<Entry<K, V>>) -> ignorable Size {
+  if not batch.is_sorted_by(entry => entry.key) { batch.sort_by(entry => entry.key) }
+
+  var arrivals = List<Arrival<Entry<K, V>>>()
+  for index, entry in batch {
+    // The sort is stable, so a key's last value comes last.
+    if index + 1 < batch.size and batch[index + 1].key == entry.key { continue }
+    at = @locate(entry.key)
+    if @is_at(at, entry.key) {
+      @slots[at.slot()].value = entry.value
+    } else {
+      arrivals.push(Arrival { segment: at.segment, offset: at.offset, item: entry })
+    }
+  }
+
+  @insert(arrivals)
+  arrivals.size
+}
+
 // Removes a key and returns its value, or returns none if the key isn't there.
 pub fn GappedMap.remove(edit self, key: K) -> ignorable V? {
   at = @locate(key)

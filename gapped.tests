@@ -48,7 +48,7 @@ fn Model.run_of_keys(self, start: u8, count: u16) -> List<Int> {
 // A step uses up to 255 keys, so that a short list of steps builds an array of several levels.
 type Pattern = ascending | descending | scattered | narrow
 data Keys { pattern: Pattern, start: u8, count: u8 }
-type Step = put(Keys) | remove(Keys) | remove_run(u8, u16)
+type Step = put(Keys) | put_all(Keys, Keys) | remove(Keys) | remove_run(u8, u16)
 type Steps = List<Step> where it.size <= 24
 
 fn Keys.list(self) -> List<Int> {
@@ -60,6 +60,11 @@ fn Keys.list(self) -> List<Int> {
     :scattered => rng.below(4096)
     :narrow => start + rng.below(200)
   })
+}
+
+// Gives each key a value that's above `last_value` and above those before it.
+fn numbered(keys: [Int], last_value: Int = 0) -> List<Entry<Int, Int>> {
+  List.filled_by(keys.size, i => Entry { key: keys[i], value: last_value + 1 + i })
 }
 
 fn expect_same_entries(map: IntMap, model: Model) {
@@ -78,6 +83,14 @@ test "it behaves like a sorted list" (steps: Steps) {
       :put(keys) => for key in keys.list() {
         value += 1
         expect map.put(key, value) == model.put(key, value)
+        expect map.capacity() <= max(64, 4 * map.size)
+      }
+      :put_all(some_keys, more_keys) => {
+        batch = numbered(some_keys.list() + more_keys.list(), value)
+        value += batch.size
+        var added = 0
+        for entry in batch { added += Int(model.put(entry.key, entry.value) is none) }
+        expect map.put_all(batch) == added
         expect map.capacity() <= max(64, 4 * map.size)
       }
       :remove(keys) => for key in keys.list() {
@@ -116,6 +129,24 @@ test "adding and removing one key at the edge of a resize doesn't resize each ti
     map.remove(768)
     expect map.capacity() == 2048
   }
+}
+
+test "a batch may be empty, unsorted, or repeat its own keys and the map's" {
+  var map = IntMap.new()
+  expect map.put_all([]) == 0 and map.capacity() == 0
+  expect map.put_all(numbered([7, 3, 7, 5, 7])) == 3
+  expect map.put_all(numbered([5, 4], 10)) == 1
+  expect map.scan().map(entry => (entry.key, entry.value)) == [(3, 2), (4, 12), (5, 11), (7, 5)]
+}
+
+test "a batch that dwarfs the map can land before, inside or after it" {
+  first = each(-5000, 1, 20_000)
+  var map = IntMap.new()
+  for key in [0, 10_000] { map.put(key, 0) }
+  keys = List.filled_by(5000, i => first + i)
+  expect map.put_all(numbered(keys)) == 5000 and map.capacity() == 8192
+  expect keys_of(map.scan()) == (keys + [0, 10_000]).sorted()
+  expect keys.all(key => map.get(key) == key - first + 1)
 }
 
 fn keys_of(scan: Scan<Int, Int>) -> List<Int> { scan.map(entry => entry.key) }
