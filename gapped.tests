@@ -242,3 +242,112 @@ test "a scan can be narrowed and advanced in any order" (steps: List<ScanStep>) 
     expect_scan(scan, expected)
   }
 }
+
+// What follows checks where entries move. It has its own copy of the density limits, as fractions,
+// and its own search, so that it shares no mistake with layout/density.stet.
+
+fn meets_limit(total: Int, level: Int, height: Int, is_insertion: Bool) -> Bool {
+  slots = 64 << level
+  if is_insertion {
+    (slots - total) * 4 * height >= slots * level  // At least level / height / 4 is free.
+  } else {
+    (8 * total - slots) * height >= slots * level  // At least (1 + level / height) / 8 is in use.
+  }
+}
+
+// The smallest window around a segment that meets its limit, which may be the segment itself.
+fn smallest_fit(counts: [Int], segment: Int, is_insertion: Bool) -> (Int, Int) {
+  height = counts.size.bit_width() - 1
+  if height == 0 { return (0, 1) }
+  for level in 0..=height {
+    width = 1 << level
+    first = segment - segment % width
+    if meets_limit(counts[first..first + width].sum(), level, height, is_insertion) {
+      return (first, first + width)
+    }
+  }
+
+  panic("the whole array is outside its limits")
+}
+
+// Compares the map before and after one call that added or removed these keys.
+fn expect_local_change(before: IntMap, after: IntMap, keys: [Int], is_insertion: Bool) {
+  needs_resize = if is_insertion {
+    after.size > before.capacity() * 3 / 4
+  } else {
+    before.capacity() > 64 and after.size < before.capacity() / 4
+  }
+
+  expect (after.capacity() != before.capacity()) == needs_resize
+  if needs_resize { return }
+
+  var counts = copy before.counts, may_change = List.filled(counts.size, false)
+  segments = Set.of(keys).keys().map(key => {
+    segment = before.locate(key).segment
+    counts[segment] += Int(after.has(key)) - Int(before.has(key))
+    segment
+  })
+
+  var respread_size = 0
+  for segment in Set.of(segments) {
+    (first, end) = smallest_fit(counts, segment, is_insertion)
+    may_change[first..end].fill(true)
+    if end - first > 1 { respread_size += counts[first..end].sum() }
+  }
+
+  expect after.moves - before.moves <= respread_size
+  for segment, count in after.counts {
+    expect count <= 64 and (count >= 8 or counts.size == 1)
+    if not may_change[segment] {
+      expect count == before.counts[segment]
+      expect after.slots.chunk(segment, 64) == before.slots.chunk(segment, 64)
+    }
+  }
+}
+
+fn put_locally(edit map: IntMap, key: Int) {
+  before = copy map
+  map.put(key, 0)
+  expect_local_change(before, map, [key], true)
+}
+
+fn remove_locally(edit map: IntMap, key: Int) {
+  before = copy map
+  map.remove(key)
+  expect_local_change(before, map, [key], false)
+}
+
+type FewSteps = List<Step> where it.size <= 8
+
+test "an edit changes nothing outside the smallest window that fits" (steps: FewSteps) {
+  set_time_limit(120s)
+
+  // It starts well inside its limits, so that most strain is relieved without a resize.
+  var map = IntMap.new()
+  map.put_all(numbered(List.filled_by(820, i => 5 * i)))
+  for step in steps {
+    match step {
+      :put(keys) => for key in keys.list() { put_locally(edit map, key) }
+      :put_all(some_keys, more_keys) => {
+        before = copy map
+        keys = some_keys.list() + more_keys.list()
+        map.put_all(numbered(keys))
+        expect_local_change(before, map, keys, true)
+      }
+      :remove(keys) => for key in keys.list() { remove_locally(edit map, key) }
+      :remove_run(start, count) => {
+        keys = Model { entries: map.scan().list() }.run_of_keys(start, count)
+        for key in keys { remove_locally(edit map, key) }
+      }
+    }
+  }
+}
+
+test "that also holds as a queue of keys grows, slides and drains" {
+  var map = IntMap.new()
+  for key in 0..1200 { put_locally(edit map, key) }
+  for key in 0..2400 {
+    if key < 1200 { put_locally(edit map, key + 1200) }
+    remove_locally(edit map, key)
+  }
+}
