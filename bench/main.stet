@@ -1,0 +1,196 @@
+// Times the package beside the standard SortedMap. The optional argument is the number of entries.
+
+import gapped { Entry, GappedMap }
+import random
+import sorted { SortedMap }
+
+type Gapped = GappedMap<Int, Int>
+type Sorted = SortedMap<Int, Int>
+
+type Order = shuffled | ascending | descending | streams | jittered
+
+fn Order.keys(self, size: Size) -> List<Int> {
+  var rng = random.new(1)
+  List.filled_by(size, i => match self {
+    :shuffled => rng.below(1 << 60)
+    :ascending => i
+    :descending => -i
+    :streams => (rng.below(50) << 40) + i  // Fifty sources, each of which appends.
+    :jittered => ((i + rng.below(1000)) << 20) + rng.below(1 << 20)  // Times that arrive late.
+  })
+}
+
+// Runs the work, and returns the nanoseconds that it took for each of `count` items. The work
+// returns a number that depends on all that it did, so that none of it can be optimized away.
+fn time_each(count: Size, work: fn() -> Int) -> (Text, Int) {
+  start = Clock.monotonic()
+  checksum = work()
+  seconds = (Clock.monotonic() - start).float_seconds()
+  ((seconds * 1e9 / F64(count)).to_fixed(1).pad_start(10), checksum)
+}
+
+fn compare(name: Str, count: Size, on_gapped: fn() -> Int, on_sorted: fn() -> Int) {
+  (gapped_time, gapped_sum) = time_each(count, on_gapped)
+  (sorted_time, sorted_sum) = time_each(count, on_sorted)
+  if gapped_sum != sorted_sum { panic("the two maps disagree") }
+  Console.print("{name.pad_end(32)}{gapped_time}{sorted_time}")
+}
+
+fn put_each(edit map: Gapped, keys: [Int]) -> Int {
+  for key in keys { map.put(key, key & 255) }
+  map.size
+}
+
+fn put_each_sorted(edit map: Sorted, keys: [Int]) -> Int {
+  for key in keys { _ = map.put(key, key & 255) }
+  map.size
+}
+
+fn time_insertions(size: Size) {
+  for order in Order.all {
+    keys = order.keys(size)
+    var map = Gapped.new(), other = Sorted.new()
+    compare(
+      "put, {order.name}",
+      size,
+      () => put_each(edit map, keys),
+      () => put_each_sorted(edit other, keys),
+    )
+
+    Console.print("  {(F64(map.moves) / F64(size)).to_fixed(1)} moves each")
+  }
+}
+
+fn time_batches(size: Size, order: Order, batch_size: Size) {
+  keys = order.keys(size)
+  var map = Gapped.new(), other = Sorted.new()
+  compare(
+    "put_all of {batch_size}, {order.name}",
+    size,
+    () => {
+      for batch in keys.chunks(batch_size) {
+        map.put_all(batch.map(key => Entry { key, value: key & 255 }))
+      }
+
+      map.size
+    },
+    () => put_each_sorted(edit other, keys),
+  )
+}
+
+fn time_reads_and_removals(size: Size) {
+  var keys = Order.shuffled.keys(size), map = Gapped.new(), other = Sorted.new()
+  _ = put_each(edit map, keys)
+  _ = put_each_sorted(edit other, keys)
+  var rng = random.new(2)
+  rng.shuffle(edit keys)
+
+  compare(
+    "get, shuffled",
+    size,
+    () => keys.sum(key => map.get(key) else 0),
+    () => keys.sum(key => other.get(key) else 0),
+  )
+
+  compare(
+    "scan",
+    size,
+    () => {
+      var total = 0
+      for entry in map.scan() { total += entry.value }
+      total
+    },
+    () => sum_values(other),
+  )
+
+  compare(
+    "scan by runs",
+    size,
+    () => {
+      var total = 0
+      for run in map.scan().runs() {
+        for entry in run { total += entry.value }
+      }
+
+      total
+    },
+    () => sum_values(other),
+  )
+
+  starts = keys.first_items(100_000)
+  width = (1 << 60) / max(size, 100) * 100
+  compare(
+    "a scan of about 100 entries",
+    starts.size,
+    () => starts.sum(low => {
+      var total = 0
+      for entry in map.scan().at_least(low).less_than(low + width) { total += entry.value }
+      total
+    }),
+    () => starts.sum(low => {
+      var total = 0
+      for entry in other.iter().at_least(low).less_than(low + width) { total += entry.value }
+      total
+    }),
+  )
+
+  compare(
+    "remove, shuffled",
+    size,
+    () => sum_over(keys, key => map.remove(key) else 0),
+    () => sum_over(keys, key => other.remove(key) else 0),
+  )
+}
+
+fn sum_values(map: Sorted) -> Int {
+  var total = 0
+  for entry in map.iter() { total += entry.value }
+  total
+}
+
+fn sum_over(keys: [Int], f: fn(Int) -> Int) -> Int {
+  var total = 0
+  for key in keys { total += f(key) }
+  total
+}
+
+fn time_queue(size: Size) {
+  keys = Order.ascending.keys(size)
+  var map = Gapped.new(), other = Sorted.new()
+  _ = put_each(edit map, keys)
+  _ = put_each_sorted(edit other, keys)
+  compare(
+    "put newest and remove oldest",
+    size,
+    () => sum_over(keys, key => {
+      map.put(key + size, 1)
+      map.remove(key) else 0
+    }),
+    () => sum_over(keys, key => {
+      _ = other.put(key + size, 1)
+      other.remove(key) else 0
+    }),
+  )
+}
+
+fn main() -> u8 {
+  size = match Env.args() {
+    [] => 1_000_000
+    [word] => word.to_int() else 0
+    else => 0
+  }
+
+  if not (1 <= size <= 1 << 40) {
+    Log.line("usage: bench [ENTRIES]")
+    return 2
+  }
+
+  Console.print("{"nanoseconds each".pad_end(32)} GappedMap SortedMap")
+  time_insertions(size)
+  time_batches(size, :shuffled, 1000)
+  time_batches(size, :shuffled, size)
+  time_batches(size, :ascending, 1000)
+  time_reads_and_removals(size)
+  time_queue(size)
+  0
+}
