@@ -1,5 +1,7 @@
 // Decides how many entries each segment of a window gets when the window is respread.
 
+import ./density { Level }
+
 // Shares `total` among the segments so that any two stretches of the same length differ by at most
 // one entry.
 pub fn evenly(edit counts: [Int], total: Size) {
@@ -14,4 +16,47 @@ pub fn evenly(edit counts: [Int], total: Size) {
     counts[index] = base + Int(gets_extra)
     if gets_extra { owed -= counts.size }
   }
+}
+
+// Shares the entries whose ranks are from `start` up to `end` among a window's segments, with as
+// much room near the spots as the density limits allow. A spot is the rank of an entry that more
+// are expected to arrive next to. They're in ascending order, and with none, the spread is even.
+pub fn around_spots(edit counts: [Int], height: Level, start: Size, end: Size, spots: [Int]) {
+  require 1 <= counts.size <= 1 << height, start <= end
+
+  if spots.is_empty() or counts.size == 1 {
+    evenly(edit counts, end - start)
+    return
+  }
+
+  middle = split(counts.size.bit_width() - 1, height, start, end, spots)
+  on_left = spots.partition_point(spot => spot < middle)
+  half = counts.size / 2
+  around_spots(edit counts[..half], height, start, middle, spots[..on_left])
+  around_spots(edit counts[half..], height, middle, end, spots[on_left..])
+}
+
+// Returns the rank at which the right half of a window starts. It gives the halves about the same
+// number of gaps for each of their spots.
+fn split(level: Level, height: Level, start: Size, end: Size, spots: [Int]) -> Int {
+  margin = fewest_in_half(level, height, end - start)
+  half_slots = density.slots_at(level) / 2
+  var low = start + margin, high = end - margin
+  while low < high {
+    middle = low + (high - low) / 2
+    on_left = spots.partition_point(spot => spot < middle)
+    left_need = i128(on_left) * (half_slots - (end - middle))
+    right_need = i128(spots.size - on_left) * (half_slots - (middle - start))
+    if left_need < right_need { low = middle + 1 } else { high = middle }
+  }
+
+  low
+}
+
+// How uneven a split may be. Both halves keep to the density limits of the window itself, and not
+// to their own looser ones, so each can take many edits before it needs the window again. If the
+// window is outside those limits, the split is even.
+fn fewest_in_half(level: Level, height: Level, total: Size) -> Int {
+  allowed = density.limits(level, height)
+  min(max(allowed.fewest.ceil_div(2), total - allowed.most / 2), total / 2)
 }

@@ -1,5 +1,35 @@
+import random
+
 test "the odd entries are scattered, and not heaped at one end" {
   var counts = List.filled(8, 0)
   evenly(edit counts, 84)
   expect counts == [10, 11, 10, 11, 10, 11, 10, 11]
+}
+
+fn spread_over_eight(total: Size, spots: List<Int>) -> List<Int> {
+  var counts = List.filled(8, 0)
+  around_spots(edit counts, 5, 0, total, spots)
+  counts
+}
+
+test spread_over_eight {
+  320, []       => [40, 40, 40, 40, 40, 40, 40, 40]
+  320, [319]    => [54, 54, 54, 55, 40, 40, 13, 10]
+  320, [0]      => [10, 13, 40, 40, 54, 54, 54, 55]
+  320, [0, 319] => [10, 35, 57, 58, 57, 58, 35, 10]
+}
+
+test "wherever the spots are, no entry is lost and every segment is within its limits" (seed: Int) {
+  var rng = random.new(seed)
+  height = rng.between(1, 42)
+  var counts = List.filled(1 << rng.between(1, min(height, 6)), 0)
+  total = match rng.below(4) {
+    0 => 8 * counts.size
+    1 => 64 * counts.size
+    else => rng.between(8 * counts.size, 64 * counts.size)
+  }
+
+  spots = List.filled_by(rng.below(6), _ => rng.below(total)).sorted()
+  around_spots(edit counts, height, 0, total, spots)
+  expect counts.sum() == total and counts.all(count => 8 <= count <= 64)
 }
