@@ -2,12 +2,14 @@
 //
 // The array is cut into segments of 64 slots, and each keeps its entries at its front. Most edits
 // only shift entries within a segment. When a segment gets too full or too empty, the smallest
-// window around it that has an acceptable density is respread (layout/density.stet).
+// window around it that has an acceptable density is respread (layout/density.stet), with extra
+// room where insertions have clustered (layout/clusters.stet and layout/spread.stet).
 
 pub module
 
 part scan
 
+import ./layout/clusters { Clusters }
 import ./layout/density { Level, Window, segment_slots }
 import ./layout/fences { Fences }
 import ./layout/moves { Arrival, Mover }
@@ -23,6 +25,7 @@ pub type GappedMap<K: Plain + Key + Ordered, V: Plain> {
   // about to arrive, so for that moment it can be more than the segment holds.
   counts: List<Int>,
   fences: Fences<K>,
+  clusters: Clusters,
   mover: Mover,
   // Scratch space for the layout that a respread is moving to.
   plan: List<Int> = [],
@@ -39,7 +42,13 @@ Position is Ordered
 fn Position.slot(self) -> Int { @segment * segment_slots + @offset }
 
 pub fn GappedMap.new() -> GappedMap<K, V> {
-  GappedMap { slots: [], counts: [0], fences: Fences.new(), mover: Mover.new() }
+  GappedMap {
+    slots: [],
+    counts: [0],
+    fences: Fences.new(),
+    clusters: Clusters.new(),
+    mover: Mover.new(),
+  }
 }
 
 pub fn GappedMap.is_empty(self) -> Bool { @size == 0 }
@@ -121,8 +130,7 @@ fn GappedMap.is_at(self, at: Position, key: K) -> Bool {
 
 // Adds entries whose keys are new, and in order.
 fn GappedMap.insert(edit self, arrivals: [Arrival<Entry<K, V>>]) {
-  for arrival in arrivals { @counts[arrival.segment] += 1 }
-  @size += arrivals.size
+  @count_in(arrivals)
   if density.is_too_full(@size, @capacity()) {
     @grow(arrivals)
     return
@@ -144,15 +152,30 @@ fn GappedMap.insert(edit self, arrivals: [Arrival<Entry<K, V>>]) {
   }
 }
 
+// Counts the arrivals as if they were already in their segments.
+fn GappedMap.count_in(edit self, arrivals: [Arrival<Entry<K, V>>]) {
+  @size += arrivals.size
+  @clusters.advance(arrivals.size)
+  var rest = arrivals
+  while not rest.is_empty() {
+    segment = rest[0].segment
+    count = count_before(rest, segment + 1)
+    @counts[segment] += count
+    @clusters.record(segment, count, rest[count - 1].offset + count - 1, arrivals.size)
+    rest = rest[count..]
+  }
+}
+
 // The number of arrivals that belong before this segment.
 fn count_before<T: Plain>(arrivals: [Arrival<T>], segment: Int) -> Size {
   arrivals.find_where(arrival => arrival.segment >= segment) else arrivals.size
 }
 
 fn GappedMap.respread(edit self, window: Window, arrivals: [Arrival<Entry<K, V>>]) {
-  @move_entries(window, window, arrivals)
+  @move_entries(window, window, @height(), arrivals)
   @counts[window.first..window.end()].copy_from(@plan)
   @set_fences(window)
+  @clusters.follow_spots(window, @plan)
 }
 
 fn GappedMap.grow(edit self, arrivals: [Arrival<Entry<K, V>>]) {
@@ -174,20 +197,29 @@ fn GappedMap.shrink(edit self) {
 // Spreads all the entries over the slots that an array of this height has.
 fn GappedMap.respread_all(edit self, height: Level, arrivals: [Arrival<Entry<K, V>>]) {
   whole = Window { first: 0, level: height }
-  @move_entries(Window { first: 0, level: @height() }, whole, arrivals)
+  @move_entries(Window { first: 0, level: @height() }, whole, height, arrivals)
   @counts = @plan.take()
   @fences = Fences.for_segments(whole.segments(), @slots[0].key)
   @set_fences(whole)
+  @clusters.resize(whole.segments())
+  @clusters.follow_spots(whole, @counts)
   @mover = Mover.new()  // Its scratch space has grown with the whole array.
 }
 
 // Moves a window's entries and its arrivals to a new layout, which it leaves in @plan. The two
-// windows differ only when the array is resized.
-fn GappedMap.move_entries(edit self, from: Window, to: Window, arrivals: [Arrival<Entry<K, V>>]) {
+// windows differ only when the array is resized, and then `height` is its new height.
+fn GappedMap.move_entries(
+  edit self,
+  from: Window,
+  to: Window,
+  height: Level,
+  arrivals: [Arrival<Entry<K, V>>],
+) {
   before = @counts[from.first..from.end()]
   @plan.clear()
   @plan.grow_to(to.segments(), 0)
-  spread.evenly(edit @plan, before.sum())
+  @clusters.find_spots(from, before)
+  spread.around_spots(edit @plan, height, 0, before.sum(), @clusters.spots)
   @moves += @mover.relocate(edit @slots, from.first, before, @plan, arrivals)
 }
 

@@ -351,3 +351,72 @@ test "that also holds as a queue of keys grows, slides and drains" {
     remove_locally(edit map, key)
   }
 }
+
+test "scattered insertions leave each respread window even" {
+  var map = IntMap.new(), rng = random.new(1), respreads = 0
+  while map.size < 50_000 {
+    key = rng.below(1 << 40)
+    var counts = copy map.counts
+    segment = map.locate(key).segment
+    counts[segment] += 1
+    map.put(key, 0)
+
+    // In a small array, a few keys can land together by chance.
+    if counts.size < 16 { continue }
+    (first, end) = if map.counts.size > counts.size {
+      (0, map.counts.size)
+    } else {
+      smallest_fit(counts, segment, true)
+    }
+
+    window = map.counts[first..end]
+    expect (try window.max()) - (try window.min()) <= 1
+    respreads += Int(end - first > 1)
+  }
+
+  expect respreads >= 20
+}
+
+test "the most room is left where the insertions cluster" {
+  step = each(1, -1)
+  center = each(0, 500_000_000, 2_000_000_000)
+  var map = IntMap.new(), key = center
+  map.put_all(numbered(List.filled_by(2000, i => (i + 1) * 700_001)))
+  while map.capacity() == 4096 {
+    key += step
+    map.put(key, 0)
+  }
+
+  // An even spread would give each segment 24 entries.
+  expect map.counts[map.locate(key + step).segment] <= 16
+}
+
+// An even spread takes from 50 to 80 moves for each of these.
+test "clustered insertions cost few moves" {
+  sources = each(1, 5)
+  step = each(1, -1)
+  var map = IntMap.new()
+  for n in 0..20_000 { map.put(((n % sources) << 32) + n * step, 0) }
+  expect map.moves <= 15 * map.size
+}
+
+// The middle of the widest span of unused keys in a segment, if a burst would fit there.
+fn opening(entries: [Entry<Int, Int>]) -> Int? {
+  spans = List.filled_by(entries.size - 1, i => (entries[i].key, entries[i + 1].key))
+  (low, high) = try spans.max_by(((low, high)) => high - low)
+  if high - low > 24 { (low + high) / 2 } else { none }
+}
+
+// Each burst earns room, and then the insertions move to wherever the array is most crowded.
+test "insertions that outwit the guesses still cost under log² n moves each" {
+  var map = IntMap.new()
+  map.put_all(numbered(List.filled_by(1000, i => i << 40)))
+  for _ in 0..1000 {
+    fullest_first = map.counts.sorted_indexes((a, b) => a > b)
+    target = try fullest_first.first_where(segment => opening(map.entries_in(segment)) is not none)
+    start = try opening(map.entries_in(target))
+    for n in 0..12 { map.put(start + n, 0) }
+  }
+
+  expect map.size == 13_000 and map.moves <= 13 * 13 * map.size
+}

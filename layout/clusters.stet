@@ -1,0 +1,84 @@
+// Notices where insertions cluster. This only steers where the gaps go, so a wrong guess costs time
+// and never changes an answer.
+//
+// A segment is in a burst while it gets many times its share of the insertions, and is a cluster
+// once the burst is too long to be chance. So scattered insertions leave the array evenly spread.
+
+import ./density { Window }
+
+// Uniformly random keys bring a segment this many entries, at this many times its share, in fewer
+// than one in ten million tries.
+const cluster_size = 8
+const burst_rate = 16
+
+// `size` insertions have gone to the segment since the clock read `start`, and the latest went to
+// `offset`. Removals aren't followed, so the offset can be a little off.
+type Burst { start: Int = 0, size: Int = 0, offset: Int = 0 }
+
+pub type Clusters {
+  // Counts all the insertions.
+  clock: Int = 0,
+  // One for each segment.
+  bursts: List<Burst> = [Burst {}],
+  // The ranks in a window that `find_spots` last found, in ascending order.
+  pub readonly spots: List<Int> = [],
+}
+
+pub fn Clusters.new() -> Clusters { Clusters {} }
+
+// Call this with the size of a whole batch before recording any of it. A batch is sorted, so one
+// that was counted entry by entry would seem to cluster everywhere.
+pub fn Clusters.advance(edit self, insertions: Size) { @clock += insertions }
+
+// Records that `count` of a batch's entries went to a segment, and the last of them to `offset`.
+pub fn Clusters.record(edit self, segment: Size, count: Size, offset: Size, batch_size: Size) {
+  longer = Burst { start: @bursts[segment].start, size: @bursts[segment].size + count, offset }
+  @bursts[segment] = if @is_intense(longer) {
+    longer
+  } else {
+    Burst { start: @clock - batch_size, size: count, offset }
+  }
+}
+
+// No segment of a small array can get `burst_rate` times its share, so there it has to get all.
+fn Clusters.is_intense(self, burst: Burst) -> Bool {
+  rate = @bursts.size.clamp(2, burst_rate)
+  i128(burst.size) * @bursts.size >= i128(@clock - burst.start) * rate
+}
+
+// Finds the entries of a window that more are expected to arrive next to. Each cluster gives two:
+// its latest entry, which rising keys will follow, and the one before, which falling keys will.
+pub fn Clusters.find_spots(edit self, window: Window, counts: [Int]) {
+  @spots.clear()
+  var rank = 0
+  for index, count in counts {
+    burst = @bursts[window.first + index]
+    if burst.size >= cluster_size and @is_intense(burst) {
+      latest = rank + min(burst.offset, count - 1)
+      @spots.push(max(latest - 1, 0))
+      @spots.push(latest)
+    }
+
+    rank += count
+  }
+}
+
+// Forgets the bursts of an array that has been resized, but not its spots.
+pub fn Clusters.resize(edit self, segments: Size) { @bursts = List.filled(segments, Burst {}) }
+
+// Moves the clusters to the segments that hold their spots after a respread. Each is left one
+// insertion short, so a cluster that has gone quiet gets no more room.
+pub fn Clusters.follow_spots(edit self, window: Window, counts: [Int]) {
+  var rank = 0, next = 0
+  for index, count in counts {
+    var burst = Burst { start: @clock }
+    while next < @spots.size and @spots[next] < rank + count {
+      burst.size = cluster_size - 1
+      burst.offset = @spots[next] - rank
+      next += 1
+    }
+
+    @bursts[window.first + index] = burst
+    rank += count
+  }
+}

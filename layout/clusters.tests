@@ -1,0 +1,68 @@
+import random
+
+const whole = Window { first: 0, level: 6 }
+
+fn of_64_segments() -> Clusters {
+  var clusters = Clusters.new()
+  clusters.resize(64)
+  clusters
+}
+
+fn Clusters.insert(edit self, segment: Size, times: Int = 1) {
+  for _ in 0..times {
+    @advance(1)
+    @record(segment, 1, 5, 1)
+  }
+}
+
+// The spots, supposing that each segment has ten entries.
+fn Clusters.found(edit self) -> List<Int> {
+  @find_spots(whole, List.filled(64, 10))
+  @spots
+}
+
+test "eight insertions in one place are a cluster, and seven aren't" {
+  var clusters = of_64_segments()
+  clusters.insert(3, 7)
+  expect clusters.found() == []
+  clusters.insert(3)
+  expect clusters.found() == [34, 35]
+}
+
+test "clusters that take turns are all found" {
+  var clusters = of_64_segments()
+  for _ in 0..8 {
+    for segment in [60, 1, 30] { clusters.insert(segment) }
+  }
+
+  expect clusters.found() == [14, 15, 304, 305, 604, 605]
+}
+
+test "a cluster fades once the insertions move on" {
+  var clusters = of_64_segments()
+  clusters.insert(3, 8)
+  clusters.insert(9, 25)
+  expect clusters.found() == [94, 95]
+}
+
+test "scattered insertions are no cluster, singly or in a batch" {
+  var clusters = of_64_segments(), rng = random.new(1)
+  for _ in 0..2000 {
+    clusters.insert(rng.below(64))
+    expect clusters.found() == []
+  }
+
+  clusters.advance(64 * 20)
+  for segment in 0..64 { clusters.record(segment, 20, 5, 64 * 20) }
+  expect clusters.found() == []
+}
+
+test "a cluster follows its entries through a respread, and needs one more insertion" {
+  var clusters = of_64_segments()
+  clusters.insert(3, 8)
+  expect clusters.found() == [34, 35]
+  clusters.follow_spots(whole, List.filled(64, 20))
+  expect clusters.found() == []
+  clusters.insert(1)
+  expect clusters.found() == [14, 15]
+}
