@@ -15,6 +15,9 @@ import ./layout/fences { Fences }
 import ./layout/moves { Arrival, Mover }
 import ./layout/spread
 
+// How many keys ahead a batch fetches.
+const batch_lookahead = 4
+
 pub data Entry<K: Plain, V: Plain> { key: K, value: V }
 
 pub type GappedMap<K: Plain + Key + Ordered, V: Plain> {
@@ -29,6 +32,9 @@ pub type GappedMap<K: Plain + Key + Ordered, V: Plain> {
   mover: Mover,
   // Scratch space for the layout that a respread is moving to.
   plan: List<Int> = [],
+  // The segments of the latest put and the latest removal. The next of each is often there too.
+  put_hint: Size = 0,
+  removal_hint: Size = 0,
   // The number of entries.
   pub readonly size: Size = 0,
   // How many times respreads and resizes have moved an entry, as a measure of their cost.
@@ -66,7 +72,8 @@ pub fn GappedMap.has(self, key: K) -> Bool { @is_at(@locate(key), key) }
 
 // Stores a value under a key. Returns the value that it replaces, or none if the key is new.
 pub fn GappedMap.put(edit self, key: K, value: V) -> ignorable V? {
-  at = @locate(key)
+  at = @locate_near(@put_hint, key)
+  @put_hint = at.segment
   if @is_at(at, key) { return replace(edit @slots[at.slot()].value, value) }
   @insert([Arrival { segment: at.segment, offset: at.offset, item: Entry { key, value } }])
   none
@@ -78,11 +85,17 @@ pub fn GappedMap.put(edit self, key: K, value: V) -> ignorable V? {
 pub fn GappedMap.put_all(edit self, take batch: List<Entry<K, V>>) -> ignorable Size {
   if not batch.is_sorted_by(entry => entry.key) { batch.sort_by(entry => entry.key) }
 
+  // Knowing the segments first lets each be fetched while those before it are searched.
+  segments = @segments_of(batch)
   var arrivals = List<Arrival<Entry<K, V>>>()
   for index, entry in batch {
     // The sort is stable, so a key's last value comes last.
     if index + 1 < batch.size and batch[index + 1].key == entry.key { continue }
-    at = @locate(entry.key)
+    if segments.get(index + batch_lookahead) is some(later) and later != segments[index] {
+      @prefetch(later)
+    }
+
+    at = @locate_in(segments[index], entry.key)
     if @is_at(at, entry.key) {
       @slots[at.slot()].value = entry.value
     } else {
@@ -96,7 +109,8 @@ pub fn GappedMap.put_all(edit self, take batch: List<Entry<K, V>>) -> ignorable 
 
 // Removes a key and returns its value, or returns none if the key isn't there.
 pub fn GappedMap.remove(edit self, key: K) -> ignorable V? {
-  at = @locate(key)
+  at = @locate_near(@removal_hint, key)
+  @removal_hint = at.segment
   if not @is_at(at, key) { return none }
   value = @slots[at.slot()].value
   @counts[at.segment] -= 1
@@ -119,9 +133,39 @@ fn GappedMap.entries_in(self, segment: Size) -> [Entry<K, V>] {
   @slots[start..start + @counts[segment]]
 }
 
+// Starts to load a segment's entries all at once, where a search would wait for each in turn. The
+// stride is a cache line of 16-byte entries.
+fn GappedMap.prefetch(self, segment: Size) {
+  for offset in 0..@counts[segment] by 4 { @slots.prefetch(segment * segment_slots + offset) }
+}
+
 fn GappedMap.locate(self, key: K) -> Position {
   segment = @fences.segment_of(key)
+  @prefetch(segment)
+  @locate_in(segment, key)
+}
+
+// Gives the same answer as `locate` for any hint, and gives it sooner if the hint is right.
+fn GappedMap.locate_near(self, hint: Size, key: K) -> Position {
+  if not @fences.encloses(hint, key) { return @locate(key) }
+  entries = @entries_in(hint)
+  if entries.last() is some(last) and last.key < key {
+    return Position { segment: hint, offset: entries.size }
+  }
+
+  @locate_in(hint, key)
+}
+
+fn GappedMap.locate_in(self, segment: Size, key: K) -> Position {
   Position { segment, offset: @entries_in(segment).partition_point(entry => entry.key < key) }
+}
+
+fn GappedMap.segments_of(self, batch: [Entry<K, V>]) -> List<Size> {
+  var segment: Size = 0
+  batch.map(entry => {
+    if not @fences.encloses(segment, entry.key) { segment = @fences.segment_of(entry.key) }
+    segment
+  })
 }
 
 fn GappedMap.is_at(self, at: Position, key: K) -> Bool {

@@ -18,11 +18,21 @@ pub fn Fences.for_segments(segments: Size, filler: K) -> Fences<K> {
   Fences { nodes: List.filled(segments - 1, filler) }
 }
 
-pub fn Fences.set(edit self, segment: Size, key: K) {
+fn Fences.node_of(self, segment: Size) -> Int {
   require 1 <= segment <= @nodes.size
 
   // The fence of an odd segment is a leaf, and each factor of two puts it one level higher.
-  @nodes[((@nodes.size + 1 + segment) >> (u64(segment).trailing_zeros() + 1)) - 1] = key
+  ((@nodes.size + 1 + segment) >> (u64(segment).trailing_zeros() + 1)) - 1
+}
+
+pub fn Fences.set(edit self, segment: Size, key: K) { @nodes[@node_of(segment)] = key }
+
+// Whether a key belongs in this segment, which needn't exist. It's much cheaper than a search.
+pub fn Fences.encloses(self, segment: Size, key: K) -> Bool {
+  if segment > @nodes.size { return false }
+  is_past_start = segment == 0 or @nodes[@node_of(segment)] <= key
+  is_before_end = segment == @nodes.size or key < @nodes[@node_of(segment + 1)]
+  is_past_start & is_before_end  // For a random key, a branch on each half would be a coin toss.
 }
 
 pub fn Fences.segment_of(self, key: K) -> Size {
