@@ -2,12 +2,17 @@
 
 part of gapped
 
+// How many segments ahead a scan fetches. The gaps defeat the processor's own guesses.
+const scan_lookahead = 3
+
 // The entries in a range of keys, in ascending order. It borrows the map.
 pub type Scan<K: Plain + Key + Ordered, V: Plain> {
   map: read GappedMap<K, V>,
   // The next entry, and the place where the scan stops. It's empty unless start is before end.
   start: Position,
   end: Position,
+  // While the start's offset is below this, it's known to be at an entry that's in the range.
+  run_end: Int = 0,
 }
 
 // Returns a scan of all the entries, which can then be narrowed, as in
@@ -24,25 +29,25 @@ pub fn GappedMap.scan(self) -> Scan<K, V> {
 pub fn Scan.at_least(self, key: K) -> Scan<K, V> {
   from self
 
-  Scan { ..self, start: max(@start, @map.locate(key)) }
+  Scan { map: @map, start: max(@start, @map.locate(key)), end: @end }
 }
 
 pub fn Scan.greater_than(self, key: K) -> Scan<K, V> {
   from self
 
-  Scan { ..self, start: max(@start, @map.locate_after(key)) }
+  Scan { map: @map, start: max(@start, @map.locate_after(key)), end: @end }
 }
 
 pub fn Scan.less_than(self, key: K) -> Scan<K, V> {
   from self
 
-  Scan { ..self, end: min(@end, @map.locate(key)) }
+  Scan { map: @map, start: @start, end: min(@end, @map.locate(key)) }
 }
 
 pub fn Scan.at_most(self, key: K) -> Scan<K, V> {
   from self
 
-  Scan { ..self, end: min(@end, @map.locate_after(key)) }
+  Scan { map: @map, start: @start, end: min(@end, @map.locate_after(key)) }
 }
 
 fn GappedMap.locate_after(self, key: K) -> Position {
@@ -50,24 +55,24 @@ fn GappedMap.locate_after(self, key: K) -> Position {
   Position { ..at, offset: at.offset + Int(@is_at(at, key)) }
 }
 
-// The offset at which the scan leaves a segment that it reaches.
-fn Scan.end_in(self, segment: Size) -> Int {
-  if segment == @end.segment { @end.offset } else { @map.counts[segment] }
-}
-
-// Moves the start on to the next entry, if it's in a gap. Returns false if none is left.
-fn Scan.skip_gap(edit self) -> Bool {
+// Moves the start on to the next entry if it's in a gap, and finds where that entry's run ends.
+// Returns false if no entry is left.
+inline fn Scan.begin_run(edit self) -> Bool {
   if @start.segment < @end.segment and @start.offset == @map.counts[@start.segment] {
     // One step is enough, since only a map's sole segment can be empty.
     @start = Position { segment: @start.segment + 1, offset: 0 }
   }
 
-  @start < @end
+  if @start >= @end { return false }
+  @run_end = if @start.segment == @end.segment { @end.offset } else { @map.counts[@start.segment] }
+  later = @start.segment + scan_lookahead
+  if later <= @end.segment { @map.prefetch(later) }
+  true
 }
 
 pub Scan<K, V> is Iterator {
   fn next(edit self) -> Entry<K, V>? {
-    if not @skip_gap() { return none }
+    if @start.offset >= @run_end and not @begin_run() { return none }
     entry = @map.slots[@start.slot()]
     @start.offset += 1
     entry
@@ -95,9 +100,9 @@ pub fn Scan.runs(self) -> Runs<K, V> { Runs { rest: self } }
 
 pub Runs<K, V> is Iterator {
   fn next(edit self) -> [Entry<K, V>]? {
-    if not @rest.skip_gap() { return none }
+    if not @rest.begin_run() { return none }
     from = @rest.start.slot()
-    @rest.start.offset = @rest.end_in(@rest.start.segment)
+    @rest.start.offset = @rest.run_end
     @rest.map.slots[from..@rest.start.slot()]
   }
 }
