@@ -172,8 +172,9 @@ fn GappedMap.is_at(self, at: Position, key: K) -> Bool {
   at.offset < @counts[at.segment] and @slots[at.slot()].key == key
 }
 
-// Adds entries whose keys are new, and in order.
-fn GappedMap.insert(edit self, arrivals: [Arrival<Entry<K, V>>]) {
+// Adds entries whose keys are new, and in order. It's inlined so that `put` gets a copy for just
+// one.
+inline fn GappedMap.insert(edit self, arrivals: [Arrival<Entry<K, V>>]) {
   @count_in(arrivals)
   if density.is_too_full(@size, @capacity()) {
     @grow(arrivals)
@@ -197,7 +198,7 @@ fn GappedMap.insert(edit self, arrivals: [Arrival<Entry<K, V>>]) {
 }
 
 // Counts the arrivals as if they were already in their segments.
-fn GappedMap.count_in(edit self, arrivals: [Arrival<Entry<K, V>>]) {
+inline fn GappedMap.count_in(edit self, arrivals: [Arrival<Entry<K, V>>]) {
   @size += arrivals.size
   @clusters.advance(arrivals.size)
   var rest = arrivals
