@@ -40,6 +40,12 @@ pub type GappedMap<K: Plain + Key + Ordered, V: Plain> {
   // How many times respreads and resizes have moved an entry, as a measure of their cost.
   pub readonly moves: Int = 0,
 }
+  claim every pub method except [get] {
+    if (old self).is_compact() { @is_compact() }
+  }
+
+// Beyond a minimum of 64 slots, there are at most four for each entry.
+pub spec fn GappedMap.is_compact(self) -> Bool { @capacity() <= max(64, 4 * @size) }
 
 // Where a key is, or where it would go. The offset may be just past the segment's last entry.
 data Position { segment: Size, offset: Size }
@@ -48,6 +54,8 @@ Position is Ordered
 fn Position.slot(self) -> Int { @segment * segment_slots + @offset }
 
 pub fn GappedMap.new() -> GappedMap<K, V> {
+  claim result.size == 0 and result.is_compact()
+
   GappedMap {
     slots: [],
     counts: [0],
@@ -233,9 +241,8 @@ fn GappedMap.grow(edit self, arrivals: [Arrival<Entry<K, V>>]) {
 
 // Halving leaves the array half full, which is far from both of its limits.
 fn GappedMap.shrink(edit self) {
-  height = @height() - 1
-  @respread_all(height, [])
-  @slots.truncate(density.slots_at(height))
+  @respread_all(@height() - 1, [])
+  @slots.truncate(@capacity() / 2)
   @slots.shrink_to_fit()
 }
 
@@ -264,7 +271,7 @@ fn GappedMap.move_entries(
   @plan.clear()
   @plan.grow_to(to.segments(), 0)
   @clusters.find_spots(from, before)
-  spread.around_spots(edit @plan, height, 0, before.sum(), @clusters.spots)
+  spread.around_spots(edit @plan, to.level, height, 0, before.sum(), @clusters.spots)
   @moves += @mover.relocate(edit @slots, from.first, before, @plan, arrivals)
 }
 

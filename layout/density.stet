@@ -8,7 +8,8 @@ pub const segment_slots = 64
 pub const fewest_in_segment = segment_slots / 8
 
 // A List holds at most 2^48 items, which is 2^42 segments.
-pub type Level = Int where 0 <= it <= 42
+const max_height = 42
+pub type Level = Int where 0 <= it <= max_height
 
 pub data Window { first: Size, level: Level }
 
@@ -18,6 +19,9 @@ pub fn Window.segments(self) -> Int { 1 << @level }
 pub fn Window.end(self) -> Int { @first + @segments() }
 
 pub fn Window.enclosing(segment: Size, level: Level) -> Window {
+  claim result.level == level and result.first <= segment < result.end()
+  claim result.first % result.segments() == 0
+
   Window { first: (segment >> level) << level, level }
 }
 
@@ -30,6 +34,13 @@ pub data Limits { fewest: Int, most: Int }
 // change in equal steps between the two.
 pub fn limits(level: Level, height: Level) -> Limits {
   require level <= height, height >= 1
+  claim every total: Int {
+    (total <= result.most) == (4 * height * total <= (4 * height - level) * slots_at(level))
+  }
+
+  claim every total: Int {
+    (total >= result.fewest) == (8 * height * total >= (height + level) * slots_at(level))
+  }
 
   slots = slots_at(level)
   Limits {
@@ -46,8 +57,17 @@ pub fn is_too_empty(size: Size, capacity: Size) -> Bool {
 
 // The height of the smallest array that this many entries don't make too full.
 pub fn height_for(size: Size) -> Level {
+  require not is_too_full(size, slots_at(max_height))
+  claim not is_too_full(size, slots_at(result))
+  claim result == 0 or 3 * slots_at(result) < 8 * size
+
   var height = 0
-  while is_too_full(size, slots_at(height)) { height += 1 }
+  while is_too_full(size, slots_at(height)) {
+    invariant height == 0 or 3 * slots_at(height) < 8 * size
+
+    height += 1
+  }
+
   height
 }
 
@@ -58,20 +78,58 @@ pub type Strain = crowded | sparse
 // so the search ends there at the latest.
 pub fn smallest_window(counts: [Int], height: Level, segment: Size, strain: Strain) -> Window {
   require counts.size == 1 << height, segment < counts.size
+  claim result == Window.enclosing(segment, result.level) and result.level <= height
+  claim result.level == height or relieves(counts, height, result, strain)
+  claim every level in 1..result.level {
+    not relieves(counts, height, Window.enclosing(segment, level), strain)
+  }
 
   var total = counts[segment]
   for level in 1..height {
-    // The half that holds the segment has been counted already.
-    sibling = Window.enclosing(segment ^ (1 << (level - 1)), level - 1)
-    total += counts[sibling.first..sibling.end()].sum()
+    invariant total == total_in(counts, Window.enclosing(segment, level - 1))
+    invariant every below in 1..level {
+      not relieves(counts, height, Window.enclosing(segment, below), strain)
+    }
+
+    // Only the other half is counted, which is on one side or the other.
+    half = Window.enclosing(segment, level - 1)
+    window = Window.enclosing(segment, level)
+    proof windows_nest(segment, level, height)
+    total += counts[window.first..half.first].sum() + counts[half.end()..window.end()].sum()
+    prove total == total_in(counts, window)
     allowed = limits(level, height)
     is_relieved = match strain {
       :crowded => total <= allowed.most
       :sparse => total >= allowed.fewest
     }
 
-    if is_relieved { return Window.enclosing(segment, level) }
+    prove is_relieved == relieves(counts, height, window, strain)
+    if is_relieved { return window }
   }
 
   Window { first: 0, level: height }
+}
+
+// Whether a window meets the limit that a segment under this strain has broken.
+spec fn relieves(counts: [Int], height: Level, window: Window, strain: Strain) -> Bool {
+  require 1 <= window.level <= height
+
+  match strain {
+    :crowded => total_in(counts, window) <= limits(window.level, height).most
+    :sparse => total_in(counts, window) >= limits(window.level, height).fewest
+  }
+}
+
+spec fn total_in(counts: [Int], window: Window) -> Int {
+  if window.end() <= counts.size { counts[window.first..window.end()].sum() } else { 0 }
+}
+
+// A segment's windows each contain the one below, and lie inside the array.
+proof fn windows_nest(segment: Size, level: Level, height: Level) {
+  require 1 <= level <= height, segment < 1 << height
+
+  spec half = Window.enclosing(segment, level - 1)
+  spec window = Window.enclosing(segment, level)
+  claim window.first <= half.first and half.end() <= window.end() by { cases level }
+  claim window.end() <= 1 << height by { cases level }
 }

@@ -6,11 +6,17 @@ import ./density { Level }
 // one entry.
 pub fn evenly(edit counts: [Int], total: Size) {
   require counts.size >= 1
+  claim counts.sum() == total
+  claim every count in counts { total / counts.size <= count <= total.ceil_div(counts.size) }
 
   base = total / counts.size
   extra = total % counts.size
   var owed = 0
   for index in 0..counts.size {
+    invariant 0 <= owed < counts.size
+    invariant counts[..index].sum() * counts.size + owed == index * total
+    invariant every count in counts[..index] { base <= count <= total.ceil_div(counts.size) }
+
     owed += extra
     gets_extra = owed >= counts.size
     counts[index] = base + Int(gets_extra)
@@ -21,19 +27,28 @@ pub fn evenly(edit counts: [Int], total: Size) {
 // Shares the entries whose ranks are from `start` up to `end` among a window's segments, with as
 // much room near the spots as the density limits allow. A spot is the rank of an entry that more
 // are expected to arrive next to. They're in ascending order, and with none, the spread is even.
-pub fn around_spots(edit counts: [Int], height: Level, start: Size, end: Size, spots: [Int]) {
-  require 1 <= counts.size <= 1 << height, start <= end
+pub fn around_spots(
+  edit counts: [Int],
+  level: Level,
+  height: Level,
+  start: Size,
+  end: Size,
+  spots: [Int],
+) {
+  require counts.size == 1 << level, level <= height, start <= end
+  decreases level
+  claim counts.sum() == end - start
 
-  if spots.is_empty() or counts.size == 1 {
+  if spots.is_empty() or level == 0 {
     evenly(edit counts, end - start)
     return
   }
 
-  middle = split(counts.size.bit_width() - 1, height, start, end, spots)
+  middle = split(level, height, start, end, spots)
   on_left = spots.partition_point(spot => spot < middle)
   half = counts.size / 2
-  around_spots(edit counts[..half], height, start, middle, spots[..on_left])
-  around_spots(edit counts[half..], height, middle, end, spots[on_left..])
+  around_spots(edit counts[..half], level - 1, height, start, middle, spots[..on_left])
+  around_spots(edit counts[half..], level - 1, height, middle, end, spots[on_left..])
 }
 
 // Returns the rank at which the right half of a window starts. It gives the halves about the same

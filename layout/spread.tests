@@ -8,7 +8,7 @@ test "the odd entries are scattered, and not heaped at one end" {
 
 fn spread_over_eight(total: Size, spots: List<Int>) -> List<Int> {
   var counts = List.filled(8, 0)
-  around_spots(edit counts, 5, 0, total, spots)
+  around_spots(edit counts, 3, 5, 0, total, spots)
   counts
 }
 
@@ -22,7 +22,8 @@ test spread_over_eight {
 test "wherever the spots are, no entry is lost and every segment is within its limits" (seed: Int) {
   var rng = random.new(seed)
   height = rng.between(1, 42)
-  var counts = List.filled(1 << rng.between(1, min(height, 6)), 0)
+  level = rng.between(1, min(height, 6))
+  var counts = List.filled(1 << level, 0)
   total = match rng.below(4) {
     0 => 8 * counts.size
     1 => 64 * counts.size
@@ -30,6 +31,6 @@ test "wherever the spots are, no entry is lost and every segment is within its l
   }
 
   spots = List.filled_by(rng.below(6), _ => rng.below(total)).sorted()
-  around_spots(edit counts, height, 0, total, spots)
+  around_spots(edit counts, level, height, 0, total, spots)
   expect counts.sum() == total and counts.all(count => 8 <= count <= 64)
 }
