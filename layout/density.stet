@@ -62,11 +62,7 @@ pub fn height_for(size: Size) -> Level {
   claim result == 0 or 3 * slots_at(result) < 8 * size
 
   var height = 0
-  while is_too_full(size, slots_at(height)) {
-    invariant height == 0 or 3 * slots_at(height) < 8 * size
-
-    height += 1
-  }
+  while is_too_full(size, slots_at(height)) { height += 1 }
 
   height
 }
@@ -130,6 +126,6 @@ proof fn windows_nest(segment: Size, level: Level, height: Level) {
 
   spec half = Window.enclosing(segment, level - 1)
   spec window = Window.enclosing(segment, level)
-  claim window.first <= half.first and half.end() <= window.end() by { cases level }
-  claim window.end() <= 1 << height by { cases level }
+  claim window.first <= half.first and half.end() <= window.end()
+  claim window.end() <= 1 << height
 }

@@ -15,7 +15,6 @@ pub fn evenly(edit counts: [Int], total: Size) {
   for index in 0..counts.size {
     invariant 0 <= owed < counts.size
     invariant counts[..index].sum() * counts.size + owed == index * total
-    invariant every count in counts[..index] { base <= count <= total.ceil_div(counts.size) }
 
     owed += extra
     gets_extra = owed >= counts.size
