@@ -255,7 +255,6 @@ fn GappedMap.respread_all(edit self, height: Level, arrivals: [Arrival<Entry<K, 
   @set_fences(whole)
   @clusters.resize(whole.segments())
   @clusters.follow_spots(whole, @counts)
-  @mover = Mover.new()  // Its scratch space has grown with the whole array.
 }
 
 // Moves a window's entries and its arrivals to a new layout, which it leaves in @plan. The two

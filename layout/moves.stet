@@ -13,6 +13,9 @@ type Run { from: Int, to: Int, size: Int }
 // The lists are scratch space, which is kept so that a small respread allocates nothing.
 pub type Mover { waiting: List<Run> = [], landings: List<Int> = [] }
 
+// In segments plus arrivals. A larger job is rare, and shouldn't hold on to its memory.
+const largest_kept_scratch = 1024
+
 pub fn Mover.new() -> Mover { Mover {} }
 
 // Hands out the slots of the new layout in order.
@@ -74,6 +77,7 @@ pub fn Mover.relocate<T: Plain>(
   // An arrival's slot may hold an old item until all of those have moved.
   @move_waiting_runs(edit slots)
   for index, arrival in arrivals { slots[@landings[index]] = arrival.item }
+  if before.size + arrivals.size > largest_kept_scratch { self = Mover {} }
   moved
 }
 

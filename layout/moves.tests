@@ -74,3 +74,10 @@ test "arrivals are merged at the front, the middle and the back of a segment" {
   merge_into_segment(edit slots, 7, arrivals)
   expect slots == laid_out([1, 2, 3, 4, 5, 6, 7], 1, [7])
 }
+
+test "a large job's scratch space is given back" {
+  var slots = List.filled(32 * segment_slots, gap), mover = Mover.new()
+  arrivals = List.filled_by(slots.size, item => Arrival { segment: 0, offset: 0, item })
+  _ = mover.relocate(edit slots, 0, [slots.size], List.filled(32, segment_slots), arrivals)
+  expect slots == List.filled_by(slots.size, i => i) and mover.landings.is_empty()
+}
