@@ -196,6 +196,10 @@ fn expect_scan(scan: Scan<Int, Int>, expected: List<Entry<Int, Int>>) {
   }
 
   expect joined == expected
+
+  var rest = scan
+  for entry in expected { expect rest.next() == entry }
+  expect rest.next() is none and rest.next() is none and rest.count() == 0
 }
 
 // Removals leave fences that aren't keys, so a bound can fall at either end of a segment.
@@ -220,6 +224,16 @@ test "every bound gives just the entries that it admits" {
       )
     }
   }
+}
+
+test "a scan that ends at the front of a segment stays ended" {
+  var map = IntMap.new()
+  map.put_all(numbered(List.filled_by(60, i => i)))
+  expect map.counts == [30, 30]
+  var scan = map.scan().at_least(29).less_than(30)
+  expect scan.next()?.key == 29
+  expect scan.next() is none
+  expect scan.next() is none
 }
 
 type ScanStep = narrow(Bound, u8) | advance(u8)
@@ -391,7 +405,7 @@ test "the most room is left where the insertions cluster" {
   expect map.counts[map.locate(key + step).segment] <= 16
 }
 
-// An even spread takes from 50 to 80 moves for each of these.
+// An even spread takes several times as many.
 test "clustered insertions cost few moves" {
   sources = each(1, 5)
   step = each(1, -1)

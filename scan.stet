@@ -63,7 +63,11 @@ inline fn Scan.begin_run(edit self) -> Bool {
     @start = Position { segment: @start.segment + 1, offset: 0 }
   }
 
-  if @start >= @end { return false }
+  if @start >= @end {
+    @run_end = 0  // The start may have just left the run that this was the end of.
+    return false
+  }
+
   @run_end = if @start.segment == @end.segment { @end.offset } else { @map.counts[@start.segment] }
   later = @start.segment + scan_lookahead
   if later <= @end.segment { @map.prefetch(later) }
