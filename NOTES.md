@@ -17,3 +17,13 @@
 4. Beyond a small minimum size, capacity stays within a fixed multiple of the item count.
 5. A batch leaves the same entries as inserting them one at a time would.
 6. Where my insertions cluster, I get extra room. Elsewhere the entries are spread evenly.
+
+## Other rules
+- A new map has no slots. From its first insertion it has at least 64, even if it's emptied.
+- A range whose low end is above its high end is empty, and isn't an error.
+- Narrowing a scan never widens it or takes it back, and a scan that has ended stays ended.
+- A cluster is 8 or more new keys that go to one segment at 16 or more times its share. With fewer
+  than 16 segments, it has to get all of them. Replacing a value doesn't count, nor does a removal.
+- The first batch into a map of one segment is spread evenly.
+- The window is chosen by the one limit that the segment broke: the upper after an insertion, and the
+  lower after a removal. A batch respreads such a window for each segment that it overfills.
