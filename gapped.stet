@@ -147,7 +147,7 @@ fn GappedMap.prefetch(self, segment: Size) {
   for offset in 0..@counts[segment] by 4 { @slots.prefetch(segment * segment_slots + offset) }
 }
 
-fn GappedMap.locate(self, key: K) -> Position {
+simd fn GappedMap.locate(self, key: K) -> Position {
   segment = @fences.segment_of(key)
   @prefetch(segment)
   @locate_in(segment, key)
@@ -168,7 +168,7 @@ fn GappedMap.locate_in(self, segment: Size, key: K) -> Position {
   Position { segment, offset: @entries_in(segment).partition_point(entry => entry.key < key) }
 }
 
-fn GappedMap.segments_of(self, batch: [Entry<K, V>]) -> List<Size> {
+simd fn GappedMap.segments_of(self, batch: [Entry<K, V>]) -> List<Size> {
   var segment: Size = 0
   batch.map(entry => {
     if not @fences.encloses(segment, entry.key) { segment = @fences.segment_of(entry.key) }

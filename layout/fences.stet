@@ -4,43 +4,75 @@
 // and not above any of its own. That stays true when the segment gains or loses an entry, so only a
 // respread has to move a fence.
 
-// The fences form a perfect binary search tree, stored level by level. The top levels stay in the
-// cache, and the nodes a few levels below any node are side by side, so they can be fetched early.
-pub type Fences<K: Plain + Ordered> { nodes: List<K> }
+import masks
+
+// A node's keys are compared all at once, with vector instructions if the keys are numbers.
+const fanout = 16
+
+// The fences form a search tree, stored level by level. The leaves have every segment's fence in
+// order, and a node above them has the first fence of each of its children.
+pub type Fences<K: Plain + Ordered> {
+  nodes: List<[K; fanout]>,
+  segments: Size,
+  // Only the root may have fewer children than `fanout`.
+  root_children: Int where 1 <= it <= fanout,
+}
 
 // The fences of an array that has one segment, which needs none.
-pub fn Fences.new() -> Fences<K> { Fences { nodes: [] } }
+pub fn Fences.new() -> Fences<K> { Fences { nodes: [], segments: 1, root_children: 1 } }
 
 // Each fence is `filler` until it's set.
 pub fn Fences.for_segments(segments: Size, filler: K) -> Fences<K> {
   require segments.is_power_of_two()
 
-  Fences { nodes: List.filled(segments - 1, filler) }
+  var nodes = 1, on_level = segments
+  while on_level > fanout {
+    on_level /= fanout
+    nodes += on_level
+  }
+
+  Fences { nodes: List.filled(nodes, [filler; fanout]), segments, root_children: on_level }
 }
 
-fn Fences.node_of(self, segment: Size) -> Int {
-  require 1 <= segment <= @nodes.size
+fn Fences.first_leaf(self) -> Int { @nodes.size - @segments.ceil_div(fanout) }
 
-  // The fence of an odd segment is a leaf, and each factor of two puts it one level higher.
-  ((@nodes.size + 1 + segment) >> (u64(segment).trailing_zeros() + 1)) - 1
+fn Fences.get(self, segment: Size) -> K {
+  @nodes[@first_leaf() + segment / fanout][segment % fanout]
 }
 
-pub fn Fences.set(edit self, segment: Size, key: K) { @nodes[@node_of(segment)] = key }
+pub fn Fences.set(edit self, segment: Size, key: K) {
+  require 1 <= segment < @segments
+
+  var level_start = @first_leaf(), on_level = @segments.ceil_div(fanout), index = segment
+  loop {
+    @nodes[level_start + index / fanout][index % fanout] = key
+    if index % fanout != 0 { return }
+    index /= fanout
+    on_level = on_level.ceil_div(fanout)
+    level_start -= on_level
+  }
+}
 
 // Whether a key belongs in this segment, which needn't exist. It's much cheaper than a search.
-pub fn Fences.encloses(self, segment: Size, key: K) -> Bool {
-  if segment > @nodes.size { return false }
-  is_past_start = segment == 0 or @nodes[@node_of(segment)] <= key
-  is_before_end = segment == @nodes.size or key < @nodes[@node_of(segment + 1)]
+pub inline fn Fences.encloses(self, segment: Size, key: K) -> Bool {
+  if segment >= @segments { return false }
+  is_past_start = segment == 0 or @get(segment) <= key
+  is_before_end = segment + 1 == @segments or key < @get(segment + 1)
   is_past_start & is_before_end  // For a random key, a branch on each half would be a coin toss.
 }
 
-pub fn Fences.segment_of(self, key: K) -> Size {
-  var node = 0
+pub inline fn Fences.segment_of(self, key: K) -> Size {
+  if @nodes.is_empty() { return 0 }
+  var node = 1 + child_for(@nodes[0], @root_children, key)
   while node < @nodes.size {
-    @nodes.prefetch(8 * node + 7)
-    node = 2 * node + 1 + Int(@nodes[node] <= key)
+    node = 1 + @root_children + (node - 1) * fanout + child_for(@nodes[node], fanout, key)
   }
 
   node - @nodes.size
+}
+
+// The first fence is skipped, since the key wouldn't have come to this node if it were below that.
+inline fn child_for<K: Plain + Ordered>(fences: [K; fanout], children: Int, key: K) -> Int {
+  passed = masks.bitmask_x16(child => fences[child] <= key)
+  (u64(passed) & ((u64(1) << children) - 2)).count_ones()
 }
