@@ -1,9 +1,10 @@
 // A sorted map that's kept in one array with gaps, which is known as a packed memory array.
 //
-// The array is cut into segments of 64 slots, and each keeps its entries at its front. Most edits
-// only shift entries within a segment. When a segment gets too full or too empty, the smallest
-// window around it that has an acceptable density is respread (layout/density.stet), with extra
-// room where insertions have clustered (layout/clusters.stet and layout/spread.stet).
+// The array is cut into segments of 64 slots, and each keeps its entries side by side. Most edits
+// only shift entries within a segment (layout/segments.stet). When a segment gets too full or too
+// empty, the smallest window around it that has an acceptable density is respread
+// (layout/density.stet), with extra room where insertions have clustered (layout/clusters.stet and
+// layout/spread.stet).
 
 pub module
 
@@ -12,7 +13,8 @@ part scan
 import ./layout/clusters { Clusters }
 import ./layout/density { Level, Window, segment_slots }
 import ./layout/fences { Fences }
-import ./layout/moves { Arrival, Mover }
+import ./layout/moves { Mover }
+import ./layout/segments { Arrival, Slot, Span }
 import ./layout/spread
 
 // How many keys ahead a batch fetches.
@@ -24,9 +26,9 @@ pub type GappedMap<K: Plain + Key + Ordered, V: Plain> {
   // A gap holds a stale copy of some entry, and is never read. There are no slots until the first
   // insertion, since there's nothing to fill them with.
   slots: List<Entry<K, V>>,
-  // The number of entries in each segment. During an insertion it includes the entries that are
-  // about to arrive, so for that moment it can be more than the segment holds.
-  counts: List<Int>,
+  // Where each segment's entries are. During an insertion a span's size includes the entries that
+  // are about to arrive, so for that moment it can be more than the segment holds.
+  spans: List<Span>,
   fences: Fences<K>,
   clusters: Clusters,
   mover: Mover,
@@ -47,18 +49,16 @@ pub type GappedMap<K: Plain + Key + Ordered, V: Plain> {
 // Beyond a minimum of 64 slots, there are at most four for each entry.
 pub spec fn GappedMap.is_compact(self) -> Bool { @capacity() <= max(64, 4 * @size) }
 
-// Where a key is, or where it would go. The offset may be just past the segment's last entry.
-data Position { segment: Size, offset: Size }
+// Where a key is, or where it would go. The slot may be just past the segment's last entry.
+data Position { segment: Size, slot: Slot }
 Position is Ordered
-
-fn Position.slot(self) -> Int { @segment * segment_slots + @offset }
 
 pub fn GappedMap.new() -> GappedMap<K, V> {
   claim result.size == 0 and result.is_compact()
 
   GappedMap {
     slots: [],
-    counts: [0],
+    spans: [Span { start: 0, end: 0 }],
     fences: Fences.new(),
     clusters: Clusters.new(),
     mover: Mover.new(),
@@ -73,7 +73,7 @@ pub fn GappedMap.capacity(self) -> Size { @slots.size }
 // Returns the value itself and not a copy, so "if edit map.get(key) is some(value)" can change it.
 pub fn GappedMap.get(self, key: K) -> edit V? {
   at = @locate(key)
-  if @is_at(at, key) { @slots[at.slot()].value } else { none }
+  if @is_at(at, key) { @slots[at.slot].value } else { none }
 }
 
 pub fn GappedMap.has(self, key: K) -> Bool { @is_at(@locate(key), key) }
@@ -82,8 +82,8 @@ pub fn GappedMap.has(self, key: K) -> Bool { @is_at(@locate(key), key) }
 pub fn GappedMap.put(edit self, key: K, value: V) -> ignorable V? {
   at = @locate_near(@put_hint, key)
   @put_hint = at.segment
-  if @is_at(at, key) { return replace(edit @slots[at.slot()].value, value) }
-  @insert([Arrival { segment: at.segment, offset: at.offset, item: Entry { key, value } }])
+  if @is_at(at, key) { return replace(edit @slots[at.slot].value, value) }
+  @insert([Arrival { segment: at.segment, slot: at.slot, item: Entry { key, value } }])
   none
 }
 
@@ -94,20 +94,20 @@ pub fn GappedMap.put_all(edit self, take batch: List<Entry<K, V>>) -> ignorable 
   if not batch.is_sorted_by(entry => entry.key) { batch.sort_by(entry => entry.key) }
 
   // Knowing the segments first lets each be fetched while those before it are searched.
-  segments = @segments_of(batch)
+  homes = @segments_of(batch)
   var arrivals = List<Arrival<Entry<K, V>>>()
   for index, entry in batch {
     // The sort is stable, so a key's last value comes last.
     if index + 1 < batch.size and batch[index + 1].key == entry.key { continue }
-    if segments.get(index + batch_lookahead) is some(later) and later != segments[index] {
+    if homes.get(index + batch_lookahead) is some(later) and later != homes[index] {
       @prefetch(later)
     }
 
-    at = @locate_in(segments[index], entry.key)
+    at = @locate_in(homes[index], entry.key)
     if @is_at(at, entry.key) {
-      @slots[at.slot()].value = entry.value
+      @slots[at.slot].value = entry.value
     } else {
-      arrivals.push(Arrival { segment: at.segment, offset: at.offset, item: entry })
+      arrivals.push(Arrival { segment: at.segment, slot: at.slot, item: entry })
     }
   }
 
@@ -120,31 +120,29 @@ pub fn GappedMap.remove(edit self, key: K) -> ignorable V? {
   at = @locate_near(@removal_hint, key)
   @removal_hint = at.segment
   if not @is_at(at, key) { return none }
-  value = @slots[at.slot()].value
-  @counts[at.segment] -= 1
-  @slots.copy_items(at.slot() + 1, at.slot(), @counts[at.segment] - at.offset)
+  value = @slots[at.slot].value
+  segments.remove(edit @slots, edit @spans[at.segment], at.slot)
   @size -= 1
 
   if density.is_too_empty(@size, @capacity()) {
     @shrink()
-  } else if @counts[at.segment] < density.fewest_in_segment and @height() > 0 {
-    @respread(density.smallest_window(@counts, @height(), at.segment, :sparse), [])
+  } else if @spans[at.segment].size() < density.fewest_in_segment and @height() > 0 {
+    @respread(density.smallest_window(@spans, @height(), at.segment, :sparse), [])
   }
 
   value
 }
 
-fn GappedMap.height(self) -> Level { @counts.size.bit_width() - 1 }
+fn GappedMap.height(self) -> Level { @spans.size.bit_width() - 1 }
 
 fn GappedMap.entries_in(self, segment: Size) -> [Entry<K, V>] {
-  start = segment * segment_slots
-  @slots[start..start + @counts[segment]]
+  @slots[@spans[segment].start..@spans[segment].end]
 }
 
 // Starts to load a segment's entries all at once, where a search would wait for each in turn. The
 // stride is a cache line of 16-byte entries.
 fn GappedMap.prefetch(self, segment: Size) {
-  for offset in 0..@counts[segment] by 4 { @slots.prefetch(segment * segment_slots + offset) }
+  for slot in @spans[segment].start..@spans[segment].end by 4 { @slots.prefetch(slot) }
 }
 
 simd fn GappedMap.locate(self, key: K) -> Position {
@@ -158,14 +156,15 @@ fn GappedMap.locate_near(self, hint: Size, key: K) -> Position {
   if not @fences.encloses(hint, key) { return @locate(key) }
   entries = @entries_in(hint)
   if entries.last() is some(last) and last.key < key {
-    return Position { segment: hint, offset: entries.size }
+    return Position { segment: hint, slot: @spans[hint].end }
   }
 
   @locate_in(hint, key)
 }
 
 fn GappedMap.locate_in(self, segment: Size, key: K) -> Position {
-  Position { segment, offset: @entries_in(segment).partition_point(entry => entry.key < key) }
+  below = @entries_in(segment).partition_point(entry => entry.key < key)
+  Position { segment, slot: @spans[segment].start + below }
 }
 
 simd fn GappedMap.segments_of(self, batch: [Entry<K, V>]) -> List<Size> {
@@ -177,7 +176,7 @@ simd fn GappedMap.segments_of(self, batch: [Entry<K, V>]) -> List<Size> {
 }
 
 fn GappedMap.is_at(self, at: Position, key: K) -> Bool {
-  at.offset < @counts[at.segment] and @slots[at.slot()].key == key
+  at.slot < @spans[at.segment].end and @slots[at.slot].key == key
 }
 
 // Adds entries whose keys are new, and in order. It's inlined so that `put` gets a copy for just
@@ -192,12 +191,12 @@ inline fn GappedMap.insert(edit self, arrivals: [Arrival<Entry<K, V>>]) {
   var rest = arrivals
   while not rest.is_empty() {
     segment = rest[0].segment
-    if @counts[segment] <= segment_slots {
+    if @spans[segment].size() <= segment_slots {
       count = count_before(rest, segment + 1)
-      moves.merge_into_segment(edit @slots, @counts[segment], rest[..count])
+      segments.merge(edit @slots, edit @spans[segment], rest[..count])
       rest = rest[count..]
     } else {
-      window = density.smallest_window(@counts, @height(), segment, :crowded)
+      window = density.smallest_window(@spans, @height(), segment, :crowded)
       count = count_before(rest, window.end())
       @respread(window, rest[..count])
       rest = rest[count..]
@@ -213,8 +212,9 @@ inline fn GappedMap.count_in(edit self, arrivals: [Arrival<Entry<K, V>>]) {
   while not rest.is_empty() {
     segment = rest[0].segment
     count = count_before(rest, segment + 1)
-    @counts[segment] += count
-    @clusters.record(segment, count, rest[count - 1].offset + count - 1, arrivals.size)
+    @spans[segment].end += count
+    offset = rest[count - 1].slot - @spans[segment].start + count - 1
+    @clusters.record(segment, count, offset, arrivals.size)
     rest = rest[count..]
   }
 }
@@ -226,9 +226,7 @@ fn count_before<T: Plain>(arrivals: [Arrival<T>], segment: Int) -> Size {
 
 fn GappedMap.respread(edit self, window: Window, arrivals: [Arrival<Entry<K, V>>]) {
   @move_entries(window, window, @height(), arrivals)
-  @counts[window.first..window.end()].copy_from(@plan)
-  @set_fences(window)
-  @clusters.follow_spots(window, @plan)
+  @adopt_plan(window)
 }
 
 fn GappedMap.grow(edit self, arrivals: [Arrival<Entry<K, V>>]) {
@@ -250,11 +248,11 @@ fn GappedMap.shrink(edit self) {
 fn GappedMap.respread_all(edit self, height: Level, arrivals: [Arrival<Entry<K, V>>]) {
   whole = Window { first: 0, level: height }
   @move_entries(Window { first: 0, level: @height() }, whole, height, arrivals)
-  @counts = @plan.take()
+  @spans = List.filled(whole.segments(), Span { start: 0, end: 0 })
   @fences = Fences.for_segments(whole.segments(), @slots[0].key)
-  @set_fences(whole)
   @clusters.resize(whole.segments())
-  @clusters.follow_spots(whole, @counts)
+  @adopt_plan(whole)
+  @plan = []
 }
 
 // Moves a window's entries and its arrivals to a new layout, which it leaves in @plan. The two
@@ -266,17 +264,23 @@ fn GappedMap.move_entries(
   height: Level,
   arrivals: [Arrival<Entry<K, V>>],
 ) {
-  before = @counts[from.first..from.end()]
+  before = @spans[from.first..from.end()]
   @plan.clear()
   @plan.grow_to(to.segments(), 0)
   @clusters.find_spots(from, before)
-  spread.around_spots(edit @plan, to.level, height, 0, before.sum(), @clusters.spots)
+  spread.around_spots(edit @plan, to.level, height, 0, density.entries_in(before), @clusters.spots)
   @moves += @mover.relocate(edit @slots, from.first, before, @plan, arrivals)
 }
 
-// The window's own fence stays where it is, as no key has crossed it.
-fn GappedMap.set_fences(edit self, window: Window) {
-  for segment in window.first + 1..window.end() {
-    @fences.set(segment, @slots[segment * segment_slots].key)
+// Records the layout that a window's entries have been moved to.
+fn GappedMap.adopt_plan(edit self, window: Window) {
+  for index, size in @plan {
+    segment = window.first + index
+    @spans[segment] = Span.centered(segment, size)
+
+    // The window's own fence stays where it is, as no key has crossed it.
+    if index > 0 { @fences.set(segment, @slots[@spans[segment].start].key) }
   }
+
+  @clusters.follow_spots(window, @plan)
 }

@@ -2,6 +2,8 @@ import random
 
 type IntMap = GappedMap<Int, Int>
 
+fn GappedMap.counts(self) -> List<Int> { @spans.map(span => span.size()) }
+
 test "a value can be stored, found, replaced and edited in place" {
   var map = IntMap.new()
   expect map.is_empty() and map.get(1) is none and not map.has(1)
@@ -215,7 +217,7 @@ fn thinned_map() -> (IntMap, Model) {
 
 test "every bound gives just the entries that it admits" {
   (map, model) = thinned_map()
-  expect map.counts.size == 4
+  expect map.counts().size == 4
   for bound in Bound.all {
     for limit in -1..=200 {
       expect_scan(
@@ -229,7 +231,7 @@ test "every bound gives just the entries that it admits" {
 test "a scan that ends at the front of a segment stays ended" {
   var map = IntMap.new()
   map.put_all(numbered(List.filled_by(60, i => i)))
-  expect map.counts == [30, 30]
+  expect map.counts() == [30, 30]
   var scan = map.scan().at_least(29).less_than(30)
   expect scan.next()?.key == 29
   expect scan.next() is none
@@ -295,25 +297,25 @@ fn expect_local_change(before: IntMap, after: IntMap, keys: [Int], is_insertion:
   expect (after.capacity() != before.capacity()) == needs_resize
   if needs_resize { return }
 
-  var counts = copy before.counts, may_change = List.filled(counts.size, false)
-  segments = Set.of(keys).keys().map(key => {
+  var counts = before.counts(), may_change = List.filled(counts.size, false)
+  homes = Set.of(keys).keys().map(key => {
     segment = before.locate(key).segment
     counts[segment] += Int(after.has(key)) - Int(before.has(key))
     segment
   })
 
   var respread_size = 0
-  for segment in Set.of(segments) {
+  for segment in Set.of(homes) {
     (first, end) = smallest_fit(counts, segment, is_insertion)
     may_change[first..end].fill(true)
     if end - first > 1 { respread_size += counts[first..end].sum() }
   }
 
   expect after.moves - before.moves <= respread_size
-  for segment, count in after.counts {
+  for segment, count in after.counts() {
     expect count <= 64 and (count >= 8 or counts.size == 1)
     if not may_change[segment] {
-      expect count == before.counts[segment]
+      expect after.spans[segment] == before.spans[segment]
       expect after.slots.chunk(segment, 64) == before.slots.chunk(segment, 64)
     }
   }
@@ -370,20 +372,20 @@ test "scattered insertions leave each respread window even" {
   var map = IntMap.new(), rng = random.new(1), respreads = 0
   while map.size < 50_000 {
     key = rng.below(1 << 40)
-    var counts = copy map.counts
+    var counts = map.counts()
     segment = map.locate(key).segment
     counts[segment] += 1
     map.put(key, 0)
 
     // In a small array, a few keys can land together by chance.
     if counts.size < 16 { continue }
-    (first, end) = if map.counts.size > counts.size {
-      (0, map.counts.size)
+    (first, end) = if map.counts().size > counts.size {
+      (0, map.counts().size)
     } else {
       smallest_fit(counts, segment, true)
     }
 
-    window = map.counts[first..end]
+    window = map.counts()[first..end].list()
     expect (try window.max()) - (try window.min()) <= 1
     respreads += Int(end - first > 1)
   }
@@ -402,7 +404,7 @@ test "the most room is left where the insertions cluster" {
   }
 
   // An even spread would give each segment 24 entries.
-  expect map.counts[map.locate(key + step).segment] <= 16
+  expect map.counts()[map.locate(key + step).segment] <= 16
 }
 
 // An even spread takes several times as many.
@@ -426,7 +428,7 @@ test "insertions that outwit the guesses still cost under log² n moves each" {
   var map = IntMap.new()
   map.put_all(numbered(List.filled_by(1000, i => i << 40)))
   for _ in 0..1000 {
-    fullest_first = map.counts.sorted_indexes((a, b) => a > b)
+    fullest_first = map.counts().sorted_indexes((a, b) => a > b)
     target = try fullest_first.first_where(segment => opening(map.entries_in(segment)) is not none)
     start = try opening(map.entries_in(target))
     for n in 0..12 { map.put(start + n, 0) }

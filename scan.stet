@@ -11,18 +11,18 @@ pub type Scan<K: Plain + Key + Ordered, V: Plain> {
   // The next entry, and the place where the scan stops. It's empty unless start is before end.
   start: Position,
   end: Position,
-  // While the start's offset is below this, it's known to be at an entry that's in the range.
+  // While the start's slot is below this, it's known to be at an entry that's in the range.
   run_end: Int = 0,
 }
 
 // Returns a scan of all the entries, which can then be narrowed, as in
 // "map.scan().at_least(10).less_than(20)".
 pub fn GappedMap.scan(self) -> Scan<K, V> {
-  last = @counts.size - 1
+  last = @spans.size - 1
   Scan {
     map: self,
-    start: Position { segment: 0, offset: 0 },
-    end: Position { segment: last, offset: @counts[last] },
+    start: Position { segment: 0, slot: @spans[0].start },
+    end: Position { segment: last, slot: @spans[last].end },
   }
 }
 
@@ -52,15 +52,15 @@ pub fn Scan.at_most(self, key: K) -> Scan<K, V> {
 
 fn GappedMap.locate_after(self, key: K) -> Position {
   at = @locate(key)
-  Position { ..at, offset: at.offset + Int(@is_at(at, key)) }
+  Position { ..at, slot: at.slot + Int(@is_at(at, key)) }
 }
 
 // Moves the start on to the next entry if it's in a gap, and finds where that entry's run ends.
 // Returns false if no entry is left.
 inline fn Scan.begin_run(edit self) -> Bool {
-  if @start.segment < @end.segment and @start.offset == @map.counts[@start.segment] {
+  if @start.segment < @end.segment and @start.slot == @map.spans[@start.segment].end {
     // One step is enough, since only a map's sole segment can be empty.
-    @start = Position { segment: @start.segment + 1, offset: 0 }
+    @start = Position { segment: @start.segment + 1, slot: @map.spans[@start.segment + 1].start }
   }
 
   if @start >= @end {
@@ -68,7 +68,7 @@ inline fn Scan.begin_run(edit self) -> Bool {
     return false
   }
 
-  @run_end = if @start.segment == @end.segment { @end.offset } else { @map.counts[@start.segment] }
+  @run_end = min(@end.slot, @map.spans[@start.segment].end)
   later = @start.segment + scan_lookahead
   if later <= @end.segment { @map.prefetch(later) }
   true
@@ -76,9 +76,9 @@ inline fn Scan.begin_run(edit self) -> Bool {
 
 pub Scan<K, V> is Iterator {
   fn next(edit self) -> Entry<K, V>? {
-    if @start.offset >= @run_end and not @begin_run() { return none }
-    entry = @map.slots[@start.slot()]
-    @start.offset += 1
+    if @start.slot >= @run_end and not @begin_run() { return none }
+    entry = @map.slots[@start.slot]
+    @start.slot += 1
     entry
   }
 }
@@ -86,14 +86,17 @@ pub Scan<K, V> is Iterator {
 // Returns the entry with the largest key, without passing over the others.
 pub fn Scan.last(self) -> Entry<K, V>? {
   if @first() is none { return none }
-  if @end.offset > 0 { return @map.slots[@end.slot() - 1] }
+  if @end.slot > @map.spans[@end.segment].start { return @map.slots[@end.slot - 1] }
   @map.entries_in(@end.segment - 1).last()
 }
 
 // Counts the entries a segment at a time, without reading them.
 pub fn Scan.count(self) -> Size {
   if @start >= @end { return 0 }
-  @map.counts[@start.segment..@end.segment].sum() - @start.offset + @end.offset
+  spans = @map.spans[@start.segment..=@end.segment]
+  density.entries_in(spans)
+    - (@start.slot - spans[0].start)
+    - (spans[spans.size - 1].end - @end.slot)
 }
 
 // A scan's entries as the stretches of the array that lie between its gaps. None is empty.
@@ -105,8 +108,8 @@ pub fn Scan.runs(self) -> Runs<K, V> { Runs { rest: self } }
 pub Runs<K, V> is Iterator {
   fn next(edit self) -> [Entry<K, V>]? {
     if not @rest.begin_run() { return none }
-    from = @rest.start.slot()
-    @rest.start.offset = @rest.run_end
-    @rest.map.slots[from..@rest.start.slot()]
+    from = @rest.start.slot
+    @rest.start.slot = @rest.run_end
+    @rest.map.slots[from..@rest.start.slot]
   }
 }

@@ -5,6 +5,7 @@
 // once the burst is too long to be chance. So scattered insertions leave the array evenly spread.
 
 import ./density { Window }
+import ./segments { Span }
 
 // Uniformly random keys bring a segment this many entries, at this many times its share, in fewer
 // than one in ten million tries.
@@ -48,10 +49,11 @@ fn Clusters.is_intense(self, burst: Burst) -> Bool {
 
 // Finds the entries of a window that more are expected to arrive next to. Each cluster gives two:
 // its latest entry, which rising keys will follow, and the one before, which falling keys will.
-pub fn Clusters.find_spots(edit self, window: Window, counts: [Int]) {
+pub fn Clusters.find_spots(edit self, window: Window, spans: [Span]) {
   @spots.clear()
   var rank = 0
-  for index, count in counts {
+  for index, span in spans {
+    count = span.size()
     burst = @bursts[window.first + index]
     if burst.size >= cluster_size and @is_intense(burst) {
       latest = rank + min(burst.offset, count - 1)

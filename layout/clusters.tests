@@ -17,7 +17,7 @@ fn Clusters.insert(edit self, segment: Size, times: Int = 1) {
 
 // The spots, supposing that each segment has ten entries.
 fn Clusters.found(edit self) -> List<Int> {
-  @find_spots(whole, List.filled(64, 10))
+  @find_spots(whole, List.filled(64, Span { start: 0, end: 10 }))
   @spots
 }
 

@@ -4,6 +4,8 @@
 // so the windows form a binary tree. The limits tighten from a segment up to the whole array. That
 // is what makes respreading rare: it leaves each smaller window well inside its own, looser limits.
 
+import ./segments { Span }
+
 pub const segment_slots = 64
 pub const fewest_in_segment = segment_slots / 8
 
@@ -67,39 +69,41 @@ pub fn height_for(size: Size) -> Level {
   height
 }
 
+pub fn entries_in(spans: [Span]) -> Int { spans.sum(span => span.size()) }
+
 pub type Strain = crowded | sparse
 
 // Returns the smallest window around `segment` that isn't under the same strain as the segment is.
-// `counts` has the number of entries in each segment. The whole array is always within its limits,
-// so the search ends there at the latest.
-pub fn smallest_window(counts: [Int], height: Level, segment: Size, strain: Strain) -> Window {
-  require counts.size == 1 << height, segment < counts.size
+// The whole array is always within its limits, so the search ends there at the latest.
+pub fn smallest_window(spans: [Span], height: Level, segment: Size, strain: Strain) -> Window {
+  require spans.size == 1 << height, segment < spans.size
   claim result == Window.enclosing(segment, result.level) and result.level <= height
-  claim result.level == height or relieves(counts, height, result, strain)
+  claim result.level == height or relieves(spans, height, result, strain)
   claim every level in 1..result.level {
-    not relieves(counts, height, Window.enclosing(segment, level), strain)
+    not relieves(spans, height, Window.enclosing(segment, level), strain)
   }
 
-  var total = counts[segment]
+  var total = spans[segment].size()
   for level in 1..height {
-    invariant total == total_in(counts, Window.enclosing(segment, level - 1))
+    invariant total == total_in(spans, Window.enclosing(segment, level - 1))
     invariant every below in 1..level {
-      not relieves(counts, height, Window.enclosing(segment, below), strain)
+      not relieves(spans, height, Window.enclosing(segment, below), strain)
     }
 
     // Only the other half is counted, which is on one side or the other.
     half = Window.enclosing(segment, level - 1)
     window = Window.enclosing(segment, level)
     proof windows_nest(segment, level, height)
-    total += counts[window.first..half.first].sum() + counts[half.end()..window.end()].sum()
-    prove total == total_in(counts, window)
+    total += entries_in(spans[window.first..half.first])
+      + entries_in(spans[half.end()..window.end()])
+    prove total == total_in(spans, window)
     allowed = limits(level, height)
     is_relieved = match strain {
       :crowded => total <= allowed.most
       :sparse => total >= allowed.fewest
     }
 
-    prove is_relieved == relieves(counts, height, window, strain)
+    prove is_relieved == relieves(spans, height, window, strain)
     if is_relieved { return window }
   }
 
@@ -107,17 +111,17 @@ pub fn smallest_window(counts: [Int], height: Level, segment: Size, strain: Stra
 }
 
 // Whether a window meets the limit that a segment under this strain has broken.
-spec fn relieves(counts: [Int], height: Level, window: Window, strain: Strain) -> Bool {
+spec fn relieves(spans: [Span], height: Level, window: Window, strain: Strain) -> Bool {
   require 1 <= window.level <= height
 
   match strain {
-    :crowded => total_in(counts, window) <= limits(window.level, height).most
-    :sparse => total_in(counts, window) >= limits(window.level, height).fewest
+    :crowded => total_in(spans, window) <= limits(window.level, height).most
+    :sparse => total_in(spans, window) >= limits(window.level, height).fewest
   }
 }
 
-spec fn total_in(counts: [Int], window: Window) -> Int {
-  if window.end() <= counts.size { counts[window.first..window.end()].sum() } else { 0 }
+spec fn total_in(spans: [Span], window: Window) -> Int {
+  if window.end() <= spans.size { entries_in(spans[window.first..window.end()]) } else { 0 }
 }
 
 // A segment's windows each contain the one below, and lie inside the array.

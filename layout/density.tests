@@ -24,10 +24,12 @@ test height_for {
   97 => 2
 }
 
+fn of_sizes(sizes: [Int]) -> List<Span> { sizes.map(size => Span { start: 0, end: size }) }
+
 test "the search stops at the first window that meets its limit" {
   // With four segments, a pair may hold from 24 to 112 entries.
-  expect smallest_window([8, 8, 47, 65], 2, 3, :crowded) == Window { first: 2, level: 1 }
-  expect smallest_window([8, 8, 48, 65], 2, 3, :crowded) == Window { first: 0, level: 2 }
-  expect smallest_window([7, 17, 40, 40], 2, 0, :sparse) == Window { first: 0, level: 1 }
-  expect smallest_window([7, 16, 40, 40], 2, 0, :sparse) == Window { first: 0, level: 2 }
+  expect smallest_window(of_sizes([8, 8, 47, 65]), 2, 3, :crowded) == Window { first: 2, level: 1 }
+  expect smallest_window(of_sizes([8, 8, 48, 65]), 2, 3, :crowded) == Window { first: 0, level: 2 }
+  expect smallest_window(of_sizes([7, 17, 40, 40]), 2, 0, :sparse) == Window { first: 0, level: 1 }
+  expect smallest_window(of_sizes([7, 16, 40, 40]), 2, 0, :sparse) == Window { first: 0, level: 2 }
 }

@@ -1,12 +1,8 @@
 // Moves items from one layout of a window to another, in place, with each item copied at most once.
 //
-// A layout is the number of items in each segment. A segment keeps its items at its front, so the
-// items move in runs, and each run is one block copy.
+// A segment's items are side by side, so they move in runs, and each run is one block copy.
 
-import ./density { segment_slots }
-
-// A new item, which belongs just before the item that's now at this offset in this segment.
-pub data Arrival<T: Plain> { segment: Size, offset: Size, item: T }
+import ./segments { Arrival, Span }
 
 type Run { from: Int, to: Int, size: Int }
 
@@ -25,8 +21,8 @@ type Destination { counts: [Int], first: Int, segment: Int = -1, slot: Int = 0, 
 fn Destination.take_slots(edit self, wanted: Int) -> (Int, Int) {
   while @room == 0 {
     @segment += 1
-    @slot = (@first + @segment) * segment_slots
     @room = @counts[@segment]
+    @slot = Span.centered(@first + @segment, @room).start
   }
 
   size = min(wanted, @room)
@@ -35,25 +31,26 @@ fn Destination.take_slots(edit self, wanted: Int) -> (Int, Int) {
   (@slot - size, size)
 }
 
-// Changes the layout that starts at segment `first` from `before` to `after`, and merges in the
-// arrivals, which are in order. Both layouts count the arrivals. They may differ in length, as they
-// do when the array is resized. Returns the number of items that had to move.
+// Moves the items of the segments that start at `first` from the spans `before` to centered spans
+// of the sizes `after`, and merges in the arrivals, which are in order. Both layouts count the
+// arrivals. They may differ in length, as they do when the array is resized. Returns the number of
+// items that had to move.
 pub fn Mover.relocate<T: Plain>(
   edit self,
   edit slots: [T],
   first: Size,
-  before: [Int],
+  before: [Span],
   after: [Int],
   arrivals: [Arrival<T>],
 ) -> Int {
   var destination = Destination { counts: after, first }, next = 0, moved = 0
   @landings.clear()
-  for index, count in before {
+  for index, span in before {
     segment = first + index
-    var offset = 0, left = count
+    var from: Int = span.start, left = span.size()
     while left > 0 {
       until_arrival = if next < arrivals.size and arrivals[next].segment == segment {
-        arrivals[next].offset - offset
+        arrivals[next].slot - from
       } else {
         left
       }
@@ -65,11 +62,10 @@ pub fn Mover.relocate<T: Plain>(
         continue
       }
 
-      from = segment * segment_slots + offset
       (to, size) = destination.take_slots(until_arrival)
       @move_run(edit slots, Run { from, to, size })
       if to != from { moved += size }
-      offset += size
+      from += size
       left -= size
     }
   }
@@ -95,18 +91,4 @@ fn Mover.move_run<T: Plain>(edit self, edit slots: [T], run: Run) {
 
 fn Mover.move_waiting_runs<T: Plain>(edit self, edit slots: [T]) {
   while @waiting.pop() is some(run) { slots.copy_items(run.from, run.to, run.size) }
-}
-
-// Merges arrivals into the one segment that they all belong to, which has room for them. `count`
-// includes them.
-pub fn merge_into_segment<T: Plain>(edit slots: [T], count: Int, arrivals: [Arrival<T>]) {
-  require count <= segment_slots
-
-  var end = count - arrivals.size
-  for index, arrival in reverse arrivals {
-    at = arrival.segment * segment_slots + arrival.offset
-    slots.copy_items(at, at + index + 1, end - arrival.offset)
-    slots[at + index] = arrival.item
-    end = arrival.offset
-  }
 }

@@ -1,18 +1,23 @@
 import random
+import ./density { segment_slots }
 
 const gap = -1
 
-// Deals the items out to segments, and fills the rest of six segments with gaps.
-fn laid_out(items: [Int], first: Int, counts: [Int]) -> List<Int> {
+// Deals the items out to spans, and fills the rest of six segments with gaps.
+fn laid_out(items: [Int], spans: [Span]) -> List<Int> {
   var slots = List.filled(6 * segment_slots, gap), next = 0
-  for index, count in counts {
-    for offset in 0..count {
-      slots[(first + index) * segment_slots + offset] = items[next]
+  for span in spans {
+    for slot in span.start..span.end {
+      slots[slot] = items[next]
       next += 1
     }
   }
 
   slots
+}
+
+fn centered(first: Int, counts: [Int]) -> List<Span> {
+  List.filled_by(counts.size, index => Span.centered(first + index, counts[index]))
 }
 
 fn random_layout(edit rng: random.Rng, total: Int, segments: Int) -> List<Int> {
@@ -36,48 +41,44 @@ test "any layout can become any other, with new items merged in" (seed: Int) {
 
   // The items are the numbers below the total, and some of them are yet to arrive.
   share = rng.float().powi(3)
-  var present = List<Int>(), counts = List<Int>(), arrivals = List<Arrival<Int>>()
+  var slots = List.filled(6 * segment_slots, gap), spans = List<Span>()
+  var arrivals = List<Arrival<Int>>(), item = 0
   for index, count in before {
-    var offset = 0
+    segment = 1 + index
+    start = segment * segment_slots + rng.between(0, segment_slots - count)
+    var slot = start
     for _ in 0..count {
-      item = present.size + arrivals.size
       if rng.chance(share) {
-        arrivals.push(Arrival { segment: 1 + index, offset, item })
+        arrivals.push(Arrival { segment, slot, item })
       } else {
-        present.push(item)
-        offset += 1
+        slots[slot] = item
+        slot += 1
       }
+
+      item += 1
     }
 
-    counts.push(offset)
+    spans.push(Span { start, end: start + count })
   }
 
-  var slots = laid_out(present, 1, counts), mover = Mover.new()
-  _ = mover.relocate(edit slots, 1, before, after, arrivals)
-  for slot, item in laid_out(List.filled_by(total, i => i), 1, after) {
+  var mover = Mover.new()
+  _ = mover.relocate(edit slots, 1, spans, after, arrivals)
+  for slot, expected in laid_out(List.filled_by(total, i => i), centered(1, after)) {
     is_outside = not (1 <= slot / segment_slots <= max(old_segments, new_segments))
-    if item != gap or is_outside { expect slots[slot] == item }
+    if expected != gap or is_outside { expect slots[slot] == expected }
   }
 }
 
 test "items that are already in place aren't moved" {
-  var slots = laid_out([1, 2, 3, 4, 5, 6], 0, [3, 3]), mover = Mover.new()
-  expect mover.relocate(edit slots, 0, [3, 3], [3, 2, 1], []) == 1
-}
-
-test "arrivals are merged at the front, the middle and the back of a segment" {
-  var slots = laid_out([2, 5, 6], 1, [3])
-  arrivals = [(0, 1), (1, 3), (1, 4), (3, 7)].map(((offset, item)) => {
-    Arrival { segment: 1, offset, item }
-  })
-
-  merge_into_segment(edit slots, 7, arrivals)
-  expect slots == laid_out([1, 2, 3, 4, 5, 6, 7], 1, [7])
+  before = centered(0, [4, 4])
+  var slots = laid_out([1, 2, 3, 4, 5, 6, 7, 8], before), mover = Mover.new()
+  expect mover.relocate(edit slots, 0, before, [4, 3, 1], []) == 1
 }
 
 test "a large job's scratch space is given back" {
   var slots = List.filled(32 * segment_slots, gap), mover = Mover.new()
-  arrivals = List.filled_by(slots.size, item => Arrival { segment: 0, offset: 0, item })
-  _ = mover.relocate(edit slots, 0, [slots.size], List.filled(32, segment_slots), arrivals)
+  arrivals = List.filled_by(slots.size, item => Arrival { segment: 0, slot: 0, item })
+  before = [Span { start: 0, end: slots.size }]
+  _ = mover.relocate(edit slots, 0, before, List.filled(32, segment_slots), arrivals)
   expect slots == List.filled_by(slots.size, i => i) and mover.landings.is_empty()
 }
