@@ -1,17 +1,18 @@
 // A sorted map that's kept in one array with gaps, which is known as a packed memory array.
 //
-// The array is cut into segments of 64 slots, and each keeps its entries side by side. Most edits
-// only shift entries within a segment (layout/segments.stet). When a segment gets too full or too
-// empty, the smallest window around it that has an acceptable density is respread
+// The array is cut into segments of 64 to 256 slots, and each keeps its entries side by side. Most
+// edits only shift entries within a segment (layout/segments.stet). When a segment gets too full or
+// too empty, the smallest window around it that has an acceptable density is respread
 // (layout/density.stet), with extra room where insertions have clustered (layout/clusters.stet and
 // layout/spread.stet).
 
 pub module
 
-part scan
+part scan, search
 
+import masks
 import ./layout/clusters { Clusters }
-import ./layout/density { Level, Window, segment_slots }
+import ./layout/density { Shape, Window, block_slots }
 import ./layout/fences { Fences }
 import ./layout/moves { Mover }
 import ./layout/segments { Arrival, Slot, Span }
@@ -23,13 +24,17 @@ const batch_lookahead = 4
 pub data Entry<K: Plain, V: Plain> { key: K, value: V }
 
 pub type GappedMap<K: Plain + Key + Ordered, V: Plain> {
-  // A gap holds a stale copy of some entry, and is never read. There are no slots until the first
-  // insertion, since there's nothing to fill them with.
+  // A gap holds a stale copy of some entry, which no answer depends on. There are no slots until
+  // the first insertion, since there's nothing to fill them with.
   slots: List<Entry<K, V>>,
+  shape: Shape,
   // Where each segment's entries are. During an insertion a span's size includes the entries that
   // are about to arrive, so for that moment it can be more than the segment holds.
   spans: List<Span>,
   fences: Fences<K>,
+  // The key in the first slot of each block, unless that's a gap. There are 16 more at the end, so
+  // that 16 can be read from any segment's first.
+  signposts: List<K> = [],
   clusters: Clusters,
   mover: Mover,
   // Scratch space for the layout that a respread is moving to.
@@ -49,15 +54,12 @@ pub type GappedMap<K: Plain + Key + Ordered, V: Plain> {
 // Beyond a minimum of 64 slots, there are at most four for each entry.
 pub spec fn GappedMap.is_compact(self) -> Bool { @capacity() <= max(64, 4 * @size) }
 
-// Where a key is, or where it would go. The slot may be just past the segment's last entry.
-data Position { segment: Size, slot: Slot }
-Position is Ordered
-
 pub fn GappedMap.new() -> GappedMap<K, V> {
   claim result.size == 0 and result.is_compact()
 
   GappedMap {
     slots: [],
+    shape: Shape.for_size(0),
     spans: [Span { start: 0, end: 0 }],
     fences: Fences.new(),
     clusters: Clusters.new(),
@@ -90,7 +92,7 @@ pub fn GappedMap.put(edit self, key: K, value: V) -> ignorable V? {
 // Stores entries that may be in any order, and returns how many of their keys were new. If a key is
 // repeated, its last value wins. New entries are merged in together, so a stretch that gets many of
 // them isn't shifted and respread again for each.
-pub fn GappedMap.put_all(edit self, take batch: List<Entry<K, V>>) -> ignorable Size {
+pub simd fn GappedMap.put_all(edit self, take batch: List<Entry<K, V>>) -> ignorable Size {
   if not batch.is_sorted_by(entry => entry.key) { batch.sort_by(entry => entry.key) }
 
   // Knowing the segments first lets each be fetched while those before it are searched.
@@ -121,19 +123,17 @@ pub fn GappedMap.remove(edit self, key: K) -> ignorable V? {
   @removal_hint = at.segment
   if not @is_at(at, key) { return none }
   value = @slots[at.slot].value
-  segments.remove(edit @slots, edit @spans[at.segment], at.slot)
+  @set_signposts(segments.remove(edit @slots, edit @spans[at.segment], at.slot))
   @size -= 1
 
-  if density.is_too_empty(@size, @capacity()) {
+  if @shape.is_too_empty(@size) {
     @shrink()
-  } else if @spans[at.segment].size() < density.fewest_in_segment and @height() > 0 {
-    @respread(density.smallest_window(@spans, @height(), at.segment, :sparse), [])
+  } else if @spans[at.segment].size() < @shape.fewest_in_segment() and @shape.height > 0 {
+    @respread(density.smallest_window(@spans, @shape, at.segment, :sparse), [])
   }
 
   value
 }
-
-fn GappedMap.height(self) -> Level { @spans.size.bit_width() - 1 }
 
 fn GappedMap.entries_in(self, segment: Size) -> [Entry<K, V>] {
   @slots[@spans[segment].start..@spans[segment].end]
@@ -145,28 +145,6 @@ fn GappedMap.prefetch(self, segment: Size) {
   for slot in @spans[segment].start..@spans[segment].end by 4 { @slots.prefetch(slot) }
 }
 
-simd fn GappedMap.locate(self, key: K) -> Position {
-  segment = @fences.segment_of(key)
-  @prefetch(segment)
-  @locate_in(segment, key)
-}
-
-// Gives the same answer as `locate` for any hint, and gives it sooner if the hint is right.
-fn GappedMap.locate_near(self, hint: Size, key: K) -> Position {
-  if not @fences.encloses(hint, key) { return @locate(key) }
-  entries = @entries_in(hint)
-  if entries.last() is some(last) and last.key < key {
-    return Position { segment: hint, slot: @spans[hint].end }
-  }
-
-  @locate_in(hint, key)
-}
-
-fn GappedMap.locate_in(self, segment: Size, key: K) -> Position {
-  below = @entries_in(segment).partition_point(entry => entry.key < key)
-  Position { segment, slot: @spans[segment].start + below }
-}
-
 simd fn GappedMap.segments_of(self, batch: [Entry<K, V>]) -> List<Size> {
   var segment: Size = 0
   batch.map(entry => {
@@ -175,15 +153,12 @@ simd fn GappedMap.segments_of(self, batch: [Entry<K, V>]) -> List<Size> {
   })
 }
 
-fn GappedMap.is_at(self, at: Position, key: K) -> Bool {
-  at.slot < @spans[at.segment].end and @slots[at.slot].key == key
-}
-
 // Adds entries whose keys are new, and in order. It's inlined so that `put` gets a copy for just
 // one.
 inline fn GappedMap.insert(edit self, arrivals: [Arrival<Entry<K, V>>]) {
+  if arrivals.is_empty() { return }
   @count_in(arrivals)
-  if density.is_too_full(@size, @capacity()) {
+  if @slots.is_empty() or @shape.is_too_full(@size) {
     @grow(arrivals)
     return
   }
@@ -191,12 +166,12 @@ inline fn GappedMap.insert(edit self, arrivals: [Arrival<Entry<K, V>>]) {
   var rest = arrivals
   while not rest.is_empty() {
     segment = rest[0].segment
-    if @spans[segment].size() <= segment_slots {
+    if @spans[segment].size() <= @shape.width {
       count = count_before(rest, segment + 1)
-      segments.merge(edit @slots, edit @spans[segment], rest[..count])
+      @set_signposts(segments.merge(edit @slots, @shape.width, edit @spans[segment], rest[..count]))
       rest = rest[count..]
     } else {
-      window = density.smallest_window(@spans, @height(), segment, :crowded)
+      window = density.smallest_window(@spans, @shape, segment, :crowded)
       count = count_before(rest, window.end())
       @respread(window, rest[..count])
       rest = rest[count..]
@@ -225,30 +200,32 @@ fn count_before<T: Plain>(arrivals: [Arrival<T>], segment: Int) -> Size {
 }
 
 fn GappedMap.respread(edit self, window: Window, arrivals: [Arrival<Entry<K, V>>]) {
-  @move_entries(window, window, @height(), arrivals)
+  @move_entries(window, window, arrivals)
   @adopt_plan(window)
 }
 
 fn GappedMap.grow(edit self, arrivals: [Arrival<Entry<K, V>>]) {
-  height = density.height_for(@size)
-  capacity = density.slots_at(height)
-  @slots.reserve_exact(capacity - @capacity())
-  @slots.grow_to(capacity, arrivals[0].item)
-  @respread_all(height, arrivals)
+  shape = Shape.for_size(@size)
+  @slots.reserve_exact(shape.capacity() - @capacity())
+  @slots.grow_to(shape.capacity(), arrivals[0].item)
+  @reshape(shape, arrivals)
 }
 
-// Halving leaves the array half full, which is far from both of its limits.
 fn GappedMap.shrink(edit self) {
-  @respread_all(@height() - 1, [])
-  @slots.truncate(@capacity() / 2)
+  shape = Shape.for_size(@size)
+  @reshape(shape, [])
+  @slots.truncate(shape.capacity())
   @slots.shrink_to_fit()
 }
 
-// Spreads all the entries over the slots that an array of this height has.
-fn GappedMap.respread_all(edit self, height: Level, arrivals: [Arrival<Entry<K, V>>]) {
-  whole = Window { first: 0, level: height }
-  @move_entries(Window { first: 0, level: @height() }, whole, height, arrivals)
+// Spreads all the entries over the slots that an array of this shape has.
+fn GappedMap.reshape(edit self, shape: Shape, arrivals: [Arrival<Entry<K, V>>]) {
+  old_whole = Window { first: 0, level: @shape.height }
+  whole = Window { first: 0, level: shape.height }
+  @shape = shape
+  @move_entries(old_whole, whole, arrivals)
   @spans = List.filled(whole.segments(), Span { start: 0, end: 0 })
+  @signposts = List.filled(shape.capacity() / block_slots + 16, @slots[0].key)
   @fences = Fences.for_segments(whole.segments(), @slots[0].key)
   @clusters.resize(whole.segments())
   @adopt_plan(whole)
@@ -256,27 +233,22 @@ fn GappedMap.respread_all(edit self, height: Level, arrivals: [Arrival<Entry<K, 
 }
 
 // Moves a window's entries and its arrivals to a new layout, which it leaves in @plan. The two
-// windows differ only when the array is resized, and then `height` is its new height.
-fn GappedMap.move_entries(
-  edit self,
-  from: Window,
-  to: Window,
-  height: Level,
-  arrivals: [Arrival<Entry<K, V>>],
-) {
+// windows differ only when the array is resized, and then @shape is its new shape.
+fn GappedMap.move_entries(edit self, from: Window, to: Window, arrivals: [Arrival<Entry<K, V>>]) {
   before = @spans[from.first..from.end()]
   @plan.clear()
   @plan.grow_to(to.segments(), 0)
   @clusters.find_spots(from, before)
-  spread.around_spots(edit @plan, to.level, height, 0, density.entries_in(before), @clusters.spots)
-  @moves += @mover.relocate(edit @slots, from.first, before, @plan, arrivals)
+  spread.around_spots(edit @plan, to.level, @shape, 0, density.entries_in(before), @clusters.spots)
+  @moves += @mover.relocate(edit @slots, from.first, before, @plan, @shape.width, arrivals)
 }
 
 // Records the layout that a window's entries have been moved to.
 fn GappedMap.adopt_plan(edit self, window: Window) {
-  for index, size in @plan {
+  for index in 0..@plan.size {
     segment = window.first + index
-    @spans[segment] = Span.centered(segment, size)
+    @spans[segment] = Span.centered(@shape.width, segment, @plan[index])
+    @set_signposts(@spans[segment])
 
     // The window's own fence stays where it is, as no key has crossed it.
     if index > 0 { @fences.set(segment, @slots[@spans[segment].start].key) }

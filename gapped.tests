@@ -78,8 +78,26 @@ fn expect_same_entries(map: IntMap, model: Model) {
   }
 }
 
-test "it behaves like a sorted list" (steps: Steps) {
-  var map = IntMap.new(), model = Model {}, value = 0
+test "it behaves like a sorted list" (steps: Steps) { expect_steps_agree(IntMap.new(), steps) }
+
+// Only a large array has wide segments, so this gives a small one the same until it's resized.
+fn widened(blocks: Int, height: Int) -> IntMap {
+  shape = Shape { height, width: 16 * blocks }
+  var map = IntMap.new()
+  size = shape.capacity() * 2 / 5
+  map.put_all(numbered(List.filled_by(size, i => i * 4096 / size)))
+  map.slots.grow_to(shape.capacity(), Entry { key: 0, value: 0 })
+  map.reshape(shape, [])
+  map.slots.truncate(shape.capacity())
+  map
+}
+
+test "so it does with wide segments" (blocks: u8, steps: FewSteps) {
+  expect_steps_agree(widened(5 + blocks % 12, 4), steps)
+}
+
+fn expect_steps_agree(take map: IntMap, steps: [Step]) {
+  var model = Model { entries: map.scan().list() }, value = 0
   for step in steps {
     match step {
       :put(keys) => for key in keys.list() {
@@ -262,23 +280,28 @@ test "a scan can be narrowed and advanced in any order" (steps: List<ScanStep>) 
 // What follows checks where entries move. It has its own copy of the density limits, as fractions,
 // and its own search, so that it shares no mistake with layout/density.stet.
 
-fn meets_limit(total: Int, level: Int, height: Int, is_insertion: Bool) -> Bool {
-  slots = 64 << level
+// The whole array keeps one slot in this many free.
+fn one_free_in(shape: Shape) -> Int {
+  if shape.height >= 10 { 8 } else { 4 }
+}
+
+fn meets_limit(total: Int, level: Int, shape: Shape, is_insertion: Bool) -> Bool {
+  slots = shape.width << level
+  height = shape.height
   if is_insertion {
-    (slots - total) * 4 * height >= slots * level  // At least level / height / 4 is free.
+    (slots - total) * one_free_in(shape) * height >= slots * level  // And level / height of that.
   } else {
     (8 * total - slots) * height >= slots * level  // At least (1 + level / height) / 8 is in use.
   }
 }
 
 // The smallest window around a segment that meets its limit, which may be the segment itself.
-fn smallest_fit(counts: [Int], segment: Int, is_insertion: Bool) -> (Int, Int) {
-  height = counts.size.bit_width() - 1
-  if height == 0 { return (0, 1) }
-  for level in 0..=height {
+fn smallest_fit(counts: [Int], shape: Shape, segment: Int, is_insertion: Bool) -> (Int, Int) {
+  if shape.height == 0 { return (0, 1) }
+  for level in 0..=shape.height {
     width = 1 << level
     first = segment - segment % width
-    if meets_limit(counts[first..first + width].sum(), level, height, is_insertion) {
+    if meets_limit(counts[first..first + width].sum(), level, shape, is_insertion) {
       return (first, first + width)
     }
   }
@@ -289,7 +312,7 @@ fn smallest_fit(counts: [Int], segment: Int, is_insertion: Bool) -> (Int, Int) {
 // Compares the map before and after one call that added or removed these keys.
 fn expect_local_change(before: IntMap, after: IntMap, keys: [Int], is_insertion: Bool) {
   needs_resize = if is_insertion {
-    after.size > before.capacity() * 3 / 4
+    before.capacity() - after.size < before.capacity() / one_free_in(before.shape)
   } else {
     before.capacity() > 64 and after.size < before.capacity() / 4
   }
@@ -306,17 +329,18 @@ fn expect_local_change(before: IntMap, after: IntMap, keys: [Int], is_insertion:
 
   var respread_size = 0
   for segment in Set.of(homes) {
-    (first, end) = smallest_fit(counts, segment, is_insertion)
+    (first, end) = smallest_fit(counts, before.shape, segment, is_insertion)
     may_change[first..end].fill(true)
     if end - first > 1 { respread_size += counts[first..end].sum() }
   }
 
   expect after.moves - before.moves <= respread_size
+  width = after.shape.width
   for segment, count in after.counts() {
-    expect count <= 64 and (count >= 8 or counts.size == 1)
+    expect count <= width and (count >= width / 8 or counts.size == 1)
     if not may_change[segment] {
       expect after.spans[segment] == before.spans[segment]
-      expect after.slots.chunk(segment, 64) == before.slots.chunk(segment, 64)
+      expect after.slots.chunk(segment, width) == before.slots.chunk(segment, width)
     }
   }
 }
@@ -335,12 +359,16 @@ fn remove_locally(edit map: IntMap, key: Int) {
 
 type FewSteps = List<Step> where it.size <= 8
 
-test "an edit changes nothing outside the smallest window that fits" (steps: FewSteps) {
+test "an edit changes nothing outside the smallest window that fits" (
+  is_wide: Bool,
+  steps: FewSteps,
+) {
   set_time_limit(120s)
 
   // It starts well inside its limits, so that most strain is relieved without a resize.
   var map = IntMap.new()
   map.put_all(numbered(List.filled_by(820, i => 5 * i)))
+  if is_wide { map = widened(9, 4) }
   for step in steps {
     match step {
       :put(keys) => for key in keys.list() { put_locally(edit map, key) }
@@ -375,14 +403,15 @@ test "scattered insertions leave each respread window even" {
     var counts = map.counts()
     segment = map.locate(key).segment
     counts[segment] += 1
+    capacity = map.capacity()
     map.put(key, 0)
 
     // In a small array, a few keys can land together by chance.
     if counts.size < 16 { continue }
-    (first, end) = if map.counts().size > counts.size {
+    (first, end) = if map.capacity() > capacity {
       (0, map.counts().size)
     } else {
-      smallest_fit(counts, segment, true)
+      smallest_fit(counts, map.shape, segment, true)
     }
 
     window = map.counts()[first..end].list()

@@ -1,35 +1,58 @@
+fn limits(level: Level, height: Level, width: Width) -> Limits {
+  Shape { height, width }.limits(level)
+}
+
 test limits {
-  0, 4 => Limits { fewest: 8, most: 64 }
-  1, 4 => Limits { fewest: 20, most: 120 }
-  2, 4 => Limits { fewest: 48, most: 224 }
-  4, 4 => Limits { fewest: 256, most: 768 }
-  1, 3 => Limits { fewest: 22, most: 117 }
+  0, 4, 64    => Limits { fewest: 8, most: 64 }
+  1, 4, 64    => Limits { fewest: 20, most: 120 }
+  2, 4, 64    => Limits { fewest: 48, most: 224 }
+  4, 4, 64    => Limits { fewest: 256, most: 768 }
+  1, 3, 64    => Limits { fewest: 22, most: 117 }
+  1, 10, 160  => Limits { fewest: 44, most: 316 }
+  10, 10, 160 => Limits { fewest: 40 * 1024, most: 140 * 1024 }
 }
 
 test "a window's limits are no looser than its halves' are together" {
-  for height in 1..=42 {
+  width = each(64, 144, 256)
+  for height in 1..=max_height {
     for level in 1..=height {
-      whole = limits(level, height)
-      half = limits(level - 1, height)
+      whole = limits(level, height, width)
+      half = limits(level - 1, height, width)
       expect 2 * half.fewest <= whole.fewest < whole.most <= 2 * half.most
     }
   }
 }
 
-test height_for {
-  0  => 0
-  48 => 0
-  49 => 1
-  96 => 1
-  97 => 2
+test Shape.for_size {
+  0       => Shape { height: 0, width: 64 }
+  48      => Shape { height: 0, width: 64 }
+  49      => Shape { height: 1, width: 64 }
+  96      => Shape { height: 1, width: 64 }
+  97      => Shape { height: 2, width: 64 }
+  49_152  => Shape { height: 10, width: 64 }
+  49_153  => Shape { height: 10, width: 80 }
+  196_608 => Shape { height: 10, width: 256 }
+  196_609 => Shape { height: 11, width: 144 }
+}
+
+test "a resized array is whole blocks, and within its limits" (number: u32, shift: u8) {
+  size = Int(number) >> (shift % 32)
+  shape = Shape.for_size(size)
+  expect shape.width % block_slots == 0
+  expect not shape.is_too_full(size) and not shape.is_too_empty(size - size / 4)
 }
 
 fn of_sizes(sizes: [Int]) -> List<Span> { sizes.map(size => Span { start: 0, end: size }) }
 
 test "the search stops at the first window that meets its limit" {
   // With four segments, a pair may hold from 24 to 112 entries.
-  expect smallest_window(of_sizes([8, 8, 47, 65]), 2, 3, :crowded) == Window { first: 2, level: 1 }
-  expect smallest_window(of_sizes([8, 8, 48, 65]), 2, 3, :crowded) == Window { first: 0, level: 2 }
-  expect smallest_window(of_sizes([7, 17, 40, 40]), 2, 0, :sparse) == Window { first: 0, level: 1 }
-  expect smallest_window(of_sizes([7, 16, 40, 40]), 2, 0, :sparse) == Window { first: 0, level: 2 }
+  shape = Shape { height: 2, width: 64 }
+  expect smallest_window(of_sizes([8, 8, 47, 65]), shape, 3, :crowded)
+    == Window { first: 2, level: 1 }
+  expect smallest_window(of_sizes([8, 8, 48, 65]), shape, 3, :crowded)
+    == Window { first: 0, level: 2 }
+  expect smallest_window(of_sizes([7, 17, 40, 40]), shape, 0, :sparse)
+    == Window { first: 0, level: 1 }
+  expect smallest_window(of_sizes([7, 16, 40, 40]), shape, 0, :sparse)
+    == Window { first: 0, level: 2 }
 }

@@ -2,6 +2,7 @@
 //
 // A segment's items are side by side, so they move in runs, and each run is one block copy.
 
+import ./density { Width }
 import ./segments { Arrival, Span }
 
 type Run { from: Int, to: Int, size: Int }
@@ -15,14 +16,21 @@ const largest_kept_scratch = 1024
 pub fn Mover.new() -> Mover { Mover {} }
 
 // Hands out the slots of the new layout in order.
-type Destination { counts: [Int], first: Int, segment: Int = -1, slot: Int = 0, room: Int = 0 }
+type Destination {
+  counts: [Int],
+  width: Width,
+  first: Int,
+  segment: Int = -1,
+  slot: Int = 0,
+  room: Int = 0,
+}
 
 // Takes up to `wanted` slots that are next to each other. Returns the first, and how many it took.
 fn Destination.take_slots(edit self, wanted: Int) -> (Int, Int) {
   while @room == 0 {
     @segment += 1
     @room = @counts[@segment]
-    @slot = Span.centered(@first + @segment, @room).start
+    @slot = Span.centered(@width, @first + @segment, @room).start
   }
 
   size = min(wanted, @room)
@@ -41,9 +49,10 @@ pub fn Mover.relocate<T: Plain>(
   first: Size,
   before: [Span],
   after: [Int],
+  width: Width,
   arrivals: [Arrival<T>],
 ) -> Int {
-  var destination = Destination { counts: after, first }, next = 0, moved = 0
+  var destination = Destination { counts: after, width, first }, next = 0, moved = 0
   @landings.clear()
   for index, span in before {
     segment = first + index

@@ -3,7 +3,7 @@
 // A segment's entries are side by side, with a gap at each end. So an edit shifts only the entries
 // on its shorter side, which is a quarter of them on average, and none at either end.
 
-import ./density { segment_slots }
+import ./density { Width }
 
 // A List holds at most 2^48 items.
 pub type Slot = Int where 0 <= it <= 1 << 48
@@ -14,10 +14,10 @@ pub data Span { start: Slot, end: Slot }
 pub fn Span.size(self) -> Int { @end - @start }
 
 // Where this many entries go if their segment's two gaps are to be equal.
-pub fn Span.centered(segment: Size, size: Size) -> Span {
-  require size <= segment_slots
+pub fn Span.centered(width: Width, segment: Size, size: Size) -> Span {
+  require size <= width
 
-  start = segment * segment_slots + (segment_slots - size) / 2
+  start = segment * width + (width - size) / 2
   Span { start, end: start + size }
 }
 
@@ -26,14 +26,19 @@ pub fn Span.centered(segment: Size, size: Size) -> Span {
 pub data Arrival<T: Plain> { segment: Size, slot: Slot, item: T }
 
 // Merges arrivals into the one segment that they all belong to, which has room for them. The span's
-// size already counts them.
-pub inline fn merge<T: Plain>(edit slots: [T], edit span: Span, arrivals: [Arrival<T>]) {
+// size already counts them. Returns the stretch of slots that it wrote.
+pub inline fn merge<T: Plain>(
+  edit slots: [T],
+  width: Width,
+  edit span: Span,
+  arrivals: [Arrival<T>],
+) -> Span {
   segment = arrivals[0].segment
   old_end = span.end - arrivals.size
   in_first_half = arrivals.count(arrival => arrival.slot - span.start < old_end - arrival.slot)
   var start = span.start - in_first_half
-  if (start < segment * segment_slots) | (start + span.size() > (segment + 1) * segment_slots) {
-    start = Span.centered(segment, span.size()).start
+  if (start < segment * width) | (start + span.size() > (segment + 1) * width) {
+    start = Span.centered(width, segment, span.size()).start
   }
 
   // The old items lie in pieces between the arrivals, and each piece goes one slot further right
@@ -54,17 +59,25 @@ pub inline fn merge<T: Plain>(edit slots: [T], edit span: Span, arrivals: [Arriv
   }
 
   if shift != 0 { slots.copy_items(from, from + shift, end - from) }
+  before = span
   span = Span { start, end: start + span.size() }
+  Span {
+    start: if start == before.start { arrivals[0].slot } else { start },
+    end: if span.end == old_end { arrivals[arrivals.size - 1].slot } else { span.end },
+  }
 }
 
-pub inline fn remove<T: Plain>(edit slots: [T], edit span: Span, slot: Slot) {
+// Returns the stretch of slots that it wrote.
+pub inline fn remove<T: Plain>(edit slots: [T], edit span: Span, slot: Slot) -> Span {
   require span.start <= slot < span.end
 
   if slot - span.start < span.end - slot {
     slots.copy_items(span.start, span.start + 1, slot - span.start)
     span.start += 1
+    Span { start: span.start, end: slot + 1 }
   } else {
     span.end -= 1
     slots.copy_items(slot + 1, slot, span.end - slot)
+    Span { start: slot, end: span.end }
   }
 }

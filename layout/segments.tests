@@ -1,16 +1,17 @@
 import random
 
+const width = 80
 const outside = -1
 
 test "arrivals are merged into a span wherever it lies, and stay in its segment" (seed: Int) {
   var rng = random.new(seed)
-  total = rng.between(1, segment_slots)
+  total = rng.between(1, width)
   share = rng.float().powi(3)
   first_new = rng.below(total)
   is_new = List.filled_by(total, item => item == first_new or rng.chance(share))
-  start = segment_slots + rng.between(0, segment_slots - is_new.count(it => not it))
+  start = width + rng.between(0, width - is_new.count(it => not it))
 
-  var slots = List.filled(3 * segment_slots, outside), arrivals = List<Arrival<Int>>()
+  var slots = List.filled(3 * width, outside), arrivals = List<Arrival<Int>>()
   for item in 0..total {
     slot = start + item - arrivals.size
     if is_new[item] {
@@ -21,32 +22,36 @@ test "arrivals are merged into a span wherever it lies, and stay in its segment"
   }
 
   var span = Span { start, end: start + total }
-  merge(edit slots, edit span, arrivals)
-  expect segment_slots <= span.start and span.end <= 2 * segment_slots
-  expect slots[span.start..span.end].list() == List.filled_by(total, item => item)
-  for neighbor in [0, 2] {
-    expect slots.chunk(neighbor, segment_slots).all(it => it == outside)
+  before = copy slots
+  written = merge(edit slots, width, edit span, arrivals)
+  for slot, item in slots {
+    expect item == before[slot] or written.start <= slot < written.end
   }
+
+  expect width <= span.start and span.end <= 2 * width
+  expect slots[span.start..span.end].list() == List.filled_by(total, item => item)
+  for neighbor in [0, 2] { expect slots.chunk(neighbor, width).all(it => it == outside) }
 }
 
 test "an edit shifts only its shorter side" {
-  var slots = List.filled_by(segment_slots, slot => 10 * slot), span = Span { start: 10, end: 17 }
-  merge(edit slots, edit span, [Arrival { segment: 0, slot: 11, item: 105 }])
+  var slots = List.filled_by(width, slot => 10 * slot), span = Span { start: 10, end: 17 }
+  arrival = Arrival { segment: 0, slot: 11, item: 105 }
+  expect merge(edit slots, width, edit span, [arrival]) == Span { start: 9, end: 11 }
   expect span == Span { start: 9, end: 16 }
-  remove(edit slots, edit span, 14)
+  expect remove(edit slots, edit span, 14) == Span { start: 14, end: 15 }
   expect span == Span { start: 9, end: 15 }
-  remove(edit slots, edit span, 9)
+  expect remove(edit slots, edit span, 9).size() == 0
   expect slots[span.start..span.end].list() == [105, 110, 120, 130, 150] and span.start == 10
 }
 
 test "arrivals are merged at the front, the middle and the back of a segment" {
-  var slots = List.filled(2 * segment_slots, outside)
-  slots[segment_slots..segment_slots + 3].copy_from([2, 5, 6])
+  var slots = List.filled(2 * width, outside)
+  slots[width..width + 3].copy_from([2, 5, 6])
   arrivals = [(0, 1), (1, 3), (1, 4), (3, 7)].map(((offset, item)) => {
-    Arrival { segment: 1, slot: segment_slots + offset, item }
+    Arrival { segment: 1, slot: width + offset, item }
   })
 
-  var span = Span { start: segment_slots, end: segment_slots + 7 }
-  merge(edit slots, edit span, arrivals)
+  var span = Span { start: width, end: width + 7 }
+  _ = merge(edit slots, width, edit span, arrivals)
   expect slots[span.start..span.end].list() == [1, 2, 3, 4, 5, 6, 7]
 }

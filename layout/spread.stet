@@ -1,6 +1,6 @@
 // Decides how many entries each segment of a window gets when the window is respread.
 
-import ./density { Level }
+import ./density { Level, Shape }
 
 // Shares `total` among the segments so that any two stretches of the same length differ by at most
 // one entry.
@@ -29,12 +29,12 @@ pub fn evenly(edit counts: [Int], total: Size) {
 pub fn around_spots(
   edit counts: [Int],
   level: Level,
-  height: Level,
+  shape: Shape,
   start: Size,
   end: Size,
   spots: [Int],
 ) {
-  require counts.size == 1 << level, level <= height, start <= end
+  require counts.size == 1 << level, level <= shape.height, start <= end
   decreases level
   claim counts.sum() == end - start
 
@@ -43,18 +43,18 @@ pub fn around_spots(
     return
   }
 
-  middle = split(level, height, start, end, spots)
+  middle = split(level, shape, start, end, spots)
   on_left = spots.partition_point(spot => spot < middle)
   half = counts.size / 2
-  around_spots(edit counts[..half], level - 1, height, start, middle, spots[..on_left])
-  around_spots(edit counts[half..], level - 1, height, middle, end, spots[on_left..])
+  around_spots(edit counts[..half], level - 1, shape, start, middle, spots[..on_left])
+  around_spots(edit counts[half..], level - 1, shape, middle, end, spots[on_left..])
 }
 
 // Returns the rank at which the right half of a window starts. It gives the halves about the same
 // number of gaps for each of their spots.
-fn split(level: Level, height: Level, start: Size, end: Size, spots: [Int]) -> Int {
-  margin = fewest_in_half(level, height, end - start)
-  half_slots = density.slots_at(level) / 2
+fn split(level: Level, shape: Shape, start: Size, end: Size, spots: [Int]) -> Int {
+  margin = fewest_in_half(level, shape, end - start)
+  half_slots = shape.slots_at(level) / 2
   var low = start + margin, high = end - margin
   while low < high {
     middle = low + (high - low) / 2
@@ -70,7 +70,7 @@ fn split(level: Level, height: Level, start: Size, end: Size, spots: [Int]) -> I
 // How uneven a split may be. Both halves keep to the density limits of the window itself, and not
 // to their own looser ones, so each can take many edits before it needs the window again. If the
 // window is outside those limits, the split is even.
-fn fewest_in_half(level: Level, height: Level, total: Size) -> Int {
-  allowed = density.limits(level, height)
+fn fewest_in_half(level: Level, shape: Shape, total: Size) -> Int {
+  allowed = shape.limits(level)
   min(max(allowed.fewest.ceil_div(2), total - allowed.most / 2), total / 2)
 }

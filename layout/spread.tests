@@ -8,7 +8,7 @@ test "the odd entries are scattered, and not heaped at one end" {
 
 fn spread_over_eight(total: Size, spots: List<Int>) -> List<Int> {
   var counts = List.filled(8, 0)
-  around_spots(edit counts, 3, 5, 0, total, spots)
+  around_spots(edit counts, 3, Shape { height: 5, width: 64 }, 0, total, spots)
   counts
 }
 
@@ -21,16 +21,17 @@ test spread_over_eight {
 
 test "wherever the spots are, no entry is lost and every segment is within its limits" (seed: Int) {
   var rng = random.new(seed)
-  height = rng.between(1, 42)
+  height = rng.between(1, 40)
+  width = 16 * rng.between(4, 16)
   level = rng.between(1, min(height, 6))
   var counts = List.filled(1 << level, 0)
   total = match rng.below(4) {
-    0 => 8 * counts.size
-    1 => 64 * counts.size
-    else => rng.between(8 * counts.size, 64 * counts.size)
+    0 => width / 8 * counts.size
+    1 => width * counts.size
+    else => rng.between(width / 8 * counts.size, width * counts.size)
   }
 
   spots = List.filled_by(rng.below(6), _ => rng.below(total)).sorted()
-  around_spots(edit counts, level, height, 0, total, spots)
-  expect counts.sum() == total and counts.all(count => 8 <= count <= 64)
+  around_spots(edit counts, level, Shape { height, width }, 0, total, spots)
+  expect counts.sum() == total and counts.all(count => width / 8 <= count <= width)
 }

@@ -1,0 +1,67 @@
+// Finding where a key is.
+//
+// The fences give its segment, the segment's signposts give a block of 16 slots, and the block
+// gives the slot. Each step compares 16 keys at once and has no branch that depends on them, so the
+// processor can start on the next call while this one waits for memory.
+
+part of gapped
+
+// Where a key is, or where it would go. The slot may be just past the segment's last entry.
+data Position { segment: Size, slot: Slot }
+Position is Ordered
+
+simd fn GappedMap.locate(self, key: K) -> Position { @locate_in(@fences.segment_of(key), key) }
+
+// Gives the same answer as `locate` for any hint, and gives it sooner if the hint is right.
+simd fn GappedMap.locate_near(self, hint: Size, key: K) -> Position {
+  if not @fences.encloses(hint, key) { return @locate_in(@fences.segment_of(key), key) }
+  span = @spans[hint]
+  if span.size() > 0 {
+    if @slots[span.end - 1].key < key { return Position { segment: hint, slot: span.end } }
+    if key <= @slots[span.start].key { return Position { segment: hint, slot: span.start } }
+  }
+
+  @locate_in(hint, key)
+}
+
+inline fn GappedMap.locate_in(self, segment: Size, key: K) -> Position {
+  span = @spans[segment]
+  if span.size() == 0 { return Position { segment, slot: span.start } }
+  Position { segment, slot: @slot_in(span, @block_in(segment, key), key) }
+}
+
+// The first slot of the block that a key belongs in. The segment mustn't be empty.
+inline fn GappedMap.block_in(self, segment: Size, key: K) -> Slot {
+  span = @spans[segment]
+  base = segment * @shape.width / block_slots
+  signposts = @signposts[base..base + 16]
+  passed = masks.bitmask_x16(block => signposts[block] <= key)
+  first = span.start / block_slots
+  last = (span.end - 1) / block_slots
+  (first + count_between(passed, first + 1 - base, last + 1 - base)) * block_slots
+}
+
+inline fn GappedMap.slot_in(self, span: Span, block: Slot, key: K) -> Slot {
+  entries = @slots[block..block + block_slots]
+  passed = masks.bitmask_x16(index => entries[index].key < key)
+  first = max(span.start, block)
+  first + count_between(passed, first - block, min(span.end - block, block_slots))
+}
+
+// The number of set bits from `start` up to `end`. The others are of gaps, and mean nothing.
+inline fn count_between(bits: u16, start: Int, end: Int) -> Int {
+  require 0 <= start <= end <= 16
+
+  ((u64(bits) & ((u64(1) << end) - 1)) >> start).count_ones()
+}
+
+inline fn GappedMap.is_at(self, at: Position, key: K) -> Bool {
+  at.slot < @spans[at.segment].end and @slots[at.slot].key == key
+}
+
+// Call this for any slots that have been written.
+inline fn GappedMap.set_signposts(edit self, written: Span) {
+  for block in written.start.ceil_div(block_slots)..written.end.ceil_div(block_slots) {
+    @signposts[block] = @slots[block * block_slots].key
+  }
+}
