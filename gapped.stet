@@ -10,6 +10,7 @@ pub module
 
 part scan, search
 
+import hint
 import masks
 import ./layout/clusters { Clusters }
 import ./layout/density { Shape, Window, block_slots }

@@ -211,7 +211,7 @@ fn expect_scan(scan: Scan<Int, Int>, expected: List<Entry<Int, Int>>) {
 
   var joined = List<Entry<Int, Int>>()
   for run in scan.runs() {
-    expect not run.is_empty()
+    expect 1 <= run.size <= 64
     joined.extend(run)
   }
 
@@ -243,6 +243,18 @@ test "every bound gives just the entries that it admits" {
         model.entries.filter(entry => { bound.admits(limit, entry.key) }),
       )
     }
+  }
+}
+
+test "a wide segment is read in several runs, from wherever its scan has got to" {
+  map = widened(16, 1)
+  entries = map.scan().list()
+  expect map.counts() == [102, 102]
+  for skipped in 0..entries.size {
+    var scan = map.scan()
+    for _ in 0..skipped { _ = scan.next() }
+    expect_scan(scan, entries[skipped..].list())
+    expect_scan(map.scan().less_than(entries[skipped].key), entries[..skipped].list())
   }
 }
 

@@ -2,17 +2,19 @@
 
 part of gapped
 
-// How many segments ahead a scan fetches. The gaps defeat the processor's own guesses.
-const scan_lookahead = 3
+const longest_run = 64
+
+// How many slots ahead a scan fetches. The gaps defeat the processor's own guesses.
+const scan_lookahead = 128
 
 // The entries in a range of keys, in ascending order. It borrows the map.
 pub type Scan<K: Plain + Key + Ordered, V: Plain> {
   map: read GappedMap<K, V>,
-  // The next entry, and the place where the scan stops. It's empty unless start is before end.
-  start: Position,
+  // The next entries, which are the ones just before `rest`.
+  ready: [Entry<K, V>] = [],
+  // The other entries are from `rest` up to `end`. There are none unless `rest` is the earlier.
+  rest: Position,
   end: Position,
-  // While the start's slot is below this, it's known to be at an entry that's in the range.
-  run_end: Int = 0,
 }
 
 // Returns a scan of all the entries, which can then be narrowed, as in
@@ -21,33 +23,35 @@ pub fn GappedMap.scan(self) -> Scan<K, V> {
   last = @spans.size - 1
   Scan {
     map: self,
-    start: Position { segment: 0, slot: @spans[0].start },
+    rest: Position { segment: 0, slot: @spans[0].start },
     end: Position { segment: last, slot: @spans[last].end },
   }
 }
 
+fn Scan.start(self) -> Position { Position { ..@rest, slot: @rest.slot - @ready.size } }
+
 pub fn Scan.at_least(self, key: K) -> Scan<K, V> {
   from self
 
-  Scan { map: @map, start: max(@start, @map.locate(key)), end: @end }
+  Scan { map: @map, rest: max(@start(), @map.locate(key)), end: @end }
 }
 
 pub fn Scan.greater_than(self, key: K) -> Scan<K, V> {
   from self
 
-  Scan { map: @map, start: max(@start, @map.locate_after(key)), end: @end }
+  Scan { map: @map, rest: max(@start(), @map.locate_after(key)), end: @end }
 }
 
 pub fn Scan.less_than(self, key: K) -> Scan<K, V> {
   from self
 
-  Scan { map: @map, start: @start, end: min(@end, @map.locate(key)) }
+  Scan { map: @map, rest: @start(), end: min(@end, @map.locate(key)) }
 }
 
 pub fn Scan.at_most(self, key: K) -> Scan<K, V> {
   from self
 
-  Scan { map: @map, start: @start, end: min(@end, @map.locate_after(key)) }
+  Scan { map: @map, rest: @start(), end: min(@end, @map.locate_after(key)) }
 }
 
 fn GappedMap.locate_after(self, key: K) -> Position {
@@ -55,30 +59,29 @@ fn GappedMap.locate_after(self, key: K) -> Position {
   Position { ..at, slot: at.slot + Int(@is_at(at, key)) }
 }
 
-// Moves the start on to the next entry if it's in a gap, and finds where that entry's run ends.
-// Returns false if no entry is left.
-inline fn Scan.begin_run(edit self) -> Bool {
-  if @start.segment < @end.segment and @start.slot == @map.spans[@start.segment].end {
+// Makes the entries up to the next gap ready. Returns false if no entry is left.
+inline fn Scan.refill(edit self) -> Bool {
+  if @rest.segment < @end.segment and @rest.slot == @map.spans[@rest.segment].end {
     // One step is enough, since only a map's sole segment can be empty.
-    @start = Position { segment: @start.segment + 1, slot: @map.spans[@start.segment + 1].start }
+    @rest = Position { segment: @rest.segment + 1, slot: @map.spans[@rest.segment + 1].start }
   }
 
-  if @start >= @end {
-    @run_end = 0  // The start may have just left the run that this was the end of.
-    return false
-  }
-
-  @run_end = min(@end.slot, @map.spans[@start.segment].end)
-  later = @start.segment + scan_lookahead
-  if later <= @end.segment { @map.prefetch(later) }
+  if @rest.slot >= @end.slot { return false }
+  @ready = @map.slots[@rest.slot..min(@map.spans[@rest.segment].end, @end.slot)]
+  @rest.slot += @ready.size
   true
 }
 
 pub Scan<K, V> is Iterator {
-  fn next(edit self) -> Entry<K, V>? {
-    if @start.slot >= @run_end and not @begin_run() { return none }
-    entry = @map.slots[@start.slot]
-    @start.slot += 1
+  inline fn next(edit self) -> Entry<K, V>? {
+    while @ready.is_empty() {
+      hint.cold_path()
+      if not @refill() { return none }
+    }
+
+    @ready.prefetch(scan_lookahead)
+    entry = @ready[0]
+    @ready = @ready[1..]
     entry
   }
 }
@@ -92,24 +95,26 @@ pub fn Scan.last(self) -> Entry<K, V>? {
 
 // Counts the entries a segment at a time, without reading them.
 pub fn Scan.count(self) -> Size {
-  if @start >= @end { return 0 }
-  spans = @map.spans[@start.segment..=@end.segment]
+  start = @start()
+  if start >= @end { return 0 }
+  spans = @map.spans[start.segment..=@end.segment]
   density.entries_in(spans)
-    - (@start.slot - spans[0].start)
+    - (start.slot - spans[0].start)
     - (spans[spans.size - 1].end - @end.slot)
 }
 
-// A scan's entries as the stretches of the array that lie between its gaps. None is empty.
-pub type Runs<K: Plain + Key + Ordered, V: Plain> { rest: Scan<K, V> }
+// A scan's entries as slices of the array, each with from 1 to 64 of them.
+pub type Runs<K: Plain + Key + Ordered, V: Plain> { scan: Scan<K, V> }
 
 // This is the fastest way to read many entries, since a loop over a slice can be vectorized.
-pub fn Scan.runs(self) -> Runs<K, V> { Runs { rest: self } }
+pub fn Scan.runs(self) -> Runs<K, V> { Runs { scan: self } }
 
 pub Runs<K, V> is Iterator {
-  fn next(edit self) -> [Entry<K, V>]? {
-    if not @rest.begin_run() { return none }
-    from = @rest.start.slot
-    @rest.start.slot = @rest.run_end
-    @rest.map.slots[from..@rest.start.slot]
+  inline fn next(edit self) -> [Entry<K, V>]? {
+    if @scan.ready.is_empty() and not @scan.refill() { return none }
+    fetch(@scan.ready, scan_lookahead, longest_run)
+    run = @scan.ready.first_items(longest_run)
+    @scan.ready = @scan.ready[run.size..]
+    run
   }
 }

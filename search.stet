@@ -12,16 +12,16 @@ Position is Ordered
 
 simd fn GappedMap.locate(self, key: K) -> Position { @locate_in(@fences.segment_of(key), key) }
 
-// Gives the same answer as `locate` for any hint, and gives it sooner if the hint is right.
-simd fn GappedMap.locate_near(self, hint: Size, key: K) -> Position {
-  if not @fences.encloses(hint, key) { return @locate_in(@fences.segment_of(key), key) }
-  span = @spans[hint]
+// Gives the same answer as `locate` for any guess, and gives it sooner if the guess is right.
+simd fn GappedMap.locate_near(self, guess: Size, key: K) -> Position {
+  if not @fences.encloses(guess, key) { return @locate_in(@fences.segment_of(key), key) }
+  span = @spans[guess]
   if span.size() > 0 {
-    if @slots[span.end - 1].key < key { return Position { segment: hint, slot: span.end } }
-    if key <= @slots[span.start].key { return Position { segment: hint, slot: span.start } }
+    if @slots[span.end - 1].key < key { return Position { segment: guess, slot: span.end } }
+    if key <= @slots[span.start].key { return Position { segment: guess, slot: span.start } }
   }
 
-  @locate_in(hint, key)
+  @locate_in(guess, key)
 }
 
 inline fn GappedMap.locate_in(self, segment: Size, key: K) -> Position {
@@ -64,4 +64,9 @@ inline fn GappedMap.set_signposts(edit self, written: Span) {
   for block in written.start.ceil_div(block_slots)..written.end.ceil_div(block_slots) {
     @signposts[block] = @slots[block * block_slots].key
   }
+}
+
+// Starts to load `count` items, which needn't exist. The stride is a cache line of 16-byte entries.
+inline fn fetch<T>(items: [T], first: Int, count: Int) {
+  for line in 0..count / 4 { items.prefetch(first + 4 * line) }
 }
