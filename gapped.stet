@@ -12,6 +12,7 @@ part scan, search
 
 import hint
 import masks
+import cpu/simd512
 import ./layout/clusters { Clusters }
 import ./layout/density { Shape, Window, block_slots }
 import ./layout/fences { Fences }

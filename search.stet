@@ -42,6 +42,7 @@ inline fn GappedMap.block_in(self, segment: Size, key: K) -> Slot {
 }
 
 inline fn GappedMap.slot_in(self, span: Span, block: Slot, key: K) -> Slot {
+  simd512.enable()
   entries = @slots[block..block + block_slots]
   passed = masks.bitmask_x16(index => entries[index].key < key)
   first = max(span.start, block)
