@@ -84,10 +84,19 @@ pub fn GappedMap.has(self, key: K) -> Bool { @is_at(@locate(key), key) }
 
 // Stores a value under a key. Returns the value that it replaces, or none if the key is new.
 pub fn GappedMap.put(edit self, key: K, value: V) -> ignorable V? {
-  at = @locate_near(@put_hint, key)
+  at = @locate_to_edit(@put_hint, key)
   @put_hint = at.segment
   if @is_at(at, key) { return replace(edit @slots[at.slot].value, value) }
-  @insert([Arrival { segment: at.segment, slot: at.slot, item: Entry { key, value } }])
+  arrival = Arrival { segment: at.segment, slot: at.slot, item: Entry { key, value } }
+  @size += 1
+  @clusters.advance(1)
+  @count_in(arrival, 1, 1)
+  if @is_too_full() or @spans[at.segment].size() > @shape.width {
+    @place([arrival])
+  } else {
+    @set_signposts(segments.insert(edit @slots, @shape.width, edit @spans[at.segment], arrival))
+  }
+
   none
 }
 
@@ -107,7 +116,7 @@ pub simd fn GappedMap.put_all(edit self, take batch: List<Entry<K, V>>) -> ignor
       @prefetch(later)
     }
 
-    at = @locate_in(homes[index], entry.key)
+    at = if @size == 0 { @sole_position() } else { @locate_in(homes[index], entry.key) }
     if @is_at(at, entry.key) {
       @slots[at.slot].value = entry.value
     } else {
@@ -121,7 +130,7 @@ pub simd fn GappedMap.put_all(edit self, take batch: List<Entry<K, V>>) -> ignor
 
 // Removes a key and returns its value, or returns none if the key isn't there.
 pub fn GappedMap.remove(edit self, key: K) -> ignorable V? {
-  at = @locate_near(@removal_hint, key)
+  at = @locate_to_edit(@removal_hint, key)
   @removal_hint = at.segment
   if not @is_at(at, key) { return none }
   value = @slots[at.slot].value
@@ -155,12 +164,33 @@ simd fn GappedMap.segments_of(self, batch: [Entry<K, V>]) -> List<Size> {
   })
 }
 
-// Adds entries whose keys are new, and in order. It's inlined so that `put` gets a copy for just
-// one.
-inline fn GappedMap.insert(edit self, arrivals: [Arrival<Entry<K, V>>]) {
+// Adds entries whose keys are new, and in order.
+fn GappedMap.insert(edit self, arrivals: [Arrival<Entry<K, V>>]) {
   if arrivals.is_empty() { return }
-  @count_in(arrivals)
-  if @slots.is_empty() or @shape.is_too_full(@size) {
+  @size += arrivals.size
+  @clusters.advance(arrivals.size)
+  var rest = arrivals
+  while not rest.is_empty() {
+    count = count_before(rest, rest[0].segment + 1)
+    @count_in(rest[count - 1], count, arrivals.size)
+    rest = rest[count..]
+  }
+
+  @place(arrivals)
+}
+
+// Counts some of a batch's arrivals as if they were already in their segment.
+inline fn GappedMap.count_in(edit self, last: Arrival<Entry<K, V>>, count: Size, batch_size: Size) {
+  edit span = @spans[last.segment]
+  span.end += count
+  @clusters.record(last.segment, count, last.slot - span.start + count - 1, batch_size)
+}
+
+fn GappedMap.is_too_full(self) -> Bool { @slots.is_empty() or @shape.is_too_full(@size) }
+
+// Makes room for arrivals that have been counted, and puts them there.
+fn GappedMap.place(edit self, arrivals: [Arrival<Entry<K, V>>]) {
+  if @is_too_full() {
     @grow(arrivals)
     return
   }
@@ -178,21 +208,6 @@ inline fn GappedMap.insert(edit self, arrivals: [Arrival<Entry<K, V>>]) {
       @respread(window, rest[..count])
       rest = rest[count..]
     }
-  }
-}
-
-// Counts the arrivals as if they were already in their segments.
-inline fn GappedMap.count_in(edit self, arrivals: [Arrival<Entry<K, V>>]) {
-  @size += arrivals.size
-  @clusters.advance(arrivals.size)
-  var rest = arrivals
-  while not rest.is_empty() {
-    segment = rest[0].segment
-    count = count_before(rest, segment + 1)
-    @spans[segment].end += count
-    offset = rest[count - 1].slot - @spans[segment].start + count - 1
-    @clusters.record(segment, count, offset, arrivals.size)
-    rest = rest[count..]
   }
 }
 

@@ -10,24 +10,43 @@ part of gapped
 data Position { segment: Size, slot: Slot }
 Position is Ordered
 
-simd fn GappedMap.locate(self, key: K) -> Position { @locate_in(@fences.segment_of(key), key) }
+simd fn GappedMap.locate(self, key: K) -> Position {
+  if @size == 0 { return @sole_position() }
+  @locate_in(@fences.segment_of(key), key)
+}
 
-// Gives the same answer as `locate` for any guess, and gives it sooner if the guess is right.
-simd fn GappedMap.locate_near(self, guess: Size, key: K) -> Position {
-  if not @fences.encloses(guess, key) { return @locate_in(@fences.segment_of(key), key) }
-  span = @spans[guess]
-  if span.size() > 0 {
-    if @slots[span.end - 1].key < key { return Position { segment: guess, slot: span.end } }
-    if key <= @slots[span.start].key { return Position { segment: guess, slot: span.start } }
+// Where any key would go in an empty map, which has one segment. No other map has an empty one.
+fn GappedMap.sole_position(self) -> Position { Position { segment: 0, slot: @spans[0].start } }
+
+// Gives the same answer as `locate` for any guess, and gives it sooner if the guess is right. If
+// it's wrong, the segment is probably not in the cache, so what an edit would shift is fetched too.
+simd fn GappedMap.locate_to_edit(self, guess: Size, key: K) -> Position {
+  if @size == 0 { return @sole_position() }
+  if not @fences.encloses(guess, key) {
+    segment = @fences.segment_of(key)
+    block = @block_in(segment, key)
+    fetch(@slots, block, block_slots)
+    @fetch_shorter_side(@spans[segment], block)
+    return Position { segment, slot: @slot_in(@spans[segment], block, key) }
   }
 
+  span = @spans[guess]
+  if @slots[span.end - 1].key < key { return Position { segment: guess, slot: span.end } }
+  if key <= @slots[span.start].key { return Position { segment: guess, slot: span.start } }
   @locate_in(guess, key)
 }
 
+// Two blocks are usually enough, and a loop over just the right number would be mispredicted.
+inline fn GappedMap.fetch_shorter_side(self, span: Span, block: Slot) {
+  count = 2 * block_slots
+  before = max(span.start, block - count)
+  after = min(block + block_slots, span.end - count)
+  is_in_first_half = block - span.start < span.end - block - block_slots
+  fetch(@slots, if is_in_first_half { before } else { after }, count)
+}
+
 inline fn GappedMap.locate_in(self, segment: Size, key: K) -> Position {
-  span = @spans[segment]
-  if span.size() == 0 { return Position { segment, slot: span.start } }
-  Position { segment, slot: @slot_in(span, @block_in(segment, key), key) }
+  Position { segment, slot: @slot_in(@spans[segment], @block_in(segment, key), key) }
 }
 
 // The first slot of the block that a key belongs in. The segment mustn't be empty.

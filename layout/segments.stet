@@ -27,7 +27,7 @@ pub data Arrival<T: Plain> { segment: Size, slot: Slot, item: T }
 
 // Merges arrivals into the one segment that they all belong to, which has room for them. The span's
 // size already counts them. Returns the stretch of slots that it wrote.
-pub inline fn merge<T: Plain>(
+pub fn merge<T: Plain>(
   edit slots: [T],
   width: Width,
   edit span: Span,
@@ -65,6 +65,30 @@ pub inline fn merge<T: Plain>(
     start: if start == before.start { arrivals[0].slot } else { start },
     end: if span.end == old_end { arrivals[arrivals.size - 1].slot } else { span.end },
   }
+}
+
+// Does what `merge` does with one arrival, and is quicker unless the shorter side has no gap left.
+pub inline fn insert<T: Plain>(
+  edit slots: [T],
+  width: Width,
+  edit span: Span,
+  arrival: Arrival<T>,
+) -> Span {
+  slot = arrival.slot
+  if slot - span.start < span.end - 1 - slot {
+    if span.start > arrival.segment * width {
+      span = Span { start: span.start - 1, end: span.end - 1 }
+      slots.copy_items(span.start + 1, span.start, slot - 1 - span.start)
+      slots[slot - 1] = arrival.item
+      return Span { start: span.start, end: slot }
+    }
+  } else if span.end <= (arrival.segment + 1) * width {
+    slots.copy_items(slot, slot + 1, span.end - 1 - slot)
+    slots[slot] = arrival.item
+    return Span { start: slot, end: span.end }
+  }
+
+  merge(edit slots, width, edit span, [arrival])
 }
 
 // Returns the stretch of slots that it wrote.

@@ -55,3 +55,16 @@ test "arrivals are merged at the front, the middle and the back of a segment" {
   _ = merge(edit slots, width, edit span, arrivals)
   expect slots[span.start..span.end].list() == [1, 2, 3, 4, 5, 6, 7]
 }
+
+test "inserting one arrival does just what merging it does" {
+  start = width + each(0, 1, 30)
+  size = min(each(0, 1, 2, 7, 49, 50, 78, 79), 2 * width - max(start, width + 1))
+  for slot in start..=start + size {
+    var slots = List.filled_by(3 * width, it => it), span = Span { start, end: start + size + 1 }
+    var merged = copy slots, merged_span = copy span
+    arrival = Arrival { segment: 1, slot, item: outside }
+    expect insert(edit slots, width, edit span, arrival)
+      == merge(edit merged, width, edit merged_span, [arrival])
+    expect slots == merged and span == merged_span
+  }
+}
