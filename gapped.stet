@@ -21,7 +21,7 @@ import ./layout/segments { Arrival, Slot, Span }
 import ./layout/spread
 
 // How many keys ahead a batch fetches.
-const batch_lookahead = 4
+const batch_lookahead = 8
 
 pub data Entry<K: Plain, V: Plain> { key: K, value: V }
 
@@ -103,27 +103,11 @@ pub fn GappedMap.put(edit self, key: K, value: V) -> ignorable V? {
 // Stores entries that may be in any order, and returns how many of their keys were new. If a key is
 // repeated, its last value wins. New entries are merged in together, so a stretch that gets many of
 // them isn't shifted and respread again for each.
-pub simd fn GappedMap.put_all(edit self, take batch: List<Entry<K, V>>) -> ignorable Size {
+pub fn GappedMap.put_all(edit self, take batch: List<Entry<K, V>>) -> ignorable Size {
   if not batch.is_sorted_by(entry => entry.key) { batch.sort_by(entry => entry.key) }
 
-  // Knowing the segments first lets each be fetched while those before it are searched.
-  homes = @segments_of(batch)
-  var arrivals = List<Arrival<Entry<K, V>>>()
-  for index, entry in batch {
-    // The sort is stable, so a key's last value comes last.
-    if index + 1 < batch.size and batch[index + 1].key == entry.key { continue }
-    if homes.get(index + batch_lookahead) is some(later) and later != homes[index] {
-      @prefetch(later)
-    }
-
-    at = if @size == 0 { @sole_position() } else { @locate_in(homes[index], entry.key) }
-    if @is_at(at, entry.key) {
-      @slots[at.slot].value = entry.value
-    } else {
-      arrivals.push(Arrival { segment: at.segment, slot: at.slot, item: entry })
-    }
-  }
-
+  var arrivals = @find_blocks(batch)
+  if @size > 0 { @find_slots(edit arrivals) }
   @insert(arrivals)
   arrivals.size
 }
@@ -146,22 +130,48 @@ pub fn GappedMap.remove(edit self, key: K) -> ignorable V? {
   value
 }
 
-fn GappedMap.entries_in(self, segment: Size) -> [Entry<K, V>] {
-  @slots[@spans[segment].start..@spans[segment].end]
-}
-
-// Starts to load a segment's entries all at once, where a search would wait for each in turn. The
-// stride is a cache line of 16-byte entries.
-fn GappedMap.prefetch(self, segment: Size) {
-  for slot in @spans[segment].start..@spans[segment].end by 4 { @slots.prefetch(slot) }
-}
-
-simd fn GappedMap.segments_of(self, batch: [Entry<K, V>]) -> List<Size> {
-  var segment: Size = 0
-  batch.map(entry => {
+// A batch is searched a step at a time, so that many keys wait for memory together. This is the
+// first step. It keeps each key's last entry, and gives it the first slot of its block.
+simd fn GappedMap.find_blocks(self, batch: [Entry<K, V>]) -> List<Arrival<Entry<K, V>>> {
+  simd512.enable()
+  var arrivals = List<Arrival<Entry<K, V>>>(), segment: Size = 0
+  arrivals.reserve_exact(batch.size)
+  for index, entry in batch {
+    // The sort is stable, so a key's last value comes last.
+    if index + 1 < batch.size and batch[index + 1].key == entry.key { continue }
     if not @fences.encloses(segment, entry.key) { segment = @fences.segment_of(entry.key) }
-    segment
-  })
+    arrivals.push(Arrival { segment, slot: @spans[0].start, item: entry })
+  }
+
+  if @size == 0 { return arrivals }
+  for index in 0..arrivals.size {
+    if arrivals.get(index + 2 * batch_lookahead) is some(later) { @fetch_signposts(later.segment) }
+    edit arrival = arrivals[index]
+    arrival.slot = @block_in(arrival.segment, arrival.item.key)
+  }
+
+  arrivals
+}
+
+// Gives each arrival its own slot. If its key is already there, it's stored and dropped instead.
+simd fn GappedMap.find_slots(edit self, edit arrivals: List<Arrival<Entry<K, V>>>) {
+  var kept = 0
+  for index in 0..arrivals.size {
+    if arrivals.get(index + batch_lookahead) is some(later) {
+      fetch(@slots, later.slot, block_slots)
+    }
+
+    arrival = arrivals[index]
+    slot = @slot_in(@spans[arrival.segment], arrival.slot, arrival.item.key)
+    if @is_at(Position { segment: arrival.segment, slot }, arrival.item.key) {
+      @slots[slot].value = arrival.item.value
+    } else {
+      arrivals[kept] = Arrival { ..arrival, slot }
+      kept += 1
+    }
+  }
+
+  arrivals.truncate(kept)
 }
 
 // Adds entries whose keys are new, and in order.
@@ -200,7 +210,17 @@ fn GappedMap.place(edit self, arrivals: [Arrival<Entry<K, V>>]) {
     segment = rest[0].segment
     if @spans[segment].size() <= @shape.width {
       count = count_before(rest, segment + 1)
-      @set_signposts(segments.merge(edit @slots, @shape.width, edit @spans[segment], rest[..count]))
+      if rest.get(batch_lookahead / 2) is some(later) {
+        @fetch_shorter_side(@spans[later.segment], later.slot & ~15)
+      }
+
+      @set_signposts(
+        if count == 1 {
+          segments.insert(edit @slots, @shape.width, edit @spans[segment], rest[0])
+        } else {
+          segments.merge(edit @slots, @shape.width, edit @spans[segment], rest[..count])
+        }
+      )
       rest = rest[count..]
     } else {
       window = density.smallest_window(@spans, @shape, segment, :crowded)

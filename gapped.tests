@@ -4,6 +4,10 @@ type IntMap = GappedMap<Int, Int>
 
 fn GappedMap.counts(self) -> List<Int> { @spans.map(span => span.size()) }
 
+fn GappedMap.entries_in(self, segment: Size) -> [Entry<K, V>] {
+  @slots[@spans[segment].start..@spans[segment].end]
+}
+
 test "a value can be stored, found, replaced and edited in place" {
   var map = IntMap.new()
   expect map.is_empty() and map.get(1) is none and not map.has(1)

@@ -90,7 +90,7 @@ pub Scan<K, V> is Iterator {
 pub fn Scan.last(self) -> Entry<K, V>? {
   if @first() is none { return none }
   if @end.slot > @map.spans[@end.segment].start { return @map.slots[@end.slot - 1] }
-  @map.entries_in(@end.segment - 1).last()
+  @map.slots[@map.spans[@end.segment - 1].end - 1]
 }
 
 // Counts the entries a segment at a time, without reading them.

@@ -49,6 +49,12 @@ inline fn GappedMap.locate_in(self, segment: Size, key: K) -> Position {
   Position { segment, slot: @slot_in(@spans[segment], @block_in(segment, key), key) }
 }
 
+inline fn GappedMap.fetch_signposts(self, segment: Size) {
+  @spans.prefetch(segment)
+  base = segment * @shape.width / block_slots
+  for offset in [0, 8, 15] { @signposts.prefetch(base + offset) }
+}
+
 // The first slot of the block that a key belongs in. The segment mustn't be empty.
 inline fn GappedMap.block_in(self, segment: Size, key: K) -> Slot {
   span = @spans[segment]
