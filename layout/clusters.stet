@@ -6,11 +6,15 @@
 
 import ./density { Window }
 import ./segments { Span }
+import ./spread { Spot }
 
 // Uniformly random keys bring a segment this many entries, at this many times its share, in fewer
 // than one in ten million tries.
 const cluster_size = 8
 const burst_rate = 16
+
+// Added to a burst's age, so that one lucky insertion doesn't make a young burst seem the busiest.
+const settling_time = 64
 
 // `size` insertions have gone to the segment since the clock read `start`, and the latest went to
 // `offset`. Removals aren't followed, so the offset can be a little off.
@@ -21,8 +25,8 @@ pub type Clusters {
   clock: Int = 0,
   // One for each segment.
   bursts: List<Burst> = [Burst {}],
-  // The ranks in a window that `find_spots` last found, in ascending order.
-  pub readonly spots: List<Int> = [],
+  // The spots in a window that `find_spots` last found, in ascending order.
+  pub readonly spots: List<Spot> = [],
 }
 
 pub fn Clusters.new() -> Clusters { Clusters {} }
@@ -47,18 +51,28 @@ fn Clusters.is_intense(self, burst: Burst) -> Bool {
   i128(burst.size) * @bursts.size >= i128(@clock - burst.start) * rate
 }
 
+// A cluster's share of the recent insertions, in millionths. It leaves out the ones that
+// `follow_spots` gives it as a start.
+fn Clusters.weight(self, burst: Burst) -> Int {
+  insertions = burst.size - (cluster_size - 1)
+  1 + Int(i128(insertions) * 1_000_000 / (@clock - burst.start + settling_time))
+}
+
 // Finds the entries of a window that more are expected to arrive next to. Each cluster gives two:
 // its latest entry, which rising keys will follow, and the one before, which falling keys will.
 pub fn Clusters.find_spots(edit self, window: Window, spans: [Span]) {
   @spots.clear()
-  var rank = 0
+  var rank = 0, low = 0
   for index, span in spans {
     count = span.size()
     burst = @bursts[window.first + index]
     if burst.size >= cluster_size and @is_intense(burst) {
       latest = rank + min(burst.offset, count - 1)
-      @spots.push(max(latest - 1, 0))
-      @spots.push(latest)
+      weight = @weight(burst)
+      for spot in [max(latest - 1, 0), latest] {
+        @spots.push(Spot { rank: spot, low, high: low + weight })
+        low += weight
+      }
     }
 
     rank += count
@@ -74,9 +88,9 @@ pub fn Clusters.follow_spots(edit self, window: Window, counts: [Int]) {
   var rank = 0, next = 0
   for index, count in counts {
     var burst = Burst { start: @clock }
-    while next < @spots.size and @spots[next] < rank + count {
+    while next < @spots.size and @spots[next].rank < rank + count {
       burst.size = cluster_size - 1
-      burst.offset = @spots[next] - rank
+      burst.offset = @spots[next].rank - rank
       next += 1
     }
 

@@ -18,7 +18,7 @@ fn Clusters.insert(edit self, segment: Size, times: Int = 1) {
 // The spots, supposing that each segment has ten entries.
 fn Clusters.found(edit self) -> List<Int> {
   @find_spots(whole, List.filled(64, Span { start: 0, end: 10 }))
-  @spots
+  @spots.map(spot => spot.rank)
 }
 
 test "eight insertions in one place are a cluster, and seven aren't" {
@@ -36,6 +36,23 @@ test "clusters that take turns are all found" {
   }
 
   expect clusters.found() == [14, 15, 304, 305, 604, 605]
+}
+
+test "a busier cluster has heavier spots" {
+  var clusters = of_64_segments()
+  for _ in 0..100 {
+    clusters.insert(3, 2)
+    clusters.insert(9)
+  }
+
+  expect clusters.found() == [34, 35, 94, 95] and clusters.spots[0].low == 0
+  for index in 1..4 {
+    expect clusters.spots[index].low == clusters.spots[index - 1].high
+  }
+
+  weights = clusters.spots.map(spot => spot.high - spot.low)
+  expect weights[0] == weights[1] and weights[2] == weights[3]
+  expect (10 * weights[0] / weights[2]) == 20
 }
 
 test "a cluster fades once the insertions move on" {

@@ -2,6 +2,10 @@
 
 import ./density { Level, Shape }
 
+// The rank of an entry that more are expected to arrive next to. The spots' weights are laid end to
+// end, so that any run of them is quick to add up, and this one's is from `low` to `high`.
+pub data Spot { rank: Int, low: Int, high: Int }
+
 // Shares `total` among the segments so that any two stretches of the same length differ by at most
 // one entry.
 pub fn evenly(edit counts: [Int], total: Size) {
@@ -24,15 +28,15 @@ pub fn evenly(edit counts: [Int], total: Size) {
 }
 
 // Shares the entries whose ranks are from `start` up to `end` among a window's segments, with as
-// much room near the spots as the density limits allow. A spot is the rank of an entry that more
-// are expected to arrive next to. They're in ascending order, and with none, the spread is even.
+// much room near the spots as the density limits allow. They're in ascending order, and with none,
+// the spread is even.
 pub fn around_spots(
   edit counts: [Int],
   level: Level,
   shape: Shape,
   start: Size,
   end: Size,
-  spots: [Int],
+  spots: [Spot],
 ) {
   require counts.size == 1 << level, level <= shape.height, start <= end
   decreases level
@@ -44,23 +48,24 @@ pub fn around_spots(
   }
 
   middle = split(level, shape, start, end, spots)
-  on_left = spots.partition_point(spot => spot < middle)
+  on_left = spots.partition_point(spot => spot.rank < middle)
   half = counts.size / 2
   around_spots(edit counts[..half], level - 1, shape, start, middle, spots[..on_left])
   around_spots(edit counts[half..], level - 1, shape, middle, end, spots[on_left..])
 }
 
-// Returns the rank at which the right half of a window starts. It gives the halves about the same
-// number of gaps for each of their spots.
-fn split(level: Level, shape: Shape, start: Size, end: Size, spots: [Int]) -> Int {
+// Returns the rank at which the right half of a window starts. It gives the halves gaps in
+// proportion to the weight of their spots.
+fn split(level: Level, shape: Shape, start: Size, end: Size, spots: [Spot]) -> Int {
   margin = fewest_in_half(level, shape, end - start)
   half_slots = shape.slots_at(level) / 2
   var low = start + margin, high = end - margin
   while low < high {
     middle = low + (high - low) / 2
-    on_left = spots.partition_point(spot => spot < middle)
-    left_need = i128(on_left) * (half_slots - (end - middle))
-    right_need = i128(spots.size - on_left) * (half_slots - (middle - start))
+    on_left = spots.partition_point(spot => spot.rank < middle)
+    weight_before = if on_left == 0 { spots[0].low } else { spots[on_left - 1].high }
+    left_need = i128(weight_before - spots[0].low) * (half_slots - (end - middle))
+    right_need = i128(spots[spots.size - 1].high - weight_before) * (half_slots - (middle - start))
     if left_need < right_need { low = middle + 1 } else { high = middle }
   }
 
