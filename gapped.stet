@@ -1,6 +1,6 @@
 // A sorted map that's kept in one array with gaps, which is known as a packed memory array.
 //
-// The array is cut into segments of 64 to 256 slots, and each keeps its entries side by side. Most
+// The array is cut into segments of 64 to 512 slots, and each keeps its entries side by side. Most
 // edits only shift entries within a segment (layout/segments.stet). When a segment gets too full or
 // too empty, the smallest window around it that has an acceptable density is respread
 // (layout/density.stet), with extra room where insertions have clustered (layout/clusters.stet and
@@ -211,7 +211,7 @@ fn GappedMap.place(edit self, arrivals: [Arrival<Entry<K, V>>]) {
     if @spans[segment].size() <= @shape.width {
       count = count_before(rest, segment + 1)
       if rest.get(batch_lookahead / 2) is some(later) {
-        @fetch_shorter_side(@spans[later.segment], later.slot & ~15)
+        @fetch_shorter_side(@spans[later.segment], later.slot & ~(block_slots - 1))
       }
 
       @set_signposts(

@@ -86,7 +86,7 @@ test "it behaves like a sorted list" (steps: Steps) { expect_steps_agree(IntMap.
 
 // Only a large array has wide segments, so this gives a small one the same until it's resized.
 fn widened(blocks: Int, height: Int) -> IntMap {
-  shape = Shape { height, width: 16 * blocks }
+  shape = Shape { height, width: 32 * blocks }
   var map = IntMap.new()
   size = shape.capacity() * 2 / 5
   map.put_all(numbered(List.filled_by(size, i => i * 4096 / size)))
@@ -97,7 +97,7 @@ fn widened(blocks: Int, height: Int) -> IntMap {
 }
 
 test "so it does with wide segments" (blocks: u8, steps: FewSteps) {
-  expect_steps_agree(widened(5 + blocks % 12, 4), steps)
+  expect_steps_agree(widened(3 + blocks % 14, 3), steps)
 }
 
 fn expect_steps_agree(take map: IntMap, steps: [Step]) {
@@ -251,7 +251,7 @@ test "every bound gives just the entries that it admits" {
 }
 
 test "a wide segment is read in several runs, from wherever its scan has got to" {
-  map = widened(16, 1)
+  map = widened(8, 1)
   entries = map.scan().list()
   expect map.counts() == [102, 102]
   for skipped in 0..entries.size {
@@ -296,16 +296,16 @@ test "a scan can be narrowed and advanced in any order" (steps: List<ScanStep>) 
 // What follows checks where entries move. It has its own copy of the density limits, as fractions,
 // and its own search, so that it shares no mistake with layout/density.stet.
 
-// The whole array keeps one slot in this many free.
-fn one_free_in(shape: Shape) -> Int {
-  if shape.height >= 10 { 8 } else { 4 }
+// The whole array keeps this many of each segment's slots free.
+fn kept_free(shape: Shape) -> Int {
+  if shape.width <= 256 { 16 } else { shape.width / 16 }
 }
 
 fn meets_limit(total: Int, level: Int, shape: Shape, is_insertion: Bool) -> Bool {
   slots = shape.width << level
   height = shape.height
   if is_insertion {
-    (slots - total) * one_free_in(shape) * height >= slots * level  // And level / height of that.
+    (slots - total) * shape.width * height >= slots * kept_free(shape) * level
   } else {
     (8 * total - slots) * height >= slots * level  // At least (1 + level / height) / 8 is in use.
   }
@@ -328,7 +328,7 @@ fn smallest_fit(counts: [Int], shape: Shape, segment: Int, is_insertion: Bool) -
 // Compares the map before and after one call that added or removed these keys.
 fn expect_local_change(before: IntMap, after: IntMap, keys: [Int], is_insertion: Bool) {
   needs_resize = if is_insertion {
-    before.capacity() - after.size < before.capacity() / one_free_in(before.shape)
+    before.capacity() - after.size < before.spans.size * kept_free(before.shape)
   } else {
     before.capacity() > 64 and after.size < before.capacity() / 4
   }
@@ -384,7 +384,7 @@ test "an edit changes nothing outside the smallest window that fits" (
   // It starts well inside its limits, so that most strain is relieved without a resize.
   var map = IntMap.new()
   map.put_all(numbered(List.filled_by(820, i => 5 * i)))
-  if is_wide { map = widened(9, 4) }
+  if is_wide { map = widened(9, 3) }
   for step in steps {
     match step {
       :put(keys) => for key in keys.list() { put_locally(edit map, key) }

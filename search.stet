@@ -1,6 +1,6 @@
 // Finding where a key is.
 //
-// The fences give its segment, the segment's signposts give a block of 16 slots, and the block
+// The fences give its segment, the segment's signposts give a block of 32 slots, and the block
 // gives the slot. Each step compares 16 keys at once and has no branch that depends on them, so the
 // processor can start on the next call while this one waits for memory.
 
@@ -25,9 +25,9 @@ simd fn GappedMap.locate_to_edit(self, guess: Size, key: K) -> Position {
   if not @fences.encloses(guess, key) {
     segment = @fences.segment_of(key)
     block = @block_in(segment, key)
-    fetch(@slots, block, block_slots)
+    slot = @slot_in(@spans[segment], block, key)
     @fetch_shorter_side(@spans[segment], block)
-    return Position { segment, slot: @slot_in(@spans[segment], block, key) }
+    return Position { segment, slot }
   }
 
   span = @spans[guess]
@@ -68,10 +68,14 @@ inline fn GappedMap.block_in(self, segment: Size, key: K) -> Slot {
 
 inline fn GappedMap.slot_in(self, span: Span, block: Slot, key: K) -> Slot {
   simd512.enable()
-  entries = @slots[block..block + block_slots]
+  fetch(@slots, block, block_slots)
+  middle = block + 16
+  is_in_second = (middle <= span.start) | ((middle < span.end) & (@slots[middle].key < key))
+  half = block + 16 * Int(is_in_second)
+  entries = @slots[half..half + 16]
   passed = masks.bitmask_x16(index => entries[index].key < key)
-  first = max(span.start, block)
-  first + count_between(passed, first - block, min(span.end - block, block_slots))
+  first = max(span.start, half)
+  first + count_between(passed, first - half, min(span.end - half, 16))
 }
 
 // The number of set bits from `start` up to `end`. The others are of gaps, and mean nothing.

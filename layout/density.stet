@@ -7,13 +7,13 @@
 import ./segments { Span }
 
 // A segment is a whole number of blocks.
-pub const block_slots = 16
-pub const min_width = 4 * block_slots
+pub const block_slots = 32
+pub const min_width = 2 * block_slots
 pub const max_width = 16 * block_slots
 pub type Width = Int where min_width <= it <= max_width
 
-// A List holds at most 2^48 items, which is 2^40 of the widest segments.
-const max_height = 40
+// A List holds at most 2^48 items, which is 2^39 of the widest segments.
+const max_height = 39
 pub type Level = Int where 0 <= it <= max_height
 
 // An array of 2^height segments, each of `width` slots.
@@ -42,13 +42,17 @@ pub fn Window.enclosing(segment: Size, level: Level) -> Window {
 // The fewest and the most entries that a window may hold.
 pub data Limits { fewest: Int, most: Int }
 
-// A segment may be from 1/8 to completely full, and the whole array from 1/4 to 3/4, or to 7/8 if
-// it's large. The limits change in equal steps between the two.
+// The slots that the whole array keeps free, for each of its segments. That's a quarter of the
+// narrowest segment, and a sixteenth of a wide one.
+fn Shape.reserve(self) -> Int { max(16, @width / 16) }
+
+// A segment may be from 1/8 to completely full, and the whole array from 1/4 full up to its
+// reserve. The limits change in equal steps between the two.
 pub fn Shape.limits(self, level: Level) -> Limits {
   require level <= @height, @height >= 1
   claim every total: Int {
     (total <= result.most)
-      == (8 * @height * total <= (8 * @height - @spare_eighths() * level) * @slots_at(level))
+      == (@height * (@slots_at(level) - total) >= level * (@reserve() << level))
   }
 
   claim every total: Int {
@@ -58,17 +62,11 @@ pub fn Shape.limits(self, level: Level) -> Limits {
   slots = @slots_at(level)
   Limits {
     fewest: (slots * (@height + level)).ceil_div(8 * @height),
-    most: slots * (8 * @height - @spare_eighths() * level) / (8 * @height),
+    most: slots - (level * (@reserve() << level)).ceil_div(@height),
   }
 }
 
-fn Shape.spare_eighths(self) -> Int {
-  if @height < large_height { 2 } else { 1 }
-}
-
-pub fn Shape.is_too_full(self, size: Size) -> Bool {
-  8 * size > (8 - @spare_eighths()) * @capacity()
-}
+pub fn Shape.is_too_full(self, size: Size) -> Bool { size > (@width - @reserve()) << @height }
 
 pub fn Shape.is_too_empty(self, size: Size) -> Bool {
   @capacity() > min_width and 4 * size < @capacity()
@@ -79,17 +77,22 @@ pub fn Shape.is_too_empty(self, size: Size) -> Bool {
 // it has wide segments and few gaps.
 const large_height = 10
 
-fn widest_at(height: Level) -> Width {
-  if height < large_height { min_width } else { max_width }
+// The next size up. A small array doubles, and a large one adds a block to each segment.
+fn Shape.next(self) -> Shape {
+  if @height < large_height { return Shape { height: @height + 1, width: min_width } }
+  if @width < max_width {
+    return Shape { height: @height, width: @width + block_slots }
+  }
+
+  Shape { height: @height + 1, width: max_width / 2 + block_slots }
 }
 
-// The smallest shape that this many entries make at most 3/4 full.
+// The smallest shape that this many entries don't make too full.
 pub fn Shape.for_size(size: Size) -> Shape {
-  wanted = (size * 4).ceil_div(3)
-  var height = 0
-  while widest_at(height) << height < wanted { height += 1 }
+  var shape = Shape { height: 0, width: min_width }
+  while shape.is_too_full(size) { shape = shape.next() }
 
-  Shape { height, width: max(wanted.ceil_div(block_slots << height) * block_slots, min_width) }
+  shape
 }
 
 pub fn entries_in(spans: [Span]) -> Int { spans.sum(span => span.size()) }

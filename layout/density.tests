@@ -9,11 +9,12 @@ test limits {
   4, 4, 64    => Limits { fewest: 256, most: 768 }
   1, 3, 64    => Limits { fewest: 22, most: 117 }
   1, 10, 160  => Limits { fewest: 44, most: 316 }
-  10, 10, 160 => Limits { fewest: 40 * 1024, most: 140 * 1024 }
+  10, 10, 160 => Limits { fewest: 40 * 1024, most: 144 * 1024 }
+  10, 10, 512 => Limits { fewest: 128 * 1024, most: 480 * 1024 }
 }
 
 test "a window's limits are no looser than its halves' are together" {
-  width = each(64, 144, 256)
+  width = each(64, 96, 288, 512)
   for height in 1..=max_height {
     for level in 1..=height {
       whole = limits(level, height, width)
@@ -30,9 +31,9 @@ test Shape.for_size {
   96      => Shape { height: 1, width: 64 }
   97      => Shape { height: 2, width: 64 }
   49_152  => Shape { height: 10, width: 64 }
-  49_153  => Shape { height: 10, width: 80 }
-  196_608 => Shape { height: 10, width: 256 }
-  196_609 => Shape { height: 11, width: 144 }
+  49_153  => Shape { height: 10, width: 96 }
+  491_520 => Shape { height: 10, width: 512 }
+  491_521 => Shape { height: 11, width: 288 }
 }
 
 test "a resized array is whole blocks, and within its limits" (number: u32, shift: u8) {

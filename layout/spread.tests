@@ -37,8 +37,8 @@ test "a spot with twice the weight gets twice the gaps" {
 
 test "wherever the spots are, no entry is lost and every segment is within its limits" (seed: Int) {
   var rng = random.new(seed)
-  height = rng.between(1, 40)
-  width = 16 * rng.between(4, 16)
+  height = rng.between(1, 39)
+  width = 32 * rng.between(2, 16)
   level = rng.between(1, min(height, 6))
   var counts = List.filled(1 << level, 0)
   total = match rng.below(4) {
