@@ -33,13 +33,14 @@ fn Scan.start(self) -> Position { Position { ..@rest, slot: @rest.slot - @ready.
 pub fn Scan.at_least(self, key: K) -> Scan<K, V> {
   from self
 
-  Scan { map: @map, rest: max(@start(), @map.locate(key)), end: @end }
+  Scan { map: @map, rest: max(@start(), @map.locate_to_scan(key)), end: @end }
 }
 
 pub fn Scan.greater_than(self, key: K) -> Scan<K, V> {
   from self
 
-  Scan { map: @map, rest: max(@start(), @map.locate_after(key)), end: @end }
+  first = @map.after(@map.locate_to_scan(key), key)
+  Scan { map: @map, rest: max(@start(), first), end: @end }
 }
 
 pub fn Scan.less_than(self, key: K) -> Scan<K, V> {
@@ -51,21 +52,23 @@ pub fn Scan.less_than(self, key: K) -> Scan<K, V> {
 pub fn Scan.at_most(self, key: K) -> Scan<K, V> {
   from self
 
-  Scan { map: @map, rest: @start(), end: min(@end, @map.locate_after(key)) }
+  Scan { map: @map, rest: @start(), end: min(@end, @map.after(@map.locate(key), key)) }
 }
 
-fn GappedMap.locate_after(self, key: K) -> Position {
-  at = @locate(key)
+// Steps over the key, if it's there.
+fn GappedMap.after(self, at: Position, key: K) -> Position {
   Position { ..at, slot: at.slot + Int(@is_at(at, key)) }
+}
+
+// One step is enough, since only a map's sole segment can be empty.
+inline fn Scan.skip_gap(self, at: Position) -> Position {
+  if at.segment >= @end.segment or at.slot < @map.spans[at.segment].end { return at }
+  Position { segment: at.segment + 1, slot: @map.spans[at.segment + 1].start }
 }
 
 // Makes the entries up to the next gap ready. Returns false if no entry is left.
 inline fn Scan.refill(edit self) -> Bool {
-  if @rest.segment < @end.segment and @rest.slot == @map.spans[@rest.segment].end {
-    // One step is enough, since only a map's sole segment can be empty.
-    @rest = Position { segment: @rest.segment + 1, slot: @map.spans[@rest.segment + 1].start }
-  }
-
+  @rest = @skip_gap(@rest)
   if @rest.slot >= @end.slot { return false }
   @ready = @map.slots[@rest.slot..min(@map.spans[@rest.segment].end, @end.slot)]
   @rest.slot += @ready.size
@@ -84,6 +87,12 @@ pub Scan<K, V> is Iterator {
     @ready = @ready[1..]
     entry
   }
+}
+
+// Returns the entry with the smallest key, without fetching the others.
+pub fn Scan.first(self) -> Entry<K, V>? {
+  at = @skip_gap(@start())
+  if at.slot < @end.slot { @map.slots[at.slot] } else { none }
 }
 
 // Returns the entry with the largest key, without passing over the others.

@@ -18,6 +18,17 @@ simd fn GappedMap.locate(self, key: K) -> Position {
 // Where any key would go in an empty map, which has one segment. No other map has an empty one.
 fn GappedMap.sole_position(self) -> Position { Position { segment: 0, slot: @spans[0].start } }
 
+// Gives the same answer as `locate`, and fetches what a scan from there would first have to wait
+// for.
+simd fn GappedMap.locate_to_scan(self, key: K) -> Position {
+  if @size == 0 { return @sole_position() }
+  segment = @fences.segment_of(key)
+  block = @block_in(segment, key)
+  slot = @slot_in(@spans[segment], block, key)
+  fetch(@slots, block + block_slots, scan_lookahead - block_slots)
+  Position { segment, slot }
+}
+
 // Gives the same answer as `locate` for any guess, and gives it sooner if the guess is right. If
 // it's wrong, the segment is probably not in the cache, so what an edit would shift is fetched too.
 simd fn GappedMap.locate_to_edit(self, guess: Size, key: K) -> Position {

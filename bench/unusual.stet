@@ -1,4 +1,4 @@
-// Times tiny maps, and keys that aren't numbers.
+// Times tiny maps, keys that aren't numbers, and a map that has been thinned out.
 
 import gapped { GappedMap }
 import random
@@ -32,6 +32,26 @@ fn digest(n: Int) -> [u8; 32] {
   bytes
 }
 
+// Two in three keys are removed, which leaves the array nearly as empty as it can be.
+fn time_thinned(size: Size) {
+  var rng = random.new(1), map = GappedMap<Int, Int>.new(), total = 0
+  keys = List.filled_by(3 * size, _ => rng.below(1 << 60))
+  for key in keys { map.put(key, 1) }
+  for key in keys[size..] { map.remove(key) }
+  scan = time(
+    () => for _ in 0..10 {
+      for entry in map.scan() { total += entry.value }
+    }
+  )
+
+  first =
+    time(() => for key in keys[..size] { total += map.scan().at_least(key).first()?.value else 0 })
+
+  if total != 11 * size { panic("the scans missed some entries") }
+  Console.print("a thinned map: {(scan * 1e8 / F64(size)).to_fixed(1)} to scan an entry")
+  Console.print("  and {(first * 1e9 / F64(size)).to_fixed(1)} to find a range's first")
+}
+
 fn main() {
   Console.print("{"nanoseconds each".pad_end(28)}     put     get    scan  remove")
   for size in [10, 100, 1000, 30_000] { time_maps("{size} Ints", 1_000_000 / size, size, n => n) }
@@ -39,4 +59,5 @@ fn main() {
   time_maps("a million pairs", 1, 1_000_000, n => (n >> 50, n))
   time_maps("1000 32-byte keys", 1000, 1000, digest)
   time_maps("a million 32-byte keys", 1, 1_000_000, digest)
+  time_thinned(1_000_000)
 }
