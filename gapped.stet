@@ -122,7 +122,7 @@ pub fn GappedMap.remove(edit self, key: K) -> ignorable V? {
   @size -= 1
 
   if @shape.is_too_empty(@size) {
-    @shrink()
+    @resize(Shape.for_size(@size), [])
   } else if @spans[at.segment].size() < @shape.fewest_in_segment() and @shape.height > 0 {
     @respread(density.smallest_window(@spans, @shape, at.segment, :sparse), [])
   }
@@ -201,7 +201,7 @@ fn GappedMap.is_too_full(self) -> Bool { @slots.is_empty() or @shape.is_too_full
 // Makes room for arrivals that have been counted, and puts them there.
 fn GappedMap.place(edit self, arrivals: [Arrival<Entry<K, V>>]) {
   if @is_too_full() {
-    @grow(arrivals)
+    @resize(Shape.for_size(@size), arrivals)
     return
   }
 
@@ -241,21 +241,22 @@ fn GappedMap.respread(edit self, window: Window, arrivals: [Arrival<Entry<K, V>>
   @adopt_plan(window)
 }
 
-fn GappedMap.grow(edit self, arrivals: [Arrival<Entry<K, V>>]) {
-  shape = Shape.for_size(@size)
-  @slots.reserve_exact(shape.capacity() - @capacity())
-  @slots.grow_to(shape.capacity(), arrivals[0].item)
+// Spreads all the entries and the arrivals over an array of this shape. The entries move in place,
+// so the array grows before they do, or shrinks afterward.
+fn GappedMap.resize(edit self, shape: Shape, arrivals: [Arrival<Entry<K, V>>]) {
+  if shape.capacity() > @capacity() {
+    filler = arrivals.first()?.item else @slots[0]
+    @slots.reserve_exact(shape.capacity() - @capacity())
+    @slots.grow_to(shape.capacity(), filler)
+  }
+
   @reshape(shape, arrivals)
+  if shape.capacity() < @capacity() {
+    @slots.truncate(shape.capacity())
+    @slots.shrink_to_fit()
+  }
 }
 
-fn GappedMap.shrink(edit self) {
-  shape = Shape.for_size(@size)
-  @reshape(shape, [])
-  @slots.truncate(shape.capacity())
-  @slots.shrink_to_fit()
-}
-
-// Spreads all the entries over the slots that an array of this shape has.
 fn GappedMap.reshape(edit self, shape: Shape, arrivals: [Arrival<Entry<K, V>>]) {
   old_whole = Window { first: 0, level: @shape.height }
   whole = Window { first: 0, level: shape.height }

@@ -88,11 +88,9 @@ test "it behaves like a sorted list" (steps: Steps) { expect_steps_agree(IntMap.
 fn widened(blocks: Int, height: Int) -> IntMap {
   shape = Shape { height, width: 32 * blocks }
   var map = IntMap.new()
-  size = shape.capacity() * 2 / 5
+  size = shape.capacity() * 3 / 5
   map.put_all(numbered(List.filled_by(size, i => i * 4096 / size)))
-  map.slots.grow_to(shape.capacity(), Entry { key: 0, value: 0 })
-  map.reshape(shape, [])
-  map.slots.truncate(shape.capacity())
+  map.resize(shape, [])
   map
 }
 
@@ -253,7 +251,7 @@ test "every bound gives just the entries that it admits" {
 test "a wide segment is read in several runs, from wherever its scan has got to" {
   map = widened(8, 1)
   entries = map.scan().list()
-  expect map.counts() == [102, 102]
+  expect map.counts() == [153, 154]
   for skipped in 0..entries.size {
     var scan = map.scan()
     for _ in 0..skipped { _ = scan.next() }
@@ -330,7 +328,8 @@ fn expect_local_change(before: IntMap, after: IntMap, keys: [Int], is_insertion:
   needs_resize = if is_insertion {
     before.capacity() - after.size < before.spans.size * kept_free(before.shape)
   } else {
-    before.capacity() > 64 and after.size < before.capacity() / 4
+    fewest = before.capacity() / 2 - before.spans.size * kept_free(before.shape)
+    before.capacity() > 64 and after.size < fewest
   }
 
   expect (after.capacity() != before.capacity()) == needs_resize

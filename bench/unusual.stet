@@ -32,10 +32,10 @@ fn digest(n: Int) -> [u8; 32] {
   bytes
 }
 
-// Two in three keys are removed, which leaves the array nearly as empty as it can be.
+// Half of the keys are removed, which leaves the array nearly as empty as it can be.
 fn time_thinned(size: Size) {
   var rng = random.new(1), map = GappedMap<Int, Int>.new(), total = 0
-  keys = List.filled_by(3 * size, _ => rng.below(1 << 60))
+  keys = List.filled_by(2 * size, _ => rng.below(1 << 60))
   for key in keys { map.put(key, 1) }
   for key in keys[size..] { map.remove(key) }
   scan = time(

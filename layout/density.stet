@@ -68,8 +68,10 @@ pub fn Shape.limits(self, level: Level) -> Limits {
 
 pub fn Shape.is_too_full(self, size: Size) -> Bool { size > (@width - @reserve()) << @height }
 
+// That's under 1/4 full for a small array, and under 7/16 for a large one, whose gaps slow its
+// scans.
 pub fn Shape.is_too_empty(self, size: Size) -> Bool {
-  @capacity() > min_width and 4 * size < @capacity()
+  @height > 0 and size < (@width / 2 - @reserve()) << @height
 }
 
 // An array with fewer levels than this is small enough for the cache. There it's the edits that

@@ -43,6 +43,17 @@ test "a resized array is whole blocks, and within its limits" (number: u32, shif
   expect not shape.is_too_full(size) and not shape.is_too_empty(size - size / 4)
 }
 
+test "an array that has just grown is far from shrinking, and shrinks by 1/4 full" {
+  var shape = Shape.for_size(0)
+  while shape.height < 30 {
+    full = if shape.height == 0 { 48 } else { shape.limits(shape.height).most }
+    larger = Shape.for_size(full + 1)
+    expect larger.capacity() > shape.capacity() and not larger.is_too_empty(full * 9 / 10)
+    expect larger.is_too_empty(larger.capacity() / 4 - 1)
+    shape = larger
+  }
+}
+
 fn of_sizes(sizes: [Int]) -> List<Span> { sizes.map(size => Span { start: 0, end: size }) }
 
 test "the search stops at the first window that meets its limit" {

@@ -13,13 +13,16 @@ const fanout = 16
 // order, and a node above them has the first fence of each of its children.
 pub type Fences<K: Plain + Ordered> {
   nodes: List<[K; fanout]>,
+  first_leaf: Size,
   segments: Size,
   // Only the root may have fewer children than `fanout`.
   root_children: Int where 1 <= it <= fanout,
 }
 
 // The fences of an array that has one segment, which needs none.
-pub fn Fences.new() -> Fences<K> { Fences { nodes: [], segments: 1, root_children: 1 } }
+pub fn Fences.new() -> Fences<K> {
+  Fences { nodes: [], first_leaf: 0, segments: 1, root_children: 1 }
+}
 
 // Each fence is `filler` until it's set.
 pub fn Fences.for_segments(segments: Size, filler: K) -> Fences<K> {
@@ -31,19 +34,21 @@ pub fn Fences.for_segments(segments: Size, filler: K) -> Fences<K> {
     nodes += on_level
   }
 
-  Fences { nodes: List.filled(nodes, [filler; fanout]), segments, root_children: on_level }
+  first_leaf = nodes - segments.ceil_div(fanout)
+  Fences {
+    nodes: List.filled(nodes, [filler; fanout]),
+    first_leaf,
+    segments,
+    root_children: on_level,
+  }
 }
 
-fn Fences.first_leaf(self) -> Int { @nodes.size - @segments.ceil_div(fanout) }
-
-fn Fences.get(self, segment: Size) -> K {
-  @nodes[@first_leaf() + segment / fanout][segment % fanout]
-}
+fn Fences.get(self, segment: Size) -> K { @nodes[@first_leaf + segment / fanout][segment % fanout] }
 
 pub fn Fences.set(edit self, segment: Size, key: K) {
   require 1 <= segment < @segments
 
-  var level_start = @first_leaf(), on_level = @segments.ceil_div(fanout), index = segment
+  var level_start: Int = @first_leaf, on_level = @segments.ceil_div(fanout), index = segment
   loop {
     @nodes[level_start + index / fanout][index % fanout] = key
     if index % fanout != 0 { return }
