@@ -11,40 +11,41 @@ data Position { segment: Size, slot: Slot }
 Position is Ordered
 
 simd fn GappedMap.locate(self, key: K) -> Position {
-  if @size == 0 { return @sole_position() }
-  @locate_in(@fences.segment_of(key), key)
+  @search(key, (_, _) => {})
 }
 
-// Where any key would go in an empty map, which has one segment. No other map has an empty one.
-fn GappedMap.sole_position(self) -> Position { Position { segment: 0, slot: @spans[0].start } }
-
-// Gives the same answer as `locate`, and fetches what a scan from there would first have to wait
-// for.
+// Gives the same answer as `locate`, and fetches the entries that a scan from there would wait for.
 simd fn GappedMap.locate_to_scan(self, key: K) -> Position {
-  if @size == 0 { return @sole_position() }
-  segment = @fences.segment_of(key)
-  block = @block_in(segment, key)
-  slot = @slot_in(@spans[segment], block, key)
-  fetch(@slots, block + block_slots, scan_lookahead - block_slots)
-  Position { segment, slot }
+  @search(key, (_, block) => fetch(@slots, block + block_slots, scan_lookahead - block_slots))
 }
 
 // Gives the same answer as `locate` for any guess, and gives it sooner if the guess is right. If
 // it's wrong, the segment is probably not in the cache, so what an edit would shift is fetched too.
 simd fn GappedMap.locate_to_edit(self, guess: Size, key: K) -> Position {
-  if @size == 0 { return @sole_position() }
-  if not @fences.encloses(guess, key) {
-    segment = @fences.segment_of(key)
-    block = @block_in(segment, key)
-    slot = @slot_in(@spans[segment], block, key)
-    @fetch_shorter_side(@spans[segment], block)
-    return Position { segment, slot }
+  if @shape.height == 0 or not @fences.encloses(guess, key) {
+    return @search(key, (span, block) => @fetch_shorter_side(span, block))
   }
 
   span = @spans[guess]
   if @slots[span.end - 1].key < key { return Position { segment: guess, slot: span.end } }
   if key <= @slots[span.start].key { return Position { segment: guess, slot: span.start } }
-  @locate_in(guess, key)
+  Position { segment: guess, slot: @slot_in(span, @block_in(guess, key), key) }
+}
+
+// `fetch_more` is given the key's span and block, while the block is still on its way from memory.
+inline fn GappedMap.search(self, key: K, fetch_more: fn(Span, Slot)) -> Position {
+  // A sole segment may be empty, and is too small to gain from its signposts.
+  if @shape.height == 0 {
+    span = @spans[0]
+    below = @slots[span.start..span.end].partition_point(entry => entry.key < key)
+    return Position { segment: 0, slot: span.start + below }
+  }
+
+  segment = @fences.segment_of(key)
+  block = @block_in(segment, key)
+  slot = @slot_in(@spans[segment], block, key)
+  fetch_more(@spans[segment], block)
+  Position { segment, slot }
 }
 
 // Two blocks are usually enough, and a loop over just the right number would be mispredicted.
@@ -54,10 +55,6 @@ inline fn GappedMap.fetch_shorter_side(self, span: Span, block: Slot) {
   after = min(block + block_slots, span.end - count)
   is_in_first_half = block - span.start < span.end - block - block_slots
   fetch(@slots, if is_in_first_half { before } else { after }, count)
-}
-
-inline fn GappedMap.locate_in(self, segment: Size, key: K) -> Position {
-  Position { segment, slot: @slot_in(@spans[segment], @block_in(segment, key), key) }
 }
 
 inline fn GappedMap.fetch_signposts(self, segment: Size) {
