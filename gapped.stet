@@ -53,8 +53,11 @@ pub type GappedMap<K: Plain + Key + Ordered, V: Plain> {
     if (old self).is_compact() { @is_compact() }
   }
 
-// Beyond a minimum of 64 slots, there are at most four for each entry.
-pub spec fn GappedMap.is_compact(self) -> Bool { @capacity() <= max(64, 4 * @size) }
+// Beyond a minimum of 64 slots, there are at most four for each entry. And there are none that the
+// shape doesn't know of, since it's the shape that says when to shrink.
+pub spec fn GappedMap.is_compact(self) -> Bool {
+  @capacity() <= max(64, 4 * @size) and @capacity() <= @shape.capacity()
+}
 
 pub fn GappedMap.new() -> GappedMap<K, V> {
   claim result.size == 0 and result.is_compact()
@@ -176,6 +179,8 @@ simd fn GappedMap.find_slots(edit self, edit arrivals: List<Arrival<Entry<K, V>>
 
 // Adds entries whose keys are new, and in order.
 fn GappedMap.insert(edit self, arrivals: [Arrival<Entry<K, V>>]) {
+  claim if (old self).is_compact() { @is_compact() }
+
   if arrivals.is_empty() { return }
   @size += arrivals.size
   @clusters.advance(arrivals.size)
@@ -200,6 +205,8 @@ fn GappedMap.is_too_full(self) -> Bool { @slots.is_empty() or @shape.is_too_full
 
 // Makes room for arrivals that have been counted, and puts them there.
 fn GappedMap.place(edit self, arrivals: [Arrival<Entry<K, V>>]) {
+  claim if (old self).is_compact() { @is_compact() }
+
   if @is_too_full() {
     @resize(Shape.for_size(@size), arrivals)
     return
@@ -244,6 +251,8 @@ fn GappedMap.respread(edit self, window: Window, arrivals: [Arrival<Entry<K, V>>
 // Spreads all the entries and the arrivals over an array of this shape. The entries move in place,
 // so the array grows before they do, or shrinks afterward.
 fn GappedMap.resize(edit self, shape: Shape, arrivals: [Arrival<Entry<K, V>>]) {
+  claim @shape == shape and @capacity() == shape.capacity()
+
   if shape.capacity() > @capacity() {
     filler = arrivals.first()?.item else @slots[0]
     @slots.reserve_exact(shape.capacity() - @capacity())

@@ -71,7 +71,7 @@ pub fn Shape.is_too_full(self, size: Size) -> Bool { size > (@width - @reserve()
 // That's under 1/4 full for a small array, and under 7/16 for a large one, whose gaps slow its
 // scans.
 pub fn Shape.is_too_empty(self, size: Size) -> Bool {
-  @height > 0 and size < (@width / 2 - @reserve()) << @height
+  @capacity() > min_width and 2 * size < (@width - 2 * @reserve()) << @height
 }
 
 // An array with fewer levels than this is small enough for the cache. There it's the edits that
@@ -91,6 +91,9 @@ fn Shape.next(self) -> Shape {
 
 // The smallest shape that this many entries don't make too full.
 pub fn Shape.for_size(size: Size) -> Shape {
+  claim not result.is_too_full(size)
+  claim result.capacity() == min_width or 3 * result.capacity() < 8 * size
+
   var shape = Shape { height: 0, width: min_width }
   while shape.is_too_full(size) { shape = shape.next() }
 
@@ -149,7 +152,8 @@ spec fn relieves(spans: [Span], shape: Shape, window: Window, strain: Strain) ->
 }
 
 spec fn total_in(spans: [Span], window: Window) -> Int {
-  if window.end() <= spans.size { entries_in(spans[window.first..window.end()]) } else { 0 }
+  if window.end() > spans.size { return 0 }
+  spans[window.first..window.end()].sum(span => span.size())
 }
 
 // A segment's windows each contain the one below, and lie inside the array.
