@@ -34,6 +34,59 @@ fn Pair.remove(edit self, key: Int) {
   insist(@map.capacity() <= max(64, 4 * @map.size))
 }
 
+// Compares the range that starts at `low` and has `count` entries, or all that are left.
+fn Pair.compare_range(self, low: Int, count: Size) {
+  var expected = List<Entry<Int, Int>>()
+  for entry in @reference.iter().at_least(low) {
+    expected.push(Entry { key: entry.key, value: entry.value })
+    if expected.size == count { break }
+  }
+
+  scan = @map.scan().at_least(low).at_most(expected.last()?.key else low)
+  var by_runs = List<Entry<Int, Int>>()
+  for run in scan.runs() { by_runs.extend(run) }
+  insist(scan.list() == expected and by_runs == expected and scan.count() == expected.size)
+  insist(scan.first() == expected.first() and scan.last() == expected.last())
+}
+
+// The nth key of a scattered source, of fifty rising streams, or of timestamps that arrive late.
+fn next_key(edit rng: random.Rng, source: Int, n: Int) -> Int {
+  match source {
+    0 => rng.below(1 << 30)
+    1 => ((1 + rng.below(50)) << 32) + n
+    else => (1 << 40) + n + rng.below(1000)
+  }
+}
+
+// Keeps the map near its size while all of its entries are replaced, and reads it as it goes.
+fn Pair.churn(edit self, edit rng: random.Rng) {
+  var keys = @reference.keys(), oldest = 0
+  size = keys.size
+  while oldest < size {
+    source = rng.below(3)
+    batch = List.filled_by(rng.between(100, 1000), i => next_key(edit rng, source, keys.size + i))
+    @put_all(batch)
+    keys.extend(batch)
+    for _ in batch {
+      key = next_key(edit rng, rng.below(3), keys.size)
+      @put(key)
+      keys.push(key)
+    }
+
+    while @map.size > size {
+      @remove(keys[rng.between(oldest, keys.size - 1)])
+      @remove(keys[oldest])
+      oldest += 1
+    }
+
+    for _ in 0..20 {
+      key = keys[rng.between(oldest, keys.size - 1)]
+      insist(@map.get(key) == @reference.get(key))
+      @compare_range(key, rng.between(10, 1000))
+    }
+  }
+}
+
 fn Pair.compare(self, phase: Str) {
   var scan = @map.scan()
   for (key, value) in @reference.pairs() {
@@ -65,6 +118,9 @@ fn main() {
   }
 
   pair.compare("wide and narrow batches")
+
+  pair.churn(edit rng)
+  pair.compare("steady churn")
 
   var keys = pair.reference.keys()
   middle = keys.size / 2
