@@ -5,8 +5,9 @@
   arrays and records of those, so that entries sit in the array itself and move as blocks of memory.
   A Text or a List is refused when the program is built.
 - **Is a change of capacity a respread?** It's taken to be a separate thing. The array is resized,
-  and all of it laid out again, as soon as it's over 3/4 or under 1/4 full, even if the stretch that
-  was edited is fine. Every other move of entries between segments keeps to rule 3.
+  and all of it laid out again, as soon as it's too full or too empty (README.md has the limits),
+  even if the stretch that was edited is fine. Every other move of entries between segments keeps to
+  rule 3.
 - **"Evenly", but with "extra room".** A window is spread evenly unless insertions have clustered
   in it.
 
@@ -20,6 +21,8 @@
 
 ## Other rules
 - A new map has no slots. From its first insertion it has at least 64, even if it's emptied.
+- A resize goes to the smallest capacity that the entries don't make too full. So a large array that
+  has just shrunk may be nearly full.
 - A range whose low end is above its high end is empty, and isn't an error.
 - Narrowing a scan never widens it or takes it back, and a scan that has ended stays ended.
 - A cluster is 8 or more new keys that go to one segment at 16 or more times its share. With fewer

@@ -40,34 +40,54 @@ ordered, and can't be floats.
 demo/main.stet draws where the gaps go: `stet build demo/main.stet -o tmp/demo && tmp/demo`.
 
 ## How it works
-The array is cut into segments of 64 slots, and most edits only shift entries within one. A *window*
-is an aligned run of 2, 4, 8 or more segments. When a segment overflows, the smallest window around
-it that isn't too full is respread. When one drops under 8 entries, it's the smallest that isn't too
-empty. The limits tighten in equal steps from a segment (1/8 to full) to the whole array (1/4 to
-3/4), which is resized when it passes one of its own.
+The array is cut into segments, each with its entries in the middle and a gap at both ends. Most
+edits only shift the shorter side of one. A *window* is an aligned run of 2, 4, 8 or more segments.
+When a segment overflows, the smallest window around it that isn't too full is respread. When one
+drops under 1/8 full, it's the smallest that isn't too empty. The limits tighten in equal steps from
+a segment (1/8 to full) to the whole array (1/4 full up to the point where it grows).
+
+| The array | A segment's slots | Grows when over | By | Shrinks when under |
+|-|-|-|-|-|
+| Up to 65,536 slots | 64 | 3/4 full | Doubling | 1/4 full |
+| Up to 262,144 slots | 96 to 256 | 5/6 to 15/16 full | 32 slots a segment | 1/3 to 7/16 full |
+| Larger | 288 to 512 | 15/16 full | 32 slots a segment | 7/16 full |
+
+At 65,536 slots it stops doubling, and once its segments have 512 slots, it grows by taking twice as
+many of 288. A large array is read at the speed of memory, which is why it has so few gaps.
 
 A respread is even, unless insertions have clustered in the window. Then the gaps go to the clusters,
-as far as the limits allow. That cuts the cost of appending a million keys from 155 moves each to 13.
+by how busy each is and as far as the limits allow. So appending a million keys costs 18 moves each.
+
+A search compares 16 keys at a time, first in a tree over the segments, then among the segment's
+signposts, which are the keys of every 32nd slot, and then in the array.
 
 A lookup takes O(log n) time, and an edit O(log² n) amortized. A single edit can take O(n), when it
 resizes the array or respreads much of it.
 
 ## Speed
 These are nanoseconds for each key, with a million Int keys and values, as the median of three runs
-on a shared machine. To repeat them, run `stet build bench/main.stet -o tmp/bench && tmp/bench`.
+on a shared machine with AVX-512. To repeat them, run
+`stet build bench/main.stet -o tmp/bench && tmp/bench`.
 
 | | GappedMap | The standard SortedMap |
 |-|-:|-:|
-| `get`, random keys | 106 | 408 |
-| `put`, random keys | 171 | 333 |
-| `put_all`, random keys in batches of 1,000 | 132 | 339 (by `put`) |
-| `remove`, random keys | 166 | 333 |
-| A whole scan, by runs | 2.6 | 2.9 |
-| A scan of 100 entries, in all | 661 | 776 |
-| `put`, ascending keys | 52 | 10 |
-| `put` the newest key and `remove` the oldest | 288 | 63 |
+| `get`, random keys | 92 | 498 |
+| `put`, random keys | 248 | 407 |
+| `put_all`, random keys in batches of 1,000 | 229 | 445 (by `put`) |
+| `remove`, random keys | 204 | 423 |
+| A whole scan, by runs | 1.7 | 2.4 |
+| A scan of 100 entries, in all | 389 | 1,160 |
+| `put`, ascending keys | 61 | 16 |
+| `put` the newest key and `remove` the oldest | 162 | 85 |
 
 So if you only append, or need a queue, SortedMap is the better choice.
+
+bench/load.stet keeps two million entries through 12 million edits, 6 million lookups, 2 million
+range scans and 500 whole scans. That takes about 7 s on the same machine, or 8 s with only AVX2.
+The map then has 2,359,296 slots and takes 39 MB, of which 32 MB is the entries.
+
+The search suits keys that are numbers, or a few of them. In a map of 1,000 entries, a `get` takes
+about 30 ns with Int keys, 65 ns with pairs and 185 ns with arrays of 32 bytes (bench/unusual.stet).
 
 ## What's proved
 - Capacity is at most 64 slots, or four times the number of entries if that's more. That holds for a
@@ -80,7 +100,7 @@ So if you only append, or need a queue, SortedMap is the better choice.
 ## What's only tested
 - Scans yield exactly the live keys in order, lookups find the latest value, and a batch acts like
   its entries put one at a time. These are compared with a plain sorted list on generated edits, and
-  with SortedMap on millions of edits (test/large.stet).
+  with SortedMap on millions of edits and on ranges of a large map (test/large.stet).
 - An edit leaves every slot outside that smallest window as it was, unless the array is resized.
 - Clusters get extra room, scattered insertions are spread evenly, and few moves are needed.
 
