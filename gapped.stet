@@ -10,7 +10,6 @@ pub module
 
 part scan, search
 
-import hint
 import masks
 import cpu/simd512
 import ./layout/clusters { Clusters }
