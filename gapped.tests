@@ -98,14 +98,15 @@ test "so it does with wide segments" (blocks: u8, steps: FewSteps) {
   expect_steps_agree(widened(3 + blocks % 14, 3), steps)
 }
 
-fn expect_steps_agree(take map: IntMap, steps: [Step]) {
+fn expect_steps_agree(take map: IntMap, steps: [Step], spoils_gaps: Bool = false) {
   var model = Model { entries: map.scan().list() }, value = 0
   for step in steps {
+    if spoils_gaps { spoil_gaps(edit map, value) }
     match step {
       :put(keys) => for key in keys.list() {
         value += 1
         expect map.put(key, value) == model.put(key, value)
-        expect map.capacity() <= max(64, 4 * map.size)
+        expect_sound_near(map, key)
       }
       :put_all(some_keys, more_keys) => {
         batch = numbered(some_keys.list() + more_keys.list(), value)
@@ -113,20 +114,99 @@ fn expect_steps_agree(take map: IntMap, steps: [Step]) {
         var added = 0
         for entry in batch { added += Int(model.put(entry.key, entry.value) is none) }
         expect map.put_all(batch) == added
-        expect map.capacity() <= max(64, 4 * map.size)
       }
       :remove(keys) => for key in keys.list() {
         expect map.remove(key) == model.remove(key)
-        expect map.capacity() <= max(64, 4 * map.size)
+        expect_sound_near(map, key)
       }
       :remove_run(start, count) => for key in model.run_of_keys(start, count) {
         expect map.remove(key) == model.remove(key)
-        expect map.capacity() <= max(64, 4 * map.size)
+        expect_sound_near(map, key)
       }
     }
 
+    if spoils_gaps { spoil_gaps(edit map, -value) }
+    expect_sound(map)
     expect_same_entries(map, model)
   }
+}
+
+// Checks that the spans, the fences and the signposts agree with the slots.
+fn expect_sound<K: Plain + Key + Ordered, V: Plain>(map: GappedMap<K, V>) {
+  expect map.capacity() <= max(64, 4 * map.size)
+  expect map.capacity() == map.spans.size * map.shape.width or map.capacity() + map.size == 0
+  expect map.spans.size == 1 << map.shape.height and map.counts().sum() == map.size
+  for segment in 0..map.spans.size { expect_sound_segment(map, segment) }
+}
+
+// Checks what an edit of this key is likeliest to have broken, before a later edit can hide it.
+fn expect_sound_near(map: IntMap, key: Int) {
+  expect map.capacity() <= max(64, 4 * map.size)
+  expect_sound_segment(map, map.fences.segment_of(key))
+}
+
+fn expect_sound_segment<K: Plain + Key + Ordered, V: Plain>(map: GappedMap<K, V>, segment: Size) {
+  span = map.spans[segment]
+  width = map.shape.width
+  expect segment * width <= span.start <= span.end <= (segment + 1) * width
+  expect span.size() >= width / 8 or map.spans.size == 1
+  for slot in span.start..span.end {
+    key = map.slots[slot].key
+    if slot % 32 == 0 { expect map.signposts[slot / 32] == key }
+    if slot == span.start or slot == span.end - 1 {
+      expect map.fences.segment_of(key) == segment and map.fences.encloses(segment, key)
+    }
+
+    if slot > span.start { expect map.slots[slot - 1].key < key }
+  }
+}
+
+// Fills the gaps, and the signposts that point at them, with keys that would mislead a search: the
+// lowest, the highest, and those that the steps use. No step stores the value that they're given.
+fn spoil_gaps(edit map: IntMap, seed: Int) {
+  var rng = random.new(seed)
+  for slot in 0..32 * map.signposts.size {
+    if map.spans.get(slot / map.shape.width) is some(span) and span.start <= slot < span.end {
+      continue
+    }
+
+    key = [Int.min_value(), Int.max_value(), rng.below(4096)][rng.below(3)]
+    if slot < map.slots.size { map.slots[slot] = Entry { key, value: -1 } }
+    if slot % 32 == 0 { map.signposts[slot / 32] = key }
+  }
+}
+
+test "no answer depends on what's in the gaps" (blocks: u8, steps: FewSteps) {
+  map = if blocks % 2 == 0 { IntMap.new() } else { widened(3 + blocks / 2 % 14, 2) }
+  expect_steps_agree(map, steps, spoils_gaps: true)
+}
+
+test "every kind of search finds the same place, whatever it guesses" {
+  var map = each(thinned_map().0, widened(2, 0), widened(5, 2), widened(16, 1), widened(2, 5))
+  spoil_gaps(edit map, 1)
+  stored = keys_of(map.scan())
+  keys = Set.of(stored.flat_map(key => [key - 1, key, key + 1])).keys().sorted()
+  var arrivals = map.find_blocks(numbered(keys)), edited = copy map
+  edited.find_slots(edit arrivals)
+  var next = 0
+  for index, key in keys {
+    at = map.locate(key)
+    span = map.spans[at.segment]
+    rank = map.counts()[..at.segment].sum() + at.slot - span.start
+    expect span.start <= at.slot <= span.end and rank == stored.partition_point(it => it < key)
+    expect map.locate_to_scan(key) == at
+    for guess in 0..=map.spans.size { expect map.locate_to_edit(guess, key) == at }
+
+    // A batch's search stores the keys that it finds, and lists the places of the others.
+    if map.has(key) {
+      expect edited.slots[at.slot].value == index + 1
+    } else {
+      expect Position { segment: arrivals[next].segment, slot: arrivals[next].slot } == at
+      next += 1
+    }
+  }
+
+  expect next == arrivals.size
 }
 
 test "capacity follows the size all the way up and back down" {
