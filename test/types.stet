@@ -1,0 +1,110 @@
+// Runs every kind of edit and scan on maps of other types than Int, and compares them with the
+// standard SortedMap. It's a script so that it runs the vector code that each type is compiled to.
+
+import gapped { Entry, GappedMap }
+import random
+import sorted { SortedMap }
+
+data Version { major: u16, minor: i32 }
+Version is Ordered
+
+fn insist(holds: Bool, what: Str) {
+  if not holds { panic("{what} differs from the reference") }
+}
+
+type Pair<K: Plain + Key + Ordered, V: Plain + Equal> {
+  map: GappedMap<K, V>,
+  reference: SortedMap<K, V>,
+}
+
+fn Pair.put(edit self, entry: Entry<K, V>) {
+  insist(@map.put(entry.key, entry.value) == @reference.put(entry.key, entry.value), "a put")
+  @check_capacity()
+}
+
+fn Pair.put_all(edit self, batch: List<Entry<K, V>>) {
+  var added = 0
+  for entry in batch { added += Int(@reference.put(entry.key, entry.value) is none) }
+  insist(@map.put_all(batch) == added, "a batch")
+  @check_capacity()
+}
+
+fn Pair.remove(edit self, key: K) {
+  insist(@map.remove(key) == @reference.remove(key), "a removal")
+  @check_capacity()
+}
+
+fn Pair.check_capacity(self) {
+  insist(@map.size == @reference.size and @map.capacity() <= max(64, 4 * @map.size), "the size")
+}
+
+// Compares a whole scan, each lookup, and the ranges between two keys.
+fn Pair.compare(self, low: K, high: K) {
+  all = @reference.pairs().map(((key, value)) => Entry<K, V> { key, value })
+  insist(@map.scan().list() == all, "a scan")
+  insist(all.all(entry => @map.get(entry.key) == entry.value), "a lookup")
+  insist(@map.get(low) == @reference.get(low), "a lookup")
+
+  closed = all.filter(entry => low <= entry.key <= high)
+  scan = @map.scan().at_least(low).at_most(high)
+  var by_runs = List<Entry<K, V>>()
+  for run in scan.runs() { by_runs.extend(run) }
+  insist(by_runs == closed and scan.count() == closed.size, "a range")
+  insist(scan.first() == closed.first() and scan.last() == closed.last(), "a range's end")
+
+  open = all.filter(entry => low < entry.key < high)
+  insist(@map.scan().greater_than(low).less_than(high).list() == open, "an open range")
+}
+
+// Fills a map and empties it again. `entry_for` makes an entry from two numbers of 64 random bits.
+fn exercise<K: Plain + Key + Ordered, V: Plain + Equal>(
+  name: Str,
+  least_capacity: Size,
+  entry_for: fn(u64, u64) -> Entry<K, V>,
+) {
+  var pair = Pair<K, V> { map: GappedMap.new(), reference: SortedMap.new() }, rng = random.new(1)
+  for round in 0..18 {
+    var entries = List.filled_by(2 << round, _ => entry_for(any_bits(edit rng), any_bits(edit rng)))
+    half = entries.size / 2
+
+    // The sorted ones arrive in a cluster.
+    if round % 2 == 0 { entries[half..].sort_by(entry => entry.key) }
+    pair.put_all(entries[..half].list())
+    for entry in entries.first_items(half / 4) { pair.remove(entry.key) }
+    for entry in entries[half..] { pair.put(entry) }
+    pair.compare(min(entries[0].key, entries[half].key), max(entries[0].key, entries[half].key))
+  }
+
+  Console.print("{name}: {pair.map.size} entries in {pair.map.capacity()} slots")
+  insist(pair.map.capacity() >= least_capacity, "the capacity")
+
+  var keys = pair.reference.keys()
+  rng.shuffle(edit keys[keys.size / 4..])
+  for index, key in keys {
+    pair.remove(key)
+    if (keys.size - index).is_power_of_two() { pair.compare(key, keys[keys.size - 1]) }
+  }
+}
+
+fn any_bits(edit rng: random.Rng) -> u64 { u64(rng.below(1 << 32)) << 32 | u64(rng.below(1 << 32)) }
+
+fn digest(bits: u64) -> [u8; 32] {
+  var bytes = [u8(7); 32]
+  bytes.store_le64(0, bits & 0x8181)  // Many keys share their first bytes.
+  bytes.store_le64(24, bits)
+  bytes
+}
+
+// Signed and unsigned keys use their whole range, since vector code compares those differently.
+fn main() {
+  wide = 262_144
+  exercise("u8 keys", 256, (k, v) => Entry { key: u8.wrap(k), value: v })
+  exercise("i16 keys", 65_536, (k, v) => Entry { key: i16.wrap(k), value: u8.wrap(v) })
+  exercise("u32 keys", wide, (k, _) => Entry { key: u32.wrap(k), value: () })
+  exercise("u64 keys", wide, (k, v) => Entry { key: k, value: F64(v) })
+  exercise("pairs", wide, (k, v) => Entry { key: (i8.wrap(k), k >> 8), value: [v, k, v] })
+  exercise("32-byte keys", wide, (k, v) => Entry { key: digest(k), value: v % 2 == 0 })
+  exercise("records", wide, (k, v) => {
+    Entry { key: Version { major: u16.wrap(k), minor: i32.wrap(k >> 16) }, value: (v, u8.wrap(v)) }
+  })
+}
