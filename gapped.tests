@@ -560,3 +560,155 @@ test "insertions that outwit the guesses still cost under log² n moves each" {
 
   expect map.size == 13_000 and map.moves <= 13 * 13 * map.size
 }
+
+// What follows uses real arrays with wide segments, which have 1,024 or more of them.
+
+const large_spacing = 1 << 40
+
+// A map that has room for just this many more entries before it grows.
+fn nearly_full(width: Int, room: Int) -> IntMap {
+  shape = Shape { height: 10, width }
+  var map = IntMap.new()
+  size = shape.capacity() - 1024 * kept_free(shape) - room
+  map.put_all(numbered(List.filled_by(size, i => i * large_spacing)))
+  expect map.shape == shape
+  map
+}
+
+// A large map is too slow to copy for each edit. So `shadow` is only brought up to date inside the
+// window that an edit may change, and a write anywhere else shows up when the two are next
+// compared.
+type Shadowed { map: IntMap, shadow: List<Entry<Int, Int>>, counts: List<Int>, widest: Int = 0 }
+
+fn Shadowed.of(take map: IntMap) -> Shadowed {
+  Shadowed { shadow: copy map.slots, counts: map.counts(), map }
+}
+
+// Adds a key that's new, or removes one that's there.
+fn Shadowed.toggle(edit self, key: Int) {
+  is_insertion = not @map.has(key)
+  segment = @map.locate(key).segment
+  @counts[segment] += if is_insertion { 1 } else { -1 }
+  (first, end) = smallest_fit(@counts, @map.shape, segment, is_insertion)
+  (low, high) = (first * @map.shape.width, end * @map.shape.width)
+  expect @map.slots[low..high] == @shadow[low..high]
+
+  moves = @map.moves
+  if is_insertion { @map.put(key, 0) } else { @map.remove(key) }
+  expect @map.moves - moves <= if end - first == 1 { 0 } else { @counts[first..end].sum() }
+  @shadow[low..high].copy_from(@map.slots[low..high])
+  for inside in first..end { @counts[inside] = @map.spans[inside].size() }
+  @widest = max(@widest, end - first)
+}
+
+fn Shadowed.expect_no_other_change(self) {
+  expect @map.counts() == @counts and @map.slots.size == @shadow.size
+  expect (every slot in 0..@shadow.size { @map.slots[slot] == @shadow[slot] })
+  expect_sound(@map)
+}
+
+test "an edit of a large array changes nothing outside the smallest window that fits" {
+  set_time_limit(120s)
+
+  width = each(96, 512)
+  var large = Shadowed.of(nearly_full(width, 12_000)), rng = random.new(1)
+  size = large.map.size
+  for n in 1..=4000 {
+    large.toggle(size / 3 * large_spacing + n)
+    large.toggle(-n)
+    large.toggle(rng.below(size * large_spacing))
+  }
+
+  expect large.widest >= 256 and large.map.shape.is_too_full(large.map.size + 1)
+  large.expect_no_other_change()
+
+  large.widest = 0
+  for n in 0..30_000 { large.toggle((size / 2 + n) * large_spacing) }
+  expect large.widest >= 64
+  large.expect_no_other_change()
+}
+
+test "a batch in a large array changes nothing outside the windows that it overfills" {
+  set_time_limit(120s)
+
+  var map = nearly_full(288, 9000), rng = random.new(1)
+  size = map.size
+  for cluster in [40, 400, 2500] {
+    var keys = List.filled_by(50, _ => rng.below(size * large_spacing))
+    for _ in 0..3 {
+      start = rng.below(size) * large_spacing
+      keys.extend(List.filled_by(cluster, i => start + 1 + i))
+    }
+
+    before = copy map
+    map.put_all(numbered(keys))
+    expect map.capacity() == before.capacity() and map.moves > before.moves
+    expect_local_change(before, map, keys, true)
+    expect_sound(map)
+  }
+}
+
+test "a nearly full large array leaves room at a cluster, and none to spare elsewhere" {
+  set_time_limit(120s)
+
+  width = each(160, 512)
+  step = each(1, -1)
+  var map = nearly_full(width, 3000)
+  var key = map.size / 3 * large_spacing + large_spacing / 2
+  while map.shape.width == width {
+    key += step
+    map.put(key, 0)
+  }
+
+  // It has just grown. Its other half has no cluster, and so is even, and as full as it may be.
+  counts = map.counts()
+  expect counts[map.locate(key + step).segment] <= map.shape.width / 4
+  far = counts[counts.size / 2..]
+  expect (try far.max()) - (try far.min()) <= 1
+  expect map.shape.width - (try far.min()) <= kept_free(map.shape) + 1
+}
+
+test "scattered insertions leave a large array even, up to its limit and when it grows" {
+  set_time_limit(120s)
+
+  width = each(96, 288)
+  var map = nearly_full(width, 1000), counts = map.counts(), rng = random.new(1), respreads = 0
+  size = map.size
+  while map.shape.width == width {
+    // Removals keep it from growing until chance has overfilled many segments.
+    if respreads < 100 and map.size > size {
+      gone = try map.scan().at_least(rng.below(size - 100) * large_spacing).first()
+      counts[map.locate(gone.key).segment] -= 1
+      map.remove(gone.key)
+    }
+
+    key = rng.below(size * large_spacing)
+    segment = map.locate(key).segment
+    counts[segment] += 1
+    map.put(key, 0)
+    grew = map.shape.width > width
+    (first, end) = if grew { (0, 1024) } else { smallest_fit(counts, map.shape, segment, true) }
+    for inside in first..end { counts[inside] = map.spans[inside].size() }
+    expect (try counts[first..end].max()) - (try counts[first..end].min()) <= 1
+    respreads += Int(end - first > 1)
+  }
+
+  expect respreads >= 100
+}
+
+// A respread buys as many insertions as it leaves gaps, and this array has a quarter of a small
+// one's.
+test "outwitting the guesses in a nearly full large array costs under 2 log² n moves each" {
+  set_time_limit(120s)
+
+  var map = nearly_full(288, 6000)
+  before = map.moves
+  for _ in 0..500 {
+    fullest_first = map.counts().sorted_indexes((a, b) => a > b)
+    target = try fullest_first.first_where(segment => opening(map.entries_in(segment)) is not none)
+    start = try opening(map.entries_in(target))
+    for n in 0..12 { map.put(start + n, 0) }
+  }
+
+  expect map.shape.width == 288 and map.moves - before <= 2 * 18 * 18 * 6000
+}
