@@ -3,6 +3,8 @@
 // A segment's entries are side by side, with a gap at each end. So an edit shifts only the entries
 // on its shorter side, which is a quarter of them on average, and none at either end.
 
+part proofs/segments
+
 import ./density { Width }
 
 // A List holds at most 2^48 items.
@@ -25,6 +27,57 @@ pub fn Span.centered(width: Width, segment: Size, size: Size) -> Span {
 // of the segment's span, it belongs after them all.
 pub data Arrival<T: Plain> { segment: Size, slot: Slot, item: T }
 
+// The items in the slots from `start` up to `end`, with the arrivals in their places among them.
+pub spec fn merged<T: Plain>(slots: [T], start: Int, end: Int, arrivals: [Arrival<T>]) -> [T] {
+  decreases arrivals.size
+  claim if can_merge(slots, start, end, arrivals) { result.size == end - start + arrivals.size }
+
+  if not 0 <= start <= end <= slots.size { return [] }
+  first = arrivals.first() else return slots[start..end]
+  if not start <= first.slot <= end { return [] }
+  slots[start..first.slot] + [first.item] + merged(slots, first.slot, end, arrivals[1..])
+}
+
+// The arrivals are in order, and belong among these slots.
+pub spec fn can_merge<T: Plain>(slots: [T], start: Int, end: Int, arrivals: [Arrival<T>]) -> Bool {
+  0 <= start <= end <= slots.size
+    and (every arrival in arrivals { start <= arrival.slot <= end })
+    and every later in 0..arrivals.size {
+      every earlier in 0..later { arrivals[earlier].slot <= arrivals[later].slot }
+    }
+}
+
+// Whether a span's segment has room for it. It may be waiting for some of its items.
+pub spec fn Span.fits(self, width: Int, segment: Int, waiting: Int) -> Bool {
+  segment * width <= @start <= @end - waiting <= (segment + 1) * width
+}
+
+// An edit has changed only the `written` part of its span, which has all that the span has gained.
+pub spec fn wrote_only<T: Plain>(
+  before: [T],
+  after: [T],
+  old_start: Int,
+  old_end: Int,
+  span: Span,
+  written: Span,
+) -> Bool {
+  after.size == before.size
+    and span.start <= written.start <= written.end <= span.end <= after.size
+    and every slot in 0..after.size {
+      written.start <= slot < written.end
+        or (identical(after[slot], before[slot])
+          and (old_start <= slot < old_end or not span.start <= slot < span.end))
+    }
+}
+
+pub spec fn has_room<T: Plain>(slots: [T], width: Int, span: Span, arrivals: [Arrival<T>]) -> Bool {
+  arrivals.size >= 1
+    and can_merge(slots, span.start, span.end - arrivals.size, arrivals)
+    and span.fits(width, arrivals[0].segment, arrivals.size)
+    and span.size() <= width
+    and (arrivals[0].segment + 1) * width <= slots.size
+}
+
 // Merges arrivals into the one segment that they all belong to, which has room for them. The span's
 // size already counts them. Returns the stretch of slots that it wrote.
 pub fn merge<T: Plain>(
@@ -33,6 +86,21 @@ pub fn merge<T: Plain>(
   edit span: Span,
   arrivals: [Arrival<T>],
 ) -> Span {
+  spec old_start = old span.start
+  spec items_end = old span.end - arrivals.size
+  spec is_sound = has_room(old slots, width, old span, arrivals)
+  claim if is_sound {
+    span.fits(width, arrivals[0].segment, 0) and span.size() == (old span).size()
+  }
+
+  claim if is_sound {
+    wrote_only(old slots, slots, old_start, items_end, span, result)
+  }
+
+  claim if is_sound {
+    identical(slots[span.start..span.end], merged(old slots, old_start, items_end, arrivals))
+  }
+
   segment = arrivals[0].segment
   old_end = span.end - arrivals.size
   in_first_half = arrivals.count(arrival => arrival.slot - span.start < old_end - arrival.slot)
@@ -45,20 +113,83 @@ pub fn merge<T: Plain>(
   // than the last. Those that go left are moved first to last, and the others last to first.
   var from = span.start, shift = start - span.start, next = 0
   while shift < 0 and next < arrivals.size {
+    invariant 0 <= next <= arrivals.size
+      and shift == start - span.start + next
+      and (next == 0 or shift <= 0)
+    invariant from == if next == 0 { span.start } else { arrivals[next - 1].slot }
+    invariant if is_sound { is_same_outside(old slots, slots, start, from + shift) }
+    invariant if is_sound {
+      identical(slots[start..from + shift], merged(old slots, span.start, from, arrivals[..next]))
+    }
+
     arrival = arrivals[next]
+    spec earlier = slots
     slots.copy_items(from, from + shift, arrival.slot - from)
     slots[arrival.slot + shift] = arrival.item
+    proof if is_sound {
+      split_merge(old slots, span.start, from, arrival.slot, arrivals[..next + 1], next)
+      prove identical(
+        merged(old slots, from, arrival.slot, arrivals[..next + 1][next..]),
+        (old slots)[from..arrival.slot] + [arrival.item],
+      )
+      prove identical(
+        slots[start..arrival.slot + shift + 1],
+        earlier[start..from + shift] + ((old slots)[from..arrival.slot] + [arrival.item]),
+      )
+    }
+
     (from, shift, next) = (arrival.slot, shift + 1, next + 1)
   }
 
+  spec left_done = slots
+  spec new_end = start + span.size()
   var end = old_end
   for later, arrival in reverse arrivals[next..] {
+    invariant end
+      == if next + later == arrivals.size { old_end } else { arrivals[next + later].slot }
+    invariant if is_sound {
+      is_same_outside(left_done, slots, end + shift + later, new_end)
+    }
+
+    invariant if is_sound {
+      identical(
+        slots[end + shift + later..new_end],
+        merged(old slots, end, old_end, arrivals[next + later..]),
+      )
+    }
+
+    spec earlier = slots
     slots.copy_items(arrival.slot, arrival.slot + shift + later + 1, end - arrival.slot)
     slots[arrival.slot + shift + later] = arrival.item
+    proof if is_sound {
+      split_merge(old slots, arrival.slot, end, old_end, arrivals[next + later..], 1)
+      prove identical(
+        merged(old slots, arrival.slot, end, arrivals[next + later..][..1]),
+        [arrival.item] + (old slots)[arrival.slot..end],
+      )
+      prove identical(
+        slots[arrival.slot + shift + later..new_end],
+        [arrival.item] + (old slots)[arrival.slot..end] + earlier[end + shift + later + 1..new_end],
+      )
+    }
+
     end = arrival.slot
   }
 
+  spec right_done = slots
   if shift != 0 { slots.copy_items(from, from + shift, end - from) }
+  proof if is_sound {
+    split_merge(old slots, span.start, from, old_end, arrivals, next)
+    split_merge(old slots, from, end, old_end, arrivals[next..], 0)
+    prove identical(slots[start..from + shift], left_done[start..from + shift])
+    prove identical(slots[from + shift..end + shift], (old slots)[from..end])
+    prove identical(slots[end + shift..new_end], right_done[end + shift..new_end])
+    prove identical(
+      slots[start..new_end],
+      slots[start..from + shift] + (slots[from + shift..end + shift] + slots[end + shift..new_end]),
+    )
+  }
+
   before = span
   span = Span { start, end: start + span.size() }
   Span {
@@ -74,7 +205,29 @@ pub inline fn insert<T: Plain>(
   edit span: Span,
   arrival: Arrival<T>,
 ) -> Span {
+  spec old_start = old span.start
+  spec items_end = old span.end - 1
+  spec is_sound = has_room(old slots, width, old span, [arrival])
+  claim if is_sound {
+    span.fits(width, arrival.segment, 0) and span.size() == (old span).size()
+  }
+
+  claim if is_sound {
+    wrote_only(old slots, slots, old_start, items_end, span, result)
+  }
+
+  claim if is_sound {
+    identical(slots[span.start..span.end], merged(old slots, old_start, items_end, [arrival]))
+  }
+
   slot = arrival.slot
+  prove if is_sound {
+    identical(
+      merged(slots, old_start, items_end, [arrival]),
+      slots[old_start..slot] + [arrival.item] + slots[slot..items_end],
+    )
+  }
+
   if slot - span.start < span.end - 1 - slot {
     if span.start > arrival.segment * width {
       span = Span { start: span.start - 1, end: span.end - 1 }
@@ -94,6 +247,19 @@ pub inline fn insert<T: Plain>(
 // Returns the stretch of slots that it wrote.
 pub inline fn remove<T: Plain>(edit slots: [T], edit span: Span, slot: Slot) -> Span {
   require span.start <= slot < span.end
+  spec old_start = old span.start
+  spec old_end = old span.end
+  claim old_start <= span.start and span.end <= old_end and span.size() == old_end - old_start - 1
+  claim if old_end <= slots.size {
+    wrote_only(old slots, slots, old_start, old_end, span, result)
+  }
+
+  claim if old_end <= slots.size {
+    identical(
+      slots[span.start..span.end],
+      (old slots)[old_start..old_end].without(slot - old_start),
+    )
+  }
 
   if slot - span.start < span.end - slot {
     slots.copy_items(span.start, span.start + 1, slot - span.start)
