@@ -25,6 +25,16 @@ pub fn Shape.capacity(self) -> Int { @slots_at(@height) }
 
 pub fn Shape.fewest_in_segment(self) -> Int { @width / 8 }
 
+// Segments are whole blocks, and a sole one is as narrow as can be.
+pub spec fn Shape.is_regular(self) -> Bool {
+  @width % block_slots == 0 and (@height > 0 or @width == min_width)
+}
+
+// Whether this many entries can leave each segment of a window from 1/8 to completely full.
+pub spec fn Shape.can_spread(self, level: Int, total: Int) -> Bool {
+  0 <= level <= @height and (@width / 8) << level <= total <= @width << level
+}
+
 pub data Window { first: Size, level: Level }
 
 pub fn Window.segments(self) -> Int { 1 << @level }
@@ -59,6 +69,8 @@ pub fn Shape.limits(self, level: Level) -> Limits {
     (total >= result.fewest) == (8 * @height * total >= (@height + level) * @slots_at(level))
   }
 
+  claim result.most <= @slots_at(level) and 8 * result.fewest >= @slots_at(level)
+
   slots = @slots_at(level)
   Limits {
     fewest: (slots * (@height + level)).ceil_div(8 * @height),
@@ -72,6 +84,11 @@ pub fn Shape.is_too_full(self, size: Size) -> Bool { size > (@width - @reserve()
 // scans.
 pub fn Shape.is_too_empty(self, size: Size) -> Bool {
   @capacity() > min_width and 2 * size < (@width - 2 * @reserve()) << @height
+}
+
+// Whether an array of this shape can have this many entries without being resized.
+pub spec fn Shape.can_keep(self, size: Int) -> Bool {
+  Size.of(size) is some(entries) and not @is_too_full(entries) and not @is_too_empty(entries)
 }
 
 // An array with fewer levels than this is small enough for the cache. There it's the edits that
@@ -92,10 +109,15 @@ fn Shape.next(self) -> Shape {
 // The smallest shape that this many entries don't make too full.
 pub fn Shape.for_size(size: Size) -> Shape {
   claim not result.is_too_full(size)
+  claim result.is_regular() and not result.is_too_empty(size)
   claim result.capacity() == min_width or 3 * result.capacity() < 8 * size
 
   var shape = Shape { height: 0, width: min_width }
-  while shape.is_too_full(size) { shape = shape.next() }
+  while shape.is_too_full(size) {
+    invariant shape.is_regular() and not shape.is_too_empty(size)
+
+    shape = shape.next()
+  }
 
   shape
 }
@@ -105,13 +127,19 @@ pub fn entries_in(spans: [Span]) -> Int { spans.sum(span => span.size()) }
 pub type Strain = crowded | sparse
 
 // Returns the smallest window around `segment` that isn't under the same strain as the segment is.
-// The whole array is always within its limits, so the search ends there at the latest.
+// The map resizes an array that's outside its own limits, so the search ends there at the latest.
 pub fn smallest_window(spans: [Span], shape: Shape, segment: Size, strain: Strain) -> Window {
   require spans.size == 1 << shape.height, segment < spans.size
   claim result == Window.enclosing(segment, result.level) and result.level <= shape.height
+  claim result.end() <= spans.size and (result.level >= 1 or shape.height == 0)
   claim result.level == shape.height or relieves(spans, shape, result, strain)
   claim every level in 1..result.level {
     not relieves(spans, shape, Window.enclosing(segment, level), strain)
+  }
+
+  // The whole array is no exception, unless it's due to be resized.
+  claim if shape.height >= 1 and shape.can_keep(spans.sum(span => span.size())) {
+    relieves(spans, shape, result, strain)
   }
 
   var total = spans[segment].size()
@@ -138,11 +166,15 @@ pub fn smallest_window(spans: [Span], shape: Shape, segment: Size, strain: Strai
     if is_relieved { return window }
   }
 
+  proof if shape.height >= 1 and shape.can_keep(spans.sum(span => span.size())) {
+    whole_is_within_limits(shape, spans.sum(span => span.size()))
+  }
+
   Window { first: 0, level: shape.height }
 }
 
 // Whether a window meets the limit that a segment under this strain has broken.
-spec fn relieves(spans: [Span], shape: Shape, window: Window, strain: Strain) -> Bool {
+pub spec fn relieves(spans: [Span], shape: Shape, window: Window, strain: Strain) -> Bool {
   require 1 <= window.level <= shape.height
 
   match strain {
@@ -151,7 +183,7 @@ spec fn relieves(spans: [Span], shape: Shape, window: Window, strain: Strain) ->
   }
 }
 
-spec fn total_in(spans: [Span], window: Window) -> Int {
+pub spec fn total_in(spans: [Span], window: Window) -> Int {
   if window.end() > spans.size { return 0 }
   spans[window.first..window.end()].sum(span => span.size())
 }
@@ -164,4 +196,10 @@ proof fn windows_nest(segment: Size, level: Level, height: Level) {
   spec window = Window.enclosing(segment, level)
   claim window.first <= half.first and half.end() <= window.end()
   claim window.end() <= 1 << height
+}
+
+// An array is resized before it can break the limits of its largest window.
+pub proof fn whole_is_within_limits(shape: Shape, size: Int) {
+  require shape.height >= 1, shape.can_keep(size)
+  claim shape.limits(shape.height).fewest <= size <= shape.limits(shape.height).most
 }

@@ -42,6 +42,11 @@ pub fn around_spots(
   decreases level
   claim counts.sum() == end - start
 
+  // However the spots lie, no segment is left overfull or under 1/8 full.
+  claim if shape.is_regular() and shape.can_spread(level, end - start) {
+    every count in counts { shape.fewest_in_segment() <= count <= shape.width }
+  }
+
   if spots.is_empty() or level == 0 {
     evenly(edit counts, end - start)
     return
@@ -57,6 +62,10 @@ pub fn around_spots(
 // Returns the rank at which the right half of a window starts. It gives the halves gaps in
 // proportion to the weight of their spots.
 fn split(level: Level, shape: Shape, start: Size, end: Size, spots: [Spot]) -> Int {
+  claim if shape.is_regular() and level >= 1 and shape.can_spread(level, end - start) {
+    shape.can_spread(level - 1, result - start) and shape.can_spread(level - 1, end - result)
+  }
+
   margin = fewest_in_half(level, shape, end - start)
   half_slots = shape.slots_at(level) / 2
   var low = start + margin, high = end - margin
@@ -76,6 +85,11 @@ fn split(level: Level, shape: Shape, start: Size, end: Size, spots: [Spot]) -> I
 // to their own looser ones, so each can take many edits before it needs the window again. If the
 // window is outside those limits, the split is even.
 fn fewest_in_half(level: Level, shape: Shape, total: Size) -> Int {
+  claim 2 * result <= total
+  claim if shape.is_regular() and level >= 1 and shape.can_spread(level, total) {
+    shape.can_spread(level - 1, result) and shape.can_spread(level - 1, total - result)
+  }
+
   allowed = shape.limits(level)
   min(max(allowed.fewest.ceil_div(2), total - allowed.most / 2), total / 2)
 }
