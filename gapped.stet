@@ -8,15 +8,15 @@
 
 pub module
 
-part scan, search
+part scan, search, model, proofs/search
 
 import masks
 import cpu/simd512
 import ./layout/clusters { Clusters }
 import ./layout/density { Shape, Window, block_slots }
-import ./layout/fences { Fences }
-import ./layout/moves { Mover }
-import ./layout/segments { Arrival, Slot, Span }
+import ./layout/fences { Fences, is_ascending, is_home }
+import ./layout/moves { Mover, arriving, gathered, is_by_segment, row }
+import ./layout/segments { Arrival, Slot, Span, can_merge }
 import ./layout/spread
 
 // How many keys ahead a batch fetches.
@@ -82,7 +82,21 @@ pub fn GappedMap.get(self, key: K) -> edit V? {
   if @is_at(at, key) { @slots[at.slot].value } else { none }
 }
 
-pub fn GappedMap.has(self, key: K) -> Bool { @is_at(@locate(key), key) }
+// This is `get`'s claim, since a function that lends a place can't have one.
+pub proof fn GappedMap.get_finds_value(self, key: K) {
+  require @is_valid()
+  claim if @get(key) returns found { identical(found, value_in(@entries(), key)) }
+
+  if @locate(key) returns at { @value_at_place(at, key) }
+}
+
+pub fn GappedMap.has(self, key: K) -> Bool {
+  claim if @is_valid() { result == (value_in(@entries(), key) is not none) }
+
+  at = @locate(key)
+  proof if @is_valid() { @value_at_place(at, key) }
+  @is_at(at, key)
+}
 
 // Stores a value under a key. Returns the value that it replaces, or none if the key is new.
 pub fn GappedMap.put(edit self, key: K, value: V) -> ignorable V? {

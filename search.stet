@@ -11,29 +11,55 @@ data Position { segment: Size, slot: Slot }
 Position is Ordered
 
 simd fn GappedMap.locate(self, key: K) -> Position {
+  claim if @is_valid() { @is_place(result, key) }
+
   @search(key, (_, _) => {})
 }
 
 // Gives the same answer as `locate`, and fetches the entries that a scan from there would wait for.
 simd fn GappedMap.locate_to_scan(self, key: K) -> Position {
+  claim if @is_valid() { @is_place(result, key) }
+
   @search(key, (_, block) => fetch(@slots, block + block_slots, scan_lookahead - block_slots))
 }
 
 // Gives the same answer as `locate` for any guess, and gives it sooner if the guess is right. If
 // it's wrong, the segment is probably not in the cache, so what an edit would shift is fetched too.
 simd fn GappedMap.locate_to_edit(self, guess: Size, key: K) -> Position {
+  claim if @is_valid() { @is_place(result, key) }
+
+  proof if @is_valid() { @open_segment(0) }
   if @shape.height == 0 or not @fences.encloses(guess, key) {
     return @search(key, (span, block) => @fetch_shorter_side(span, block))
   }
 
   span = @spans[guess]
+  proof if @is_valid() { @open_segment(guess) }
   if @slots[span.end - 1].key < key { return Position { segment: guess, slot: span.end } }
   if key <= @slots[span.start].key { return Position { segment: guess, slot: span.start } }
   Position { segment: guess, slot: @slot_in(span, @block_in(guess, key), key) }
 }
 
+// A key has only one place, so those three give the same answer. A batch's search finds it too.
+pub proof fn GappedMap.searches_agree(self, guess: Size, key: K) {
+  require @is_valid()
+  claim if @locate(key) returns plain and @locate_to_scan(key) returns other { plain == other }
+  claim if @locate(key) returns plain and @locate_to_edit(guess, key) returns other {
+    plain == other
+  }
+
+  if @locate(key) returns plain {
+    if @locate_to_scan(key) returns other { @one_place(plain, other, key) }
+    if @locate_to_edit(guess, key) returns other { @one_place(plain, other, key) }
+  }
+}
+
 // `fetch_more` is given the key's span and block, while the block is still on its way from memory.
 inline fn GappedMap.search(self, key: K, fetch_more: fn(Span, Slot)) -> Position {
+  claim if @is_valid() { @is_place(result, key) }
+
+  proof if @is_valid() { @open_segment(0) }
+
   // A sole segment may be empty, and is too small to gain from its signposts.
   if @shape.height == 0 {
     span = @spans[0]
@@ -42,6 +68,7 @@ inline fn GappedMap.search(self, key: K, fetch_more: fn(Span, Slot)) -> Position
   }
 
   segment = @fences.segment_of(key)
+  proof if @is_valid() { @open_segment(segment) }
   block = @block_in(segment, key)
   slot = @slot_in(@spans[segment], block, key)
   fetch_more(@spans[segment], block)
@@ -65,6 +92,10 @@ inline fn GappedMap.fetch_signposts(self, segment: Size) {
 
 // The first slot of the block that a key belongs in. The segment mustn't be empty.
 inline fn GappedMap.block_in(self, segment: Size, key: K) -> Slot {
+  spec is_sound = @is_valid() and @size > 0 and segment < @spans.size
+  claim if is_sound { @is_block(@spans[segment], result, key) }
+
+  proof if is_sound { @open_segment(segment) }
   span = @spans[segment]
   base = segment * @shape.width / block_slots
   signposts = @signposts[base..base + 16]
@@ -75,6 +106,8 @@ inline fn GappedMap.block_in(self, segment: Size, key: K) -> Slot {
 }
 
 inline fn GappedMap.slot_in(self, span: Span, block: Slot, key: K) -> Slot {
+  claim if @ascends_in(span) and @is_block(span, block, key) { @is_slot(span, result, key) }
+
   simd512.enable()
   fetch(@slots, block, block_slots)
   middle = block + 16
@@ -89,6 +122,14 @@ inline fn GappedMap.slot_in(self, span: Span, block: Slot, key: K) -> Slot {
 // The number of set bits from `start` up to `end`. The others are of gaps, and mean nothing.
 inline fn count_between(bits: u16, start: Int, end: Int) -> Int {
   require 0 <= start <= end <= 16
+  claim result <= end - start and result >= 0
+  claim if every k in 1..16 {
+    not start < k < end or has_bit(bits, k - 1) or not has_bit(bits, k)
+  } {
+    every k in 0..16 {
+      not start <= k < end or has_bit(bits, k) == (k < start + result)
+    }
+  } by bits
 
   ((u64(bits) & ((u64(1) << end) - 1)) >> start).count_ones()
 }

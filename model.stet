@@ -1,0 +1,113 @@
+// What the claims mean by a map's entries, and by its being in good order. None of this is built.
+
+part of gapped
+
+// The entries in the spans, as they lie in the array from left to right. No gap is read.
+pub spec fn GappedMap.entries(self) -> [Entry<K, V>] { gathered(@slots, 0, @spans, []) }
+
+// The value in the last of the entries that has this key.
+pub spec fn value_in<K: Plain + Key, V: Plain>(entries: [Entry<K, V>], key: K) -> V? {
+  opaque
+
+  entries.last_where(entry => entry.key == key)?.value
+}
+
+// Each key is above the one before it, so none is there twice.
+pub spec fn is_in_order<K: Plain + Ordered, V: Plain>(entries: [Entry<K, V>]) -> Bool {
+  every later in 0..entries.size {
+    every earlier in 0..later { entries[earlier].key < entries[later].key }
+  }
+}
+
+// The spans, the fences and the signposts agree with the slots, and every density is within its
+// limits. It says nothing about what's in the gaps, so no claim that starts from it depends on
+// that.
+pub spec fn GappedMap.is_valid(self) -> Bool {
+  opaque
+
+  @is_sound([]) and @is_dense() and @shape.can_keep(@size)
+}
+
+// The same without the limits, for the middle of an edit, when the spans count arrivals that aren't
+// in the slots yet.
+spec fn GappedMap.is_sound(self, arrivals: [Arrival<Entry<K, V>>]) -> Bool {
+  @has_its_parts()
+    and @size == @spans.sum(span => span.size())
+    and is_by_segment(arrivals, 0, @spans.size)
+    and every segment in 0..@spans.size { @is_sound_at(segment, arriving(arrivals, segment)) }
+}
+
+spec fn GappedMap.is_dense(self) -> Bool {
+  @shape.height == 0 or every span in @spans { span.size() >= @shape.fewest_in_segment() }
+}
+
+spec fn GappedMap.has_its_parts(self) -> Bool {
+  @shape.is_regular()
+    and @spans.size == 1 << @shape.height
+    and @fences.is_valid(@spans.size)
+    and is_ascending(@fences.keys())
+    and @fences.keys().size <= @spans.size
+    and @mover.is_idle()
+    and if @slots.is_empty() {
+      @shape.height == 0
+    } else {
+      @slots.size == @spans.size * @shape.width
+        and @signposts.size == @slots.size / block_slots + 16
+    }
+}
+
+// A segment's span is inside it, its keys are in order and between its fences, and its signposts
+// are up to date. `own` is the arrivals that it's waiting for.
+spec fn GappedMap.is_sound_at(self, segment: Int, own: [Arrival<Entry<K, V>>]) -> Bool {
+  opaque
+
+  span = @spans.get(segment) else return false
+  span.fits(@shape.width, segment, own.size)
+    and can_merge(@slots, span.start, span.end - own.size, own)
+    and is_in_order(row(@slots, span, own))
+    and @are_home(row(@slots, span, own), segment, segment + 1)
+    and @has_signposts(span.start, span.end - own.size)
+}
+
+// Whether all these entries belong in the segments from `first` up to `end`.
+spec fn GappedMap.are_home(self, entries: [Entry<K, V>], first: Int, end: Int) -> Bool {
+  fences = @fences.keys()
+  every entry in entries {
+    (not 1 <= first < fences.size or fences[first] <= entry.key)
+      and (not 1 <= end < fences.size or entry.key < fences[end])
+  }
+}
+
+spec fn GappedMap.has_signposts(self, start: Int, end: Int) -> Bool {
+  0 <= start
+    and end <= @slots.size
+    and every block in start.ceil_div(block_slots)..end.ceil_div(block_slots) {
+      block < @signposts.size and @signposts[block] == @slots[block * block_slots].key
+    }
+}
+
+// Whether this is where a key is or would go: in the segment that its fences give it, after just
+// the keys that are below it.
+spec fn GappedMap.is_place(self, at: Position, key: K) -> Bool {
+  span = @spans.get(at.segment) else return false
+  is_home(@fences.keys(), at.segment, key) and @is_slot(span, at.slot, key)
+}
+
+spec fn GappedMap.is_slot(self, span: Span, slot: Int, key: K) -> Bool {
+  span.start <= slot <= span.end <= @slots.size
+    and every other in span.start..span.end { (@slots[other].key < key) == (other < slot) }
+}
+
+// Whether a key's slot is in the block that starts here, or just after it.
+spec fn GappedMap.is_block(self, span: Span, block: Int, key: K) -> Bool {
+  block % block_slots == 0
+    and span.start - block_slots < block < span.end <= @slots.size
+    and (block <= span.start or @slots[block].key <= key)
+    and (block + block_slots >= span.end or key < @slots[block + block_slots].key)
+}
+
+spec fn GappedMap.ascends_in(self, span: Span) -> Bool {
+  span.start <= span.end <= @slots.size and every later in span.start..span.end {
+    every earlier in span.start..later { @slots[earlier].key < @slots[later].key }
+  }
+}
