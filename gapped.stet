@@ -8,7 +8,7 @@
 
 pub module
 
-part scan, search, model, proofs/search
+part scan, search, model, proofs/search, proofs/scan
 
 import masks
 import cpu/simd512
