@@ -8,15 +8,15 @@
 
 pub module
 
-part scan, search, model, proofs/search, proofs/scan
+part scan, search, model, proofs/search, proofs/scan, proofs/windows
 
 import masks
 import cpu/simd512
 import ./layout/clusters { Clusters }
 import ./layout/density { Shape, Window, block_slots }
 import ./layout/fences { Fences, is_ascending, is_home }
-import ./layout/moves { Mover, arriving, gathered, is_by_segment, row }
-import ./layout/segments { Arrival, Slot, Span, can_merge }
+import ./layout/moves { Mover, arriving, gathered, is_by_segment, is_cut_at, row }
+import ./layout/segments { Arrival, Slot, Span, can_merge, is_same_outside }
 import ./layout/spread
 
 // How many keys ahead a batch fetches.
@@ -218,7 +218,14 @@ fn GappedMap.is_too_full(self) -> Bool { @slots.is_empty() or @shape.is_too_full
 
 // Makes room for arrivals that have been counted, and puts them there.
 fn GappedMap.place(edit self, arrivals: [Arrival<Entry<K, V>>]) {
+  spec was_ready = (old self).is_sound(arrivals)
+    and (old self).is_dense()
+    and not (old @shape).is_too_empty(old @size)
   claim if (old self).is_compact() { @is_compact() }
+  claim @size == old @size
+  claim if was_ready {
+    @is_valid() and identical(@entries(), gathered(old @slots, 0, old @spans, arrivals))
+  }
 
   if @is_too_full() {
     @resize(Shape.for_size(@size), arrivals)
@@ -227,6 +234,13 @@ fn GappedMap.place(edit self, arrivals: [Arrival<Entry<K, V>>]) {
 
   var rest = arrivals
   while not rest.is_empty() {
+    invariant @size == old @size and @shape == old @shape and @slots.size == old @slots.size
+    invariant if was_ready { @is_sound(rest) and @is_dense() }
+    invariant if was_ready {
+      identical(gathered(@slots, 0, @spans, rest), gathered(old @slots, 0, old @spans, arrivals))
+    }
+
+    spec before = self
     segment = rest[0].segment
     if @spans[segment].size() <= @shape.width {
       count = count_before(rest, segment + 1)
@@ -234,37 +248,61 @@ fn GappedMap.place(edit self, arrivals: [Arrival<Entry<K, V>>]) {
         @fetch_shorter_side(@spans[later.segment], later.slot & ~(block_slots - 1))
       }
 
-      @set_signposts(
-        if count == 1 {
-          segments.insert(edit @slots, @shape.width, edit @spans[segment], rest[0])
-        } else {
-          segments.merge(edit @slots, @shape.width, edit @spans[segment], rest[..count])
-        }
-      )
+      proof if was_ready { @can_merge_first(rest, count) }
+      written = if count == 1 {
+        segments.insert(edit @slots, @shape.width, edit @spans[segment], rest[0])
+      } else {
+        segments.merge(edit @slots, @shape.width, edit @spans[segment], rest[..count])
+      }
+
+      @set_signposts(written)
+      proof if was_ready { @merged_first(before, rest, count, written) }
       rest = rest[count..]
     } else {
       window = density.smallest_window(@spans, @shape, segment, :crowded)
       count = count_before(rest, window.end())
+      proof if was_ready { @can_respread_crowded(rest, count, segment, window) }
       @respread(window, rest[..count])
+      proof if was_ready { @settled(before, rest, count, window.first, window.end()) }
       rest = rest[count..]
     }
   }
+
+  proof unfold @is_valid()
 }
 
 // The number of arrivals that belong before this segment.
 fn count_before<T: Plain>(arrivals: [Arrival<T>], segment: Int) -> Size {
+  claim result <= arrivals.size and every index in 0..result { arrivals[index].segment < segment }
+  claim result == arrivals.size or arrivals[result].segment >= segment
+
   arrivals.find_where(arrival => arrival.segment >= segment) else arrivals.size
 }
 
 fn GappedMap.respread(edit self, window: Window, arrivals: [Arrival<Entry<K, V>>]) {
+  spec was_ready = (old self).can_respread(window, arrivals)
+  claim @size == old @size and @shape == old @shape and @slots.size == old @slots.size
+  claim if was_ready { @has_settled(old self, arrivals, window.first, window.end()) }
+
+  spec items = @stretch(arrivals, window.first, window.end())
+  proof if was_ready {
+    @is_movable(arrivals, window.first, window.end())
+    scaling_keeps_order(window.end(), @spans.size, @shape.width)
+  }
+
   @move_entries(window, window, arrivals)
   @adopt_plan(window)
+  proof if was_ready { @laid_out(window.first, items) }
 }
 
 // Spreads all the entries and the arrivals over an array of this shape. The entries move in place,
 // so the array grows before they do, or shrinks afterward.
 fn GappedMap.resize(edit self, shape: Shape, arrivals: [Arrival<Entry<K, V>>]) {
-  claim @shape == shape and @capacity() == shape.capacity()
+  spec was_ready = (old self).is_sound(arrivals) and suits(shape, old @size)
+  claim @shape == shape and @capacity() == shape.capacity() and @size == old @size
+  claim if was_ready {
+    @is_valid() and identical(@entries(), gathered(old @slots, 0, old @spans, arrivals))
+  }
 
   if shape.capacity() > @capacity() {
     filler = arrivals.first()?.item else @slots[0]
@@ -272,14 +310,36 @@ fn GappedMap.resize(edit self, shape: Shape, arrivals: [Arrival<Entry<K, V>>]) {
     @slots.grow_to(shape.capacity(), filler)
   }
 
+  proof if was_ready { @keeps_all(old self, arrivals) }
   @reshape(shape, arrivals)
+  spec reshaped = self
   if shape.capacity() < @capacity() {
     @slots.truncate(shape.capacity())
     @slots.shrink_to_fit()
   }
+
+  proof if was_ready {
+    @keeps_all(reshaped, [])
+    @count_window([], 0, @spans.size)
+    (old self).count_window(arrivals, 0, old @spans.size)
+    unfold @is_valid()
+  }
 }
 
 fn GappedMap.reshape(edit self, shape: Shape, arrivals: [Arrival<Entry<K, V>>]) {
+  spec was_ready = (old self).can_reshape(shape, arrivals)
+  claim @shape == shape and @size == old @size and @slots.size == old @slots.size
+  claim if was_ready {
+    @has_its_index() and @signposts.size == shape.capacity() / block_slots + 16
+  }
+
+  claim if was_ready { @is_sound_in([], 0, @spans.size) and @is_dense() }
+  claim if was_ready {
+    identical(@entries(), gathered(old @slots, 0, old @spans, arrivals))
+  }
+
+  spec items = @stretch(arrivals, 0, @spans.size)
+  proof if was_ready { @is_movable(arrivals, 0, @spans.size) }
   old_whole = Window { first: 0, level: @shape.height }
   whole = Window { first: 0, level: shape.height }
   @shape = shape
@@ -289,12 +349,36 @@ fn GappedMap.reshape(edit self, shape: Shape, arrivals: [Arrival<Entry<K, V>>]) 
   @fences = Fences.for_segments(whole.segments(), @slots[0].key)
   @clusters.resize(whole.segments())
   @adopt_plan(whole)
+  proof if was_ready { @laid_out(0, items) }
+  spec adopted = self
   @plan = []
+  proof if was_ready { @keeps_all(adopted, []) }
 }
 
 // Moves a window's entries and its arrivals to a new layout, which it leaves in @plan. The two
 // windows differ only when the array is resized, and then @shape is its new shape.
 fn GappedMap.move_entries(edit self, from: Window, to: Window, arrivals: [Arrival<Entry<K, V>>]) {
+  spec items = (old self).stretch(arrivals, from.first, from.end())
+  spec was_ready = (old self).can_move(arrivals, from.first, from.end())
+    and (old @shape).is_regular()
+    and can_plan(old @shape, to.level, items.size)
+    and (from.first + to.segments()) * old @shape.width <= old @slots.size
+  claim @spans == old @spans
+    and @shape == old @shape
+    and @size == old @size
+    and @slots.size == old @slots.size
+  claim identical(@fences, old @fences) and identical(@signposts, old @signposts)
+  claim @mover.is_idle() and @plan.size == to.segments()
+  claim if was_ready { @has_moved(from.first, items) }
+  claim if was_ready {
+    is_same_outside(
+      old @slots,
+      @slots,
+      from.first * @shape.width,
+      (from.first + to.segments()) * @shape.width,
+    )
+  }
+
   before = @spans[from.first..from.end()]
   @plan.clear()
   @plan.grow_to(to.segments(), 0)
@@ -305,13 +389,44 @@ fn GappedMap.move_entries(edit self, from: Window, to: Window, arrivals: [Arriva
 
 // Records the layout that a window's entries have been moved to.
 fn GappedMap.adopt_plan(edit self, window: Window) {
+  spec end = window.first + old @plan.size
+  spec was_ready = (old @fences).is_valid(old @spans.size)
+    and old @spans.size * old @shape.width <= old @signposts.size * block_slots
+    and (old @shape).is_regular()
+    and (every count in old @plan { count >= 1 or old @plan.size == 1 })
+  claim identical(@slots, old @slots) and @plan == old @plan and identical(@mover, old @mover)
+  claim @size == old @size and @shape == old @shape and @spans.size == old @spans.size
+  claim if was_ready {
+    @fences.is_valid(@spans.size) and @differs_only_in(old self, window.first, end)
+  }
+
+  claim if was_ready {
+    every segment in window.first..end { @has_adopted(window.first, segment) }
+  }
+
   for index in 0..@plan.size {
+    invariant @spans.size == old @spans.size
+    invariant if was_ready { @fences.is_valid(@spans.size) }
+    invariant if was_ready {
+      @differs_only_in(old self, window.first, window.first + index)
+    }
+
+    invariant if was_ready {
+      every segment in window.first..window.first + index { @has_adopted(window.first, segment) }
+    }
+
+    spec before = self
     segment = window.first + index
     @spans[segment] = Span.centered(@shape.width, segment, @plan[index])
     @set_signposts(@spans[segment])
 
     // The window's own fence stays where it is, as no key has crossed it.
     if index > 0 { @fences.set(segment, @slots[@spans[segment].start].key) }
+    proof if was_ready {
+      @adopted_next(before, old self, window.first, segment)
+      scaling_keeps_order(segment, @spans.size, @shape.width)
+      prove @has_adopted(window.first, segment) by { unfold @has_adopted(window.first, segment) }
+    }
   }
 
   @clusters.follow_spots(window, @plan)

@@ -34,7 +34,19 @@ spec fn GappedMap.is_sound(self, arrivals: [Arrival<Entry<K, V>>]) -> Bool {
   @has_its_parts()
     and @size == @spans.sum(span => span.size())
     and is_by_segment(arrivals, 0, @spans.size)
-    and every segment in 0..@spans.size { @is_sound_at(segment, arriving(arrivals, segment)) }
+    and @is_sound_in(arrivals, 0, @spans.size)
+}
+
+spec fn GappedMap.is_sound_in(
+  self,
+  arrivals: [Arrival<Entry<K, V>>],
+  first: Int,
+  end: Int,
+) -> Bool {
+  0 <= first <= end <= @spans.size
+    and @fences.is_valid(@spans.size)
+    and is_ascending(@fences.keys())
+    and every segment in first..end { @is_sound_at(segment, arriving(arrivals, segment)) }
 }
 
 spec fn GappedMap.is_dense(self) -> Bool {
@@ -42,18 +54,20 @@ spec fn GappedMap.is_dense(self) -> Bool {
 }
 
 spec fn GappedMap.has_its_parts(self) -> Bool {
-  @shape.is_regular()
-    and @spans.size == 1 << @shape.height
-    and @fences.is_valid(@spans.size)
-    and is_ascending(@fences.keys())
-    and @fences.keys().size <= @spans.size
-    and @mover.is_idle()
+  @has_its_index()
     and if @slots.is_empty() {
       @shape.height == 0
     } else {
       @slots.size == @spans.size * @shape.width
         and @signposts.size == @slots.size / block_slots + 16
     }
+}
+
+spec fn GappedMap.has_its_index(self) -> Bool {
+  @shape.is_regular()
+    and @spans.size == 1 << @shape.height
+    and @fences.is_valid(@spans.size)
+    and @mover.is_idle()
 }
 
 // A segment's span is inside it, its keys are in order and between its fences, and its signposts
@@ -110,4 +124,33 @@ spec fn GappedMap.ascends_in(self, span: Span) -> Bool {
   span.start <= span.end <= @slots.size and every later in span.start..span.end {
     every earlier in span.start..later { @slots[earlier].key < @slots[later].key }
   }
+}
+
+// The entries of the segments from `first` up to `end`, with the arrivals among them.
+spec fn GappedMap.stretch(
+  self,
+  arrivals: [Arrival<Entry<K, V>>],
+  first: Int,
+  end: Int,
+) -> [Entry<K, V>] {
+  if 0 <= first <= end <= @spans.size {
+    gathered(@slots, first, @spans[first..end], arrivals)
+  } else {
+    []
+  }
+}
+
+// No slot, span, signpost or fence has changed, except in the segments from `first` up to `end`.
+spec fn GappedMap.differs_only_in(self, before: GappedMap<K, V>, first: Int, end: Int) -> Bool {
+  width = @shape.width
+  @shape == before.shape
+    and is_same_outside(before.slots, @slots, first * width, end * width)
+    and is_same_outside(before.spans, @spans, first, end)
+    and is_same_outside(
+      before.signposts,
+      @signposts,
+      first * width / block_slots,
+      end * width / block_slots,
+    )
+    and is_same_outside(before.fences.keys(), @fences.keys(), first + 1, end)
 }

@@ -140,7 +140,19 @@ inline fn GappedMap.is_at(self, at: Position, key: K) -> Bool {
 
 // Call this for any slots that have been written.
 inline fn GappedMap.set_signposts(edit self, written: Span) {
+  claim identical(self, GappedMap { ..old self, signposts: @signposts })
+  claim @has_marked(old @signposts, written)
+
   for block in written.start.ceil_div(block_slots)..written.end.ceil_div(block_slots) {
+    invariant @signposts.size == old @signposts.size
+    invariant every other in 0..@signposts.size {
+      if written.start <= other * block_slots and other < block {
+        other * block_slots < @slots.size and @signposts[other] == @slots[other * block_slots].key
+      } else {
+        @signposts[other] == (old @signposts)[other]
+      }
+    }
+
     @signposts[block] = @slots[block * block_slots].key
   }
 }

@@ -26,6 +26,7 @@ pub spec fn Fences.is_valid(self, segments: Int) -> Bool {
   opaque
 
   claim if result and segments != 1 { @keys().size == segments }
+  claim if result { @keys().size <= segments }
 
   @segments == segments
     and if @nodes.is_empty() { segments == 1 } else { @has_levels() and @agrees_except(0) }

@@ -17,7 +17,7 @@ spec fn GappedMap.between(self, first: Int, end: Int) -> [Entry<K, V>] {
 }
 
 proof fn GappedMap.count_window(self, arrivals: [Arrival<Entry<K, V>>], first: Int, end: Int) {
-  require @is_sound(arrivals), 0 <= first <= end <= @spans.size
+  require @is_sound_in(arrivals, first, end)
   claim gathered(@slots, first, @spans[first..end], arrivals).size
     == @spans[first..end].sum(span => span.size())
 

@@ -23,7 +23,7 @@ proof fn GappedMap.open_segment(self, segment: Int) {
 proof fn GappedMap.window_in_order(self, arrivals: [Arrival<Entry<K, V>>], first: Int, end: Int) {
   spec entries = gathered(@slots, first, @spans[first..end], arrivals)
 
-  require @is_sound(arrivals), 0 <= first <= end <= @spans.size
+  require @is_sound_in(arrivals, first, end)
   decreases end - first
 
   claim is_in_order(entries) and @are_home(entries, first, end)

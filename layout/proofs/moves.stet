@@ -342,3 +342,84 @@ pub proof fn count_gathered<T: Plain>(
     count_gathered(slots, first, spans[..spans.size - 1], arrivals)
   }
 }
+
+// Two layouts that have the same rows have the same items.
+pub proof fn same_rows<T: Plain>(
+  first: Int,
+  slots: [T],
+  spans: [Span],
+  arrivals: [Arrival<T>],
+  other_slots: [T],
+  other_spans: [Span],
+  other_arrivals: [Arrival<T>],
+) {
+  require spans.size == other_spans.size
+  require every index in 0..spans.size {
+    identical(
+      row(slots, spans[index], arriving(arrivals, first + index)),
+      row(other_slots, other_spans[index], arriving(other_arrivals, first + index)),
+    )
+  }
+
+  decreases spans.size
+  claim identical(
+    gathered(slots, first, spans, arrivals),
+    gathered(other_slots, first, other_spans, other_arrivals),
+  )
+
+  if not spans.is_empty() {
+    last = spans.size - 1
+    same_rows(
+      first,
+      slots,
+      spans[..last],
+      arrivals,
+      other_slots,
+      other_spans[..last],
+      other_arrivals,
+    )
+  }
+}
+
+// The first `count` spans of the new layout have the first of the items.
+pub proof fn gather_held<T: Plain>(
+  slots: [T],
+  first: Int,
+  counts: [Int],
+  width: Int,
+  items: [T],
+  spans: [Span],
+  count: Int,
+) {
+  require holds(slots, first, counts, width, items),
+    spans.size == counts.size,
+    0 <= count <= counts.size
+  require every index, span in spans {
+    span.start == centered_start(width, first + index, counts[index])
+      and span.end == span.start + counts[index]
+  }
+
+  decreases count
+  claim 0 <= counts[..count].sum() <= items.size
+  claim identical(gathered(slots, first, spans[..count], []), items[..counts[..count].sum()])
+
+  if count > 0 {
+    gather_held(slots, first, counts, width, items, spans, count - 1)
+    prove spans[..count][..count - 1] == spans[..count - 1]
+  }
+}
+
+// Cutting the arrivals between two segments leaves each segment's together.
+pub proof fn cut_arrivals<T: Plain>(arrivals: [Arrival<T>], end: Int, count: Int, segment: Int) {
+  require is_cut_at(arrivals, end, count)
+  claim identical(
+    arriving(arrivals[..count], segment),
+    if segment < end { arriving(arrivals, segment) } else { [] },
+  )
+  claim identical(
+    arriving(arrivals[count..], segment),
+    if segment < end { [] } else { arriving(arrivals, segment) },
+  )
+
+  prove identical(arrivals, arrivals[..count] + arrivals[count..])
+}

@@ -33,3 +33,19 @@ pub proof fn split_merge<T: Plain>(
     prove identical(arrivals[1..][count - 1..], arrivals[count..])
   }
 }
+
+// A merge reads no slot outside its stretch.
+pub proof fn merge_is_local<T: Plain>(
+  a: [T],
+  b: [T],
+  start: Int,
+  end: Int,
+  arrivals: [Arrival<T>],
+) {
+  require can_merge(a, start, end, arrivals), end <= b.size
+  require every slot in start..end { identical(a[slot], b[slot]) }
+  decreases arrivals.size
+  claim identical(merged(a, start, end, arrivals), merged(b, start, end, arrivals))
+
+  if not arrivals.is_empty() { merge_is_local(a, b, arrivals[0].slot, end, arrivals[1..]) }
+}
