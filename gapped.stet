@@ -8,7 +8,7 @@
 
 pub module
 
-part scan, search, model, proofs/search, proofs/scan, proofs/windows
+part scan, search, model, proofs/search, proofs/scan, proofs/windows, proofs/edits
 
 import masks
 import cpu/simd512
@@ -16,7 +16,7 @@ import ./layout/clusters { Clusters }
 import ./layout/density { Shape, Window, block_slots }
 import ./layout/fences { Fences, is_ascending, is_home }
 import ./layout/moves { Mover, arriving, gathered, is_by_segment, is_cut_at, row }
-import ./layout/segments { Arrival, Slot, Span, can_merge, is_same_outside }
+import ./layout/segments { Arrival, Slot, Span, can_merge, is_same_outside, merged }
 import ./layout/spread
 
 // How many keys ahead a batch fetches.
@@ -60,6 +60,7 @@ pub spec fn GappedMap.is_compact(self) -> Bool {
 
 pub fn GappedMap.new() -> GappedMap<K, V> {
   claim result.size == 0 and result.is_compact()
+  claim result.is_valid() and result.entries().is_empty()
 
   GappedMap {
     slots: [],
@@ -100,17 +101,38 @@ pub fn GappedMap.has(self, key: K) -> Bool {
 
 // Stores a value under a key. Returns the value that it replaces, or none if the key is new.
 pub fn GappedMap.put(edit self, key: K, value: V) -> ignorable V? {
+  spec was_valid = (old self).is_valid()
+  claim if was_valid {
+    @is_valid() and identical(result, value_in((old self).entries(), key))
+  }
+
+  claim if was_valid { is_update(@entries(), (old self).entries(), key, value) }
+
   at = @locate_to_edit(@put_hint, key)
+  proof if was_valid { @value_at_place(at, key) }
   @put_hint = at.segment
-  if @is_at(at, key) { return replace(edit @slots[at.slot].value, value) }
+  if @is_at(at, key) {
+    replaced = replace(edit @slots[at.slot].value, value)
+    proof if was_valid { @replaced(old self, at, key, value) }
+    return replaced
+  }
+
   arrival = Arrival { segment: at.segment, slot: at.slot, item: Entry { key, value } }
   @size += 1
   @clusters.advance(1)
   @count_in(arrival, 1, 1)
+  spec counted = self
+  proof if was_valid { @counted(old self, [arrival]) }
   if @is_too_full() or @spans[at.segment].size() > @shape.width {
     @place([arrival])
   } else {
-    @set_signposts(segments.insert(edit @slots, @shape.width, edit @spans[at.segment], arrival))
+    proof if was_valid { @can_merge_first([arrival], 1) }
+    written = segments.insert(edit @slots, @shape.width, edit @spans[at.segment], arrival)
+    @set_signposts(written)
+    proof if was_valid {
+      @merged_first(counted, [arrival], 1, written)
+      unfold @is_valid()
+    }
   }
 
   none
@@ -130,19 +152,35 @@ pub fn GappedMap.put_all(edit self, take batch: List<Entry<K, V>>) -> ignorable 
 
 // Removes a key and returns its value, or returns none if the key isn't there.
 pub fn GappedMap.remove(edit self, key: K) -> ignorable V? {
+  spec was_valid = (old self).is_valid()
+  claim if was_valid {
+    @is_valid() and identical(result, value_in((old self).entries(), key))
+  }
+
+  claim if was_valid { is_update(@entries(), (old self).entries(), key, none) }
+
   at = @locate_to_edit(@removal_hint, key)
+  proof if was_valid { @value_at_place(at, key) }
   @removal_hint = at.segment
+  proof if was_valid { @stays_valid(old self) }
   if not @is_at(at, key) { return none }
   value = @slots[at.slot].value
-  @set_signposts(segments.remove(edit @slots, edit @spans[at.segment], at.slot))
+  written = segments.remove(edit @slots, edit @spans[at.segment], at.slot)
+  @set_signposts(written)
   @size -= 1
+  spec thinned = self
+  proof if was_valid { @removed(old self, at, key, written) }
 
   if @shape.is_too_empty(@size) {
     @resize(Shape.for_size(@size), [])
   } else if @spans[at.segment].size() < @shape.fewest_in_segment() and @shape.height > 0 {
-    @respread(density.smallest_window(@spans, @shape, at.segment, :sparse), [])
+    window = density.smallest_window(@spans, @shape, at.segment, :sparse)
+    proof if was_valid { @can_respread_sparse(window) }
+    @respread(window, [])
+    proof if was_valid { @settled(thinned, [], 0, window.first, window.end()) }
   }
 
+  proof unfold @is_valid()
   value
 }
 

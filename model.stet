@@ -12,6 +12,18 @@ pub spec fn value_in<K: Plain + Key, V: Plain>(entries: [Entry<K, V>], key: K) -
   entries.last_where(entry => entry.key == key)?.value
 }
 
+// One key now has this value, or none. Every other key has what it had before.
+pub spec fn is_update<K: Plain + Key, V: Plain>(
+  after: [Entry<K, V>],
+  before: [Entry<K, V>],
+  key: K,
+  value: V?,
+) -> Bool {
+  every other: K {
+    identical(value_in(after, other), if other == key { value } else { value_in(before, other) })
+  }
+}
+
 // Each key is above the one before it, so none is there twice.
 pub spec fn is_in_order<K: Plain + Ordered, V: Plain>(entries: [Entry<K, V>]) -> Bool {
   every later in 0..entries.size {
@@ -26,6 +38,16 @@ pub spec fn GappedMap.is_valid(self) -> Bool {
   opaque
 
   @is_sound([]) and @is_dense() and @shape.can_keep(@size)
+}
+
+// What a map in good order has: entries that ascend, and as many as its size says.
+pub proof fn GappedMap.entries_ascend(self) {
+  require @is_valid()
+  claim is_in_order(@entries()) and @entries().size == @size
+
+  unfold @is_valid()
+  @window_in_order([], 0, @spans.size)
+  @count_window([], 0, @spans.size)
 }
 
 // The same without the limits, for the middle of an edit, when the spans count arrivals that aren't
