@@ -1,0 +1,156 @@
+// Why a batch, which is sorted and then searched a step at a time, stores each key's last value.
+
+part of gapped
+
+proof fn value_after_one_more<K: Plain + Key, V: Plain>(entries: [Entry<K, V>], index: Int) {
+  require 0 <= index < entries.size
+  claim is_update(entries[..index + 1], entries[..index], entries[index].key, entries[index].value)
+
+  value_is_at([entries[index]], 0)
+  prove identical(entries[..index + 1], entries[..index] + [entries[index]])
+  prove every key: K {
+    identical(
+      value_in(entries[..index + 1], key),
+      if key == entries[index].key {
+        entries[index].value
+      } else {
+        value_in(entries[..index], key)
+      },
+    )
+  } by {
+    value_of_joined(entries[..index], [entries[index]], key)
+    value_is_missing([entries[index]], key)
+  }
+}
+
+proof fn value_in_filter<K: Plain + Key, V: Plain>(entries: [Entry<K, V>], key: K) {
+  decreases entries.size
+  claim identical(value_in(entries, key), entries.filter(entry => entry.key == key).last()?.value)
+
+  value_is_missing(entries, key)
+  if not entries.is_empty() {
+    count = entries.size - 1
+    value_in_filter(entries[..count], key)
+    value_after_one_more(entries, count)
+    prove identical(entries, entries[..count] + [entries[count]])
+  }
+}
+
+spec fn GappedMap.is_in_segment(self, arrival: Arrival<Entry<K, V>>) -> Bool {
+  arrival.segment < @spans.size and is_home(@fences.keys(), arrival.segment, arrival.item.key)
+}
+
+spec fn GappedMap.is_in_block(self, arrival: Arrival<Entry<K, V>>) -> Bool {
+  @is_in_segment(arrival) and @is_block(@spans[arrival.segment], arrival.slot, arrival.item.key)
+}
+
+spec fn GappedMap.are_in_blocks(self, arrivals: [Arrival<Entry<K, V>>]) -> Bool {
+  keys_ascend(arrivals) and every arrival in arrivals { @is_in_block(arrival) }
+}
+
+// Only their slots differ.
+spec fn have_same_items<T: Plain>(a: [Arrival<T>], b: [Arrival<T>]) -> Bool {
+  a.size == b.size and every index in 0..a.size {
+    a[index].segment == b[index].segment and identical(a[index].item, b[index].item)
+  }
+}
+
+proof fn same_new_value<K: Plain + Key, V: Plain>(
+  a: [Arrival<Entry<K, V>>],
+  b: [Arrival<Entry<K, V>>],
+  key: K,
+) {
+  require have_same_items(a, b)
+  decreases a.size
+  claim identical(new_value(a, key), new_value(b, key))
+
+  if not a.is_empty() { same_new_value(a[..a.size - 1], b[..a.size - 1], key) }
+}
+
+// Only values have changed.
+spec fn GappedMap.has_keys_of(self, before: GappedMap<K, V>) -> Bool {
+  @has_layout_of(before)
+    and @size == before.size
+    and @spans == before.spans
+    and @slots.size == before.slots.size
+    and every slot in 0..@slots.size { @slots[slot].key == before.slots[slot].key }
+}
+
+// Adding these arrivals will give each key the value that adding all of them to the original would.
+spec fn GappedMap.will_match(
+  self,
+  arrivals: [Arrival<Entry<K, V>>],
+  original: GappedMap<K, V>,
+  all: [Arrival<Entry<K, V>>],
+) -> Bool {
+  every key: K {
+    identical(
+      new_value(arrivals, key) else value_in(@entries(), key),
+      new_value(all, key) else value_in(original.entries(), key),
+    )
+  }
+}
+
+proof fn GappedMap.match_stored(
+  self,
+  before: GappedMap<K, V>,
+  new: [Arrival<Entry<K, V>>],
+  original: GappedMap<K, V>,
+  all: [Arrival<Entry<K, V>>],
+  index: Int,
+) {
+  require 0 <= index < all.size, before.will_match(new, original, all[..index])
+  require every arrival in new { arrival.item.key != all[index].item.key }
+  require is_update(@entries(), before.entries(), all[index].item.key, all[index].item.value)
+  claim @will_match(new, original, all[..index + 1])
+
+  prove identical(all[..index + 1][..index], all[..index])
+}
+
+proof fn GappedMap.match_kept(
+  self,
+  new: [Arrival<Entry<K, V>>],
+  kept: Arrival<Entry<K, V>>,
+  original: GappedMap<K, V>,
+  all: [Arrival<Entry<K, V>>],
+  index: Int,
+) {
+  require 0 <= index < all.size,
+    @will_match(new, original, all[..index]),
+    identical(kept.item, all[index].item)
+  claim @will_match(new + [kept], original, all[..index + 1])
+
+  prove identical(all[..index + 1][..index], all[..index])
+    and identical((new + [kept])[..new.size], new)
+}
+
+// One more segment has counted its arrivals.
+proof fn GappedMap.counted_more(
+  self,
+  before: GappedMap<K, V>,
+  original: GappedMap<K, V>,
+  arrivals: [Arrival<Entry<K, V>>],
+  done: Int,
+  count: Int,
+) {
+  spec segment = arrivals[done].segment
+
+  require 0 <= done < done + count <= arrivals.size, before.has_counted(original, arrivals[..done])
+  require every index in done..done + count { arrivals[index].segment == segment }
+  require @has_layout_of(before), identical(@slots, before.slots), segment < @spans.size
+  require is_same_outside(before.spans, @spans, segment, segment + 1)
+  require @spans[segment].start == before.spans[segment].start,
+    @spans[segment].end == before.spans[segment].end + count
+
+  claim @has_counted(original, arrivals[..done + count])
+
+  more = arrivals[done..done + count]
+  prove identical(arrivals[..done + count], arrivals[..done] + more)
+  prove @spans == before.spans.with_item_at(segment, @spans[segment])
+  prove every other in 0..@spans.size {
+    arriving(arrivals[..done + count], other).size
+      == arriving(arrivals[..done], other).size + if other == segment { count } else { 0 }
+  } by {
+    prove arriving(more, other).size == if other == segment { count } else { 0 }
+  }
+}
