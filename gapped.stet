@@ -156,17 +156,7 @@ pub fn GappedMap.put_all(edit self, take batch: List<Entry<K, V>>) -> ignorable 
     }
   }
 
-  spec given = batch
-  if not batch.is_sorted_by(entry => entry.key) { batch.sort_by(entry => entry.key) }
-  prove every key: K { identical(value_in(batch, key), value_in(given, key)) } by {
-    prove identical(
-      batch.filter(entry => entry.key == key),
-      given.filter(entry => entry.key == key),
-    )
-    value_in_filter(batch, key)
-    value_in_filter(given, key)
-  }
-
+  sort_by_key(edit batch)
   var arrivals = @find_blocks(batch)
   if @size > 0 { @find_slots(edit arrivals) }
   @insert(arrivals)
@@ -207,12 +197,22 @@ pub fn GappedMap.remove(edit self, key: K) -> ignorable V? {
   value
 }
 
+// The sort is stable, so each key's last value is still its last.
+inline fn sort_by_key<K: Plain + Key + Ordered, V: Plain>(edit batch: [Entry<K, V>]) {
+  claim is_by_key(batch)
+  claim every key: K { identical(value_in(batch, key), value_in(old batch, key)) }
+
+  if batch.is_sorted_by(entry => entry.key) { return }
+  batch.sort_by(entry => entry.key)
+  prove every key: K { identical(value_in(batch, key), value_in(old batch, key)) } by {
+    last_stays_last(batch, old batch, key)
+  }
+}
+
 // A batch is searched a step at a time, so that many keys wait for memory together. This is the
 // first step. It keeps each key's last entry, and gives it the first slot of its block.
 simd fn GappedMap.find_blocks(self, batch: [Entry<K, V>]) -> List<Arrival<Entry<K, V>>> {
-  spec is_sound = @is_valid() and every later in 0..batch.size {
-    every earlier in 0..later { batch[earlier].key <= batch[later].key }
-  }
+  spec is_sound = @is_valid() and is_by_key(batch)
 
   claim if is_sound {
     every key: K { identical(new_value(result, key), value_in(batch, key)) }

@@ -2,6 +2,13 @@
 
 part of gapped
 
+// A key may be repeated.
+spec fn is_by_key<K: Plain + Ordered, V: Plain>(batch: [Entry<K, V>]) -> Bool {
+  every later in 0..batch.size {
+    every earlier in 0..later { batch[earlier].key <= batch[later].key }
+  }
+}
+
 proof fn value_after_one_more<K: Plain + Key, V: Plain>(entries: [Entry<K, V>], index: Int) {
   require 0 <= index < entries.size
   claim is_update(entries[..index + 1], entries[..index], entries[index].key, entries[index].value)
@@ -23,16 +30,22 @@ proof fn value_after_one_more<K: Plain + Key, V: Plain>(entries: [Entry<K, V>], 
   }
 }
 
-proof fn value_in_filter<K: Plain + Key, V: Plain>(entries: [Entry<K, V>], key: K) {
-  decreases entries.size
-  claim identical(value_in(entries, key), entries.filter(entry => entry.key == key).last()?.value)
+proof fn last_stays_last<K: Plain + Key + Ordered, V: Plain>(
+  sorted: [Entry<K, V>],
+  given: [Entry<K, V>],
+  key: K,
+) {
+  require keeps_ties(sorted, given, (a, b) => a.key < b.key)
+  claim identical(value_in(sorted, key), value_in(given, key))
 
-  value_is_missing(entries, key)
-  if not entries.is_empty() {
-    count = entries.size - 1
-    value_in_filter(entries[..count], key)
-    value_after_one_more(entries, count)
-    prove identical(entries, entries[..count] + [entries[count]])
+  value_is_missing(sorted, key)
+  value_is_missing(given, key)
+  if sorted.find_last_where(entry => entry.key == key) is some(now) {
+    if given.find_last_where(entry => entry.key == key) is some(was) {
+      prove identical(sorted[now], given[was])
+      value_is_at(sorted, now)
+      value_is_at(given, was)
+    }
   }
 }
 
