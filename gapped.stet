@@ -8,12 +8,20 @@
 
 pub module
 
-part scan, search, model, proofs/search, proofs/scan, proofs/windows, proofs/edits, proofs/batches
+part scan
+part search
+part model
+part proofs/search
+part proofs/scan
+part proofs/windows
+part proofs/edits
+part proofs/batches
+part proofs/locality
 
 import masks
 import cpu/simd512
 import ./layout/clusters { Clusters }
-import ./layout/density { Shape, Window, block_slots }
+import ./layout/density { Shape, Strain, Window, block_slots }
 import ./layout/fences { Fences, is_ascending, is_home }
 import ./layout/moves { Mover, arriving, gathered, is_by_segment, is_cut_at, row }
 import ./layout/segments { Arrival, Slot, Span, can_merge, is_same_outside, merged }
@@ -110,13 +118,18 @@ pub fn GappedMap.put(edit self, key: K, value: V) -> ignorable V? {
   }
 
   claim if was_valid { is_update(@entries(), (old self).entries(), key, value) }
+  claim if was_valid { @is_local_edit(old self, key) }
 
   at = @locate_to_edit(@put_hint, key)
   proof if was_valid { @value_at_place(at, key) }
   @put_hint = at.segment
   if @is_at(at, key) {
     replaced = replace(edit @slots[at.slot].value, value)
-    proof if was_valid { @replaced(old self, at, key, value) }
+    proof if was_valid {
+      @replaced(old self, at, key, value)
+      @edited_one_segment(old self, at.segment, key)
+    }
+
     return replaced
   }
 
@@ -128,12 +141,14 @@ pub fn GappedMap.put(edit self, key: K, value: V) -> ignorable V? {
   proof if was_valid { @counted(old self, [arrival]) }
   if @is_too_full() or @spans[at.segment].size() > @shape.width {
     @place([arrival])
+    proof if was_valid and not counted.is_too_full() { @placed_one(counted, old self, arrival) }
   } else {
     proof if was_valid { @can_merge_first([arrival], 1) }
     written = segments.insert(edit @slots, @shape.width, edit @spans[at.segment], arrival)
     @set_signposts(written)
     proof if was_valid {
       @merged_first(counted, [arrival], 1, written)
+      @edited_one_segment(old self, at.segment, key)
       unfold @is_valid()
     }
   }
@@ -171,18 +186,23 @@ pub fn GappedMap.remove(edit self, key: K) -> ignorable V? {
   }
 
   claim if was_valid { is_update(@entries(), (old self).entries(), key, none) }
+  claim if was_valid { @is_local_edit(old self, key) }
 
   at = @locate_to_edit(@removal_hint, key)
   proof if was_valid { @value_at_place(at, key) }
   @removal_hint = at.segment
   proof if was_valid { @stays_valid(old self) }
+  proof if was_valid { @edited_one_segment(old self, at.segment, key) }
   if not @is_at(at, key) { return none }
   value = @slots[at.slot].value
   written = segments.remove(edit @slots, edit @spans[at.segment], at.slot)
   @set_signposts(written)
   @size -= 1
   spec thinned = self
-  proof if was_valid { @removed(old self, at, key, written) }
+  proof if was_valid {
+    @removed(old self, at, key, written)
+    @edited_one_segment(old self, at.segment, key)
+  }
 
   if @shape.is_too_empty(@size) {
     @resize(Shape.for_size(@size), [])
@@ -190,7 +210,11 @@ pub fn GappedMap.remove(edit self, key: K) -> ignorable V? {
     window = density.smallest_window(@spans, @shape, at.segment, :sparse)
     proof if was_valid { @can_respread_sparse(window) }
     @respread(window, [])
-    proof if was_valid { @settled(thinned, [], 0, window.first, window.end()) }
+    proof if was_valid {
+      @settled(thinned, [], 0, window.first, window.end())
+      density.found_smallest(thinned.spans, @shape, at.segment, :sparse, window)
+      @respread_one_window(thinned, old self, at.segment, key, window)
+    }
   }
 
   proof unfold @is_valid()
@@ -383,13 +407,17 @@ fn GappedMap.place(edit self, arrivals: [Arrival<Entry<K, V>>]) {
     @is_valid() and identical(@entries(), gathered(old @slots, 0, old @spans, arrivals))
   }
 
+  claim if was_ready and not (old self).is_too_full() { @is_local_merge(old self, arrivals) }
+
   if @is_too_full() {
     @resize(Shape.for_size(@size), arrivals)
     return
   }
 
+  proof @starts_local(arrivals)
   var rest = arrivals
   while not rest.is_empty() {
+    invariant if was_ready { @is_local_so_far(old self, arrivals, rest) }
     invariant @size == old @size and @shape == old @shape and @slots.size == old @slots.size
     invariant if was_ready { @is_sound(rest) and @is_dense() }
     invariant if was_ready {
@@ -412,14 +440,26 @@ fn GappedMap.place(edit self, arrivals: [Arrival<Entry<K, V>>]) {
       }
 
       @set_signposts(written)
-      proof if was_ready { @merged_first(before, rest, count, written) }
+      proof if was_ready {
+        @merged_first(before, rest, count, written)
+        density.is_in_own_window(before.spans, @shape, segment, 0, :crowded)
+        @stays_local(before, old self, arrivals, rest, count, Window { first: segment, level: 0 })
+      }
+
       rest = rest[count..]
     } else {
       window = density.smallest_window(@spans, @shape, segment, :crowded)
       count = count_before(rest, window.end())
       proof if was_ready { @can_respread_crowded(rest, count, segment, window) }
       @respread(window, rest[..count])
-      proof if was_ready { @settled(before, rest, count, window.first, window.end()) }
+      proof if was_ready {
+        @settled(before, rest, count, window.first, window.end())
+        @count_window([], window.first, window.end())
+        before.count_window(rest[..count], window.first, window.end())
+        density.found_smallest(before.spans, @shape, segment, :crowded, window)
+        @stays_local(before, old self, arrivals, rest, count, window)
+      }
+
       rest = rest[count..]
     }
   }

@@ -50,6 +50,45 @@ pub proof fn GappedMap.entries_ascend(self) {
   @count_window([], 0, @spans.size)
 }
 
+// After an edit that added a key or removed one, the array has only been resized if it was outside
+// its limits. Otherwise all that has changed is in the smallest window around that key's segment
+// that meets its limit: the upper one if the map has grown, and the lower one if it has shrunk.
+pub spec fn GappedMap.is_local_edit(self, before: GappedMap<K, V>, key: K) -> Bool {
+  if before.slots.is_empty() or not before.shape.can_keep(@size) { return true }
+  strain: Strain = if @size > before.size { :crowded } else { :sparse }
+  @shape == before.shape and every segment in 0..before.spans.size {
+    not is_home(before.fences.keys(), segment, key) or every other in 0..before.spans.size {
+      @has_segment_of(before, other)
+        or density.is_in_smallest(before.spans, @shape, segment, @size - before.size, strain, other)
+    }
+  }
+}
+
+// The same for several arrivals, which the spans have counted: each may change its own window.
+spec fn GappedMap.is_local_merge(
+  self,
+  counted: GappedMap<K, V>,
+  arrivals: [Arrival<Entry<K, V>>],
+) -> Bool {
+  @shape == counted.shape and every other in 0..counted.spans.size {
+    @has_segment_of(counted, other) or any arrival in arrivals {
+      density.is_in_smallest(counted.spans, @shape, arrival.segment, 0, :crowded, other)
+    }
+  }
+}
+
+// A segment's span and all of its slots, gaps included, are as they were.
+spec fn GappedMap.has_segment_of(self, before: GappedMap<K, V>, segment: Int) -> Bool {
+  opaque
+
+  @spans.get(segment) == before.spans.get(segment)
+    and @slots.size == before.slots.size
+    and every slot in 0..@slots.size {
+      not segment * before.shape.width <= slot < (segment + 1) * before.shape.width
+        or identical(@slots[slot], before.slots[slot])
+    }
+}
+
 // The same without the limits, for the middle of an edit, when the spans count arrivals that aren't
 // in the slots yet.
 spec fn GappedMap.is_sound(self, arrivals: [Arrival<Entry<K, V>>]) -> Bool {

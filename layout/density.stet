@@ -4,7 +4,9 @@
 // so the windows form a binary tree. The limits tighten from a segment up to the whole array. That
 // is what makes respreading rare: it leaves each smaller window well inside its own, looser limits.
 
-import ./segments { Span }
+part proofs/density
+
+import ./segments { Span, is_same_outside }
 
 // A segment is a whole number of blocks.
 pub const block_slots = 32
@@ -173,14 +175,10 @@ pub fn smallest_window(spans: [Span], shape: Shape, segment: Size, strain: Strai
   Window { first: 0, level: shape.height }
 }
 
-// Whether a window meets the limit that a segment under this strain has broken.
 pub spec fn relieves(spans: [Span], shape: Shape, window: Window, strain: Strain) -> Bool {
   require 1 <= window.level <= shape.height
 
-  match strain {
-    :crowded => total_in(spans, window) <= shape.limits(window.level).most
-    :sparse => total_in(spans, window) >= shape.limits(window.level).fewest
-  }
+  shape.allows(window.level, total_in(spans, window), strain)
 }
 
 pub spec fn total_in(spans: [Span], window: Window) -> Int {
@@ -188,18 +186,32 @@ pub spec fn total_in(spans: [Span], window: Window) -> Int {
   spans[window.first..window.end()].sum(span => span.size())
 }
 
-// A segment's windows each contain the one below, and lie inside the array.
-proof fn windows_nest(segment: Size, level: Level, height: Level) {
-  require 1 <= level <= height, segment < 1 << height
+// Whether `other` is in the smallest window around `segment` that meets its limit, once that
+// segment has gained `change` entries. That's so if it's in every such window, from the segment
+// itself up.
+pub spec fn is_in_smallest(
+  spans: [Span],
+  shape: Shape,
+  segment: Size,
+  change: Int,
+  strain: Strain,
+  other: Int,
+) -> Bool {
+  opaque
 
-  spec half = Window.enclosing(segment, level - 1)
-  spec window = Window.enclosing(segment, level)
-  claim window.first <= half.first and half.end() <= window.end()
-  claim window.end() <= 1 << height
+  every level in 0..shape.height + 1 {
+    window = Window.enclosing(segment, level)
+    window.first <= other < window.end()
+      or not shape.allows(level, total_in(spans, window) + change, strain)
+  }
 }
 
-// An array is resized before it can break the limits of its largest window.
-pub proof fn whole_is_within_limits(shape: Shape, size: Int) {
-  require shape.height >= 1, shape.can_keep(size)
-  claim shape.limits(shape.height).fewest <= size <= shape.limits(shape.height).most
+// Whether a window at this level meets the limit that a segment under this strain has broken.
+pub spec fn Shape.allows(self, level: Level, total: Int, strain: Strain) -> Bool {
+  require level <= @height
+
+  @height == 0 or match strain {
+    :crowded => total <= @limits(level).most
+    :sparse => total >= @limits(level).fewest
+  }
 }

@@ -1,0 +1,201 @@
+// Lemmas about how windows nest, and what that means for their totals.
+
+part of density
+
+// A segment's windows each contain the one below, and lie inside the array.
+proof fn windows_nest(segment: Size, level: Level, height: Level) {
+  require 1 <= level <= height, segment < 1 << height
+
+  spec half = Window.enclosing(segment, level - 1)
+  spec window = Window.enclosing(segment, level)
+  claim window.first <= half.first and half.end() <= window.end()
+  claim window.end() <= 1 << height
+}
+
+// An array is resized before it can break the limits of its largest window.
+pub proof fn whole_is_within_limits(shape: Shape, size: Int) {
+  require shape.height >= 1, shape.can_keep(size)
+  claim shape.limits(shape.height).fewest <= size <= shape.limits(shape.height).most
+}
+
+// Two windows either nest or don't meet.
+proof fn windows_align(a: Size, low: Level, b: Size, high: Level) {
+  spec inner = Window.enclosing(a, low)
+  spec outer = Window.enclosing(b, high)
+
+  require low <= high
+
+  claim if outer.first <= a < outer.end() {
+    outer.first <= inner.first and inner.end() <= outer.end()
+  } else {
+    inner.end() <= outer.first or outer.end() <= inner.first
+  }
+
+  scale = 1 << (high - low)
+  prove 1 << high == scale * (1 << low)
+  scaling_keeps_order(a >> low, (b >> high) * scale, 1 << low)
+  scaling_keeps_order(a >> low, ((b >> high) + 1) * scale, 1 << low)
+}
+
+// A segment is in each of its windows.
+pub proof fn is_in_own_window(
+  spans: [Span],
+  shape: Shape,
+  segment: Size,
+  change: Int,
+  strain: Strain,
+) {
+  claim is_in_smallest(spans, shape, segment, change, strain, segment)
+
+  unfold is_in_smallest(spans, shape, segment, change, strain, segment)
+}
+
+// The window that `smallest_window` finds for a strained segment is in every one that would do.
+pub proof fn found_smallest(
+  spans: [Span],
+  shape: Shape,
+  segment: Size,
+  strain: Strain,
+  window: Window,
+) {
+  require segment < spans.size,
+    1 <= window.level <= shape.height,
+    window == Window.enclosing(segment, window.level)
+  require match strain {
+    :crowded => spans[segment].size() > shape.width
+    :sparse => spans[segment].size() < shape.fewest_in_segment()
+  }
+
+  require every level in 1..window.level {
+    not relieves(spans, shape, Window.enclosing(segment, level), strain)
+  }
+
+  claim every other in window.first..window.end() {
+    is_in_smallest(spans, shape, segment, 0, strain, other)
+  } by {
+    unfold is_in_smallest(spans, shape, segment, 0, strain, other)
+  }
+
+  prove total_in(spans, Window.enclosing(segment, 0)) == spans[segment].size()
+  prove not shape.allows(0, spans[segment].size(), strain)
+  prove every level in window.level..shape.height + 1 {
+    Window.enclosing(segment, level).first <= window.first
+      and window.end() <= Window.enclosing(segment, level).end()
+  } by {
+    windows_align(segment, window.level, segment, level)
+  }
+}
+
+// Each window around a segment has `change` more entries than it had.
+pub spec fn totals_differ(
+  after: [Span],
+  before: [Span],
+  shape: Shape,
+  segment: Size,
+  change: Int,
+) -> Bool {
+  opaque
+
+  every level in 0..shape.height + 1 {
+    total_in(after, Window.enclosing(segment, level))
+      == total_in(before, Window.enclosing(segment, level)) + change
+  }
+}
+
+pub proof fn same_smallest(
+  after: [Span],
+  before: [Span],
+  shape: Shape,
+  segment: Size,
+  change: Int,
+  strain: Strain,
+  other: Int,
+) {
+  require totals_differ(after, before, shape, segment, change)
+  claim is_in_smallest(after, shape, segment, 0, strain, other)
+    == is_in_smallest(before, shape, segment, change, strain, other)
+
+  unfold totals_differ(after, before, shape, segment, change)
+  unfold is_in_smallest(after, shape, segment, 0, strain, other)
+  unfold is_in_smallest(before, shape, segment, change, strain, other)
+}
+
+// A change to one segment changes each of its windows as much.
+pub proof fn totals_follow(
+  after: [Span],
+  before: [Span],
+  shape: Shape,
+  segment: Size,
+  change: Int,
+) {
+  require after.size == 1 << shape.height,
+    segment < after.size,
+    is_same_outside(before, after, segment, segment + 1)
+  require after[segment].size() == before[segment].size() + change
+  claim totals_differ(after, before, shape, segment, change)
+
+  unfold totals_differ(after, before, shape, segment, change)
+  prove every level in 0..shape.height + 1 {
+    total_in(after, Window.enclosing(segment, level))
+      == total_in(before, Window.enclosing(segment, level)) + change
+  } by {
+    window = Window.enclosing(segment, level)
+    windows_align(segment, level, 0, shape.height)
+    total_follows(after, before, window, segment, segment + 1)
+  }
+}
+
+proof fn total_follows(after: [Span], before: [Span], window: Window, first: Int, end: Int) {
+  require window.first <= first <= end <= window.end() <= after.size,
+    is_same_outside(before, after, first, end)
+  claim total_in(after, window) - total_in(before, window)
+    == after[first..end].sum(span => span.size()) - before[first..end].sum(span => span.size())
+
+  prove after[window.first..first] == before[window.first..first]
+    and after[end..window.end()] == before[end..window.end()]
+}
+
+// Respreading one window doesn't change the totals around a later segment.
+pub proof fn totals_stay(
+  after: [Span],
+  before: [Span],
+  original: [Span],
+  shape: Shape,
+  respread: Window,
+  segment: Size,
+) {
+  require respread == Window.enclosing(respread.first, respread.level),
+    respread.end() <= segment < after.size
+  require is_same_outside(before, after, respread.first, respread.end()),
+    total_in(after, respread) == total_in(before, respread)
+  require totals_differ(before, original, shape, segment, 0)
+  claim totals_differ(after, original, shape, segment, 0)
+
+  unfold totals_differ(before, original, shape, segment, 0)
+  unfold totals_differ(after, original, shape, segment, 0)
+  prove every level in 0..shape.height + 1 {
+    total_in(after, Window.enclosing(segment, level))
+      == total_in(before, Window.enclosing(segment, level))
+  } by {
+    window = Window.enclosing(segment, level)
+    if level <= respread.level {
+      windows_align(segment, level, respread.first, respread.level)
+    } else {
+      windows_align(respread.first, respread.level, segment, level)
+    }
+
+    if window.end() <= after.size {
+      if window.first < respread.end() {
+        total_follows(after, before, window, respread.first, respread.end())
+      } else {
+        prove after[window.first..window.end()] == before[window.first..window.end()]
+      }
+    }
+  }
+}
+
+pub proof fn totals_start_same(spans: [Span], shape: Shape) {
+  claim every segment: Size { totals_differ(spans, spans, shape, segment, 0) } by {
+    unfold totals_differ(spans, spans, shape, segment, 0)
+  }
+}

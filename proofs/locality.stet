@@ -1,0 +1,189 @@
+// Why an edit changes nothing outside the smallest window that meets its limit.
+
+part of gapped
+
+// A change to one window leaves the other segments as they were in the original.
+proof fn GappedMap.spares(
+  self,
+  before: GappedMap<K, V>,
+  original: GappedMap<K, V>,
+  first: Int,
+  end: Int,
+) {
+  require @shape == before.shape,
+    @shape == original.shape,
+    is_same_outside(before.spans, @spans, first, end)
+  require is_same_outside(before.slots, @slots, first * @shape.width, end * @shape.width)
+  claim every other in 0..@spans.size {
+    first <= other < end
+      or not before.has_segment_of(original, other)
+      or @has_segment_of(original, other)
+  } by {
+    unfold before.has_segment_of(original, other)
+    unfold @has_segment_of(original, other)
+    scaling_keeps_order(other, first, @shape.width)
+    scaling_keeps_order(end, other, @shape.width)
+  }
+}
+
+proof fn GappedMap.has_own_segments(self) {
+  claim every segment in 0..@spans.size { @has_segment_of(self, segment) } by {
+    unfold @has_segment_of(self, segment)
+  }
+}
+
+proof fn GappedMap.has_one_home(self, segment: Int, key: K) {
+  require @is_valid(), 0 <= segment < @spans.size, is_home(@fences.keys(), segment, key)
+  claim every other in 0..@spans.size {
+    other == segment or not is_home(@fences.keys(), other, key)
+  }
+
+  claim @spans.size == 1 << @shape.height
+
+  unfold @is_valid()
+}
+
+proof fn GappedMap.edited_one_segment(self, before: GappedMap<K, V>, segment: Size, key: K) {
+  require before.is_valid(),
+    segment < before.spans.size,
+    is_home(before.fences.keys(), segment, key)
+  require @shape == before.shape, is_same_outside(before.spans, @spans, segment, segment + 1)
+  require is_same_outside(
+    before.slots,
+    @slots,
+    segment * @shape.width,
+    (segment + 1) * @shape.width,
+  )
+  claim @is_local_edit(before, key)
+
+  before.has_one_home(segment, key)
+  before.has_own_segments()
+  @spares(before, before, segment, segment + 1)
+  density.is_in_own_window(before.spans, @shape, segment, @size - before.size, :crowded)
+  density.is_in_own_window(before.spans, @shape, segment, @size - before.size, :sparse)
+}
+
+// A removal has left `thinned`, and then the smallest window around its segment has been respread.
+proof fn GappedMap.respread_one_window(
+  self,
+  thinned: GappedMap<K, V>,
+  before: GappedMap<K, V>,
+  segment: Size,
+  key: K,
+  window: Window,
+) {
+  require before.is_valid(),
+    segment < before.spans.size,
+    is_home(before.fences.keys(), segment, key)
+  require thinned.differs_only_in(before, segment, segment + 1),
+    thinned.spans[segment].size() == before.spans[segment].size() - 1
+  require @size == before.size - 1,
+    window.first <= segment < window.end(),
+    @differs_only_in(thinned, window.first, window.end())
+  require every other in window.first..window.end() {
+    density.is_in_smallest(thinned.spans, @shape, segment, 0, :sparse, other)
+  }
+
+  claim @is_local_edit(before, key)
+
+  before.has_one_home(segment, key)
+  before.has_own_segments()
+  thinned.spares(before, before, segment, segment + 1)
+  @spares(thinned, before, window.first, window.end())
+  density.totals_follow(thinned.spans, before.spans, @shape, segment, -1)
+  prove every other in window.first..window.end() {
+    density.is_in_smallest(before.spans, @shape, segment, -1, :sparse, other)
+  } by {
+    density.same_smallest(thinned.spans, before.spans, @shape, segment, -1, :sparse, other)
+  }
+}
+
+proof fn GappedMap.placed_one(
+  self,
+  counted: GappedMap<K, V>,
+  before: GappedMap<K, V>,
+  arrival: Arrival<Entry<K, V>>,
+) {
+  spec segment = arrival.segment
+
+  require before.is_valid(), before.is_in_segment(arrival), @size == before.size + 1
+  require counted.shape == before.shape,
+    identical(counted.slots, before.slots),
+    is_same_outside(before.spans, counted.spans, segment, segment + 1)
+  require counted.spans[segment].size() == before.spans[segment].size() + 1,
+    @is_local_merge(counted, [arrival])
+
+  claim @is_local_edit(before, arrival.item.key)
+
+  before.has_one_home(segment, arrival.item.key)
+  density.totals_follow(counted.spans, before.spans, @shape, segment, 1)
+  density.is_in_own_window(before.spans, @shape, segment, 1, :crowded)
+  prove every other in 0..before.spans.size {
+    @has_segment_of(before, other)
+      or density.is_in_smallest(before.spans, @shape, segment, 1, :crowded, other)
+  } by {
+    density.same_smallest(counted.spans, before.spans, @shape, segment, 1, :crowded, other)
+    unfold @has_segment_of(counted, other)
+    unfold @has_segment_of(before, other)
+  }
+}
+
+// The windows around the arrivals that are left still have the totals that they were counted with.
+spec fn GappedMap.is_local_so_far(
+  self,
+  counted: GappedMap<K, V>,
+  arrivals: [Arrival<Entry<K, V>>],
+  rest: [Arrival<Entry<K, V>>],
+) -> Bool {
+  @is_local_merge(counted, arrivals)
+    and @spans.size == counted.spans.size
+    and rest.size <= arrivals.size
+    and identical(rest, arrivals[arrivals.size - rest.size..])
+    and every arrival in rest {
+      density.totals_differ(@spans, counted.spans, @shape, arrival.segment, 0)
+    }
+}
+
+proof fn GappedMap.starts_local(self, arrivals: [Arrival<Entry<K, V>>]) {
+  claim @is_local_so_far(self, arrivals, arrivals)
+
+  @has_own_segments()
+  density.totals_start_same(@spans, @shape)
+}
+
+// The first `count` of the rest have been placed in this window.
+proof fn GappedMap.stays_local(
+  self,
+  before: GappedMap<K, V>,
+  counted: GappedMap<K, V>,
+  arrivals: [Arrival<Entry<K, V>>],
+  rest: [Arrival<Entry<K, V>>],
+  count: Int,
+  window: Window,
+) {
+  require before.is_local_so_far(counted, arrivals, rest), not rest.is_empty()
+  require is_cut_at(rest, window.end(), count), is_by_segment(rest, 0, before.spans.size)
+  require window == Window.enclosing(rest[0].segment, window.level),
+    @differs_only_in(before, window.first, window.end())
+  require density.total_in(@spans, window) == density.total_in(before.spans, window)
+  require every other in window.first..window.end() {
+    density.is_in_smallest(before.spans, @shape, rest[0].segment, 0, :crowded, other)
+  }
+
+  claim @is_local_so_far(counted, arrivals, rest[count..])
+
+  segment = arrivals[arrivals.size - rest.size].segment
+  prove segment == rest[0].segment and window == Window.enclosing(window.first, window.level)
+  @spares(before, counted, window.first, window.end())
+  prove every other in window.first..window.end() {
+    density.is_in_smallest(counted.spans, @shape, segment, 0, :crowded, other)
+  } by {
+    density.same_smallest(before.spans, counted.spans, @shape, segment, 0, :crowded, other)
+  }
+
+  prove every arrival in rest[count..] {
+    density.totals_differ(@spans, counted.spans, @shape, arrival.segment, 0)
+  } by {
+    density.totals_stay(@spans, before.spans, counted.spans, @shape, window, arrival.segment)
+  }
+}
