@@ -11,6 +11,7 @@ pub module
 part scan
 part search
 part model
+part laws
 part proofs/search
 part proofs/scan
 part proofs/windows

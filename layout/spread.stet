@@ -42,6 +42,13 @@ pub fn around_spots(
   decreases level
   claim counts.sum() == end - start
 
+  // With no cluster, no segment gets more than one entry above another.
+  claim if spots.is_empty() {
+    every count in counts {
+      (end - start) / counts.size <= count <= (end - start).ceil_div(counts.size)
+    }
+  }
+
   // However the spots lie, no segment is left overfull or under 1/8 full.
   claim if shape.is_regular() and shape.can_spread(level, end - start) {
     every count in counts { shape.fewest_in_segment() <= count <= shape.width }

@@ -167,3 +167,32 @@ proof fn GappedMap.counted_more(
     prove arriving(more, other).size == if other == segment { count } else { 0 }
   }
 }
+
+// Entries that are in order are decided by the value of each key.
+proof fn same_values<K: Plain + Key + Ordered, V: Plain>(a: [Entry<K, V>], b: [Entry<K, V>]) {
+  require is_in_order(a),
+    is_in_order(b),
+    every key: K { identical(value_in(a, key), value_in(b, key)) }
+  decreases a.size
+  claim identical(a, b)
+
+  if not a.is_empty() {
+    value_is_at(a, a.size - 1)
+    value_is_missing(b, a[a.size - 1].key)
+  }
+
+  if not b.is_empty() {
+    value_is_at(b, b.size - 1)
+    value_is_missing(a, b[b.size - 1].key)
+  }
+
+  if not a.is_empty() {
+    (rest_of_a, rest_of_b) = (a[..a.size - 1], b[..b.size - 1])
+    prove identical(a[a.size - 1], b[b.size - 1])
+    value_after_one_more(a, a.size - 1)
+    value_after_one_more(b, b.size - 1)
+    value_is_missing(rest_of_a, a[a.size - 1].key)
+    value_is_missing(rest_of_b, a[a.size - 1].key)
+    same_values(rest_of_a, rest_of_b)
+  }
+}
