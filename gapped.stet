@@ -192,7 +192,6 @@ pub fn GappedMap.remove(edit self, key: K) -> ignorable V? {
   at = @locate_to_edit(@removal_hint, key)
   proof if was_valid { @value_at_place(at, key) }
   @removal_hint = at.segment
-  proof if was_valid { @stays_valid(old self) }
   proof if was_valid { @edited_one_segment(old self, at.segment, key) }
   if not @is_at(at, key) { return none }
   value = @slots[at.slot].value
@@ -200,10 +199,7 @@ pub fn GappedMap.remove(edit self, key: K) -> ignorable V? {
   @set_signposts(written)
   @size -= 1
   spec thinned = self
-  proof if was_valid {
-    @removed(old self, at, key, written)
-    @edited_one_segment(old self, at.segment, key)
-  }
+  proof if was_valid { @removed(old self, at, key, written) }
 
   if @shape.is_too_empty(@size) {
     @resize(Shape.for_size(@size), [])
@@ -218,7 +214,6 @@ pub fn GappedMap.remove(edit self, key: K) -> ignorable V? {
     }
   }
 
-  proof unfold @is_valid()
   value
 }
 
@@ -248,10 +243,7 @@ simd fn GappedMap.find_blocks(self, batch: [Entry<K, V>]) -> List<Arrival<Entry<
   }
 
   simd512.enable()
-  proof if is_sound {
-    @open_segment(0)
-    unfold @is_valid()
-  }
+  proof if is_sound { @open_segment(0) }
 
   var arrivals = List<Arrival<Entry<K, V>>>(), segment: Size = 0
   arrivals.reserve_exact(batch.size)
@@ -272,8 +264,6 @@ simd fn GappedMap.find_blocks(self, batch: [Entry<K, V>]) -> List<Arrival<Entry<
       }
     }
 
-    proof value_after_one_more(batch, index)
-
     // The sort is stable, so a key's last value comes last.
     if index + 1 < batch.size and batch[index + 1].key == entry.key { continue }
     if not @fences.encloses(segment, entry.key) { segment = @fences.segment_of(entry.key) }
@@ -283,7 +273,6 @@ simd fn GappedMap.find_blocks(self, batch: [Entry<K, V>]) -> List<Arrival<Entry<
   if @size == 0 { return arrivals }
   spec placed = arrivals
   for index in 0..arrivals.size {
-    invariant have_same_items(arrivals, placed)
     invariant if is_sound {
       every done in 0..index { @is_in_block(arrivals[done]) }
     }
@@ -309,9 +298,7 @@ simd fn GappedMap.find_slots(edit self, edit arrivals: List<Arrival<Entry<K, V>>
 
   var kept = 0
   for index in 0..arrivals.size {
-    invariant 0 <= kept <= index and arrivals.size == old arrivals.size
     invariant identical(arrivals[index..], (old arrivals)[index..])
-    invariant @has_keys_of(old self)
     invariant if was_ready { @is_valid() and (old self).can_add(arrivals[..kept]) }
     invariant if was_ready and index < arrivals.size {
       every arrival in arrivals[..kept] { arrival.item.key < arrivals[index].item.key }
@@ -348,11 +335,6 @@ simd fn GappedMap.find_slots(edit self, edit arrivals: List<Arrival<Entry<K, V>>
     } else {
       arrivals[kept] = Arrival { ..arrival, slot }
       kept += 1
-      proof if was_ready {
-        prove (old self).is_new(arrivals[kept - 1])
-        prove identical(arrivals[..kept], new + [arrivals[kept - 1]])
-        @match_kept(new, arrivals[kept - 1], old self, old arrivals, index)
-      }
     }
   }
 
@@ -374,7 +356,7 @@ fn GappedMap.insert(edit self, arrivals: [Arrival<Entry<K, V>>]) {
   while not rest.is_empty() {
     spec done = arrivals.size - rest.size
 
-    invariant done >= 0 and identical(rest, arrivals[done..])
+    // The spans have counted just the arrivals that it has passed.
     invariant if was_ready { @has_counted(old self, arrivals[..done]) }
 
     spec before = self
@@ -415,11 +397,9 @@ fn GappedMap.place(edit self, arrivals: [Arrival<Entry<K, V>>]) {
     return
   }
 
-  proof @starts_local(arrivals)
   var rest = arrivals
   while not rest.is_empty() {
     invariant if was_ready { @is_local_so_far(old self, arrivals, rest) }
-    invariant @size == old @size and @shape == old @shape and @slots.size == old @slots.size
     invariant if was_ready { @is_sound(rest) and @is_dense() }
     invariant if was_ready {
       identical(gathered(@slots, 0, @spans, rest), gathered(old @slots, 0, old @spans, arrivals))
@@ -443,7 +423,6 @@ fn GappedMap.place(edit self, arrivals: [Arrival<Entry<K, V>>]) {
       @set_signposts(written)
       proof if was_ready {
         @merged_first(before, rest, count, written)
-        density.is_in_own_window(before.spans, @shape, segment, 0, :crowded)
         @stays_local(before, old self, arrivals, rest, count, Window { first: segment, level: 0 })
       }
 
@@ -464,8 +443,6 @@ fn GappedMap.place(edit self, arrivals: [Arrival<Entry<K, V>>]) {
       rest = rest[count..]
     }
   }
-
-  proof unfold @is_valid()
 }
 
 // The number of arrivals that belong before this segment.
@@ -519,7 +496,6 @@ fn GappedMap.resize(edit self, shape: Shape, arrivals: [Arrival<Entry<K, V>>]) {
     @keeps_all(reshaped, [])
     @count_window([], 0, @spans.size)
     (old self).count_window(arrivals, 0, old @spans.size)
-    unfold @is_valid()
   }
 }
 
@@ -602,7 +578,6 @@ fn GappedMap.adopt_plan(edit self, window: Window) {
   }
 
   for index in 0..@plan.size {
-    invariant @spans.size == old @spans.size
     invariant if was_ready { @fences.is_valid(@spans.size) }
     invariant if was_ready {
       @differs_only_in(old self, window.first, window.first + index)
@@ -612,18 +587,12 @@ fn GappedMap.adopt_plan(edit self, window: Window) {
       every segment in window.first..window.first + index { @has_adopted(window.first, segment) }
     }
 
-    spec before = self
     segment = window.first + index
     @spans[segment] = Span.centered(@shape.width, segment, @plan[index])
     @set_signposts(@spans[segment])
 
     // The window's own fence stays where it is, as no key has crossed it.
     if index > 0 { @fences.set(segment, @slots[@spans[segment].start].key) }
-    proof if was_ready {
-      @adopted_next(before, old self, window.first, segment)
-      scaling_keeps_order(segment, @spans.size, @shape.width)
-      prove @has_adopted(window.first, segment) by { unfold @has_adopted(window.first, segment) }
-    }
   }
 
   @clusters.follow_spots(window, @plan)

@@ -60,7 +60,6 @@ internal fn put_both_ways<K: Plain + Key + Ordered, V: Plain>(
   claim if were_same { identical(together.entries(), singly.entries()) }
 
   together.put_all(batch.list())
-  prove every key: K { value_in(batch[..0], key) is none } by { value_is_missing(batch[..0], key) }
   for index, entry in batch {
     invariant if were_same { singly.is_valid() }
     invariant if were_same {
@@ -78,7 +77,6 @@ internal fn put_both_ways<K: Plain + Key + Ordered, V: Plain>(
 
   proof if were_same {
     together.entries_ascend()
-    singly.entries_ascend()
     same_values(together.entries(), singly.entries())
   }
 }

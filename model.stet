@@ -45,7 +45,6 @@ pub proof fn GappedMap.entries_ascend(self) {
   require @is_valid()
   claim is_in_order(@entries()) and @entries().size == @size
 
-  unfold @is_valid()
   @window_in_order([], 0, @spans.size)
   @count_window([], 0, @spans.size)
 }

@@ -118,7 +118,6 @@ fn GappedMap.after(self, at: Position, key: K) -> Position {
   proof if @is_valid() and @is_place(at, key) {
     @rank_of_place(at, key)
     @entries_at(at)
-    @open_segment(at.segment)
   }
 
   Position { ..at, slot: at.slot + Int(@is_at(at, key)) }
@@ -141,14 +140,7 @@ inline fn Scan.skip_gap(self, at: Position) -> Position {
 
   proof if is_sound {
     @map.ranks_ascend(at, @end)
-    @map.ranks_ascend(@end, at)
-    if at.segment < @end.segment {
-      @map.open_segment(at.segment + 1)
-      @map.ranks_ascend(
-        Position { segment: at.segment + 1, slot: @map.spans[at.segment + 1].start },
-        @end,
-      )
-    }
+    if at.segment < @end.segment { @map.open_segment(at.segment + 1) }
   }
 
   if at.segment >= @end.segment or at.slot < @map.spans[at.segment].end { return at }
@@ -166,20 +158,12 @@ inline fn Scan.refill(edit self) -> Bool {
     result == not @ready.is_empty() and result == not @remaining().is_empty()
   }
 
-  proof if is_sound {
-    @map.entries_at(@rest)
-    @map.entries_at(@end)
-    unfold @remaining()
-  }
+  proof if is_sound { @map.entries_at(@rest) }
 
   @rest = @skip_gap(@rest)
   if @rest.slot >= @end.slot { return false }
   @ready = @map.slots[@rest.slot..min(@map.spans[@rest.segment].end, @end.slot)]
   @rest.slot += @ready.size
-  proof if is_sound {
-    @map.ranks_ascend(@rest, @end)
-    unfold @remaining()
-  }
 
   true
 }
@@ -219,11 +203,7 @@ pub fn Scan.first(self) -> Entry<K, V>? {
   claim if @is_valid() { identical(result, @remaining().first()) }
 
   at = @skip_gap(@start())
-  proof if @is_valid() {
-    @map.entries_at(at)
-    @map.entries_at(@end)
-    unfold @remaining()
-  }
+  proof if @is_valid() { @map.entries_at(at) }
 
   if at.slot < @end.slot { @map.slots[at.slot] } else { none }
 }
@@ -233,11 +213,7 @@ pub fn Scan.last(self) -> Entry<K, V>? {
   claim if @is_valid() { identical(result, @remaining().last()) }
 
   if @first() is none { return none }
-  proof if @is_valid() {
-    unfold @remaining()
-    @map.entries_at(@start())
-    @map.entry_before(@end)
-  }
+  proof if @is_valid() { @map.entry_before(@end) }
 
   if @end.slot > @map.spans[@end.segment].start { return @map.slots[@end.slot - 1] }
   @map.slots[@map.spans[@end.segment - 1].end - 1]
@@ -249,9 +225,6 @@ pub fn Scan.count(self) -> Size {
 
   start = @start()
   proof if @is_valid() {
-    unfold @remaining()
-    @map.ranks_ascend(start, @end)
-    @map.ranks_ascend(@end, start)
     @map.entries_at(start)
     @map.entries_at(@end)
   }

@@ -28,7 +28,6 @@ simd fn GappedMap.locate_to_scan(self, key: K) -> Position {
 simd fn GappedMap.locate_to_edit(self, guess: Size, key: K) -> Position {
   claim if @is_valid() { @is_place(result, key) }
 
-  proof if @is_valid() { @open_segment(0) }
   if @shape.height == 0 or not @fences.encloses(guess, key) {
     return @search(key, (span, block) => @fetch_shorter_side(span, block))
   }
@@ -47,18 +46,11 @@ pub proof fn GappedMap.searches_agree(self, guess: Size, key: K) {
   claim if @locate(key) returns plain and @locate_to_edit(guess, key) returns other {
     plain == other
   }
-
-  if @locate(key) returns plain {
-    if @locate_to_scan(key) returns other { @one_place(plain, other, key) }
-    if @locate_to_edit(guess, key) returns other { @one_place(plain, other, key) }
-  }
 }
 
 // `fetch_more` is given the key's span and block, while the block is still on its way from memory.
 inline fn GappedMap.search(self, key: K, fetch_more: fn(Span, Slot)) -> Position {
   claim if @is_valid() { @is_place(result, key) }
-
-  proof if @is_valid() { @open_segment(0) }
 
   // A sole segment may be empty, and is too small to gain from its signposts.
   if @shape.height == 0 {
@@ -144,15 +136,6 @@ inline fn GappedMap.set_signposts(edit self, written: Span) {
   claim @has_marked(old @signposts, written)
 
   for block in written.start.ceil_div(block_slots)..written.end.ceil_div(block_slots) {
-    invariant @signposts.size == old @signposts.size
-    invariant every other in 0..@signposts.size {
-      if written.start <= other * block_slots and other < block {
-        other * block_slots < @slots.size and @signposts[other] == @slots[other * block_slots].key
-      } else {
-        @signposts[other] == (old @signposts)[other]
-      }
-    }
-
     @signposts[block] = @slots[block * block_slots].key
   }
 }

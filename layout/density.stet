@@ -85,6 +85,8 @@ pub fn Shape.is_too_full(self, size: Size) -> Bool { size > (@width - @reserve()
 // That's under 1/4 full for a small array, and under 7/16 for a large one, whose gaps slow its
 // scans.
 pub fn Shape.is_too_empty(self, size: Size) -> Bool {
+  claim result or @capacity() <= max(64, 4 * size)
+
   @capacity() > min_width and 2 * size < (@width - 2 * @reserve()) << @height
 }
 

@@ -66,7 +66,6 @@ pub fn Fences.for_segments(segments: Size, filler: K) -> Fences<K> {
 
   var nodes = 1, on_level = segments
   while on_level > fanout {
-    invariant on_level.is_power_of_two() and (on_level >= 2 or segments == 1)
     invariant 15 * (nodes - 1) + on_level == segments and is_level(on_level, segments)
 
     proof {
@@ -102,7 +101,6 @@ pub fn Fences.set(edit self, segment: Size, key: K) {
   loop {
     spec child = @first_child(level_start) + index
 
-    invariant @nodes.size == old @nodes.size
     invariant if was_valid { @is_level_at(level_start, on_level) }
     invariant if was_valid { index >= 1 and child < @first_child(level_start + on_level) }
     invariant if was_valid and level_start == @first_leaf {
@@ -113,6 +111,7 @@ pub fn Fences.set(edit self, segment: Size, key: K) {
       child < @nodes.size and @nodes[child][0] == key and @agrees_except(child)
     }
 
+    // The first pass sets the segment's fence, and the later ones only copy it up the tree.
     invariant if was_valid and level_start < @first_leaf {
       every other in 0..@segments {
         @above(@nodes.size + other)

@@ -164,17 +164,11 @@ pub fn Mover.relocate<T: Plain>(
   spec var unread = 0
   proof if is_sound { count_gathered(original, first, before, arrivals) }
   for index, span in before {
-    invariant destination.counts == after
-      and destination.width == width
-      and destination.first == first
-    invariant 0 <= next <= arrivals.size and @landings.size == next
     invariant if is_sound { destination.has_filled(goal, items, original) }
     invariant if is_sound {
       @will_reach(slots, arrivals, goal, first * width, destination.reached())
     }
 
-    invariant if is_sound { is_same_outside(original, slots, 0, unread) }
-    invariant if is_sound { index == before.size or unread <= before[index].start }
     invariant if is_sound {
       destination.taken() == gathered(original, first, before[..index], arrivals).size
     }
@@ -192,9 +186,6 @@ pub fn Mover.relocate<T: Plain>(
 
     var from: Int = span.start, left = span.size()
     while left > 0 {
-      invariant destination.counts == after
-        and destination.width == width
-        and destination.first == first
       invariant 0 <= next <= arrivals.size and @landings.size == next
       invariant if is_sound { destination.has_filled(goal, items, original) }
       invariant if is_sound {
@@ -226,7 +217,6 @@ pub fn Mover.relocate<T: Plain>(
 
       spec earlier = destination
       spec was = self
-      spec old_slots = slots
       if until_arrival == 0 {
         proof if is_sound {
           take_arrival(original, from, end, arrivals, next, stop, items, row_end - left)
@@ -270,7 +260,6 @@ pub fn Mover.relocate<T: Plain>(
   // An arrival's slot may hold an old item until all of those have moved.
   @move_waiting_runs(edit slots)
   for index, arrival in arrivals {
-    invariant slots.size == original.size
     invariant if is_sound {
       every slot in 0..slots.size {
         identical(slots[slot], goal[slot]) or @landings[index..].has(slot)

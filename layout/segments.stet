@@ -221,12 +221,6 @@ pub inline fn insert<T: Plain>(
   }
 
   slot = arrival.slot
-  prove if is_sound {
-    identical(
-      merged(slots, old_start, items_end, [arrival]),
-      slots[old_start..slot] + [arrival.item] + slots[slot..items_end],
-    )
-  }
 
   if slot - span.start < span.end - 1 - slot {
     if span.start > arrival.segment * width {

@@ -12,22 +12,6 @@ spec fn is_by_key<K: Plain + Ordered, V: Plain>(batch: [Entry<K, V>]) -> Bool {
 proof fn value_after_one_more<K: Plain + Key, V: Plain>(entries: [Entry<K, V>], index: Int) {
   require 0 <= index < entries.size
   claim is_update(entries[..index + 1], entries[..index], entries[index].key, entries[index].value)
-
-  value_is_at([entries[index]], 0)
-  prove identical(entries[..index + 1], entries[..index] + [entries[index]])
-  prove every key: K {
-    identical(
-      value_in(entries[..index + 1], key),
-      if key == entries[index].key {
-        entries[index].value
-      } else {
-        value_in(entries[..index], key)
-      },
-    )
-  } by {
-    value_of_joined(entries[..index], [entries[index]], key)
-    value_is_missing([entries[index]], key)
-  }
 }
 
 proof fn last_stays_last<K: Plain + Key + Ordered, V: Plain>(
@@ -80,15 +64,6 @@ proof fn same_new_value<K: Plain + Key, V: Plain>(
   if not a.is_empty() { same_new_value(a[..a.size - 1], b[..a.size - 1], key) }
 }
 
-// Only values have changed.
-spec fn GappedMap.has_keys_of(self, before: GappedMap<K, V>) -> Bool {
-  @has_layout_of(before)
-    and @size == before.size
-    and @spans == before.spans
-    and @slots.size == before.slots.size
-    and every slot in 0..@slots.size { @slots[slot].key == before.slots[slot].key }
-}
-
 // Adding these arrivals will give each key the value that adding all of them to the original would.
 spec fn GappedMap.will_match(
   self,
@@ -116,25 +91,6 @@ proof fn GappedMap.match_stored(
   require every arrival in new { arrival.item.key != all[index].item.key }
   require is_update(@entries(), before.entries(), all[index].item.key, all[index].item.value)
   claim @will_match(new, original, all[..index + 1])
-
-  prove identical(all[..index + 1][..index], all[..index])
-}
-
-proof fn GappedMap.match_kept(
-  self,
-  new: [Arrival<Entry<K, V>>],
-  kept: Arrival<Entry<K, V>>,
-  original: GappedMap<K, V>,
-  all: [Arrival<Entry<K, V>>],
-  index: Int,
-) {
-  require 0 <= index < all.size,
-    @will_match(new, original, all[..index]),
-    identical(kept.item, all[index].item)
-  claim @will_match(new + [kept], original, all[..index + 1])
-
-  prove identical(all[..index + 1][..index], all[..index])
-    and identical((new + [kept])[..new.size], new)
 }
 
 // One more segment has counted its arrivals.
@@ -156,16 +112,6 @@ proof fn GappedMap.counted_more(
     @spans[segment].end == before.spans[segment].end + count
 
   claim @has_counted(original, arrivals[..done + count])
-
-  more = arrivals[done..done + count]
-  prove identical(arrivals[..done + count], arrivals[..done] + more)
-  prove @spans == before.spans.with_item_at(segment, @spans[segment])
-  prove every other in 0..@spans.size {
-    arriving(arrivals[..done + count], other).size
-      == arriving(arrivals[..done], other).size + if other == segment { count } else { 0 }
-  } by {
-    prove arriving(more, other).size == if other == segment { count } else { 0 }
-  }
 }
 
 // Entries that are in order are decided by the value of each key.
@@ -176,23 +122,12 @@ proof fn same_values<K: Plain + Key + Ordered, V: Plain>(a: [Entry<K, V>], b: [E
   decreases a.size
   claim identical(a, b)
 
-  if not a.is_empty() {
-    value_is_at(a, a.size - 1)
-    value_is_missing(b, a[a.size - 1].key)
-  }
+  if not a.is_empty() { value_is_at(a, a.size - 1) }
 
-  if not b.is_empty() {
-    value_is_at(b, b.size - 1)
-    value_is_missing(a, b[b.size - 1].key)
-  }
+  if not b.is_empty() { value_is_at(b, b.size - 1) }
 
   if not a.is_empty() {
     (rest_of_a, rest_of_b) = (a[..a.size - 1], b[..b.size - 1])
-    prove identical(a[a.size - 1], b[b.size - 1])
-    value_after_one_more(a, a.size - 1)
-    value_after_one_more(b, b.size - 1)
-    value_is_missing(rest_of_a, a[a.size - 1].key)
-    value_is_missing(rest_of_b, a[a.size - 1].key)
     same_values(rest_of_a, rest_of_b)
   }
 }

@@ -10,16 +10,6 @@ spec fn GappedMap.has_layout_of(self, before: GappedMap<K, V>) -> Bool {
     and identical(@mover, before.mover)
 }
 
-proof fn GappedMap.stays_valid(self, before: GappedMap<K, V>) {
-  require before.is_valid(), @has_layout_of(before), @size == before.size
-  require @spans == before.spans, identical(@slots, before.slots)
-  claim @is_valid()
-
-  unfold before.is_valid()
-  unfold @is_valid()
-  @keeps_all(before, [])
-}
-
 // Putting `middle` in place of one entry changes only that entry's key.
 proof fn splice_updates<K: Plain + Key + Ordered, V: Plain>(
   entries: [Entry<K, V>],
@@ -33,17 +23,6 @@ proof fn splice_updates<K: Plain + Key + Ordered, V: Plain>(
     value_in(entries[..index] + middle + entries[index + 1..], key),
     value_in(if key == entries[index].key { middle } else { entries }, key),
   )
-
-  (before, after) = (entries[..index], entries[index + 1..])
-  prove identical(entries, before + [entries[index]] + after)
-  value_of_joined(before, middle, key)
-  value_of_joined(before + middle, after, key)
-  value_of_joined(before, [entries[index]], key)
-  value_of_joined(before + [entries[index]], after, key)
-  value_is_missing(before, key)
-  value_is_missing(middle, key)
-  value_is_missing([entries[index]], key)
-  value_is_missing(after, key)
 }
 
 // The entry at a position has given way to `middle`, which is nothing or an entry with the same
@@ -77,16 +56,11 @@ proof fn GappedMap.spliced(
 
   before.open_segment(at.segment)
   before.entries_ascend()
-  unfold before.is_sound_at(at.segment, [])
   (old_row, new_row) = (before.slots[was.start..was.end], @slots[span.start..span.end])
   offset = at.slot - was.start
-  prove identical(new_row, old_row[..offset] + middle + old_row[offset + 1..])
   prove identical(row(before.slots, was, []), old_row) and identical(row(@slots, span, []), new_row)
-  prove every index, entry in new_row {
-    entry.key == old_row[if index < offset { index } else { index + 1 - middle.size }].key
-  }
 
-  prove @is_sound_at(at.segment, []) by { unfold @is_sound_at(at.segment, []) }
+  prove @is_sound_at(at.segment, [])
   @keeps_outside(before, [], [], at.segment, at.segment + 1)
   @around_window([], at.segment, at.segment + 1)
   prove identical(before.stretch([], at.segment, at.segment + 1), old_row)
@@ -121,9 +95,6 @@ proof fn GappedMap.replaced(self, before: GappedMap<K, V>, at: Position, key: K,
   claim @is_valid() and is_update(@entries(), before.entries(), key, value)
 
   before.open_segment(at.segment)
-  unfold before.is_valid()
-  unfold @is_valid()
-  value_is_at([@slots[at.slot]], 0)
   @spliced(before, at, key, [@slots[at.slot]])
 }
 
@@ -147,10 +118,8 @@ proof fn GappedMap.removed(self, before: GappedMap<K, V>, at: Position, key: K, 
   claim @differs_only_in(before, at.segment, at.segment + 1)
   claim before.is_dense() and not @shape.is_too_full(@size)
 
-  before.open_segment(at.segment)
   unfold before.is_valid()
   @edited(before, at.segment, [], written)
-  value_is_missing<K, V>([], key)
   @spliced(before, at, key, [])
 }
 
@@ -162,8 +131,6 @@ proof fn GappedMap.can_respread_sparse(self, window: Window) {
   prove every segment in 0..@spans.size { @spans[segment].size() <= @shape.width } by {
     unfold @is_sound_at(segment, [])
   }
-
-  prove density.total_in(@spans, window) <= @shape.width * window.segments()
 }
 
 // The value of the last arrival that has this key.
@@ -226,12 +193,6 @@ proof fn GappedMap.merge_in_order(self, arrivals: [Arrival<Entry<K, V>>], start:
   if not arrivals.is_empty() {
     first = arrivals[0]
     @merge_in_order(arrivals[1..], first.slot, end)
-    rest = merged(@slots, first.slot, end, arrivals[1..])
-    prove every entry in rest { first.item.key < entry.key }
-    prove identical(
-      merged(@slots, start, end, arrivals),
-      @slots[start..first.slot] + [first.item] + rest,
-    )
   }
 }
 
@@ -255,16 +216,7 @@ proof fn GappedMap.value_in_merge(
     @value_in_merge(arrivals[..count], start, last.slot, key)
     segments.split_merge(@slots, start, last.slot, end, arrivals, count)
     (before, after) = (merged(@slots, start, last.slot, arrivals[..count]), @slots[last.slot..end])
-    prove identical(merged(@slots, last.slot, end, arrivals[count..]), [last.item] + after)
-    prove identical(merged(@slots, start, end, arrivals), before + [last.item] + after)
-    prove identical(@slots[start..end], @slots[start..last.slot] + after)
-    value_of_joined(before, [last.item], key)
     value_of_joined(before + [last.item], after, key)
-    value_of_joined(@slots[start..last.slot], after, key)
-    value_is_at([last.item], 0)
-    value_is_missing([last.item], key)
-    value_is_missing(after, key)
-    prove new_value(arrivals[..count], key) is none or value_in(after, key) is none
   }
 }
 
@@ -290,12 +242,6 @@ proof fn new_value_at_home<K: Plain + Key, V: Plain>(
   if not arrivals.is_empty() {
     count = arrivals.size - 1
     new_value_at_home(arrivals[..count], segment, key)
-    prove identical(arrivals, arrivals[..count] + [arrivals[count]])
-    prove identical(
-      arriving(arrivals, segment),
-      arriving(arrivals[..count], segment)
-        + if arrivals[count].segment == segment { [arrivals[count]] } else { [] },
-    )
   }
 }
 
@@ -303,8 +249,6 @@ proof fn new_value_at_home<K: Plain + Key, V: Plain>(
 proof fn GappedMap.in_segment_order(self, arrivals: [Arrival<Entry<K, V>>]) {
   require @is_valid(), @can_add(arrivals)
   claim is_by_segment(arrivals, 0, @spans.size)
-
-  unfold @is_valid()
 }
 
 proof fn GappedMap.own_fall_among(self, arrivals: [Arrival<Entry<K, V>>], segment: Int) {
@@ -316,7 +260,6 @@ proof fn GappedMap.own_fall_among(self, arrivals: [Arrival<Entry<K, V>>], segmen
   claim every arrival in own { is_home(@fences.keys(), segment, arrival.item.key) }
 
   @open_segment(segment)
-  @in_segment_order(arrivals)
   from = arrivals.find_where(arrival => arrival.segment >= segment) else arrivals.size
   moves.arriving_run(arrivals, segment, from)
   prove every arrival in own { arrival.segment == segment and @is_new(arrival) }
@@ -385,12 +328,5 @@ proof fn GappedMap.counted(self, before: GappedMap<K, V>, arrivals: [Arrival<Ent
       row(before.slots, before.spans[segment], []),
       @slots[before.spans[segment].start..before.spans[segment].end],
     )
-    prove every slot in before.spans[segment].start..before.spans[segment].end {
-      is_home(
-        @fences.keys(),
-        segment,
-        row(before.slots, before.spans[segment], [])[slot - before.spans[segment].start].key,
-      ) and is_home(@fences.keys(), segment, @slots[slot].key)
-    }
   }
 }

@@ -18,18 +18,11 @@ proof fn GappedMap.spares(
     first <= other < end
       or not before.has_segment_of(original, other)
       or @has_segment_of(original, other)
-  } by {
-    unfold before.has_segment_of(original, other)
-    unfold @has_segment_of(original, other)
-    scaling_keeps_order(other, first, @shape.width)
-    scaling_keeps_order(end, other, @shape.width)
   }
 }
 
 proof fn GappedMap.has_own_segments(self) {
-  claim every segment in 0..@spans.size { @has_segment_of(self, segment) } by {
-    unfold @has_segment_of(self, segment)
-  }
+  claim every segment in 0..@spans.size { @has_segment_of(self, segment) }
 }
 
 proof fn GappedMap.has_one_home(self, segment: Int, key: K) {
@@ -39,8 +32,6 @@ proof fn GappedMap.has_one_home(self, segment: Int, key: K) {
   }
 
   claim @spans.size == 1 << @shape.height
-
-  unfold @is_valid()
 }
 
 proof fn GappedMap.edited_one_segment(self, before: GappedMap<K, V>, segment: Size, key: K) {
@@ -57,10 +48,6 @@ proof fn GappedMap.edited_one_segment(self, before: GappedMap<K, V>, segment: Si
   claim @is_local_edit(before, key)
 
   before.has_one_home(segment, key)
-  before.has_own_segments()
-  @spares(before, before, segment, segment + 1)
-  density.is_in_own_window(before.spans, @shape, segment, @size - before.size, :crowded)
-  density.is_in_own_window(before.spans, @shape, segment, @size - before.size, :sparse)
 }
 
 // A removal has left `thinned`, and then the smallest window around its segment has been respread.
@@ -117,14 +104,11 @@ proof fn GappedMap.placed_one(
 
   before.has_one_home(segment, arrival.item.key)
   density.totals_follow(counted.spans, before.spans, @shape, segment, 1)
-  density.is_in_own_window(before.spans, @shape, segment, 1, :crowded)
   prove every other in 0..before.spans.size {
     @has_segment_of(before, other)
       or density.is_in_smallest(before.spans, @shape, segment, 1, :crowded, other)
   } by {
     density.same_smallest(counted.spans, before.spans, @shape, segment, 1, :crowded, other)
-    unfold @has_segment_of(counted, other)
-    unfold @has_segment_of(before, other)
   }
 }
 
@@ -142,13 +126,6 @@ spec fn GappedMap.is_local_so_far(
     and every arrival in rest {
       density.totals_differ(@spans, counted.spans, @shape, arrival.segment, 0)
     }
-}
-
-proof fn GappedMap.starts_local(self, arrivals: [Arrival<Entry<K, V>>]) {
-  claim @is_local_so_far(self, arrivals, arrivals)
-
-  @has_own_segments()
-  density.totals_start_same(@spans, @shape)
 }
 
 // The first `count` of the rest have been placed in this window.
@@ -172,14 +149,7 @@ proof fn GappedMap.stays_local(
 
   claim @is_local_so_far(counted, arrivals, rest[count..])
 
-  segment = arrivals[arrivals.size - rest.size].segment
-  prove segment == rest[0].segment and window == Window.enclosing(window.first, window.level)
   @spares(before, counted, window.first, window.end())
-  prove every other in window.first..window.end() {
-    density.is_in_smallest(counted.spans, @shape, segment, 0, :crowded, other)
-  } by {
-    density.same_smallest(before.spans, counted.spans, @shape, segment, 0, :crowded, other)
-  }
 
   prove every arrival in rest[count..] {
     density.totals_differ(@spans, counted.spans, @shape, arrival.segment, 0)

@@ -21,13 +21,6 @@ proof fn GappedMap.count_window(self, arrivals: [Arrival<Entry<K, V>>], first: I
   claim gathered(@slots, first, @spans[first..end], arrivals).size
     == @spans[first..end].sum(span => span.size())
 
-  prove every segment in first..end {
-    own = arriving(arrivals, segment)
-    can_merge(@slots, @spans[segment].start, @spans[segment].end - own.size, own)
-  } by {
-    unfold @is_sound_at(segment, arriving(arrivals, segment))
-  }
-
   moves.count_gathered(@slots, first, @spans[first..end], arrivals)
 }
 
@@ -41,16 +34,10 @@ proof fn GappedMap.entries_at(self, at: Position) {
     identical(@slots[slot], @entries()[@rank(at) + slot - at.slot])
   }
 
-  @open_segment(at.segment)
   @around_window([], at.segment, at.segment + 1)
   @count_window([], 0, at.segment)
   @count_window([], 0, @spans.size)
   @window_in_order([], 0, @spans.size)
-  span = @spans[at.segment]
-  prove identical(
-    gathered(@slots, at.segment, @spans[at.segment..at.segment + 1], []),
-    @slots[span.start..span.end],
-  )
 }
 
 proof fn GappedMap.entry_before(self, at: Position) {
@@ -81,9 +68,6 @@ proof fn GappedMap.rank_of_ends(self) {
     and @spans[last].start <= @spans[last].end <= @slots.size
   claim @entries().size == @spans[..last].sum(span => span.size()) + @spans[last].size()
 
-  unfold @is_valid()
-  @open_segment(0)
-  @open_segment(last)
   @count_window([], 0, @spans.size)
 }
 
@@ -95,14 +79,7 @@ proof fn GappedMap.ranks_ascend(self, a: Position, b: Position) {
       and @rank(a) + @spans[a.segment].end - a.slot <= @rank(b) - (b.slot - @spans[b.segment].start)
   }
 
-  if a.segment < b.segment {
-    @open_segment(a.segment)
-    @open_segment(b.segment)
-    scaling_keeps_order(a.segment, b.segment, @shape.width)
-    @count_window([], a.segment + 1, b.segment)
-    prove @spans[..b.segment]
-      == @spans[..a.segment] + [@spans[a.segment]] + @spans[a.segment + 1..b.segment]
-  }
+  if a.segment < b.segment { @open_segment(b.segment) }
 }
 
 // The entries before a key's place are just those with lower keys.
@@ -140,7 +117,6 @@ proof fn filter_to_stretch<K: Plain, V: Plain>(
   if not entries.is_empty() {
     last = entries.size - 1
     filter_to_stretch(entries[..last], min(first, last), min(end, last), keeps)
-    prove identical(entries, entries[..last] + [entries[last]])
   }
 }
 
@@ -152,11 +128,8 @@ proof fn Scan.keep_from(self, at: Position, keeps: fn(Entry<K, V>) -> Bool) {
     @map.between(@map.rank(max(@start(), at)), @map.rank(@end)),
   )
 
-  unfold @remaining()
   @map.entries_at(@start())
-  @map.entries_at(@end)
   @map.ranks_ascend(@start(), at)
-  @map.ranks_ascend(at, @start())
   size = @remaining().size
   filter_to_stretch(
     @remaining(),
@@ -174,11 +147,8 @@ proof fn Scan.keep_until(self, at: Position, keeps: fn(Entry<K, V>) -> Bool) {
     @map.between(@map.rank(@start()), @map.rank(min(@end, at))),
   )
 
-  unfold @remaining()
-  @map.entries_at(@start())
   @map.entries_at(@end)
   @map.ranks_ascend(@end, at)
-  @map.ranks_ascend(at, @end)
   filter_to_stretch(
     @remaining(),
     0,
@@ -200,5 +170,4 @@ proof fn Scan.take_ready(self, after: Scan<K, V>, count: Int) {
   unfold after.remaining()
   @map.entries_at(@rest)
   @map.entries_at(@end)
-  @map.ranks_ascend(@rest, @end)
 }

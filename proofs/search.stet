@@ -9,14 +9,6 @@ proof fn GappedMap.open_segment(self, segment: Int) {
   claim @spans[segment].fits(@shape.width, segment, 0) and @ascends_in(@spans[segment])
   claim @has_signposts(@spans[segment].start, @spans[segment].end)
   claim @spans[segment].size() > 0 or @size == 0 and @shape.height == 0
-
-  unfold @is_valid()
-  unfold @is_sound_at(segment, [])
-  span = @spans[segment]
-  prove identical(row(@slots, span, []), @slots[span.start..span.end])
-  prove every slot in span.start..span.end {
-    @slots[slot].key == row(@slots, span, [])[slot - span.start].key
-  }
 }
 
 // The entries of a run of segments are in order, and between its outer fences.
@@ -28,16 +20,7 @@ proof fn GappedMap.window_in_order(self, arrivals: [Arrival<Entry<K, V>>], first
 
   claim is_in_order(entries) and @are_home(entries, first, end)
 
-  if first < end {
-    @window_in_order(arrivals, first, end - 1)
-    unfold @is_sound_at(end - 1, arriving(arrivals, end - 1))
-    prove @spans[first..end][..end - first - 1] == @spans[first..end - 1]
-    prove identical(
-      entries,
-      gathered(@slots, first, @spans[first..end - 1], arrivals)
-        + row(@slots, @spans[end - 1], arriving(arrivals, end - 1)),
-    )
-  }
+  if first < end { @window_in_order(arrivals, first, end - 1) }
 }
 
 // The entries are those before a window, those in it, and those after it.
@@ -50,9 +33,7 @@ proof fn GappedMap.around_window(self, arrivals: [Arrival<Entry<K, V>>], first: 
       + gathered(@slots, end, @spans[end..@spans.size], arrivals),
   )
 
-  moves.split_gathered(@slots, 0, @spans, arrivals, end)
   moves.split_gathered(@slots, 0, @spans[..end], arrivals, first)
-  prove @spans[..end][..first] == @spans[0..first] and @spans[..end][first..] == @spans[first..end]
 }
 
 // A key can only be in the segment that its fences give it.
@@ -66,20 +47,10 @@ proof fn GappedMap.value_at_home(self, arrivals: [Arrival<Entry<K, V>>], segment
   @around_window(arrivals, segment, segment + 1)
   @window_in_order(arrivals, 0, segment)
   @window_in_order(arrivals, segment + 1, @spans.size)
-  before = gathered(@slots, 0, @spans[0..segment], arrivals)
-  own = row(@slots, @spans[segment], arriving(arrivals, segment))
-  after = gathered(@slots, segment + 1, @spans[segment + 1..@spans.size], arrivals)
-  prove identical(gathered(@slots, segment, @spans[segment..segment + 1], arrivals), own)
-  value_is_missing(before, key)
-  value_is_missing(after, key)
-  value_of_joined(before, own, key)
-  value_of_joined(before + own, after, key)
 }
 
 proof fn value_is_missing<K: Plain + Key, V: Plain>(entries: [Entry<K, V>], key: K) {
   claim (value_in(entries, key) is none) == every entry in entries { entry.key != key }
-
-  unfold value_in(entries, key)
 }
 
 proof fn value_is_at<K: Plain + Key, V: Plain>(entries: [Entry<K, V>], index: Int) {
@@ -87,25 +58,10 @@ proof fn value_is_at<K: Plain + Key, V: Plain>(entries: [Entry<K, V>], index: In
   require every later in index + 1..entries.size { entries[later].key != entries[index].key }
   claim value_in(entries, entries[index].key) is some(value)
     and identical(value, entries[index].value)
-
-  unfold value_in(entries, entries[index].key)
 }
 
 proof fn value_of_joined<K: Plain + Key, V: Plain>(a: [Entry<K, V>], b: [Entry<K, V>], key: K) {
   claim identical(value_in(a + b, key), value_in(b, key) else value_in(a, key))
-
-  value_is_missing(a, key)
-  value_is_missing(b, key)
-  value_is_missing(a + b, key)
-  if b.find_last_where(entry => entry.key == key) is some(index) {
-    value_is_at(b, index)
-    value_is_at(a + b, a.size + index)
-  } else {
-    if a.find_last_where(entry => entry.key == key) is some(index) {
-      value_is_at(a, index)
-      value_is_at(a + b, index)
-    }
-  }
 }
 
 // A key is in the map just if it's at its place.
@@ -119,19 +75,4 @@ proof fn GappedMap.value_at_place(self, at: Position, key: K) {
 
   @open_segment(at.segment)
   @value_at_home([], at.segment, key)
-  span = @spans[at.segment]
-  own = @slots[span.start..span.end]
-  prove identical(row(@slots, span, arriving<Entry<K, V>>([], at.segment)), own)
-  value_is_missing(own, key)
-  if at.slot < span.end and @slots[at.slot].key == key { value_is_at(own, at.slot - span.start) }
-}
-
-proof fn GappedMap.one_place(self, a: Position, b: Position, key: K) {
-  require @is_valid(), @is_place(a, key), @is_place(b, key)
-  claim a == b
-
-  unfold @is_valid()
-  prove a.segment == b.segment
-  prove a.slot >= b.slot or @slots[a.slot].key < key
-  prove b.slot >= a.slot or @slots[b.slot].key < key
 }

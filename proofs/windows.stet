@@ -42,8 +42,6 @@ proof fn GappedMap.keeps_segment(
   claim @is_sound_at(segment, own)
   claim identical(row(@slots, @spans[segment], own), row(before.slots, @spans[segment], own))
 
-  unfold before.is_sound_at(segment, own)
-  unfold @is_sound_at(segment, own)
   segments.merge_is_local(
     before.slots,
     @slots,
@@ -75,10 +73,7 @@ proof fn GappedMap.keeps_all(self, before: GappedMap<K, V>, arrivals: [Arrival<E
       and identical(row(@slots, @spans[segment], own), row(before.slots, @spans[segment], own))
   } by {
     scaling_keeps_order(segment, @spans.size, @shape.width)
-    @keeps_segment(before, segment, arriving(arrivals, segment))
   }
-
-  moves.same_rows(0, @slots, @spans, arrivals, before.slots, @spans, arrivals)
 }
 
 // A change to one window leaves the segments on both sides of it sound, and with the same entries.
@@ -118,17 +113,9 @@ proof fn GappedMap.keeps_outside(
         )
     }
   } by {
-    scaling_keeps_order(segment, first, @shape.width)
-    scaling_keeps_order(end, segment, @shape.width)
-    prove (first * @shape.width) % block_slots == 0 and (end * @shape.width) % block_slots == 0 by {
-      whole_blocks(@shape.width, first)
-      whole_blocks(@shape.width, end)
-    }
-
     @keeps_segment(before, segment, arriving(arrivals, segment))
   }
 
-  moves.same_rows(0, @slots, @spans[0..first], rest, before.slots, before.spans[0..first], arrivals)
   moves.same_rows(
     end,
     @slots,
@@ -139,13 +126,6 @@ proof fn GappedMap.keeps_outside(
     arrivals,
   )
   before.around_window(arrivals, first, end)
-}
-
-proof fn whole_blocks(width: Int, segments: Int) {
-  require width % block_slots == 0
-  claim (segments * width) % block_slots == 0
-
-  prove segments * width == block_slots * (segments * (width / block_slots))
 }
 
 // A window has taken in its arrivals, and has lost nothing. The rest of the map is as it was.
@@ -197,7 +177,6 @@ proof fn GappedMap.settled(
   }
 
   @keeps_outside(before, arrivals, rest, first, end)
-  prove @is_sound_in(rest, 0, @spans.size)
   @around_window(rest, first, end)
   moves.same_rows(first, @slots, @spans[first..end], rest, @slots, @spans[first..end], [])
   moves.same_rows(
@@ -208,10 +187,6 @@ proof fn GappedMap.settled(
     before.slots,
     before.spans[first..end],
     arrivals[..count],
-  )
-  prove identical(
-    gathered(@slots, 0, @spans, rest),
-    gathered(before.slots, 0, before.spans, arrivals),
   )
   @count_window(rest, 0, @spans.size)
   before.count_window(arrivals, 0, @spans.size)
@@ -254,9 +229,6 @@ proof fn GappedMap.edited(
     @has_edited(before, segment, own.size, written)
   claim @differs_only_in(before, segment, segment + 1)
   claim @has_signposts(@spans[segment].start, @spans[segment].end)
-
-  unfold before.is_sound_at(segment, own)
-  whole_blocks(@shape.width, segment + 1)
 }
 
 proof fn GappedMap.can_merge_first(self, arrivals: [Arrival<Entry<K, V>>], count: Int) {
@@ -269,9 +241,6 @@ proof fn GappedMap.can_merge_first(self, arrivals: [Arrival<Entry<K, V>>], count
 
   segment = arrivals[0].segment
   moves.arriving_run(arrivals, segment, 0)
-  prove arriving(arrivals, segment).size == count
-  unfold @is_sound_at(segment, arriving(arrivals, segment))
-  scaling_keeps_order(segment, @spans.size, @shape.width)
 }
 
 // The first `count` arrivals have been merged into their segment.
@@ -307,19 +276,9 @@ proof fn GappedMap.merged_first(
 
   own = arrivals[..count]
   @edited(before, segment, own, written)
-  unfold before.is_sound_at(segment, own)
   prove identical(row(@slots, @spans[segment], []), row(before.slots, before.spans[segment], own))
-  prove @is_sound_at(segment, []) by { unfold @is_sound_at(segment, []) }
+  prove @is_sound_at(segment, [])
   moves.cut_arrivals(arrivals, segment + 1, count, segment)
-  moves.same_rows(
-    segment,
-    @slots,
-    @spans[segment..segment + 1],
-    [],
-    before.slots,
-    before.spans[segment..segment + 1],
-    own,
-  )
   @settled(before, arrivals, count, segment, segment + 1)
 }
 
@@ -374,8 +333,6 @@ proof fn GappedMap.can_respread_crowded(
   } by {
     moves.cut_arrivals(arrivals, window.end(), count, inside)
   }
-
-  prove density.total_in(@spans, window) >= @shape.fewest_in_segment() * window.segments()
 }
 
 spec fn GappedMap.can_move(self, arrivals: [Arrival<Entry<K, V>>], first: Int, end: Int) -> Bool {
@@ -395,8 +352,6 @@ proof fn GappedMap.is_movable(self, arrivals: [Arrival<Entry<K, V>>], first: Int
     own = arriving(arrivals, segment)
     @spans[segment].fits(@shape.width, segment, own.size)
       and can_merge(@slots, @spans[segment].start, @spans[segment].end - own.size, own)
-  } by {
-    unfold @is_sound_at(segment, arriving(arrivals, segment))
   }
 
   @count_window(arrivals, first, end)
@@ -426,38 +381,6 @@ spec fn GappedMap.has_adopted(self, first: Int, segment: Int) -> Bool {
       or (segment < @fences.keys().size
         and span.start < @slots.size
         and @fences.keys()[segment] == @slots[span.start].key))
-}
-
-proof fn GappedMap.adopted_next(
-  self,
-  before: GappedMap<K, V>,
-  original: GappedMap<K, V>,
-  first: Int,
-  segment: Int,
-) {
-  require 0 <= first <= segment,
-    @shape.is_regular(),
-    before.differs_only_in(original, first, segment)
-  require every earlier in first..segment { before.has_adopted(first, earlier) }
-  require identical(@slots, before.slots), @plan == before.plan, @shape == before.shape
-  require segment < @spans.size, is_same_outside(before.spans, @spans, segment, segment + 1)
-  require @spans[segment].fits(@shape.width, segment, 0),
-    @has_marked(before.signposts, @spans[segment])
-  require is_same_outside(
-    before.fences.keys(),
-    @fences.keys(),
-    max(segment, first + 1),
-    segment + 1,
-  )
-  claim @differs_only_in(original, first, segment + 1)
-  claim every earlier in first..segment { @has_adopted(first, earlier) } by {
-    scaling_keeps_order(earlier, segment, @shape.width)
-    unfold before.has_adopted(first, earlier)
-    unfold @has_adopted(first, earlier)
-  }
-
-  scaling_keeps_order(first, segment, @shape.width)
-  whole_blocks(@shape.width, segment + 1)
 }
 
 // Entries that are in order, and have been laid out by the plan, leave its segments sound.
@@ -525,6 +448,4 @@ proof fn GappedMap.laid_at(self, first: Int, segment: Int, entries: [Entry<K, V>
     @has_moved(first, entries),
     @has_adopted(first, segment)
   claim @is_laid_at(first, segment, entries)
-
-  unfold @has_adopted(first, segment)
 }

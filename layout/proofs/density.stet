@@ -32,7 +32,6 @@ proof fn windows_align(a: Size, low: Level, b: Size, high: Level) {
   }
 
   scale = 1 << (high - low)
-  prove 1 << high == scale * (1 << low)
   scaling_keeps_order(a >> low, (b >> high) * scale, 1 << low)
   scaling_keeps_order(a >> low, ((b >> high) + 1) * scale, 1 << low)
 }
@@ -46,8 +45,6 @@ pub proof fn is_in_own_window(
   strain: Strain,
 ) {
   claim is_in_smallest(spans, shape, segment, change, strain, segment)
-
-  unfold is_in_smallest(spans, shape, segment, change, strain, segment)
 }
 
 // The window that `smallest_window` finds for a strained segment is in every one that would do.
@@ -72,12 +69,8 @@ pub proof fn found_smallest(
 
   claim every other in window.first..window.end() {
     is_in_smallest(spans, shape, segment, 0, strain, other)
-  } by {
-    unfold is_in_smallest(spans, shape, segment, 0, strain, other)
   }
 
-  prove total_in(spans, Window.enclosing(segment, 0)) == spans[segment].size()
-  prove not shape.allows(0, spans[segment].size(), strain)
   prove every level in window.level..shape.height + 1 {
     Window.enclosing(segment, level).first <= window.first
       and window.end() <= Window.enclosing(segment, level).end()
@@ -114,10 +107,6 @@ pub proof fn same_smallest(
   require totals_differ(after, before, shape, segment, change)
   claim is_in_smallest(after, shape, segment, 0, strain, other)
     == is_in_smallest(before, shape, segment, change, strain, other)
-
-  unfold totals_differ(after, before, shape, segment, change)
-  unfold is_in_smallest(after, shape, segment, 0, strain, other)
-  unfold is_in_smallest(before, shape, segment, change, strain, other)
 }
 
 // A change to one segment changes each of its windows as much.
@@ -134,14 +123,11 @@ pub proof fn totals_follow(
   require after[segment].size() == before[segment].size() + change
   claim totals_differ(after, before, shape, segment, change)
 
-  unfold totals_differ(after, before, shape, segment, change)
   prove every level in 0..shape.height + 1 {
     total_in(after, Window.enclosing(segment, level))
       == total_in(before, Window.enclosing(segment, level)) + change
   } by {
-    window = Window.enclosing(segment, level)
     windows_align(segment, level, 0, shape.height)
-    total_follows(after, before, window, segment, segment + 1)
   }
 }
 
@@ -171,8 +157,6 @@ pub proof fn totals_stay(
   require totals_differ(before, original, shape, segment, 0)
   claim totals_differ(after, original, shape, segment, 0)
 
-  unfold totals_differ(before, original, shape, segment, 0)
-  unfold totals_differ(after, original, shape, segment, 0)
   prove every level in 0..shape.height + 1 {
     total_in(after, Window.enclosing(segment, level))
       == total_in(before, Window.enclosing(segment, level))
@@ -195,7 +179,5 @@ pub proof fn totals_stay(
 }
 
 pub proof fn totals_start_same(spans: [Span], shape: Shape) {
-  claim every segment: Size { totals_differ(spans, spans, shape, segment, 0) } by {
-    unfold totals_differ(spans, spans, shape, segment, 0)
-  }
+  claim every segment: Size { totals_differ(spans, spans, shape, segment, 0) }
 }

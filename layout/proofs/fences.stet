@@ -78,14 +78,7 @@ proof fn levels_differ(root_children: Int, upper: Int, lower: Int) {
   decreases lower
   claim fanout * upper <= lower
 
-  level_is_large(root_children, upper)
-  level_is_large(root_children, lower / fanout)
   if upper != root_children { levels_differ(root_children, upper / fanout, lower / fanout) }
-}
-
-proof fn level_is_large(root_children: Int, count: Int) {
-  require is_level(root_children, count)
-  claim count >= root_children
 }
 
 // A level is the segments, or else it ends before them.

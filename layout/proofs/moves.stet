@@ -110,7 +110,6 @@ proof fn slots_of_segment(counts: [Int], width: Int, first: Int, index: Int) {
 
   if index < counts.size - 1 {
     slots_of_segment(counts[..counts.size - 1], width, first, index)
-    prove counts[..counts.size - 1][..index] == counts[..index]
   }
 }
 
@@ -169,8 +168,6 @@ proof fn fill_more<T: Plain>(
   }
 
   claim after.has_filled(overwritten(goal, to, more), items, original)
-
-  scaling_keeps_order(after.first + after.segment, after.first + after.counts.size, after.width)
 }
 
 proof fn holds_when_filled<T: Plain>(
@@ -200,7 +197,6 @@ proof fn holds_when_filled<T: Plain>(
       and identical(slots[start..start + counts[index]], items[rank..rank + counts[index]])
   } by {
     slots_of_segment(counts, width, first, index)
-    scaling_keeps_order(first + index, first + counts.size, width)
   }
 }
 
@@ -224,12 +220,6 @@ proof fn take_arrival<T: Plain>(
   claim identical(items[rank..rank + 1], [arrivals[next].item])
   claim can_merge(slots, from, end, arrivals[next + 1..stop])
   claim identical(items[rank + 1..row_end], merged(slots, from, end, arrivals[next + 1..stop]))
-
-  prove identical(arrivals[next..stop][1..], arrivals[next + 1..stop])
-  prove identical(
-    items[rank..row_end],
-    [arrivals[next].item] + merged(slots, from, end, arrivals[next + 1..stop]),
-  )
 }
 
 // The rest of a row starts with `size` old items.
@@ -251,12 +241,6 @@ proof fn take_run<T: Plain>(
   claim from + size <= end and identical(items[rank..rank + size], slots[from..from + size])
   claim can_merge(slots, from + size, end, arrivals)
   claim identical(items[rank + size..row_end], merged(slots, from + size, end, arrivals))
-
-  split_merge(slots, from, from + size, end, arrivals, 0)
-  prove identical(
-    items[rank..row_end],
-    slots[from..from + size] + merged(slots, from + size, end, arrivals),
-  )
 }
 
 // Just the first `count` arrivals belong before this segment.
@@ -299,8 +283,6 @@ pub proof fn split_gathered<T: Plain>(
 
   if count < spans.size {
     split_gathered(slots, first, spans[..spans.size - 1], arrivals, count)
-    prove spans[..spans.size - 1][..count] == spans[..count]
-    prove spans[..spans.size - 1][count..] == spans[count..][..spans.size - count - 1]
   }
 }
 
@@ -319,9 +301,6 @@ pub proof fn row_of_gathered<T: Plain>(
 
   claim start <= end <= items.size
   claim identical(items[start..end], row(slots, spans[index], arriving(arrivals, first + index)))
-
-  split_gathered(slots, first, spans, arrivals, index + 1)
-  prove spans[..index + 1][..index] == spans[..index]
 }
 
 pub proof fn count_gathered<T: Plain>(
@@ -405,7 +384,6 @@ pub proof fn gather_held<T: Plain>(
 
   if count > 0 {
     gather_held(slots, first, counts, width, items, spans, count - 1)
-    prove spans[..count][..count - 1] == spans[..count - 1]
   }
 }
 
@@ -420,6 +398,4 @@ pub proof fn cut_arrivals<T: Plain>(arrivals: [Arrival<T>], end: Int, count: Int
     arriving(arrivals[count..], segment),
     if segment < end { [] } else { arriving(arrivals, segment) },
   )
-
-  prove identical(arrivals, arrivals[..count] + arrivals[count..])
 }

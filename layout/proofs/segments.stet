@@ -29,8 +29,6 @@ pub proof fn split_merge<T: Plain>(
 
   if count > 0 {
     split_merge(slots, arrivals[0].slot, middle, end, arrivals[1..], count - 1)
-    prove identical(arrivals[..count][1..], arrivals[1..][..count - 1])
-    prove identical(arrivals[1..][count - 1..], arrivals[count..])
   }
 }
 
