@@ -90,18 +90,43 @@ The search suits keys that are numbers, or a few of them. In a map of 1,000 entr
 about 30 ns with Int keys, 65 ns with pairs and 185 ns with arrays of 32 bytes (bench/unusual.stet).
 
 ## What's proved
-- Capacity is at most 64 slots, or four times the number of entries if that's more. That holds for a
-  new map and after every `put`, `put_all` and `remove`. The proof is for Int keys and values.
-- Given the segments' counts, the search for a window returns the smallest one around the segment
-  that meets its density limit, or else the whole array.
-- The plan for a respread has places for exactly as many entries as it's given, and an even plan's
-  segments differ by at most one.
+- **Scans.** A scan gives exactly the map's entries, in ascending order and each key once. Narrowing
+  one keeps just the entries that the bound admits, and `first`, `last`, `count` and `runs` agree
+  with it, however far it has got.
+- **Lookups and edits.** `get` and `has` find what's in those entries. `put`, `remove` and an edit
+  through `get` change their own key and no other, and `put` and `remove` return its old value.
+- **Batches.** `put_all` leaves the same entries as putting them one at a time would, and returns
+  how many the map gained.
+- **The layout.** In a new map and after every edit, the spans, the fences and the signposts agree
+  with the slots, and each segment is at least 1/8 full unless it's the only one. No answer depends
+  on what's in the gaps, and every kind of search finds the same place, whatever it guesses.
+- **Locality.** `put` and `remove` only resize an array that's too full or too empty, or has no slots
+  yet. Otherwise they change no slot outside the smallest window around the key's segment that meets
+  its limit, and there always is one. For a batch, that's proved of the step that makes room, which
+  keeps to one such window for each segment that gets new keys.
+- **Capacity** is at most 64 slots, or four times the number of entries if that's more.
+- **Evenness.** A respread's plan has places for exactly the entries that it's given. If it's given
+  no cluster, its segments differ by at most one.
+
+The proofs stop here:
+- They're about calls that return. Indexes and arithmetic that the compiler couldn't show to be safe
+  are checked at run time, and only tests show that those checks never fail.
+- They're made for each type that this project uses: Int keys and values, and the seven pairs of
+  types in test/types.stet, which include tuples, arrays, records and floats. The claims on `get` and
+  `has`, that the searches agree, and those in laws.stet are proved for Int only.
+- The claims take the density limits from layout/density.stet, as the code does. That those are the
+  figures given above is only tested.
+
+model.stet defines the claims' terms, and `stet prove --list-claims` lists them.
 
 ## What's only tested
-- Scans yield exactly the live keys in order, lookups find the latest value, and a batch acts like
-  its entries put one at a time. These are compared with a plain sorted list on generated edits, and
-  with SortedMap on millions of edits and on ranges of a large map (test/large.stet).
-- An edit leaves every slot outside that smallest window as it was, unless the array is resized.
-- Clusters get extra room, scattered insertions are spread evenly, and few moves are needed.
+- That clusters are noticed and get extra room, and that scattered insertions aren't taken for one.
+  This is tested on small arrays and on wide ones that are as full as they can be.
+- That edits need few moves, on maps of up to a million entries (test/limits.stet). A queue in a
+  large array at its limit takes about 160 for each key. The running times aren't proved either.
+- That the array grows and shrinks just where the table says, up to 1.2 million entries.
+- That a batch's search, before room is made, changes no slot but those of the keys that it finds.
 
-Indexes and arithmetic that the compiler couldn't show to be safe are checked at run time.
+The proved rules are tested too, which covers panics and the machine code. Maps are compared with a
+plain sorted list on generated edits, also with misleading keys in their gaps, and with SortedMap on
+millions of edits (test/large.stet and test/types.stet).

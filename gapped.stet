@@ -5,6 +5,10 @@
 // too empty, the smallest window around it that has an acceptable density is respread
 // (layout/density.stet), with extra room where insertions have clustered (layout/clusters.stet and
 // layout/spread.stet).
+//
+// The claims use the terms in model.stet, and their lemmas are in proofs/. Each starts from a map
+// that `is_valid`, as every map is. That's a condition of the claims, and not a `proved require` or
+// a claim on every value of the type, so that a program which imports this has nothing to prove.
 
 pub module
 

@@ -31,9 +31,9 @@ pub spec fn is_in_order<K: Plain + Ordered, V: Plain>(entries: [Entry<K, V>]) ->
   }
 }
 
-// The spans, the fences and the signposts agree with the slots, and every density is within its
-// limits. It says nothing about what's in the gaps, so no claim that starts from it depends on
-// that.
+// The spans, the fences and the signposts agree with the slots, and each segment and the whole
+// array are within their density limits. It says nothing about what's in the gaps, so no claim that
+// starts from it depends on that.
 pub spec fn GappedMap.is_valid(self) -> Bool {
   opaque
 
