@@ -125,7 +125,7 @@ model.stet defines the claims' terms, and `stet prove --list-claims` lists them.
 - That edits need few moves, on maps of up to a million entries (test/limits.stet). A queue in a
   large array at its limit takes about 160 for each key. The running times aren't proved either.
 - That the array grows and shrinks just where the table says, up to 1.2 million entries.
-- That a batch's search, before room is made, changes no slot but those of the keys that it finds.
+- That a whole batch, with its search and the values that it replaces, keeps to its keys' windows.
 
 The proved rules are tested too, which covers panics and the machine code. Maps are compared with a
 plain sorted list on generated edits, also with misleading keys in their gaps, and with SortedMap on
