@@ -531,6 +531,20 @@ test "the most room is left where the insertions cluster" {
   expect map.counts()[map.locate(key + step).segment] <= 16
 }
 
+test "a batch leaves room at a cluster whose window is inside another's" {
+  (on_left, on_right) = each((1500, 200), (200, 1500))
+  var map = IntMap.new()
+  map.put_all(numbered(List.filled_by(26_000, i => i * 10_000)))
+  left = List.filled_by(on_left, i => 1_000_001 + i)
+  right = List.filled_by(on_right, i => 8_000_001 + i)
+  map.put_all(numbered(left + right))
+
+  // An even spread of the larger window would give each segment 52 entries.
+  for next_key in [1_000_001 + on_left, 8_000_001 + on_right] {
+    expect map.counts()[map.locate(next_key).segment] <= 16
+  }
+}
+
 // An even spread takes several times as many.
 test "clustered insertions cost few moves" {
   sources = each(1, 5)
