@@ -422,14 +422,15 @@ fn expect_local_change(before: IntMap, after: IntMap, keys: [Int], is_insertion:
     segment
   })
 
-  var respread_size = 0
+  var may_move = List.filled(counts.size, 0)
   for segment in Set.of(homes) {
     (first, end) = smallest_fit(counts, before.shape, segment, is_insertion)
     may_change[first..end].fill(true)
-    if end - first > 1 { respread_size += counts[first..end].sum() }
+    if end - first > 1 { may_move[first..end].copy_from(before.counts()[first..end]) }
   }
 
-  expect after.moves - before.moves <= respread_size
+  // No entry moves twice, even if it's in several of the windows.
+  expect after.moves - before.moves <= may_move.sum()
   width = after.shape.width
   for segment, count in after.counts() {
     expect count <= width and (count >= width / 8 or counts.size == 1)
@@ -542,6 +543,29 @@ test "a batch leaves room at a cluster whose window is inside another's" {
   // An even spread of the larger window would give each segment 52 entries.
   for next_key in [1_000_001 + on_left, 8_000_001 + on_right] {
     expect map.counts()[map.locate(next_key).segment] <= 16
+  }
+}
+
+// Each run overfills its segment, and has over 16 times its share of the batch. How much room it
+// gets depends on the limits and on the other runs, but it's more than the segments beside it have,
+// unless they're all nearly empty.
+test "a batch leaves room at each of its clusters, however they lie" (seed: u64) {
+  var map = IntMap.new(), rng = random.new(Int.wrap(seed))
+  map.put_all(numbered(List.filled_by(26_000, i => i * 10_000)))
+  var keys = List<Int>(), run_ends = List<Int>(), start = rng.below(20_000) * 10_000
+  for _ in 0..rng.between(2, 5) {
+    start += rng.between(100, 1000) * 10_000
+    size = rng.between(150, 1500)
+    keys.extend(List.filled_by(size, i => start + 1 + i))
+    run_ends.push(start + size)
+  }
+
+  map.put_all(numbered(keys))
+  counts = map.counts()
+  for key in run_ends {
+    segment = map.locate(key).segment
+    fullest = try counts.chunk(segment / 4, 4).max()
+    expect counts[segment] < fullest - 1 or fullest <= 16
   }
 }
 
