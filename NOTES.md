@@ -29,4 +29,5 @@
   than 16 segments, it has to get all of them. Replacing a value doesn't count, nor does a removal.
 - The first batch into a map of one segment is spread evenly.
 - The window is chosen by the one limit that the segment broke: the upper after an insertion, and the
-  lower after a removal. A batch respreads such a window for each segment that it overfills.
+  lower after a removal. A batch respreads such a window for each segment that it overfills, except
+  one that's inside another, so it moves no entry twice.

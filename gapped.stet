@@ -401,9 +401,12 @@ fn GappedMap.place(edit self, arrivals: [Arrival<Entry<K, V>>]) {
     return
   }
 
-  var rest = arrivals
+  crowded = density.crowded_windows(@spans, @shape, arrivals)
+  var rest = arrivals, windows = crowded[..]
+  spec var done = 0
   while not rest.is_empty() {
-    invariant if was_ready { @is_local_so_far(old self, arrivals, rest) }
+    invariant if was_ready { @is_local_so_far(old self, arrivals, rest, done) }
+    invariant if was_ready { (old self).awaits(windows, arrivals, rest, done) }
     invariant if was_ready { @is_sound(rest) and @is_dense() }
     invariant if was_ready {
       identical(gathered(@slots, 0, @spans, rest), gathered(old @slots, 0, old @spans, arrivals))
@@ -411,7 +414,23 @@ fn GappedMap.place(edit self, arrivals: [Arrival<Entry<K, V>>]) {
 
     spec before = self
     segment = rest[0].segment
-    if @spans[segment].size() <= @shape.width {
+    if windows.first() is some(window) and window.first <= segment {
+      count = count_before(rest, window.end())
+      proof if was_ready {
+        density.still_relieves(@spans, old @spans, @shape, window, done)
+        @can_respread_crowded(rest, count, window)
+      }
+
+      @respread(window, rest[..count])
+      proof if was_ready {
+        @settled(before, rest, count, window.first, window.end())
+        @stays_local(before, old self, arrivals, rest, done, count, window)
+      }
+
+      spec done = window.end()
+      rest = rest[count..]
+      windows = windows[1..]
+    } else {
       count = count_before(rest, segment + 1)
       if rest.get(batch_lookahead / 2) is some(later) {
         @fetch_shorter_side(@spans[later.segment], later.slot & ~(block_slots - 1))
@@ -427,23 +446,12 @@ fn GappedMap.place(edit self, arrivals: [Arrival<Entry<K, V>>]) {
       @set_signposts(written)
       proof if was_ready {
         @merged_first(before, rest, count, written)
-        @stays_local(before, old self, arrivals, rest, count, Window { first: segment, level: 0 })
+        own = Window { first: segment, level: 0 }
+        density.is_in_own_window(old @spans, @shape, segment, 0, :crowded)
+        @stays_local(before, old self, arrivals, rest, done, count, own)
       }
 
-      rest = rest[count..]
-    } else {
-      window = density.smallest_window(@spans, @shape, segment, :crowded)
-      count = count_before(rest, window.end())
-      proof if was_ready { @can_respread_crowded(rest, count, segment, window) }
-      @respread(window, rest[..count])
-      proof if was_ready {
-        @settled(before, rest, count, window.first, window.end())
-        @count_window([], window.first, window.end())
-        before.count_window(rest[..count], window.first, window.end())
-        density.found_smallest(before.spans, @shape, segment, :crowded, window)
-        @stays_local(before, old self, arrivals, rest, count, window)
-      }
-
+      spec done = segment + 1
       rest = rest[count..]
     }
   }

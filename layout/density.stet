@@ -6,7 +6,8 @@
 
 part proofs/density
 
-import ./segments { Span, is_same_outside }
+import ./moves { is_by_segment }
+import ./segments { Arrival, Span, is_same_outside }
 
 // A segment is a whole number of blocks.
 pub const block_slots = 32
@@ -49,6 +50,13 @@ pub fn Window.enclosing(segment: Size, level: Level) -> Window {
   claim result.first % result.segments() == 0
 
   Window { first: (segment >> level) << level, level }
+}
+
+// It's one of the tree's windows, and not just any run of segments.
+pub spec fn Window.is_aligned(self) -> Bool {
+  opaque
+
+  self == Window.enclosing(@first, @level)
 }
 
 // The fewest and the most entries that a window may hold.
@@ -177,6 +185,54 @@ pub fn smallest_window(spans: [Span], shape: Shape, segment: Size, strain: Strai
   Window { first: 0, level: shape.height }
 }
 
+// Returns the smallest window around each segment that these arrivals overfill, from left to right.
+// The spans have counted them. A window that's inside another is left out, since a second respread
+// would move its entries again, and take back the room that the first gave to its clusters.
+pub fn crowded_windows<T: Plain>(
+  spans: [Span],
+  shape: Shape,
+  arrivals: [Arrival<T>],
+) -> List<Window> {
+  require spans.size == 1 << shape.height
+  spec is_sound =
+    shape.can_keep(spans.sum(span => span.size())) and is_by_segment(arrivals, 0, spans.size)
+  claim if is_sound {
+    are_apart(result) and covers_crowding(result, spans, shape, arrivals)
+  }
+
+  claim if is_sound {
+    every window in result { is_called_for(window, spans, shape, arrivals) }
+  }
+
+  var windows = List<Window>()
+  for index, arrival in arrivals {
+    invariant if is_sound {
+      are_apart(windows) and covers_crowding(windows, spans, shape, arrivals[..index])
+    }
+
+    invariant if is_sound {
+      every window in windows { is_called_for(window, spans, shape, arrivals) }
+    }
+
+    invariant if is_sound and index < arrivals.size {
+      every window in windows { window.first <= arrivals[index].segment }
+    }
+
+    if spans[arrival.segment].size() <= shape.width { continue }
+    if windows.last() is some(last) and arrival.segment < last.end() { continue }
+    window = smallest_window(spans, shape, arrival.segment, :crowded)
+    proof if is_sound {
+      calls_for(window, spans, shape, arrivals, index)
+      swallows_or_follows(windows, window, arrival.segment)
+    }
+
+    windows.truncate(windows.partition_point(earlier => earlier.first < window.first))
+    windows.push(window)
+  }
+
+  windows
+}
+
 pub spec fn relieves(spans: [Span], shape: Shape, window: Window, strain: Strain) -> Bool {
   require 1 <= window.level <= shape.height
 
@@ -215,5 +271,56 @@ pub spec fn Shape.allows(self, level: Level, total: Int, strain: Strain) -> Bool
   @height == 0 or match strain {
     :crowded => total <= @limits(level).most
     :sparse => total >= @limits(level).fewest
+  }
+}
+
+// Each window is after the one before it, so no segment is in two.
+pub spec fn are_apart(windows: [Window]) -> Bool {
+  every later in 0..windows.size {
+    every earlier in 0..later { windows[earlier].end() <= windows[later].first }
+  }
+}
+
+// Each segment that the arrivals overfill is in one of the windows.
+pub spec fn covers_crowding<T: Plain>(
+  windows: [Window],
+  spans: [Span],
+  shape: Shape,
+  arrivals: [Arrival<T>],
+) -> Bool {
+  every arrival in arrivals {
+    arrival.segment >= spans.size
+      or spans[arrival.segment].size() <= shape.width
+      or any window in windows { window.first <= arrival.segment < window.end() }
+  }
+}
+
+// A window meets its upper limit, and is the smallest that does around some arrival.
+pub spec fn is_called_for<T: Plain>(
+  window: Window,
+  spans: [Span],
+  shape: Shape,
+  arrivals: [Arrival<T>],
+) -> Bool {
+  window.is_aligned()
+    and 1 <= window.level <= shape.height
+    and window.end() <= spans.size
+    and relieves(spans, shape, window, :crowded)
+    and is_smallest_for_one(window, spans, shape, arrivals)
+}
+
+// The window is inside all those around one of the arrivals that meet their limit.
+pub spec fn is_smallest_for_one<T: Plain>(
+  window: Window,
+  spans: [Span],
+  shape: Shape,
+  arrivals: [Arrival<T>],
+) -> Bool {
+  opaque
+
+  any arrival in arrivals {
+    every other in window.first..window.end() {
+      is_in_smallest(spans, shape, arrival.segment, 0, :crowded, other)
+    }
   }
 }

@@ -68,3 +68,20 @@ test "the search stops at the first window that meets its limit" {
   expect smallest_window(of_sizes([7, 16, 40, 40]), shape, 0, :sparse)
     == Window { first: 0, level: 2 }
 }
+
+// The windows for one arrival in each of eight segments of these sizes, as (first, end).
+fn windows_for(sizes: List<Int>) -> List<(Int, Int)> {
+  arrivals = List.filled_by(8, segment => Arrival { segment, slot: 0, item: () })
+  crowded_windows(of_sizes(sizes), Shape { height: 3, width: 64 }, arrivals)
+    .map(window => (Int(window.first), window.end()))
+}
+
+// With eight segments, a pair may hold 117 entries, and four 213.
+test windows_for {
+  [64, 64, 9, 9, 9, 9, 9, 9]   => []
+  [65, 9, 9, 65, 9, 9, 65, 9]  => [(0, 2), (2, 4), (6, 8)]
+  [65, 65, 9, 9, 9, 9, 9, 9]   => [(0, 4)]
+  [110, 9, 65, 9, 9, 9, 9, 9]  => [(0, 4)]
+  [65, 9, 110, 9, 9, 65, 9, 9] => [(0, 4), (4, 6)]
+  [65, 9, 9, 65, 9, 9, 9, 200] => [(0, 8)]
+}

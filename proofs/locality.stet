@@ -112,19 +112,33 @@ proof fn GappedMap.placed_one(
   }
 }
 
-// The windows around the arrivals that are left still have the totals that they were counted with.
+// The arrivals before segment `done` have been placed, and the spans from there on are untouched.
 spec fn GappedMap.is_local_so_far(
   self,
   counted: GappedMap<K, V>,
   arrivals: [Arrival<Entry<K, V>>],
   rest: [Arrival<Entry<K, V>>],
+  done: Int,
 ) -> Bool {
   @is_local_merge(counted, arrivals)
-    and @spans.size == counted.spans.size
+    and is_same_outside(counted.spans, @spans, 0, done)
     and rest.size <= arrivals.size
     and identical(rest, arrivals[arrivals.size - rest.size..])
-    and every arrival in rest {
-      density.totals_differ(@spans, counted.spans, @shape, arrival.segment, 0)
+    and is_by_segment(rest, done, @spans.size)
+}
+
+// These windows are still to be respread, and hold each segment that the rest overfill.
+spec fn GappedMap.awaits(
+  self,
+  windows: [Window],
+  arrivals: [Arrival<Entry<K, V>>],
+  rest: [Arrival<Entry<K, V>>],
+  done: Int,
+) -> Bool {
+  density.are_apart(windows)
+    and density.covers_crowding(windows, @spans, @shape, rest)
+    and every window in windows {
+      window.first >= done and density.is_called_for(window, @spans, @shape, arrivals)
     }
 }
 
@@ -135,25 +149,14 @@ proof fn GappedMap.stays_local(
   counted: GappedMap<K, V>,
   arrivals: [Arrival<Entry<K, V>>],
   rest: [Arrival<Entry<K, V>>],
+  done: Int,
   count: Int,
   window: Window,
 ) {
-  require before.is_local_so_far(counted, arrivals, rest), not rest.is_empty()
-  require is_cut_at(rest, window.end(), count), is_by_segment(rest, 0, before.spans.size)
-  require window == Window.enclosing(rest[0].segment, window.level),
-    @differs_only_in(before, window.first, window.end())
-  require density.total_in(@spans, window) == density.total_in(before.spans, window)
-  require every other in window.first..window.end() {
-    density.is_in_smallest(before.spans, @shape, rest[0].segment, 0, :crowded, other)
-  }
-
-  claim @is_local_so_far(counted, arrivals, rest[count..])
+  require before.is_local_so_far(counted, arrivals, rest, done), done <= window.first
+  require is_cut_at(rest, window.end(), count), @differs_only_in(before, window.first, window.end())
+  require density.is_smallest_for_one(window, counted.spans, @shape, arrivals)
+  claim @is_local_so_far(counted, arrivals, rest[count..], window.end())
 
   @spares(before, counted, window.first, window.end())
-
-  prove every arrival in rest[count..] {
-    density.totals_differ(@spans, counted.spans, @shape, arrival.segment, 0)
-  } by {
-    density.totals_stay(@spans, before.spans, counted.spans, @shape, window, arrival.segment)
-  }
 }

@@ -315,19 +315,15 @@ proof fn GappedMap.can_respread_crowded(
   self,
   arrivals: [Arrival<Entry<K, V>>],
   count: Int,
-  segment: Int,
   window: Window,
 ) {
   require @is_sound(arrivals), @is_dense(), @shape.can_keep(@size)
-  require 0 <= segment < @spans.size, @spans[segment].size() > @shape.width
   require window.end() <= @spans.size,
     is_cut_at(arrivals, window.end(), count),
     is_by_segment(arrivals, window.first, @spans.size)
-  require @shape.height == 0
-    or (1 <= window.level <= @shape.height and density.relieves(@spans, @shape, window, :crowded))
+  require 1 <= window.level <= @shape.height, density.relieves(@spans, @shape, window, :crowded)
   claim @can_respread(window, arrivals[..count])
 
-  prove @shape.height >= 1
   prove every inside in window.first..window.end() {
     identical(arriving(arrivals[..count], inside), arriving(arrivals, inside))
   } by {

@@ -79,6 +79,61 @@ pub proof fn found_smallest(
   }
 }
 
+// The window that `smallest_window` finds for an arrival is one that its batch has to respread.
+proof fn calls_for<T: Plain>(
+  window: Window,
+  spans: [Span],
+  shape: Shape,
+  arrivals: [Arrival<T>],
+  index: Int,
+) {
+  spec segment = arrivals[index].segment
+
+  require 0 <= index < arrivals.size, segment < spans.size, spans[segment].size() > shape.width
+  require 1 <= window.level <= shape.height, window == Window.enclosing(segment, window.level)
+  require every level in 1..window.level {
+    not relieves(spans, shape, Window.enclosing(segment, level), :crowded)
+  }
+
+  claim window.is_aligned() and is_smallest_for_one(window, spans, shape, arrivals)
+
+  found_smallest(spans, shape, segment, :crowded, window)
+}
+
+// A segment's window has all or none of each window that ends before that segment.
+proof fn swallows_or_follows(windows: [Window], window: Window, segment: Size) {
+  require window == Window.enclosing(segment, window.level)
+  require every earlier in windows { earlier.is_aligned() and earlier.end() <= segment }
+  claim every earlier in windows {
+    earlier.first >= window.first or earlier.end() <= window.first
+  }
+
+  prove every earlier in windows {
+    earlier.first >= window.first or earlier.end() <= window.first
+  } by {
+    if earlier.level <= window.level {
+      windows_align(earlier.first, earlier.level, segment, window.level)
+    } else {
+      windows_align(segment, window.level, earlier.first, earlier.level)
+    }
+  }
+}
+
+// Changes to the segments before a window leave it within its limit.
+pub proof fn still_relieves(
+  after: [Span],
+  before: [Span],
+  shape: Shape,
+  window: Window,
+  done: Int,
+) {
+  require is_same_outside(before, after, 0, done), done <= window.first, window.end() <= before.size
+  require 1 <= window.level <= shape.height, relieves(before, shape, window, :crowded)
+  claim relieves(after, shape, window, :crowded)
+
+  prove after[window.first..window.end()] == before[window.first..window.end()]
+}
+
 // Each window around a segment has `change` more entries than it had.
 pub spec fn totals_differ(
   after: [Span],
@@ -129,55 +184,4 @@ pub proof fn totals_follow(
   } by {
     windows_align(segment, level, 0, shape.height)
   }
-}
-
-proof fn total_follows(after: [Span], before: [Span], window: Window, first: Int, end: Int) {
-  require window.first <= first <= end <= window.end() <= after.size,
-    is_same_outside(before, after, first, end)
-  claim total_in(after, window) - total_in(before, window)
-    == after[first..end].sum(span => span.size()) - before[first..end].sum(span => span.size())
-
-  prove after[window.first..first] == before[window.first..first]
-    and after[end..window.end()] == before[end..window.end()]
-}
-
-// Respreading one window doesn't change the totals around a later segment.
-pub proof fn totals_stay(
-  after: [Span],
-  before: [Span],
-  original: [Span],
-  shape: Shape,
-  respread: Window,
-  segment: Size,
-) {
-  require respread == Window.enclosing(respread.first, respread.level),
-    respread.end() <= segment < after.size
-  require is_same_outside(before, after, respread.first, respread.end()),
-    total_in(after, respread) == total_in(before, respread)
-  require totals_differ(before, original, shape, segment, 0)
-  claim totals_differ(after, original, shape, segment, 0)
-
-  prove every level in 0..shape.height + 1 {
-    total_in(after, Window.enclosing(segment, level))
-      == total_in(before, Window.enclosing(segment, level))
-  } by {
-    window = Window.enclosing(segment, level)
-    if level <= respread.level {
-      windows_align(segment, level, respread.first, respread.level)
-    } else {
-      windows_align(respread.first, respread.level, segment, level)
-    }
-
-    if window.end() <= after.size {
-      if window.first < respread.end() {
-        total_follows(after, before, window, respread.first, respread.end())
-      } else {
-        prove after[window.first..window.end()] == before[window.first..window.end()]
-      }
-    }
-  }
-}
-
-pub proof fn totals_start_same(spans: [Span], shape: Shape) {
-  claim every segment: Size { totals_differ(spans, spans, shape, segment, 0) }
 }
