@@ -286,9 +286,7 @@ simd fn GappedMap.find_blocks(self, batch: [Entry<K, V>]) -> List<Arrival<Entry<
     arrival.slot = @block_in(arrival.segment, arrival.item.key)
   }
 
-  prove every key: K { identical(new_value(arrivals, key), new_value(placed, key)) } by {
-    same_new_value(arrivals, placed, key)
-  }
+  prove every key: K { identical(new_value(arrivals, key), new_value(placed, key)) }
 
   arrivals
 }
@@ -317,7 +315,6 @@ simd fn GappedMap.find_slots(edit self, edit arrivals: List<Arrival<Entry<K, V>>
     }
 
     spec before = self
-    spec new = arrivals[..kept]
     arrival = arrivals[index]
     proof if was_ready {
       prove (old self).is_in_block(arrival)
@@ -334,7 +331,6 @@ simd fn GappedMap.find_slots(edit self, edit arrivals: List<Arrival<Entry<K, V>>
           arrival.item.key,
           arrival.item.value,
         )
-        @match_stored(before, new, old self, old arrivals, index)
       }
     } else {
       arrivals[kept] = Arrival { ..arrival, slot }
@@ -416,10 +412,7 @@ fn GappedMap.place(edit self, arrivals: [Arrival<Entry<K, V>>]) {
     segment = rest[0].segment
     if windows.first() is some(window) and window.first <= segment {
       count = count_before(rest, window.end())
-      proof if was_ready {
-        density.still_relieves(@spans, old @spans, @shape, window, done)
-        @can_respread_crowded(rest, count, window)
-      }
+      proof if was_ready { @can_respread_crowded(rest, count, window) }
 
       @respread(window, rest[..count])
       proof if was_ready {
@@ -447,7 +440,6 @@ fn GappedMap.place(edit self, arrivals: [Arrival<Entry<K, V>>]) {
       proof if was_ready {
         @merged_first(before, rest, count, written)
         own = Window { first: segment, level: 0 }
-        density.is_in_own_window(old @spans, @shape, segment, 0, :crowded)
         @stays_local(before, old self, arrivals, rest, done, count, own)
       }
 

@@ -45,25 +45,6 @@ spec fn GappedMap.are_in_blocks(self, arrivals: [Arrival<Entry<K, V>>]) -> Bool 
   keys_ascend(arrivals) and every arrival in arrivals { @is_in_block(arrival) }
 }
 
-// Only their slots differ.
-spec fn have_same_items<T: Plain>(a: [Arrival<T>], b: [Arrival<T>]) -> Bool {
-  a.size == b.size and every index in 0..a.size {
-    a[index].segment == b[index].segment and identical(a[index].item, b[index].item)
-  }
-}
-
-proof fn same_new_value<K: Plain + Key, V: Plain>(
-  a: [Arrival<Entry<K, V>>],
-  b: [Arrival<Entry<K, V>>],
-  key: K,
-) {
-  require have_same_items(a, b)
-  decreases a.size
-  claim identical(new_value(a, key), new_value(b, key))
-
-  if not a.is_empty() { same_new_value(a[..a.size - 1], b[..a.size - 1], key) }
-}
-
 // Adding these arrivals will give each key the value that adding all of them to the original would.
 spec fn GappedMap.will_match(
   self,
@@ -77,20 +58,6 @@ spec fn GappedMap.will_match(
       new_value(all, key) else value_in(original.entries(), key),
     )
   }
-}
-
-proof fn GappedMap.match_stored(
-  self,
-  before: GappedMap<K, V>,
-  new: [Arrival<Entry<K, V>>],
-  original: GappedMap<K, V>,
-  all: [Arrival<Entry<K, V>>],
-  index: Int,
-) {
-  require 0 <= index < all.size, before.will_match(new, original, all[..index])
-  require every arrival in new { arrival.item.key != all[index].item.key }
-  require is_update(@entries(), before.entries(), all[index].item.key, all[index].item.value)
-  claim @will_match(new, original, all[..index + 1])
 }
 
 // One more segment has counted its arrivals.

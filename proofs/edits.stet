@@ -118,7 +118,6 @@ proof fn GappedMap.removed(self, before: GappedMap<K, V>, at: Position, key: K, 
   claim @differs_only_in(before, at.segment, at.segment + 1)
   claim before.is_dense() and not @shape.is_too_full(@size)
 
-  unfold before.is_valid()
   @edited(before, at.segment, [], written)
   @spliced(before, at, key, [])
 }
@@ -260,8 +259,6 @@ proof fn GappedMap.own_fall_among(self, arrivals: [Arrival<Entry<K, V>>], segmen
   claim every arrival in own { is_home(@fences.keys(), segment, arrival.item.key) }
 
   @open_segment(segment)
-  from = arrivals.find_where(arrival => arrival.segment >= segment) else arrivals.size
-  moves.arriving_run(arrivals, segment, from)
   prove every arrival in own { arrival.segment == segment and @is_new(arrival) }
   prove keys_ascend(own)
   prove every later in 0..own.size {
@@ -312,7 +309,6 @@ proof fn GappedMap.counted(self, before: GappedMap<K, V>, arrivals: [Arrival<Ent
     new_value_at_home(arrivals, home, key)
   }
 
-  unfold before.is_valid()
   before.in_segment_order(arrivals)
   prove every segment in 0..@spans.size { @is_sound_at(segment, arriving(arrivals, segment)) } by {
     before.own_fall_among(arrivals, segment)

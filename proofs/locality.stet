@@ -21,10 +21,6 @@ proof fn GappedMap.spares(
   }
 }
 
-proof fn GappedMap.has_own_segments(self) {
-  claim every segment in 0..@spans.size { @has_segment_of(self, segment) }
-}
-
 proof fn GappedMap.has_one_home(self, segment: Int, key: K) {
   require @is_valid(), 0 <= segment < @spans.size, is_home(@fences.keys(), segment, key)
   claim every other in 0..@spans.size {
@@ -74,7 +70,6 @@ proof fn GappedMap.respread_one_window(
   claim @is_local_edit(before, key)
 
   before.has_one_home(segment, key)
-  before.has_own_segments()
   thinned.spares(before, before, segment, segment + 1)
   @spares(thinned, before, window.first, window.end())
   density.totals_follow(thinned.spans, before.spans, @shape, segment, -1)
@@ -158,5 +153,6 @@ proof fn GappedMap.stays_local(
   require density.is_smallest_for_one(window, counted.spans, @shape, arrivals)
   claim @is_local_so_far(counted, arrivals, rest[count..], window.end())
 
+  // Only this window has changed, and it's one that an arrival may change.
   @spares(before, counted, window.first, window.end())
 }

@@ -20,8 +20,6 @@ proof fn GappedMap.count_window(self, arrivals: [Arrival<Entry<K, V>>], first: I
   require @is_sound_in(arrivals, first, end)
   claim gathered(@slots, first, @spans[first..end], arrivals).size
     == @spans[first..end].sum(span => span.size())
-
-  moves.count_gathered(@slots, first, @spans[first..end], arrivals)
 }
 
 // The slots of a position's segment are a stretch of the entries.
@@ -78,8 +76,6 @@ proof fn GappedMap.ranks_ascend(self, a: Position, b: Position) {
     @spans[a.segment].end <= @spans[b.segment].start
       and @rank(a) + @spans[a.segment].end - a.slot <= @rank(b) - (b.slot - @spans[b.segment].start)
   }
-
-  if a.segment < b.segment { @open_segment(b.segment) }
 }
 
 // The entries before a key's place are just those with lower keys.
@@ -166,7 +162,6 @@ proof fn Scan.take_ready(self, after: Scan<K, V>, count: Int) {
     identical(after.ready, @ready[count..])
   claim after.is_valid() and identical(@remaining(), @ready[..count] + after.remaining())
 
-  unfold @remaining()
   unfold after.remaining()
   @map.entries_at(@rest)
   @map.entries_at(@end)

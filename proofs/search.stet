@@ -73,6 +73,5 @@ proof fn GappedMap.value_at_place(self, at: Position, key: K) {
     value_in(@entries(), key) is none
   }
 
-  @open_segment(at.segment)
   @value_at_home([], at.segment, key)
 }

@@ -277,7 +277,6 @@ proof fn GappedMap.merged_first(
   own = arrivals[..count]
   @edited(before, segment, own, written)
   prove identical(row(@slots, @spans[segment], []), row(before.slots, before.spans[segment], own))
-  prove @is_sound_at(segment, [])
   moves.cut_arrivals(arrivals, segment + 1, count, segment)
   @settled(before, arrivals, count, segment, segment + 1)
 }

@@ -36,17 +36,6 @@ proof fn windows_align(a: Size, low: Level, b: Size, high: Level) {
   scaling_keeps_order(a >> low, ((b >> high) + 1) * scale, 1 << low)
 }
 
-// A segment is in each of its windows.
-pub proof fn is_in_own_window(
-  spans: [Span],
-  shape: Shape,
-  segment: Size,
-  change: Int,
-  strain: Strain,
-) {
-  claim is_in_smallest(spans, shape, segment, change, strain, segment)
-}
-
 // The window that `smallest_window` finds for a strained segment is in every one that would do.
 pub proof fn found_smallest(
   spans: [Span],
@@ -117,21 +106,6 @@ proof fn swallows_or_follows(windows: [Window], window: Window, segment: Size) {
       windows_align(segment, window.level, earlier.first, earlier.level)
     }
   }
-}
-
-// Changes to the segments before a window leave it within its limit.
-pub proof fn still_relieves(
-  after: [Span],
-  before: [Span],
-  shape: Shape,
-  window: Window,
-  done: Int,
-) {
-  require is_same_outside(before, after, 0, done), done <= window.first, window.end() <= before.size
-  require 1 <= window.level <= shape.height, relieves(before, shape, window, :crowded)
-  claim relieves(after, shape, window, :crowded)
-
-  prove after[window.first..window.end()] == before[window.first..window.end()]
 }
 
 // Each window around a segment has `change` more entries than it had.
