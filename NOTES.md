@@ -1,6 +1,9 @@
 # Notes
 
 ## Open questions about the spec
+- **Should a cluster keep its room until it goes quiet?** A respread gives it room once, and it needs
+  another key to count as a cluster again. So if several streams of `put` take turns, one can lose
+  its room to the next one's respread, which rule 6 could be read to forbid. REVIEWS.md has the costs.
 - **Which keys and values?** SPEC.md doesn't say. They are plain values, such as numbers, tuples,
   arrays and records of those, so that entries sit in the array itself and move as blocks of memory.
   A Text or a List is refused when the program is built.
@@ -27,6 +30,7 @@
 - Narrowing a scan never widens it or takes it back, and a scan that has ended stays ended.
 - A cluster is 8 or more new keys that go to one segment at 16 or more times its share. With fewer
   than 16 segments, it has to get all of them. Replacing a value doesn't count, nor does a removal.
+  After a respread has given it room, it's no cluster until it gets another key.
 - The first batch into a map of one segment is spread evenly.
 - The window is chosen by the one limit that the segment broke: the upper after an insertion, and the
   lower after a removal. A batch respreads such a window for each segment that it overfills, except
