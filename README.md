@@ -97,35 +97,36 @@ about 30 ns with Int keys, 65 ns with pairs and 185 ns with arrays of 32 bytes (
   through `get` change their own key and no other, and `put` and `remove` return its old value.
 - **Batches.** `put_all` leaves the same entries as putting them one at a time would, and returns
   how many the map gained.
-- **The layout.** In a new map and after every edit, the spans, the fences and the signposts agree
-  with the slots, and each segment is at least 1/8 full unless it's the only one. No answer depends
-  on what's in the gaps, and every kind of search finds the same place, whatever it guesses.
+- **The layout.** In a new map and after every edit, the index that searches use agrees with the
+  array, and each segment is at least 1/8 full unless it's the only one. No answer depends on what's
+  in the gaps.
 - **Locality.** `put` and `remove` only resize an array that's too full or too empty, or has no slots
   yet. Otherwise they change no slot outside the smallest window around the key's segment that meets
-  its limit, and there always is one. For a batch, that's proved of the step that makes room, which
-  keeps to one such window for each segment that gets new keys.
+  its limit, and there always is one. When a batch adds its new keys, it keeps to their windows in
+  the same way. That the rest of `put_all` stays inside them is only tested.
 - **Capacity** is at most 64 slots, or four times the number of entries if that's more.
-- **Evenness.** A respread's plan has places for exactly the entries that it's given. If it's given
-  no cluster, its segments differ by at most one.
+- **Evenness.** The step that shares a window's entries among its segments gives them equal numbers,
+  to within one, if it's told of no cluster. Noticing clusters is only tested.
 
 The proofs stop here:
-- They're about calls that return. Indexes and arithmetic that the compiler couldn't show to be safe
-  are checked at run time, and only tests show that those checks never fail.
-- They're made for each type that this project uses: Int keys and values, and the seven pairs of
-  types in test/types.stet, which include tuples, arrays, records and floats. The claims on `get` and
-  `has`, that the searches agree, and those in laws.stet are proved for Int only.
+- They're about calls that return. That no call panics or runs forever is only tested.
+- They don't cover every type of key and value. They're made for Int keys with Int values, and for
+  the seven other pairs in test/types.stet, which include tuples, arrays, records and floats. `get`,
+  `has` and an edit through `get` are proved for Int only. Any other type runs the same code, but
+  with no proof of its own.
 - The claims take the density limits from layout/density.stet, as the code does. That those are the
   figures given above is only tested.
 
 model.stet defines the claims' terms, and `stet prove --list-claims` lists them.
 
 ## What's only tested
-- That clusters are noticed and get extra room, and that scattered insertions aren't taken for one.
-  This is tested on small arrays and on wide ones that are as full as they can be.
-- That edits need few moves, on maps of up to a million entries (test/limits.stet). A queue in a
-  large array at its limit takes about 160 for each key. The running times aren't proved either.
+- That clusters are noticed and get extra room, even several in one batch, and that scattered
+  insertions are spread evenly. This is tested on small arrays, and on large ones at their limit.
+- That edits need few moves, on maps of up to a million entries (test/limits.stet). A queue of half
+  a million in an array at its limit takes about 160 for each key, and a longer one takes more. The
+  running times aren't proved either.
 - That the array grows and shrinks just where the table says, up to 1.2 million entries.
-- That a whole batch, with its search and the values that it replaces, keeps to its keys' windows.
+- That a whole batch keeps to its keys' windows, and moves no entry twice.
 
 The proved rules are tested too, which covers panics and the machine code. Maps are compared with a
 plain sorted list on generated edits, also with misleading keys in their gaps, and with SortedMap on
