@@ -27,6 +27,11 @@ pub fn Span.centered(width: Width, segment: Size, size: Size) -> Span {
 // of the segment's span, it belongs after them all.
 pub data Arrival<T: Plain> { segment: Size, slot: Slot, item: T }
 
+// Items that are to be removed, which are side by side in one segment.
+pub data Departure { segment: Size, start: Slot, end: Slot }
+
+pub fn Departure.size(self) -> Int { @end - @start }
+
 // The items in the slots from `start` up to `end`, with the arrivals in their places among them.
 pub spec fn merged<T: Plain>(slots: [T], start: Int, end: Int, arrivals: [Arrival<T>]) -> [T] {
   decreases arrivals.size
@@ -264,4 +269,47 @@ pub inline fn remove<T: Plain>(edit slots: [T], edit span: Span, slot: Slot) -> 
     slots.copy_items(slot + 1, slot, span.end - slot)
     Span { start: slot, end: span.end }
   }
+}
+
+// Removes departures that are in order and all inside this span. The items that stay close up
+// toward the middle, so each is shifted at most once, and none is if only the ends go. Returns a
+// stretch of slots that has all that it wrote.
+pub fn remove_all<T: Plain>(edit slots: [T], edit span: Span, departures: [Departure]) -> Span {
+  require not departures.is_empty()
+
+  middle = departures.partition_point(it => it.start - span.start < span.end - it.end)
+  (front, back) = (departures[..middle], departures[middle..])
+  span = Span {
+    start: close_rightward(edit slots, span.start, front),
+    end: close_leftward(edit slots, span.end, back),
+  }
+
+  Span {
+    start: if front.is_empty() { back[0].start } else { span.start },
+    end: if back.is_empty() { front[middle - 1].end } else { span.end },
+  }
+}
+
+// Shifts the items from `start` on over the departures after them. Returns where they now start.
+fn close_rightward<T: Plain>(edit slots: [T], start: Slot, departures: [Departure]) -> Slot {
+  var shift = 0
+  for index, departure in reverse departures {
+    from = if index == 0 { start } else { departures[index - 1].end }
+    shift += departure.size()
+    slots.copy_items(from, from + shift, departure.start - from)
+  }
+
+  start + shift
+}
+
+// Shifts the items up to `end` over the departures before them. Returns where they now end.
+fn close_leftward<T: Plain>(edit slots: [T], end: Slot, departures: [Departure]) -> Slot {
+  var shift = 0
+  for index, departure in departures {
+    until = if index + 1 == departures.size { end } else { departures[index + 1].start }
+    shift += departure.size()
+    slots.copy_items(departure.end, departure.end - shift, until - departure.end)
+  }
+
+  end - shift
 }

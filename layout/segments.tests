@@ -68,3 +68,49 @@ test "inserting one arrival does just what merging it does" {
     expect slots == merged and span == merged_span
   }
 }
+
+test "departures leave the other items in order, inside the span that they were in" (seed: Int) {
+  var rng = random.new(seed)
+  size = rng.between(1, width)
+  start = width + rng.between(0, width - size)
+  share = rng.float()
+  first_gone = start + rng.below(size)
+
+  // Neighbors may be one departure or two.
+  var departures = List<Departure>(), staying = List<Int>()
+  for slot in start..start + size {
+    if slot != first_gone and not rng.chance(share) {
+      staying.push(slot)
+    } else if departures.last()?.end == slot and rng.chance(0.8) {
+      departures[departures.size - 1].end += 1
+    } else {
+      departures.push(Departure { segment: 1, start: slot, end: slot + 1 })
+    }
+  }
+
+  var slots = List.filled_by(3 * width, slot => slot), span = Span { start, end: start + size }
+  written = remove_all(edit slots, edit span, departures)
+  expect slots[span.start..span.end].list() == staying
+  expect start <= span.start <= written.start <= written.end <= span.end <= start + size
+  for slot, item in slots {
+    expect item == slot or (written.start <= slot < written.end and staying.has(item))
+  }
+}
+
+// What's left of the slots from 10 up to 30, and what was written, as (start, end).
+fn without(stretches: List<(Int, Int)>) -> ((Int, Int), (Int, Int)) {
+  var slots = List.filled(width, 0), span = Span { start: 10, end: 30 }
+  departures = stretches.map(((start, end)) => Departure { segment: 0, start, end })
+  written = remove_all(edit slots, edit span, departures)
+  ((span.start, span.end), (written.start, written.end))
+}
+
+// One departure shifts only its shorter side.
+test without {
+  [(10, 25)]           => ((25, 30), (25, 25))
+  [(12, 30)]           => ((10, 12), (12, 12))
+  [(10, 30)]           => ((10, 10), (10, 10))
+  [(12, 15)]           => ((13, 30), (13, 15))
+  [(20, 27)]           => ((10, 23), (20, 23))
+  [(12, 15), (20, 27)] => ((13, 23), (13, 23))
+}
