@@ -7,7 +7,7 @@
 part proofs/density
 
 import ./moves { is_by_segment }
-import ./segments { Arrival, Span, is_same_outside }
+import ./segments { Arrival, Departure, Span, is_same_outside }
 
 // A segment is a whole number of blocks.
 pub const block_slots = 32
@@ -219,18 +219,39 @@ pub fn crowded_windows<T: Plain>(
     }
 
     if spans[arrival.segment].size() <= shape.width { continue }
-    if windows.last() is some(last) and arrival.segment < last.end() { continue }
-    window = smallest_window(spans, shape, arrival.segment, :crowded)
-    proof if is_sound {
-      calls_for(window, spans, shape, arrivals, index)
-      swallows_or_follows(windows, window, arrival.segment)
-    }
-
-    windows.truncate(windows.partition_point(earlier => earlier.first < window.first))
-    windows.push(window)
+    add_window(edit windows, spans, shape, arrival.segment, :crowded)
   }
 
   windows
+}
+
+// The same for each segment that these departures have left under its lower limit. They're in
+// order, and the spans no longer count them. A sole segment has no lower limit.
+pub fn sparse_windows(spans: [Span], shape: Shape, departures: [Departure]) -> List<Window> {
+  require spans.size == 1 << shape.height
+
+  var windows = List<Window>()
+  if shape.height == 0 { return windows }
+  for departure in departures {
+    if spans[departure.segment].size() >= shape.fewest_in_segment() { continue }
+    add_window(edit windows, spans, shape, departure.segment, :sparse)
+  }
+
+  windows
+}
+
+// Adds a strained segment's window to those of the segments before it, and keeps the outermost.
+inline fn add_window(
+  edit windows: List<Window>,
+  spans: [Span],
+  shape: Shape,
+  segment: Size,
+  strain: Strain,
+) {
+  if windows.last() is some(last) and segment < last.end() { return }
+  window = smallest_window(spans, shape, segment, strain)
+  windows.truncate(windows.partition_point(earlier => earlier.first < window.first))
+  windows.push(window)
 }
 
 pub spec fn relieves(spans: [Span], shape: Shape, window: Window, strain: Strain) -> Bool {

@@ -85,3 +85,25 @@ test windows_for {
   [65, 9, 110, 9, 9, 65, 9, 9] => [(0, 4), (4, 6)]
   [65, 9, 9, 65, 9, 9, 9, 200] => [(0, 8)]
 }
+
+// The same for one departure from each.
+fn windows_after(sizes: List<Int>) -> List<(Int, Int)> {
+  departures = List.filled_by(8, segment => Departure { segment, start: 0, end: 1 })
+  sparse_windows(of_sizes(sizes), Shape { height: 3, width: 64 }, departures)
+    .map(window => (Int(window.first), window.end()))
+}
+
+// With eight segments, a pair needs 22 entries, and four need 54.
+test windows_after {
+  [8, 8, 8, 8, 40, 40, 40, 40]   => []
+  [7, 15, 40, 0, 40, 40, 0, 22]  => [(0, 2), (2, 4), (6, 8)]
+  [7, 14, 8, 25, 40, 40, 40, 40] => [(0, 4)]
+  [7, 14, 8, 24, 40, 40, 40, 40] => [(0, 8)]
+  [0, 0, 60, 0, 40, 40, 40, 40]  => [(0, 4)]
+  [0, 60, 0, 0, 40, 7, 40, 40]   => [(0, 4), (4, 6)]
+  [0, 64, 64, 0, 20, 20, 13, 0]  => [(0, 8)]
+}
+
+expect sparse_windows(of_sizes([0]), Shape.for_size(0), [
+  Departure { segment: 0, start: 0, end: 9 },
+]).is_empty()
