@@ -5,7 +5,7 @@
 // once the burst is too long to be chance. So scattered insertions leave the array evenly spread.
 
 import ./density { Window }
-import ./segments { Span }
+import ./segments { Departure, Span }
 import ./spread { Spot }
 
 // Uniformly random keys bring a segment this many entries, at this many times its share, in fewer
@@ -17,7 +17,7 @@ const burst_rate = 16
 const settling_time = 64
 
 // `size` insertions have gone to the segment since the clock read `start`, and the latest went to
-// `offset`. Removals aren't followed, so the offset can be a little off.
+// `offset`. Single removals aren't followed, so the offset can be a little off.
 type Burst { start: Int = 0, size: Int = 0, offset: Int = 0 }
 
 pub type Clusters {
@@ -45,6 +45,15 @@ pub fn Clusters.record(edit self, segment: Size, count: Size, offset: Size, batc
   }
 }
 
+// Call this before departures leave a segment's span, since they can shift an offset a long way. If
+// the latest entry goes too, the one before it takes its place.
+pub fn Clusters.follow_departures(edit self, span: Span, departures: [Departure]) {
+  edit burst = @bursts[departures[0].segment]
+  after_latest = span.start + burst.offset + 1
+  gone = departures.sum(departure => (after_latest - departure.start).clamp(0, departure.size()))
+  burst.offset = max(burst.offset - gone, 0)
+}
+
 // No segment of a small array can get `burst_rate` times its share, so there it has to get all.
 fn Clusters.is_intense(self, burst: Burst) -> Bool {
   rate = @bursts.size.clamp(2, burst_rate)
@@ -69,8 +78,11 @@ pub fn Clusters.find_spots(edit self, window: Window, spans: [Span]) {
     if burst.size >= cluster_size and @is_intense(burst) {
       latest = rank + min(burst.offset, count - 1)
       weight = @weight(burst)
-      for spot in [max(latest - 1, 0), latest] {
-        @spots.push(Spot { rank: spot, low, high: low + weight })
+
+      // An emptied segment's spots are among the entries before it, and mustn't be out of order.
+      earliest = @spots.last()?.rank else 0
+      for spot in [latest - 1, latest] {
+        @spots.push(Spot { rank: max(spot, earliest), low, high: low + weight })
         low += weight
       }
     }

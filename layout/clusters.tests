@@ -83,3 +83,31 @@ test "a cluster follows its entries through a respread, and needs one more inser
   clusters.insert(1)
   expect clusters.found() == [14, 15]
 }
+
+// The spots of a cluster at slot 105 of a span from 100 up to 110, once these slots have gone.
+fn spots_without(stretches: List<(Int, Int)>) -> List<Int> {
+  var clusters = of_64_segments()
+  clusters.insert(0, 8)
+  departures = stretches.map(((start, end)) => Departure { segment: 0, start, end })
+  clusters.follow_departures(Span { start: 100, end: 110 }, departures)
+  clusters.found()
+}
+
+test spots_without {
+  [(106, 110)]                         => [4, 5]
+  [(100, 103)]                         => [1, 2]
+  [(100, 101), (103, 104), (107, 109)] => [2, 3]
+  [(104, 108)]                         => [2, 3]
+  [(100, 106)]                         => [0, 0]
+}
+
+test "the spots of emptied segments are at the entries before them, and in order" {
+  var clusters = of_64_segments(), spans = List.filled(64, Span { start: 0, end: 10 })
+  for _ in 0..8 {
+    for segment in [0, 4, 5] { clusters.insert(segment) }
+  }
+
+  for segment in [0, 4, 5] { spans[segment].end = 0 }
+  clusters.find_spots(whole, spans)
+  expect clusters.spots.map(spot => spot.rank) == [0, 0, 28, 29, 29, 29]
+}
