@@ -14,6 +14,7 @@ pub module
 
 part scan
 part search
+part removal
 part model
 part laws
 part proofs/search
@@ -29,7 +30,7 @@ import ./layout/clusters { Clusters }
 import ./layout/density { Shape, Strain, Window, block_slots }
 import ./layout/fences { Fences, is_ascending, is_home }
 import ./layout/moves { Mover, arriving, gathered, is_by_segment, is_cut_at, row }
-import ./layout/segments { Arrival, Slot, Span, can_merge, is_same_outside, merged }
+import ./layout/segments { Arrival, Departure, Slot, Span, can_merge, is_same_outside, merged }
 import ./layout/spread
 
 // How many keys ahead a batch fetches.

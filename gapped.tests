@@ -54,7 +54,14 @@ fn Model.run_of_keys(self, start: u8, count: u16) -> List<Int> {
 // A step uses up to 255 keys, so that a short list of steps builds an array of several levels.
 type Pattern = ascending | descending | scattered | narrow
 data Keys { pattern: Pattern, start: u8, count: u8 }
-type Step = put(Keys) | put_all(Keys, Keys) | remove(Keys) | remove_run(u8, u16)
+
+type Step =
+  | put(Keys)
+  | put_all(Keys, Keys)
+  | remove(Keys)
+  | remove_run(u8, u16)
+  | remove_many(Removal)
+
 type Steps = List<Step> where it.size <= 24
 
 fn Keys.list(self) -> List<Int> {
@@ -66,6 +73,45 @@ fn Keys.list(self) -> List<Int> {
     :scattered => rng.below(4096)
     :narrow => start + rng.below(200)
   })
+}
+
+// Its high end is sometimes below its low one.
+data Range { low_kind: EndKind, high_kind: EndKind, start: u8, length: u8 }
+type EndKind = inclusive | exclusive | open
+type Removal = range(Range)
+
+fn EndKind.at(self, key: Int) -> RangeEnd<Int> {
+  match self {
+    :inclusive => :inclusive(key)
+    :exclusive => :exclusive(key)
+    :open => :open
+  }
+}
+
+fn Range.low(self) -> RangeEnd<Int> { @low_kind.at(Int(@start) * 17 % 4096) }
+
+fn Range.high(self) -> RangeEnd<Int> {
+  @high_kind.at(Int(@start) * 17 % 4096 + Int(@length) * @length / 32 - @length % 3)
+}
+
+fn Range.has(self, key: Int) -> Bool {
+  if @low() is :inclusive(low) and key < low { return false }
+  if @low() is :exclusive(low) and key <= low { return false }
+  if @high() is :inclusive(high) and key > high { return false }
+  not (@high() is :exclusive(high) and key >= high)
+}
+
+// The keys of these entries that would be removed one at a time.
+fn Removal.keys(self, entries: [Entry<Int, Int>]) -> List<Int> {
+  match self {
+    :range(range) => entries.map(entry => entry.key).filter(key => range.has(key))
+  }
+}
+
+fn Removal.apply(self, edit map: IntMap) -> Size {
+  match self {
+    :range(range) => map.remove_range(range.low(), range.high())
+  }
 }
 
 // Gives each key a value that's above `last_value` and above those before it.
@@ -122,6 +168,11 @@ fn expect_steps_agree(take map: IntMap, steps: [Step], spoils_gaps: Bool = false
       :remove_run(start, count) => for key in model.run_of_keys(start, count) {
         expect map.remove(key) == model.remove(key)
         expect_sound_near(map, key)
+      }
+      :remove_many(removal) => {
+        var removed = 0
+        for key in removal.keys(model.entries) { removed += Int(model.remove(key) is not none) }
+        expect removal.apply(edit map) == removed
       }
     }
 
@@ -403,6 +454,11 @@ fn smallest_fit(counts: [Int], shape: Shape, segment: Int, is_insertion: Bool) -
   panic("the whole array is outside its limits")
 }
 
+// A map from `widened` can shrink to narrow segments that have as many slots in all.
+fn was_resized(before: IntMap, after: IntMap) -> Bool {
+  after.capacity() != before.capacity() or after.shape != before.shape
+}
+
 // Compares the map before and after one call that added or removed these keys.
 fn expect_local_change(before: IntMap, after: IntMap, keys: [Int], is_insertion: Bool) {
   needs_resize = if is_insertion {
@@ -412,7 +468,7 @@ fn expect_local_change(before: IntMap, after: IntMap, keys: [Int], is_insertion:
     before.capacity() > 64 and after.size < fewest
   }
 
-  expect (after.capacity() != before.capacity()) == needs_resize
+  expect was_resized(before, after) == needs_resize
   if needs_resize { return }
 
   var counts = before.counts(), may_change = List.filled(counts.size, false)
@@ -478,6 +534,11 @@ test "an edit changes nothing outside the smallest window that fits" (
       :remove_run(start, count) => {
         keys = Model { entries: map.scan().list() }.run_of_keys(start, count)
         for key in keys { remove_locally(edit map, key) }
+      }
+      :remove_many(removal) => {
+        before = copy map
+        _ = removal.apply(edit map)
+        expect_put_right_once(before, map)
       }
     }
   }
@@ -749,4 +810,169 @@ test "outwitting the guesses in a nearly full large array costs under 2 log² n 
   }
 
   expect map.shape.width == 288 and map.moves - before <= 2 * 18 * 18 * 6000
+}
+
+// What follows removes many entries in one call.
+
+// Each key's value is its position, from 1.
+fn map_of(keys: [Int]) -> IntMap {
+  var map = IntMap.new()
+  map.put_all(numbered(keys))
+  map
+}
+
+fn keys_below(end: Size) -> List<Int> { List.filled_by(end, key => key) }
+
+const tens: List<Int> = [10, 20, 30, 40, 50, 60, 70, 80, 90, 100]
+
+fn tens_without(low: RangeEnd<Int>, high: RangeEnd<Int>) -> (Int, List<Int>) {
+  var map = map_of(tens)
+  removed = map.remove_range(low, high)
+  (removed, keys_of(map.scan()))
+}
+
+test tens_without {
+  :inclusive(30), :exclusive(70) => (4, [10, 20, 70, 80, 90, 100])
+  :exclusive(30), :inclusive(70) => (4, [10, 20, 30, 80, 90, 100])
+  :inclusive(50), :inclusive(50) => (1, [10, 20, 30, 40, 60, 70, 80, 90, 100])
+  :exclusive(50), :exclusive(60) => (0, tens)
+  :exclusive(50), :exclusive(50) => (0, tens)
+  :inclusive(70), :inclusive(30) => (0, tens)
+  :open, :inclusive(85)          => (8, [90, 100])
+  :exclusive(25), :open          => (8, [10, 20])
+  :open, :open                   => (10, [])
+}
+
+test "a range's ends can be the smallest and largest keys, or tuples" {
+  (smallest, largest) = (Int.min_value(), Int.max_value())
+  var map = map_of([smallest, 0, largest])
+  expect map.remove_range(:exclusive(largest), :open) == 0
+  expect map.remove_range(:inclusive(largest), :open) == 1
+  expect map.remove_range(:open, :inclusive(smallest)) == 1
+  expect keys_of(map.scan()) == [0]
+
+  var pairs = GappedMap<(Int, Int), Int>.new()
+  for key in [(1, 5), (2, 0), (2, 9), (3, 0)] { pairs.put(key, 0) }
+  expect pairs.remove_range(:exclusive((1, 5)), :exclusive((3, 0))) == 2
+  expect pairs.scan().map(entry => entry.key) == [(1, 5), (3, 0)]
+}
+
+test "a range removes what a scan with the same ends gives, wherever they fall" {
+  (original, model) = thinned_map()
+  (low_kind, high_kind) = (each(EndKind.all), each(EndKind.all))
+  length = each(-60, 0, 1, 60)
+  for low in -1..=200 {
+    var map = copy original, scan = original.scan()
+    if low_kind is :inclusive { scan = scan.at_least(low) }
+    if low_kind is :exclusive { scan = scan.greater_than(low) }
+    if high_kind is :inclusive { scan = scan.at_most(low + length) }
+    if high_kind is :exclusive { scan = scan.less_than(low + length) }
+    gone = Set.of(keys_of(scan))
+    expect map.remove_range(low_kind.at(low), high_kind.at(low + length)) == gone.size
+    expect map.scan().list() == model.entries.filter(entry => not gone.has(entry.key))
+    expect_sound(map)
+  }
+}
+
+test "removing from a new map gives it no slots" (removal: Removal) {
+  var map = IntMap.new()
+  expect removal.apply(edit map) == 0 and map.capacity() == 0 and map.moves == 0
+}
+
+test "a map that's left too empty is resized once, and moves only what remains" {
+  var map = map_of(keys_below(1_000_000))
+  expect map.capacity() == 1_179_648
+  for (end, removed, capacity) in [(500_000, 500_000, 589_824), (999_900, 499_900, 256)] {
+    moves = map.moves
+    expect map.remove_range(:open, :exclusive(end)) == removed and map.capacity() == capacity
+    expect map.moves - moves <= 1_000_000 - end and map.scan().first()?.key == end
+  }
+
+  expect map.remove_range(:open, :open) == 100 and map.capacity() == 64
+  map.put(5, 0)
+  expect keys_of(map.scan()) == [5] and map.get(999_950) is none
+}
+
+test "removing the first keys respreads only their window" {
+  before = map_of(keys_below(3000))
+  expect before.capacity() == 4096 and before.counts()[..4].sum() == 187
+  var map = copy before
+  expect map.remove_range(:open, :exclusive(90)) == 90
+  expect map.moves - before.moves <= 97 and map.capacity() == 4096
+  for key in 187..3000 { expect map.locate(key) == before.locate(key) }
+  expect keys_of(map.scan()) == keys_below(3000)[90..].list()
+}
+
+test "a range expires the oldest keys as batches add new ones" {
+  var map = map_of(keys_below(100_000))
+  for first in 100_000..300_000 by 1000 {
+    map.put_all(numbered(List.filled_by(1000, i => first + i)))
+    expect map.remove_range(:open, :exclusive(first + 1000 - 100_000)) == 1000
+  }
+
+  expect keys_of(map.scan()) == keys_below(300_000)[200_000..].list()
+  expect_sound(map)
+}
+
+// Compares the map before and after one call that removed many. Returns the windows that had to be
+// respread, as (first, end).
+fn expect_put_right_once(before: IntMap, after: IntMap) -> ignorable List<(Int, Int)> {
+  gone = keys_of(before.scan()).filter(key => not after.has(key))
+  expect_local_change(before, after, gone, false)
+  if was_resized(before, after) {
+    expect after.capacity() == max(64, map_of(keys_of(after.scan())).capacity())
+    expect after.moves - before.moves <= after.size
+    return [(0, after.spans.size)]
+  }
+
+  staying = List.filled_by(before.spans.size, segment => {
+    before.entries_in(segment).count(entry => after.has(entry.key))
+  })
+
+  var windows = List<(Int, Int)>(), movable = 0
+  fits =
+    List.filled_by(staying.size, segment => smallest_fit(staying, before.shape, segment, false))
+  for (first, end) in Set.of(fits) {
+    if fits.any(other => other != (first, end) and other.0 <= first and end <= other.1) { continue }
+    expect after.counts()[first..end].sum() == staying[first..end].sum()
+    if end - first > 1 {
+      windows.push((first, end))
+      movable += staying[first..end].sum()
+    }
+  }
+
+  expect after.moves - before.moves <= movable
+  windows
+}
+
+type Removals = List<Removal> where it.size <= 8
+
+test "removing many respreads each smallest window evenly, and makes no cluster" (
+  blocks: u8,
+  removals: Removals,
+) {
+  var map = if blocks % 2 == 0 { widened(2, 6) } else { widened(3 + blocks / 2 % 14, 3) }
+  for removal in removals {
+    before = copy map
+    _ = removal.apply(edit map)
+    expect_sound(map)
+    for (first, end) in expect_put_right_once(before, map) {
+      counts = map.counts()[first..end].list()
+      expect (try counts.max()) - (try counts.min()) <= 1
+    }
+  }
+}
+
+// The range ends before the cluster, inside it, or beyond its whole segment.
+test "a cluster in a window that a range thins gets room where its next key goes" {
+  beyond = each(-10, 0, 300)
+  var map = nearly_full(288, 9000)
+  start = map.entries_in(518)[150].key
+  for n in 1..=10 { map.put(start + n, 0) }
+  before = copy map
+  last = start + 5 + beyond * large_spacing
+  map.remove_range(:inclusive(last - 750 * large_spacing), :inclusive(last))
+  (first, end) = try expect_put_right_once(before, map).first()
+  even_share = map.counts()[first..end].sum() / (end - first)
+  expect map.counts()[map.locate(start + 11).segment] <= even_share * 2 / 3
 }

@@ -1,0 +1,74 @@
+// Removing many entries in one call.
+//
+// Each way of choosing them only reads the map, and lists their slots as departures. Those then all
+// go together, and the array is put right once.
+
+part of gapped
+
+// One end of a range of keys.
+pub type RangeEnd<K: Plain> = inclusive(K) | exclusive(K) | open
+
+// Removes the entries in a range, and returns how many there were, as in
+// "map.remove_range(:inclusive(10), :exclusive(20))". The ends mean what they do in a scan.
+pub fn GappedMap.remove_range(edit self, low: RangeEnd<K>, high: RangeEnd<K>) -> ignorable Size {
+  @depart(@find_range(low, high))
+}
+
+// Gives a departure for each segment that has entries in the range, without reading them.
+fn GappedMap.find_range(self, low: RangeEnd<K>, high: RangeEnd<K>) -> List<Departure> {
+  first = match low {
+    :inclusive(key) => @locate(key)
+    :exclusive(key) => @after(@locate(key), key)
+    :open => @scan().rest
+  }
+
+  last = match high {
+    :inclusive(key) => @after(@locate(key), key)
+    :exclusive(key) => @locate(key)
+    :open => @scan().end
+  }
+
+  var departures = List<Departure>()
+  for segment in first.segment..last.segment + 1 {
+    start = max(@spans[segment].start, first.slot)
+    end = min(@spans[segment].end, last.slot)
+    if start < end { departures.push(Departure { segment, start, end }) }
+  }
+
+  departures
+}
+
+// Removes departures that are in order, and returns how many entries they had.
+fn GappedMap.depart(edit self, departures: [Departure]) -> Size {
+  if departures.is_empty() { return 0 }
+  size = @size
+  @take_out(departures)
+  if @shape.is_too_empty(@size) {
+    @resize(Shape.for_size(@size), [])
+  } else {
+    @respread_sparse(departures)
+  }
+
+  size - @size
+}
+
+// Closes up each segment that loses entries, however few that leaves it.
+fn GappedMap.take_out(edit self, departures: [Departure]) {
+  var rest = departures
+  while not rest.is_empty() {
+    segment = rest[0].segment
+    count = rest.find_where(departure => departure.segment != segment) else rest.size
+    span = @spans[segment]
+    @clusters.follow_departures(span, rest[..count])
+    written = segments.remove_all(edit @slots, edit @spans[segment], rest[..count])
+    @set_signposts(written)
+    @size -= span.size() - @spans[segment].size()
+    rest = rest[count..]
+  }
+}
+
+// The windows are all found first, and don't overlap, so no entry is moved twice.
+fn GappedMap.respread_sparse(edit self, departures: [Departure]) {
+  windows = density.sparse_windows(@spans, @shape, departures)
+  for window in windows { @respread(window, []) }
+}
