@@ -78,7 +78,7 @@ fn Keys.list(self) -> List<Int> {
 // Its high end is sometimes below its low one.
 data Range { low_kind: EndKind, high_kind: EndKind, start: u8, length: u8 }
 type EndKind = inclusive | exclusive | open
-type Removal = range(Range)
+type Removal = range(Range) | batch(Keys, Keys)
 
 fn EndKind.at(self, key: Int) -> RangeEnd<Int> {
   match self {
@@ -105,12 +105,14 @@ fn Range.has(self, key: Int) -> Bool {
 fn Removal.keys(self, entries: [Entry<Int, Int>]) -> List<Int> {
   match self {
     :range(range) => entries.map(entry => entry.key).filter(key => range.has(key))
+    :batch(some_keys, more_keys) => some_keys.list() + more_keys.list()
   }
 }
 
 fn Removal.apply(self, edit map: IntMap) -> Size {
   match self {
     :range(range) => map.remove_range(range.low(), range.high())
+    :batch(_, _) => map.remove_all(@keys([]))
   }
 }
 
@@ -874,6 +876,13 @@ test "a range removes what a scan with the same ends gives, wherever they fall" 
   }
 }
 
+test "a batch to remove may be empty, unsorted, or have repeated and absent keys" {
+  var map = map_of(tens)
+  expect map.remove_all([90, 15, 20, 90, 100]) == 3
+  expect keys_of(map.scan()) == [10, 30, 40, 50, 60, 70, 80]
+  expect map.remove_all([90, 15, 20, 90, 100]) == 0 and map.remove_all([]) == 0
+}
+
 test "removing from a new map gives it no slots" (removal: Removal) {
   var map = IntMap.new()
   expect removal.apply(edit map) == 0 and map.capacity() == 0 and map.moves == 0
@@ -893,14 +902,29 @@ test "a map that's left too empty is resized once, and moves only what remains" 
   expect keys_of(map.scan()) == [5] and map.get(999_950) is none
 }
 
+type Way = range | batch
+
 test "removing the first keys respreads only their window" {
   before = map_of(keys_below(3000))
   expect before.capacity() == 4096 and before.counts()[..4].sum() == 187
   var map = copy before
-  expect map.remove_range(:open, :exclusive(90)) == 90
+  removed = match each(Way.all) {
+    :range => map.remove_range(:open, :exclusive(90))
+    :batch => map.remove_all(keys_below(90))
+  }
+
+  expect removed == 90
   expect map.moves - before.moves <= 97 and map.capacity() == 4096
   for key in 187..3000 { expect map.locate(key) == before.locate(key) }
   expect keys_of(map.scan()) == keys_below(3000)[90..].list()
+}
+
+test "removing every tenth key moves nothing" {
+  var map = map_of(keys_below(3000))
+  moves = map.moves
+  expect map.remove_all(List.filled_by(300, i => 10 * i)) == 300
+  expect map.moves == moves and map.capacity() == 4096
+  expect keys_of(map.scan()) == keys_below(3000).filter(key => key % 10 != 0)
 }
 
 test "a range expires the oldest keys as batches add new ones" {
@@ -945,6 +969,14 @@ fn expect_put_right_once(before: IntMap, after: IntMap) -> ignorable List<(Int, 
   windows
 }
 
+fn expect_put_right_evenly(before: IntMap, after: IntMap) {
+  expect_sound(after)
+  for (first, end) in expect_put_right_once(before, after) {
+    counts = after.counts()[first..end].list()
+    expect counts.all(count => counts.all(other => count - other <= 1))
+  }
+}
+
 type Removals = List<Removal> where it.size <= 8
 
 test "removing many respreads each smallest window evenly, and makes no cluster" (
@@ -955,12 +987,27 @@ test "removing many respreads each smallest window evenly, and makes no cluster"
   for removal in removals {
     before = copy map
     _ = removal.apply(edit map)
-    expect_sound(map)
-    for (first, end) in expect_put_right_once(before, map) {
-      counts = map.counts()[first..end].list()
-      expect (try counts.max()) - (try counts.min()) <= 1
-    }
+    expect_put_right_evenly(before, map)
   }
+}
+
+// The runs empty some segments and thin others, so their windows lie beside and inside each other.
+test "so does a batch with many runs of keys" (seed: u64) {
+  var rng = random.new(Int.wrap(seed))
+  var map = if rng.chance(0.5) { map_of(keys_below(3000)) } else { widened(rng.between(3, 8), 4) }
+  stored = keys_of(map.scan())
+  var keys = List<Int>()
+  for _ in 0..rng.between(2, 12) {
+    run = stored[rng.below(stored.size)..].first_items(rng.below(map.shape.width << rng.below(4)))
+    keys.extend(run.filter(_ => rng.chance(0.95)))
+  }
+
+  rng.shuffle(edit keys)
+  before = copy map
+  gone = Set.of(keys)
+  expect map.remove_all(keys) == gone.size
+  expect map.scan().list() == before.scan().filter(entry => not gone.has(entry.key))
+  expect_put_right_evenly(before, map)
 }
 
 // The range ends before the cluster, inside it, or beyond its whole segment.

@@ -14,6 +14,14 @@ pub fn GappedMap.remove_range(edit self, low: RangeEnd<K>, high: RangeEnd<K>) ->
   @depart(@find_range(low, high))
 }
 
+// Removes keys that may be in any order, and returns how many entries that was. A key that isn't
+// there is ignored, and so is a repeat.
+pub fn GappedMap.remove_all(edit self, take keys: List<K>) -> ignorable Size {
+  if not keys.is_sorted() { keys.sort() }
+  keys.dedup()
+  @depart(@find_keys(keys))
+}
+
 // Gives a departure for each segment that has entries in the range, without reading them.
 fn GappedMap.find_range(self, low: RangeEnd<K>, high: RangeEnd<K>) -> List<Departure> {
   first = match low {
@@ -36,6 +44,27 @@ fn GappedMap.find_range(self, low: RangeEnd<K>, high: RangeEnd<K>) -> List<Depar
   }
 
   departures
+}
+
+// The keys are in ascending order, so each is often in the same segment as the one before it.
+simd fn GappedMap.find_keys(self, keys: [K]) -> List<Departure> {
+  var departures = List<Departure>(), segment: Size = 0
+  for key in keys {
+    at = @locate_to_edit(segment, key)
+    segment = at.segment
+    if @is_at(at, key) { add_departure(edit departures, at) }
+  }
+
+  departures
+}
+
+// Adds an entry that's after all the others. Neighbors in a segment share one departure.
+inline fn add_departure(edit departures: List<Departure>, at: Position) {
+  if edit departures.last() is some(last) and last.segment == at.segment and last.end == at.slot {
+    last.end += 1
+  } else {
+    departures.push(Departure { segment: at.segment, start: at.slot, end: at.slot + 1 })
+  }
 }
 
 // Removes departures that are in order, and returns how many entries they had.
