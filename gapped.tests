@@ -78,7 +78,12 @@ fn Keys.list(self) -> List<Int> {
 // Its high end is sometimes below its low one.
 data Range { low_kind: EndKind, high_kind: EndKind, start: u8, length: u8 }
 type EndKind = inclusive | exclusive | open
-type Removal = range(Range) | batch(Keys, Keys)
+type Removal = range(Range) | batch(Keys, Keys) | picked(Range, u8)
+
+// Whether a test picks an entry, by the bit that its key and value choose.
+fn is_picked(bits: u8, key: Int, value: Int) -> Bool {
+  ((bits >> (key / 256 + value / 3).floor_mod(8)) & 1) == 1
+}
 
 fn EndKind.at(self, key: Int) -> RangeEnd<Int> {
   match self {
@@ -106,6 +111,9 @@ fn Removal.keys(self, entries: [Entry<Int, Int>]) -> List<Int> {
   match self {
     :range(range) => entries.map(entry => entry.key).filter(key => range.has(key))
     :batch(some_keys, more_keys) => some_keys.list() + more_keys.list()
+    :picked(range, bits) => entries
+      .filter(entry => range.has(entry.key) and is_picked(bits, entry.key, entry.value))
+      .map(entry => entry.key)
   }
 }
 
@@ -113,6 +121,17 @@ fn Removal.apply(self, edit map: IntMap) -> Size {
   match self {
     :range(range) => map.remove_range(range.low(), range.high())
     :batch(_, _) => map.remove_all(@keys([]))
+    :picked(range, bits) => {
+      in_range = map.scan().filter(entry => range.has(entry.key))
+      var shown = List<Entry<Int, Int>>()
+      removed = map.remove_where(range.low(), range.high(), (key, value) => {
+        shown.push(Entry { key, value })
+        is_picked(bits, key, value)
+      })
+
+      expect shown == in_range
+      removed
+    }
   }
 }
 
@@ -883,8 +902,50 @@ test "a batch to remove may be empty, unsorted, or have repeated and absent keys
   expect map.remove_all([90, 15, 20, 90, 100]) == 0 and map.remove_all([]) == 0
 }
 
-test "removing from a new map gives it no slots" (removal: Removal) {
+test "a test is shown just its range, in order, and what it picks is removed" {
+  var map = IntMap.new(), shown = List<Int>()
+  for index, value in [5, 0, 0, 7, 0, 2, 0, 0, 1, 0] { map.put(index + 1, value) }
+  removed = map.remove_where(:inclusive(3), :inclusive(8), (key, value) => {
+    shown.push(key)
+    value == 0
+  })
+
+  expect removed == 4 and shown == [3, 4, 5, 6, 7, 8]
+  expect keys_of(map.scan()) == [1, 2, 4, 6, 9, 10]
+  expect map.scan().map(entry => entry.value) == [5, 0, 7, 2, 1, 0]
+}
+
+fn expect_same_layout(before: IntMap, after: IntMap) {
+  expect after.slots == before.slots and after.spans == before.spans
+  expect after.size == before.size and after.moves == before.moves
+}
+
+type CannotSave { key: Int }
+
+test "if a test fails, its failure is passed on and nothing is removed" {
+  before = map_of(keys_below(3000))
+  var map = copy before
+  expect map.remove_where(:open, :open, (key, _) => {
+    if key == 2500 { fail CannotSave { key } }
+    true
+  }) fails CannotSave { key: 2500 }
+
+  expect_same_layout(before, map)
+}
+
+test "a call that removes nothing changes nothing" {
+  before = each(IntMap.new(), thinned_map().0, widened(5, 2))
+  var map = copy before
+  expect map.remove_range(:inclusive(70), :inclusive(30)) == 0
+  expect map.remove_range(:exclusive(5000), :open) == 0
+  expect map.remove_all([-1, 5000]) == 0 and map.remove_where(:open, :open, (_, _) => false) == 0
+  expect_same_layout(before, map)
+}
+
+test "removing from a new map gives it no slots, and never calls the test" (removal: Removal) {
   var map = IntMap.new()
+  expect map.remove_range(:open, :open) == 0 and map.remove_all([90, 15, 20, 90, 100]) == 0
+  expect map.remove_where(:open, :open, (_, _) => panic("there's nothing to show")) == 0
   expect removal.apply(edit map) == 0 and map.capacity() == 0 and map.moves == 0
 }
 
@@ -902,7 +963,7 @@ test "a map that's left too empty is resized once, and moves only what remains" 
   expect keys_of(map.scan()) == [5] and map.get(999_950) is none
 }
 
-type Way = range | batch
+type Way = range | batch | picked
 
 test "removing the first keys respreads only their window" {
   before = map_of(keys_below(3000))
@@ -911,6 +972,7 @@ test "removing the first keys respreads only their window" {
   removed = match each(Way.all) {
     :range => map.remove_range(:open, :exclusive(90))
     :batch => map.remove_all(keys_below(90))
+    :picked => map.remove_where(:open, :open, (key, _) => key < 90)
   }
 
   expect removed == 90
@@ -922,8 +984,13 @@ test "removing the first keys respreads only their window" {
 test "removing every tenth key moves nothing" {
   var map = map_of(keys_below(3000))
   moves = map.moves
-  expect map.remove_all(List.filled_by(300, i => 10 * i)) == 300
-  expect map.moves == moves and map.capacity() == 4096
+  removed = if each(true, false) {
+    map.remove_all(List.filled_by(300, i => 10 * i))
+  } else {
+    map.remove_where(:open, :open, (key, _) => key % 10 == 0)
+  }
+
+  expect removed == 300 and map.moves == moves and map.capacity() == 4096
   expect keys_of(map.scan()) == keys_below(3000).filter(key => key % 10 != 0)
 }
 

@@ -22,6 +22,17 @@ pub fn GappedMap.remove_all(edit self, take keys: List<K>) -> ignorable Size {
   @depart(@find_keys(keys))
 }
 
+// Removes the entries of a range that `picks` returns true for, and returns how many that was. It's
+// shown each entry in the range once, in ascending order. If it fails, nothing is removed.
+pub fn GappedMap.remove_where<K: Plain + Key + Ordered, V: Plain, E>(
+  edit self,
+  low: RangeEnd<K>,
+  high: RangeEnd<K>,
+  picks: fn(K, V) -> Bool fails E,
+) -> ignorable Size fails E {
+  @depart(@find_picked(@find_range(low, high), picks))
+}
+
 // Gives a departure for each segment that has entries in the range, without reading them.
 fn GappedMap.find_range(self, low: RangeEnd<K>, high: RangeEnd<K>) -> List<Departure> {
   first = match low {
@@ -53,6 +64,23 @@ simd fn GappedMap.find_keys(self, keys: [K]) -> List<Departure> {
     at = @locate_to_edit(segment, key)
     segment = at.segment
     if @is_at(at, key) { add_departure(edit departures, at) }
+  }
+
+  departures
+}
+
+fn GappedMap.find_picked<K: Plain + Key + Ordered, V: Plain, E>(
+  self,
+  candidates: [Departure],
+  picks: fn(K, V) -> Bool fails E,
+) -> List<Departure> fails E {
+  var departures = List<Departure>()
+  for candidate in candidates {
+    for slot in candidate.start..candidate.end {
+      if picks(@slots[slot].key, @slots[slot].value) {
+        add_departure(edit departures, Position { segment: candidate.segment, slot })
+      }
+    }
   }
 
   departures
