@@ -41,3 +41,5 @@ None.
 - A move is what a respread or a resize does to an entry. Closing up a segment after a removal isn't
   one. No call moves an entry that it removes.
 - A call that removes nothing leaves the layout, the capacity and the count of moves as they were.
+- If removing many shrinks the array, it keeps its memory until that's over four slots for each
+  entry. A single removal that shrinks it frees the spare memory at once.

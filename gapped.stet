@@ -42,6 +42,8 @@ pub type GappedMap<K: Plain + Key + Ordered, V: Plain> {
   // A gap holds a stale copy of some entry, which no answer depends on. There are no slots until
   // the first insertion, since there's nothing to fill them with.
   slots: List<Entry<K, V>>,
+  // How many slots the list has memory for. That's more than its size after some removals of many.
+  reserved: Size = 0,
   shape: Shape,
   // Where each segment's entries are. During an insertion a span's size includes the entries that
   // are about to arrive, so for that moment it can be more than the segment holds.
@@ -208,6 +210,7 @@ pub fn GappedMap.remove(edit self, key: K) -> ignorable V? {
 
   if @shape.is_too_empty(@size) {
     @resize(Shape.for_size(@size), [])
+    @free_spare_memory()
   } else if @spans[at.segment].size() < @shape.fewest_in_segment() and @shape.height > 0 {
     window = density.smallest_window(@spans, @shape, at.segment, :sparse)
     proof if was_valid { @can_respread_sparse(window) }
@@ -219,6 +222,7 @@ pub fn GappedMap.remove(edit self, key: K) -> ignorable V? {
     }
   }
 
+  @limit_memory()
   value
 }
 
@@ -475,7 +479,7 @@ fn GappedMap.respread(edit self, window: Window, arrivals: [Arrival<Entry<K, V>>
 }
 
 // Spreads all the entries and the arrivals over an array of this shape. The entries move in place,
-// so the array grows before they do, or shrinks afterward.
+// so the array grows before they do, or shrinks afterward. It keeps its memory.
 fn GappedMap.resize(edit self, shape: Shape, arrivals: [Arrival<Entry<K, V>>]) {
   spec was_ready = (old self).is_sound(arrivals) and suits(shape, old @size)
   claim @shape == shape and @capacity() == shape.capacity() and @size == old @size
@@ -487,21 +491,29 @@ fn GappedMap.resize(edit self, shape: Shape, arrivals: [Arrival<Entry<K, V>>]) {
     filler = arrivals.first()?.item else @slots[0]
     @slots.reserve_exact(shape.capacity() - @capacity())
     @slots.grow_to(shape.capacity(), filler)
+    @reserved = max(@reserved, @capacity())
   }
 
   proof if was_ready { @keeps_all(old self, arrivals) }
   @reshape(shape, arrivals)
   spec reshaped = self
-  if shape.capacity() < @capacity() {
-    @slots.truncate(shape.capacity())
-    @slots.shrink_to_fit()
-  }
-
+  @slots.truncate(shape.capacity())
   proof if was_ready {
     @keeps_all(reshaped, [])
     @count_window([], 0, @spans.size)
     (old self).count_window(arrivals, 0, old @spans.size)
   }
+}
+
+// Holds the array's memory to the same limit as its capacity.
+inline fn GappedMap.limit_memory(edit self) {
+  if @reserved > max(64, 4 * @size) { @free_spare_memory() }
+}
+
+// This copies the array to new memory, which can take several times as long as a resize.
+fn GappedMap.free_spare_memory(edit self) {
+  @slots.shrink_to_fit()
+  @reserved = @capacity()
 }
 
 fn GappedMap.reshape(edit self, shape: Shape, arrivals: [Arrival<Entry<K, V>>]) {

@@ -205,7 +205,7 @@ fn expect_steps_agree(take map: IntMap, steps: [Step], spoils_gaps: Bool = false
 
 // Checks that the spans, the fences and the signposts agree with the slots.
 fn expect_sound<K: Plain + Key + Ordered, V: Plain>(map: GappedMap<K, V>) {
-  expect map.capacity() <= max(64, 4 * map.size)
+  expect map.capacity() <= map.reserved <= max(64, 4 * map.size)
   expect map.capacity() == map.spans.size * map.shape.width or map.capacity() + map.size == 0
   expect map.spans.size == 1 << map.shape.height and map.counts().sum() == map.size
   for segment in 0..map.spans.size { expect_sound_segment(map, segment) }
@@ -213,7 +213,7 @@ fn expect_sound<K: Plain + Key + Ordered, V: Plain>(map: GappedMap<K, V>) {
 
 // Checks what an edit of this key is likeliest to have broken, before a later edit can hide it.
 fn expect_sound_near(map: IntMap, key: Int) {
-  expect map.capacity() <= max(64, 4 * map.size)
+  expect map.capacity() <= map.reserved <= max(64, 4 * map.size)
   expect_sound_segment(map, map.fences.segment_of(key))
 }
 
@@ -961,6 +961,22 @@ test "a map that's left too empty is resized once, and moves only what remains" 
   expect map.remove_range(:open, :open) == 100 and map.capacity() == 64
   map.put(5, 0)
   expect keys_of(map.scan()) == [5] and map.get(999_950) is none
+}
+
+test "spare memory is kept after removing many, until it's over four slots for each entry" {
+  var map = map_of(keys_below(100_000))
+  map.remove_range(:open, :exclusive(60_000))
+  expect map.capacity() == 65_536 and map.reserved == 131_072
+  for key in 60_000..100_000 - 32_768 { map.remove(key) }
+  expect map.reserved == 131_072
+  if each(true, false) { map.remove(99_999) } else { map.remove_all([99_999]) }
+  expect map.capacity() == 65_536 and map.reserved == 65_536
+}
+
+test "a single removal that shrinks the array frees all of its spare memory" {
+  var map = map_of(keys_below(100_000))
+  while map.capacity() == 131_072 { map.remove(map.size - 1) }
+  expect map.capacity() == 65_536 and map.reserved == 65_536
 }
 
 type Way = range | batch | picked

@@ -106,6 +106,7 @@ fn GappedMap.depart(edit self, departures: [Departure]) -> Size {
     @respread_sparse(departures)
   }
 
+  @limit_memory()
   size - @size
 }
 
