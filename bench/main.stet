@@ -173,6 +173,76 @@ fn time_queue(size: Size) {
   )
 }
 
+// Times two ways to remove `count` of these keys, each from a map of its own.
+fn compare_removals(
+  name: Str,
+  stored: [Int],
+  count: Size,
+  together: fn(edit Gapped) -> Int,
+  singly: fn(edit Gapped) -> Int,
+) {
+  var map = Gapped.new(), other = Gapped.new()
+  map.put_all(stored.map(key => Entry { key, value: key & 255 }))
+  (together_time, removed) = time_each(max(count, 1), () => together(edit map))
+  other.put_all(stored.map(key => Entry { key, value: key & 255 }))
+  (singly_time, found) = time_each(max(count, 1), () => singly(edit other))
+  if removed != found or map.scan().list() != other.scan().list() { panic("the two ways disagree") }
+  Console.print("{name.pad_end(32)}{together_time}{singly_time}")
+}
+
+fn remove_each(edit map: Gapped, keys: [Int]) -> Int {
+  sum_over(keys, key => Int(map.remove(key) is not none))
+}
+
+fn time_removals_of_many(size: Size) {
+  Console.print("\n{"nanoseconds each".pad_end(32)}  together    singly")
+  ascending = Order.ascending.keys(size)
+  for (name, count) in [("older half", size / 2), ("oldest tenth", size / 10)] {
+    compare_removals(
+      "remove_range, {name}",
+      ascending,
+      count,
+      (edit map) => map.remove_range(:open, :exclusive(count)),
+      (edit map) => remove_each(edit map, ascending[..count]),
+    )
+  }
+
+  shuffled = Order.shuffled.keys(size)
+  gone = shuffled[..size / 2]
+  for batch_size in [1000, max(gone.size, 1)] {
+    compare_removals(
+      "remove_all of {batch_size}, shuffled",
+      shuffled,
+      gone.size,
+      (edit map) => {
+        var removed = 0
+        for batch in gone.chunks(batch_size) { removed += map.remove_all(batch.list()) }
+        removed
+      },
+      (edit map) => remove_each(edit map, gone),
+    )
+  }
+
+  // Single removals need a scan first, to find their keys.
+  for one_in in [2, 16] {
+    limit = 256 / one_in
+    compare_removals(
+      "remove_where, 1 in {one_in}",
+      shuffled,
+      shuffled.count(key => (key & 255) < limit),
+      (edit map) => map.remove_where(:open, :open, (_, value) => value < limit),
+      (edit map) => {
+        var dead = List<Int>()
+        for entry in map.scan() {
+          if entry.value < limit { dead.push(entry.key) }
+        }
+
+        remove_each(edit map, dead)
+      },
+    )
+  }
+}
+
 fn main() -> u8 {
   size = match Env.args() {
     [] => 1_000_000
@@ -192,5 +262,6 @@ fn main() -> u8 {
   time_batches(size, :ascending, 1000)
   time_reads_and_removals(size)
   time_queue(size)
+  time_removals_of_many(size)
   0
 }

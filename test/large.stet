@@ -34,6 +34,45 @@ fn Pair.remove(edit self, key: Int) {
   insist(@map.capacity() <= max(64, 4 * @map.size))
 }
 
+// Takes the keys that one call has removed out of the reference, one at a time.
+fn Pair.follow(edit self, keys: [Int], remove_many: fn(edit GappedMap<Int, Int>) -> Size) {
+  moves = @map.moves
+  var expected = 0
+  for key in keys { expected += Int(@reference.remove(key) is not none) }
+  insist(remove_many(edit @map) == expected and @map.moves - moves <= @map.size)
+  insist(@map.capacity() <= max(64, 4 * @map.size))
+}
+
+// Empties the map by ever larger stretches, which go in each of the three ways in turn. New keys
+// keep arriving in clusters, which the next stretch may take.
+fn Pair.drain(edit self, edit rng: random.Rng) {
+  places = @reference.keys()
+  for round in 1..=240 {
+    low = places[rng.below(places.size)]
+    var stretch = List<Int>()
+    for entry in @reference.iter().at_least(low) {
+      stretch.push(entry.key)
+      if stretch.size >= round * round / 2 { break }
+    }
+
+    high = stretch.last() else low - 1
+    most = stretch.filter(key => key % 16 != 0)
+    match round % 3 {
+      0 => @follow(stretch, (edit map) => map.remove_range(:inclusive(low), :inclusive(high)))
+      1 => @follow(most, (edit map) => map.remove_all(most))
+      else => @follow(most, (edit map) => {
+        map.remove_where(:inclusive(low), :inclusive(high), (key, _) => key % 16 != 0)
+      })
+    }
+
+    for n in 0..20 { @put(high + n) }
+    @compare_range(low, 1000)
+    if round % 80 == 0 { @compare("{round} removals of many") }
+  }
+
+  @follow(@reference.keys(), (edit map) => map.remove_range(:open, :open))
+}
+
 // Compares the range that starts at `low` and has `count` entries, or all that are left.
 fn Pair.compare_range(self, low: Int, count: Size) {
   var expected = List<Entry<Int, Int>>()
@@ -121,6 +160,10 @@ fn main() {
 
   pair.churn(edit rng)
   pair.compare("steady churn")
+
+  var drained = copy pair, its_rng = random.new(2)
+  drained.drain(edit its_rng)
+  drained.compare("emptied by removals of many")
 
   var keys = pair.reference.keys()
   middle = keys.size / 2

@@ -84,6 +84,21 @@ fn check_each_tier() {
   }
 }
 
+// One range takes a map to each tier's lower limit, where it stays, or just under, where it
+// shrinks.
+fn check_removing_many() {
+  for tier in all_tiers.filter(it => 0 < it.fewest and it.most < most_entries) {
+    var full = IntMap.new()
+    full.put_all(List.filled_by(tier.most, key => Entry { key, value: 0 }))
+    for size in [tier.fewest, tier.fewest - 1, tier.fewest / 5, 0] {
+      var map = copy full, its_tier = copy tier
+      map.remove_range(:inclusive(size), :open)
+      check_capacity(map, edit its_tier)
+      if map.moves - full.moves > size { panic("keeping {size} entries moved some twice") }
+    }
+  }
+}
+
 fn check_moves(name: Str, limit: Int, key_for: fn(Int) -> Int) {
   var map = IntMap.new()
   for n in 0..1_000_000 { map.put(key_for(n), 0) }
@@ -112,6 +127,7 @@ fn check_churn(name: Str, limit: Int, key_for: fn(Int) -> Int) {
 fn main() {
   check_single_edits()
   check_each_tier()
+  check_removing_many()
 
   // With even spreads, the first four would take about 450, 430, 150 and 670 moves each.
   var rng = random.new(1)

@@ -34,6 +34,37 @@ fn Pair.remove(edit self, key: K) {
   @check_capacity()
 }
 
+// Removes the entries from `low` to `high` in all three ways: every third by a test, then a batch
+// of some of them, and then what's left as a range.
+fn Pair.remove_many(edit self, low: K, high: K) {
+  inside = @map.scan().at_least(low).at_most(high).list()
+  var shown = List<Entry<K, V>>()
+  picked = @map.remove_where(:inclusive(low), :inclusive(high), (key, value) => {
+    shown.push(Entry { key, value })
+    shown.size % 3 == 1
+  })
+
+  insist(shown == inside, "what a test is shown")
+  @follow(picked, List.filled_by(inside.size.ceil_div(3), i => inside[3 * i].key))
+  @compare(low, high)
+
+  batch = List.filled_by(inside.size / 4, i => inside[i * 7919 % (inside.size / 2)].key)
+  @follow(@map.remove_all(batch), batch)
+  @compare(low, high)
+
+  between = inside.map(entry => entry.key).filter(key => low < key < high)
+  @follow(@map.remove_range(:exclusive(low), :exclusive(high)), between)
+  @compare(low, high)
+}
+
+// Takes the keys that one call has removed out of the reference, one at a time.
+fn Pair.follow(edit self, removed: Size, keys: [K]) {
+  var expected = 0
+  for key in keys { expected += Int(@reference.remove(key) is not none) }
+  insist(removed == expected, "the number removed")
+  @check_capacity()
+}
+
 fn Pair.check_capacity(self) {
   insist(@map.size == @reference.size and @map.capacity() <= max(64, 4 * @map.size), "the size")
 }
@@ -78,7 +109,11 @@ fn exercise<K: Plain + Key + Ordered, V: Plain + Equal>(
   Console.print("{name}: {pair.map.size} entries in {pair.map.capacity()} slots")
   insist(pair.map.capacity() >= least_capacity, "the capacity")
 
-  var keys = pair.reference.keys()
+  var keys = pair.reference.keys(), thinned = copy pair
+  for (low, high) in [(40, 41), (50, 60), (1, 30), (0, 64)] {
+    thinned.remove_many(keys[(keys.size - 1) * low / 64], keys[(keys.size - 1) * high / 64])
+  }
+
   rng.shuffle(edit keys[keys.size / 4..])
   for index, key in keys {
     pair.remove(key)
