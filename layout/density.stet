@@ -7,7 +7,7 @@
 part proofs/density
 
 import ./moves { is_by_segment }
-import ./segments { Arrival, Departure, Span, is_same_outside }
+import ./segments { Arrival, Departure, Span, are_by_segment, is_same_outside }
 
 // A segment is a whole number of blocks.
 pub const block_slots = 32
@@ -229,10 +229,31 @@ pub fn crowded_windows<T: Plain>(
 // order, and the spans no longer count them. A sole segment has no lower limit.
 pub fn sparse_windows(spans: [Span], shape: Shape, departures: [Departure]) -> List<Window> {
   require spans.size == 1 << shape.height
+  spec is_sound =
+    shape.can_keep(spans.sum(span => span.size())) and are_by_segment(departures, spans.size)
+  claim if is_sound {
+    are_apart(result) and covers_thinning(result, spans, shape, departures)
+  }
+
+  claim if is_sound {
+    every window in result { is_for_a_sparse_one(window, spans, shape) }
+  }
 
   var windows = List<Window>()
   if shape.height == 0 { return windows }
-  for departure in departures {
+  for index, departure in departures {
+    invariant if is_sound {
+      are_apart(windows) and covers_thinning(windows, spans, shape, departures[..index])
+    }
+
+    invariant if is_sound {
+      every window in windows { is_for_a_sparse_one(window, spans, shape) }
+    }
+
+    invariant if is_sound and index < departures.size {
+      every window in windows { window.first <= departures[index].segment }
+    }
+
     if spans[departure.segment].size() >= shape.fewest_in_segment() { continue }
     add_window(edit windows, spans, shape, departure.segment, :sparse)
   }
@@ -248,8 +269,32 @@ inline fn add_window(
   segment: Size,
   strain: Strain,
 ) {
+  spec is_sound = shape.height >= 1
+    and shape.can_keep(spans.sum(span => span.size()))
+    and is_strained(spans, shape, segment, strain)
+    and are_apart(old windows)
+    and every window in old windows { window.is_aligned() and window.first <= segment }
+  claim if is_sound { are_apart(windows) and covers(windows, segment) }
+  claim if is_sound {
+    every other in 0..spans.size { covers(windows, other) or not covers(old windows, other) }
+  }
+
+  claim if is_sound {
+    every index, window in windows {
+      window.first <= segment
+        and ((old windows).get(index) == window
+          or is_window_of(window, spans, shape, segment, strain))
+    }
+  }
+
   if windows.last() is some(last) and segment < last.end() { return }
   window = smallest_window(spans, shape, segment, strain)
+  proof if is_sound {
+    found_smallest(spans, shape, segment, strain, window)
+    prove is_window_of(window, spans, shape, segment, strain)
+    swallows_or_follows(windows, window, segment)
+  }
+
   windows.truncate(windows.partition_point(earlier => earlier.first < window.first))
   windows.push(window)
 }
@@ -299,6 +344,55 @@ pub spec fn Shape.allows(self, level: Level, total: Int, strain: Strain) -> Bool
 pub spec fn are_apart(windows: [Window]) -> Bool {
   every later in 0..windows.size {
     every earlier in 0..later { windows[earlier].end() <= windows[later].first }
+  }
+}
+
+pub spec fn covers(windows: [Window], segment: Int) -> Bool {
+  any window in windows { window.first <= segment < window.end() }
+}
+
+pub spec fn is_strained(spans: [Span], shape: Shape, segment: Int, strain: Strain) -> Bool {
+  span = spans.get(segment) else return false
+  match strain {
+    :crowded => span.size() > shape.width
+    :sparse => span.size() < shape.fewest_in_segment()
+  }
+}
+
+// A window meets its limit, and is inside all those around the segment that do.
+pub spec fn is_window_of(
+  window: Window,
+  spans: [Span],
+  shape: Shape,
+  segment: Size,
+  strain: Strain,
+) -> Bool {
+  window.is_aligned()
+    and 1 <= window.level <= shape.height
+    and window.end() <= spans.size
+    and relieves(spans, shape, window, strain)
+    and every other in window.first..window.end() {
+      is_in_smallest(spans, shape, segment, 0, strain, other)
+    }
+}
+
+// Each segment that the departures have left under its lower limit is in one of the windows.
+pub spec fn covers_thinning(
+  windows: [Window],
+  spans: [Span],
+  shape: Shape,
+  departures: [Departure],
+) -> Bool {
+  shape.height == 0 or every departure in departures {
+    covers(windows, departure.segment) or not is_strained(spans, shape, departure.segment, :sparse)
+  }
+}
+
+// It's the window of some segment that's under its lower limit.
+pub spec fn is_for_a_sparse_one(window: Window, spans: [Span], shape: Shape) -> Bool {
+  any segment in 0..spans.size {
+    is_strained(spans, shape, segment, :sparse)
+      and is_window_of(window, spans, shape, segment, :sparse)
   }
 }
 

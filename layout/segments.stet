@@ -32,6 +32,14 @@ pub data Departure { segment: Size, start: Slot, end: Slot }
 
 pub fn Departure.size(self) -> Int { @end - @start }
 
+// The departures are in order of segment, in an array that has this many.
+pub spec fn are_by_segment(departures: [Departure], segments: Int) -> Bool {
+  every later in 0..departures.size {
+    departures[later].segment < segments
+      and every earlier in 0..later { departures[earlier].segment <= departures[later].segment }
+  }
+}
+
 // The items in the slots from `start` up to `end`, with the arrivals in their places among them.
 pub spec fn merged<T: Plain>(slots: [T], start: Int, end: Int, arrivals: [Arrival<T>]) -> [T] {
   decreases arrivals.size

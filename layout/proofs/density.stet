@@ -68,27 +68,6 @@ pub proof fn found_smallest(
   }
 }
 
-// The window that `smallest_window` finds for an arrival is one that its batch has to respread.
-proof fn calls_for<T: Plain>(
-  window: Window,
-  spans: [Span],
-  shape: Shape,
-  arrivals: [Arrival<T>],
-  index: Int,
-) {
-  spec segment = arrivals[index].segment
-
-  require 0 <= index < arrivals.size, segment < spans.size, spans[segment].size() > shape.width
-  require 1 <= window.level <= shape.height, window == Window.enclosing(segment, window.level)
-  require every level in 1..window.level {
-    not relieves(spans, shape, Window.enclosing(segment, level), :crowded)
-  }
-
-  claim window.is_aligned() and is_smallest_for_one(window, spans, shape, arrivals)
-
-  found_smallest(spans, shape, segment, :crowded, window)
-}
-
 // A segment's window has all or none of each window that ends before that segment.
 proof fn swallows_or_follows(windows: [Window], window: Window, segment: Size) {
   require window == Window.enclosing(segment, window.level)
