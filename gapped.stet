@@ -205,6 +205,7 @@ pub fn GappedMap.remove(edit self, key: K) -> ignorable V? {
   written = segments.remove(edit @slots, edit @spans[at.segment], at.slot)
   @set_signposts(written)
   @size -= 1
+  @limit_memory()
   spec thinned = self
   proof if was_valid { @removed(old self, at, key, written) }
 
@@ -222,7 +223,6 @@ pub fn GappedMap.remove(edit self, key: K) -> ignorable V? {
     }
   }
 
-  @limit_memory()
   value
 }
 
@@ -505,15 +505,19 @@ fn GappedMap.resize(edit self, shape: Shape, arrivals: [Arrival<Entry<K, V>>]) {
   }
 }
 
-// Holds the array's memory to the same limit as its capacity.
+// The array only keeps spare memory while that's within four slots for each entry.
 inline fn GappedMap.limit_memory(edit self) {
-  if @reserved > max(64, 4 * @size) { @free_spare_memory() }
+  if @reserved > max(@capacity(), 4 * @size) { @free_spare_memory() }
 }
 
 // This copies the array to new memory, which can take several times as long as a resize.
 fn GappedMap.free_spare_memory(edit self) {
+  claim identical(self, GappedMap { ..old self, reserved: @reserved })
+  claim if (old self).is_valid() { @is_valid() }
+
   @slots.shrink_to_fit()
   @reserved = @capacity()
+  proof if (old self).is_valid() { @keeps_all(old self, []) }
 }
 
 fn GappedMap.reshape(edit self, shape: Shape, arrivals: [Arrival<Entry<K, V>>]) {

@@ -40,6 +40,28 @@ pub spec fn are_by_segment(departures: [Departure], segments: Int) -> Bool {
   }
 }
 
+// The departures are in order, don't overlap, and are among these slots.
+pub spec fn can_depart(start: Int, end: Int, departures: [Departure]) -> Bool {
+  start <= end
+    and (every departure in departures { start <= departure.start < departure.end <= end })
+    and every later in 0..departures.size {
+      every earlier in 0..later { departures[earlier].end <= departures[later].start }
+    }
+}
+
+pub spec fn is_leaving(departures: [Departure], slot: Int) -> Bool {
+  any departure in departures { departure.start <= slot < departure.end }
+}
+
+// The items in the slots from `start` up to `end`, without those that are leaving.
+pub spec fn staying<T: Plain>(slots: [T], start: Int, end: Int, departures: [Departure]) -> [T] {
+  decreases max(end - start, 0)
+
+  if not 0 <= start < end <= slots.size { return [] }
+  earlier = staying(slots, start, end - 1, departures)
+  if is_leaving(departures, end - 1) { earlier } else { earlier + [slots[end - 1]] }
+}
+
 // The items in the slots from `start` up to `end`, with the arrivals in their places among them.
 pub spec fn merged<T: Plain>(slots: [T], start: Int, end: Int, arrivals: [Arrival<T>]) -> [T] {
   decreases arrivals.size
@@ -284,12 +306,37 @@ pub inline fn remove<T: Plain>(edit slots: [T], edit span: Span, slot: Slot) -> 
 // stretch of slots that has all that it wrote.
 pub fn remove_all<T: Plain>(edit slots: [T], edit span: Span, departures: [Departure]) -> Span {
   require not departures.is_empty()
+  spec old_start = old span.start
+  spec old_end = old span.end
+  spec is_sound = can_depart(old_start, old_end, departures) and old_end <= old slots.size
+  claim if is_sound { old_start <= span.start and span.end <= old_end }
+  claim if is_sound {
+    wrote_only(old slots, slots, old_start, old_end, span, result)
+  }
+
+  claim if is_sound {
+    identical(slots[span.start..span.end], staying(old slots, old_start, old_end, departures))
+  }
 
   middle = departures.partition_point(it => it.start - span.start < span.end - it.end)
   (front, back) = (departures[..middle], departures[middle..])
-  span = Span {
-    start: close_rightward(edit slots, span.start, front),
-    end: close_leftward(edit slots, span.end, back),
+  span.start = close_rightward(edit slots, span.start, front)
+  spec closed = slots
+  span.end = close_leftward(edit slots, span.end, back)
+  proof if is_sound {
+    spec later = if back.is_empty() { old_end } else { back[0].start }
+    spec earlier = if front.is_empty() { old_start } else { front[middle - 1].end }
+    split_staying(old slots, old_start, earlier, old_end, departures)
+    split_staying(old slots, earlier, later, old_end, departures)
+    same_staying(old slots, old slots, old_start, earlier, departures, front)
+    all_stay(old slots, earlier, later, departures)
+    same_staying(old slots, closed, later, old_end, departures, back)
+    prove identical(slots[span.start..earlier], closed[span.start..earlier])
+    prove identical(slots[earlier..later], (old slots)[earlier..later])
+    prove identical(
+      slots[span.start..span.end],
+      slots[span.start..earlier] + (slots[earlier..later] + slots[later..span.end]),
+    )
   }
 
   Span {
@@ -300,11 +347,42 @@ pub fn remove_all<T: Plain>(edit slots: [T], edit span: Span, departures: [Depar
 
 // Shifts the items from `start` on over the departures after them. Returns where they now start.
 fn close_rightward<T: Plain>(edit slots: [T], start: Slot, departures: [Departure]) -> Slot {
+  spec end = departures.last()?.end else start
+  spec is_sound = can_depart(start, end, departures) and end <= old slots.size
+  claim if is_sound {
+    start <= result <= end and is_same_outside(old slots, slots, result, end)
+  }
+
+  claim if is_sound {
+    identical(slots[result..end], staying(old slots, start, end, departures))
+  }
+
   var shift = 0
   for index, departure in reverse departures {
+    spec done = if index == 0 { start } else { departures[index - 1].end }
+
+    invariant if is_sound {
+      0 <= shift <= end - done and is_same_outside(old slots, slots, done + shift, end)
+    }
+
+    invariant if is_sound {
+      identical(slots[done + shift..end], staying(old slots, done, end, departures))
+    }
+
+    spec earlier = slots
     from = if index == 0 { start } else { departures[index - 1].end }
     shift += departure.size()
     slots.copy_items(from, from + shift, departure.start - from)
+    proof if is_sound {
+      split_staying(old slots, from, departure.start, end, departures)
+      split_staying(old slots, departure.start, departure.end, end, departures)
+      all_stay(old slots, from, departure.start, departures)
+      none_stay(old slots, departure.start, departure.end, departures)
+      prove identical(
+        slots[from + shift..end],
+        (old slots)[from..departure.start] + earlier[departure.start + shift..end],
+      )
+    }
   }
 
   start + shift
@@ -312,11 +390,42 @@ fn close_rightward<T: Plain>(edit slots: [T], start: Slot, departures: [Departur
 
 // Shifts the items up to `end` over the departures before them. Returns where they now end.
 fn close_leftward<T: Plain>(edit slots: [T], end: Slot, departures: [Departure]) -> Slot {
+  spec start = departures.first()?.start else end
+  spec is_sound = can_depart(start, end, departures) and end <= old slots.size
+  claim if is_sound {
+    start <= result <= end and is_same_outside(old slots, slots, start, result)
+  }
+
+  claim if is_sound {
+    identical(slots[start..result], staying(old slots, start, end, departures))
+  }
+
   var shift = 0
   for index, departure in departures {
+    spec done = if index == departures.size { end } else { departures[index].start }
+
+    invariant if is_sound {
+      0 <= shift <= done - start and is_same_outside(old slots, slots, start, done - shift)
+    }
+
+    invariant if is_sound {
+      identical(slots[start..done - shift], staying(old slots, start, done, departures))
+    }
+
+    spec earlier = slots
     until = if index + 1 == departures.size { end } else { departures[index + 1].start }
     shift += departure.size()
     slots.copy_items(departure.end, departure.end - shift, until - departure.end)
+    proof if is_sound {
+      split_staying(old slots, start, departure.end, until, departures)
+      split_staying(old slots, start, departure.start, departure.end, departures)
+      none_stay(old slots, departure.start, departure.end, departures)
+      all_stay(old slots, departure.end, until, departures)
+      prove identical(
+        slots[start..until - shift],
+        earlier[start..departure.end - shift] + (old slots)[departure.end..until],
+      )
+    }
   }
 
   end - shift

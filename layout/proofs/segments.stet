@@ -1,4 +1,4 @@
-// Lemmas about merging arrivals into a stretch of slots.
+// Lemmas about merging arrivals into a stretch of slots, and taking departures out of one.
 
 part of segments
 
@@ -46,4 +46,64 @@ pub proof fn merge_is_local<T: Plain>(
   claim identical(merged(a, start, end, arrivals), merged(b, start, end, arrivals))
 
   if not arrivals.is_empty() { merge_is_local(a, b, arrivals[0].slot, end, arrivals[1..]) }
+}
+
+proof fn split_staying<T: Plain>(
+  slots: [T],
+  start: Int,
+  middle: Int,
+  end: Int,
+  departures: [Departure],
+) {
+  require 0 <= start <= middle <= end <= slots.size
+  decreases end - middle
+  claim identical(
+    staying(slots, start, end, departures),
+    staying(slots, start, middle, departures) + staying(slots, middle, end, departures),
+  )
+
+  if middle < end { split_staying(slots, start, middle, end - 1, departures) }
+}
+
+pub proof fn all_stay<T: Plain>(slots: [T], start: Int, end: Int, departures: [Departure]) {
+  require 0 <= start <= end <= slots.size,
+    every slot in start..end { not is_leaving(departures, slot) }
+  decreases end - start
+  claim identical(staying(slots, start, end, departures), slots[start..end])
+
+  if start < end { all_stay(slots, start, end - 1, departures) }
+}
+
+proof fn none_stay<T: Plain>(slots: [T], start: Int, end: Int, departures: [Departure]) {
+  require start <= end, every slot in start..end { is_leaving(departures, slot) }
+  decreases end - start
+  claim staying(slots, start, end, departures).is_empty()
+
+  if start < end { none_stay(slots, start, end - 1, departures) }
+}
+
+// What stays in a stretch depends on nothing outside it.
+pub proof fn same_staying<T: Plain>(
+  slots: [T],
+  other_slots: [T],
+  start: Int,
+  end: Int,
+  departures: [Departure],
+  other_departures: [Departure],
+) {
+  require 0 <= start <= end <= min(slots.size, other_slots.size)
+  require every slot in start..end { identical(slots[slot], other_slots[slot]) }
+  require every slot in start..end {
+    is_leaving(departures, slot) == is_leaving(other_departures, slot)
+  }
+
+  decreases end - start
+  claim identical(
+    staying(slots, start, end, departures),
+    staying(other_slots, start, end, other_departures),
+  )
+
+  if start < end {
+    same_staying(slots, other_slots, start, end - 1, departures, other_departures)
+  }
 }
