@@ -23,6 +23,7 @@ part proofs/windows
 part proofs/edits
 part proofs/batches
 part proofs/locality
+part proofs/removal
 
 import masks
 import cpu/simd512
@@ -30,7 +31,9 @@ import ./layout/clusters { Clusters }
 import ./layout/density { Shape, Strain, Window, block_slots }
 import ./layout/fences { Fences, is_ascending, is_home }
 import ./layout/moves { Mover, arriving, gathered, is_by_segment, is_cut_at, row }
-import ./layout/segments { Arrival, Departure, Slot, Span, can_merge, is_same_outside, merged }
+import ./layout/segments {
+  Arrival, Departure, Slot, Span, can_merge, is_leaving, is_same_outside, merged, staying,
+}
 import ./layout/spread
 
 // How many keys ahead a batch fetches.

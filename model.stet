@@ -76,6 +76,22 @@ spec fn GappedMap.is_local_merge(
   }
 }
 
+// This has the entries of a map that had just lost some. Unless that one was too empty, all that
+// has changed is in the smallest windows around the segments that it had under their lower limit.
+spec fn GappedMap.is_put_right(self, thinned: GappedMap<K, V>) -> Bool {
+  identical(@entries(), thinned.entries())
+    and (thinned.shape.is_too_empty(thinned.size) or @is_local_respread(thinned))
+}
+
+spec fn GappedMap.is_local_respread(self, thinned: GappedMap<K, V>) -> Bool {
+  @shape == thinned.shape and every other in 0..thinned.spans.size {
+    @has_segment_of(thinned, other) or any segment in 0..thinned.spans.size {
+      density.is_strained(thinned.spans, @shape, segment, :sparse)
+        and density.is_in_smallest(thinned.spans, @shape, segment, 0, :sparse, other)
+    }
+  }
+}
+
 // A segment's span and all of its slots, gaps included, are as they were.
 spec fn GappedMap.has_segment_of(self, before: GappedMap<K, V>, segment: Int) -> Bool {
   opaque

@@ -97,9 +97,19 @@ inline fn add_departure(edit departures: List<Departure>, at: Position) {
 
 // Removes departures that are in order, and returns how many entries they had.
 fn GappedMap.depart(edit self, departures: [Departure]) -> Size {
-  if departures.is_empty() { return 0 }
+  spec was_ready = (old self).is_valid() and (old self).can_lose(departures)
+  claim if (old self).is_compact() { @is_compact() }
+  claim result == old @size - @size
+  claim if was_ready { @is_valid() and @has_departed(old self, departures) }
+
+  if departures.is_empty() {
+    proof if was_ready { @departed(self, self, departures) }
+    return 0
+  }
+
   size = @size
   @take_out(departures)
+  spec thinned = self
   if @shape.is_too_empty(@size) {
     @resize(Shape.for_size(@size), [])
   } else {
@@ -107,26 +117,82 @@ fn GappedMap.depart(edit self, departures: [Departure]) -> Size {
   }
 
   @limit_memory()
+  proof if was_ready { @departed(thinned, old self, departures) }
   size - @size
 }
 
 // Closes up each segment that loses entries, however few that leaves it.
 fn GappedMap.take_out(edit self, departures: [Departure]) {
+  spec was_ready = (old self).is_valid() and (old self).can_lose(departures)
+  claim @shape == old @shape and @slots.size == old @slots.size
+  claim if was_ready { @has_lost(old self, departures, @spans.size) }
+
   var rest = departures
   while not rest.is_empty() {
+    spec done = departures.size - rest.size
+    spec next = rest.first()?.segment else @spans.size
+
+    invariant @shape == old @shape and @slots.size == old @slots.size
+    invariant if was_ready { @has_lost(old self, departures, next) }
+    invariant if was_ready {
+      every departure in departures[..done] { departure.segment < next }
+    }
+
+    spec before = self
     segment = rest[0].segment
     count = rest.find_where(departure => departure.segment != segment) else rest.size
     span = @spans[segment]
+    proof if was_ready { @can_lose_first(old self, departures, done, count) }
     @clusters.follow_departures(span, rest[..count])
     written = segments.remove_all(edit @slots, edit @spans[segment], rest[..count])
     @set_signposts(written)
     @size -= span.size() - @spans[segment].size()
+    proof if was_ready {
+      @lost_more(before, old self, departures, done, count, written)
+    }
+
     rest = rest[count..]
   }
 }
 
 // The windows are all found first, and don't overlap, so no entry is moved twice.
 fn GappedMap.respread_sparse(edit self, departures: [Departure]) {
+  spec was_ready = (old self).is_sound([])
+    and (old @shape).can_keep(old @size)
+    and (old self).is_dense_except(departures)
+  claim @size == old @size and @shape == old @shape and @slots.size == old @slots.size
+  claim if was_ready { @is_valid() and @is_put_right(old self) }
+
   windows = density.sparse_windows(@spans, @shape, departures)
-  for window in windows { @respread(window, []) }
+  for index, window in windows {
+    spec done = if index == 0 { 0 } else { windows[index - 1].end() }
+
+    invariant @size == old @size and @shape == old @shape and @slots.size == old @slots.size
+    invariant if was_ready {
+      @is_sound([]) and identical(@entries(), (old self).entries())
+    }
+
+    invariant if was_ready {
+      @is_local_respread(old self) and is_same_outside(old @spans, @spans, 0, done)
+    }
+
+    invariant if was_ready and @shape.height > 0 {
+      every segment in 0..@spans.size {
+        @spans[segment].size() >= @shape.fewest_in_segment()
+          or density.covers(windows[index..], segment)
+      }
+    }
+
+    spec before = self
+    proof if was_ready {
+      prove @spans[window.first..window.end()] == (old @spans)[window.first..window.end()]
+      @can_respread_sparse(window)
+    }
+
+    @respread(window, [])
+    proof if was_ready {
+      @settled(before, [], 0, window.first, window.end())
+      @spares(before, old self, window.first, window.end())
+    }
+  }
 }

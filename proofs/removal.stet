@@ -1,0 +1,218 @@
+// Why removing many entries takes just the chosen ones, and leaves the map in good order.
+
+part of gapped
+
+// The departures are in order, and each is inside its segment's span.
+spec fn GappedMap.can_lose(self, departures: [Departure]) -> Bool {
+  segments.are_by_segment(departures, @spans.size)
+    and (every departure in departures {
+      @spans[departure.segment].start
+        <= departure.start
+        < departure.end
+        <= @spans[departure.segment].end
+    })
+    and every later in 0..departures.size {
+      every earlier in 0..later { departures[earlier].end <= departures[later].start }
+    }
+}
+
+spec fn has_departure(departures: [Departure], segment: Int) -> Bool {
+  any departure in departures { departure.segment == segment }
+}
+
+spec fn GappedMap.is_dense_except(self, departures: [Departure]) -> Bool {
+  segments.are_by_segment(departures, @spans.size)
+    and (@shape.height == 0 or every segment in 0..@spans.size {
+      @spans[segment].size() >= @shape.fewest_in_segment() or has_departure(departures, segment)
+    })
+}
+
+// The segments before `end` have lost their departures, and nothing else has changed.
+spec fn GappedMap.has_lost(
+  self,
+  before: GappedMap<K, V>,
+  departures: [Departure],
+  end: Int,
+) -> Bool {
+  @is_sound([])
+    and @shape == before.shape
+    and @size <= before.size
+    and @spans.size == before.spans.size
+    and every segment in 0..@spans.size {
+      if segment < end and has_departure(departures, segment) {
+        @has_what_stays(before, departures, segment)
+      } else {
+        @has_segment_of(before, segment)
+      }
+    }
+}
+
+spec fn GappedMap.has_what_stays(
+  self,
+  before: GappedMap<K, V>,
+  departures: [Departure],
+  segment: Int,
+) -> Bool {
+  opaque
+
+  span = @spans.get(segment) else return false
+  was = before.spans.get(segment) else return false
+  identical(row(@slots, span, []), staying(before.slots, was.start, was.end, departures))
+}
+
+// The departures have gone, and then the array has been put right.
+spec fn GappedMap.has_departed(self, before: GappedMap<K, V>, departures: [Departure]) -> Bool {
+  opaque
+
+  any thinned: GappedMap<K, V> {
+    thinned.has_lost(before, departures, thinned.spans.size) and @is_put_right(thinned)
+  }
+}
+
+proof fn GappedMap.departed(
+  self,
+  thinned: GappedMap<K, V>,
+  before: GappedMap<K, V>,
+  departures: [Departure],
+) {
+  require thinned.has_lost(before, departures, thinned.spans.size), @is_put_right(thinned)
+  claim @has_departed(before, departures)
+}
+
+// Each span is inside the array, and after those of the segments before it.
+proof fn GappedMap.spans_ascend(self) {
+  require @is_valid()
+  claim every later in 0..@spans.size {
+    @spans[later].start <= @spans[later].end <= @slots.size
+      and every earlier in 0..later { @spans[earlier].end <= @spans[later].start }
+  } by {
+    @open_segment(later)
+    prove every earlier in 0..later { @spans[earlier].end <= @spans[later].start } by {
+      @open_segment(earlier)
+      scaling_keeps_order(earlier + 1, later, @shape.width)
+    }
+  }
+}
+
+// The next `count` departures are all those of one segment, which hasn't been touched yet.
+spec fn are_one_segments(departures: [Departure], done: Int, count: Int) -> Bool {
+  0 <= done < done + count <= departures.size and every index, departure in departures {
+    (departure.segment == departures[done].segment) == (done <= index < done + count)
+  }
+}
+
+proof fn GappedMap.can_lose_first(
+  self,
+  original: GappedMap<K, V>,
+  departures: [Departure],
+  done: Int,
+  count: Int,
+) {
+  spec segment = departures[done].segment
+  spec was = original.spans[segment]
+  spec own = departures[done..done + count]
+
+  require original.is_valid(),
+    original.can_lose(departures),
+    are_one_segments(departures, done, count)
+  require @has_lost(original, departures, segment)
+
+  claim @spans[segment] == was
+    and segments.can_depart(was.start, was.end, own)
+    and was.end <= @slots.size
+  claim identical(
+    staying(@slots, was.start, was.end, own),
+    staying(original.slots, was.start, was.end, departures),
+  )
+
+  original.spans_ascend()
+  original.open_segment(segment)
+  unfold @has_segment_of(original, segment)
+  prove every slot in was.start..was.end { is_leaving(own, slot) == is_leaving(departures, slot) }
+  segments.same_staying(@slots, original.slots, was.start, was.end, own, departures)
+}
+
+proof fn GappedMap.stay_in_order(self, start: Int, end: Int, departures: [Departure]) {
+  require 0 <= start <= end <= @slots.size
+  require every later in start..end {
+    every earlier in start..later { @slots[earlier].key < @slots[later].key }
+  }
+
+  decreases end - start
+  claim is_in_order(staying(@slots, start, end, departures))
+  claim every entry in staying(@slots, start, end, departures) {
+    any slot in start..end { @slots[slot].key == entry.key }
+  }
+
+  if start < end { @stay_in_order(start, end - 1, departures) }
+}
+
+// One segment has lost some entries, and the map is still sound.
+proof fn GappedMap.thinned_one(
+  self,
+  before: GappedMap<K, V>,
+  segment: Int,
+  own: [Departure],
+  written: Span,
+) {
+  spec was = before.spans[segment]
+  spec span = @spans[segment]
+
+  require before.is_sound([]), @has_edited(before, segment, 0, written)
+  require @size == before.size - (was.size() - span.size())
+  require identical(@slots[span.start..span.end], staying(before.slots, was.start, was.end, own))
+
+  claim @is_sound([]) and @differs_only_in(before, segment, segment + 1)
+
+  @edited(before, segment, [], written)
+  unfold before.is_sound_at(segment, [])
+  prove identical(row(before.slots, was, []), before.slots[was.start..was.end])
+  prove identical(row(@slots, span, []), @slots[span.start..span.end])
+  prove before.ascends_in(was)
+  before.stay_in_order(was.start, was.end, own)
+  prove @is_sound_at(segment, [])
+  @keeps_outside(before, [], [], segment, segment + 1)
+}
+
+proof fn GappedMap.lost_more(
+  self,
+  before: GappedMap<K, V>,
+  original: GappedMap<K, V>,
+  departures: [Departure],
+  done: Int,
+  count: Int,
+  written: Span,
+) {
+  spec segment = departures[done].segment
+  spec was = before.spans[segment]
+  spec span = @spans[segment]
+  spec own = departures[done..done + count]
+
+  require original.is_valid(),
+    original.can_lose(departures),
+    are_one_segments(departures, done, count)
+  require before.has_lost(original, departures, segment)
+  require @shape == before.shape, identical(@fences, before.fences), identical(@mover, before.mover)
+  require is_same_outside(before.spans, @spans, segment, segment + 1),
+    was.start <= span.start,
+    span.end <= was.end
+  require segments.wrote_only(before.slots, @slots, was.start, was.end, span, written),
+    @has_marked(before.signposts, written)
+  require @size == before.size - (was.size() - span.size())
+  require identical(@slots[span.start..span.end], staying(before.slots, was.start, was.end, own))
+
+  claim @has_lost(original, departures, departures.get(done + count)?.segment else @spans.size)
+
+  before.can_lose_first(original, departures, done, count)
+  original.open_segment(segment)
+  @thinned_one(before, segment, own, written)
+  @spares(before, original, segment, segment + 1)
+  prove @has_what_stays(original, departures, segment)
+  prove every other in 0..@spans.size {
+    if other != segment and before.has_what_stays(original, departures, other) {
+      @has_what_stays(original, departures, other)
+    }
+  } by {
+    @keeps_segment(before, other, [])
+  }
+}
