@@ -80,3 +80,45 @@ internal fn put_both_ways<K: Plain + Key + Ordered, V: Plain>(
     same_values(together.entries(), singly.entries())
   }
 }
+
+// Removing a batch leaves the same entries as removing its keys one at a time does. The other two
+// ways to remove many claim the same `has_removed`, so they match that too.
+internal fn remove_both_ways<K: Plain + Key + Ordered, V: Plain>(
+  edit together: GappedMap<K, V>,
+  edit singly: GappedMap<K, V>,
+  keys: [K],
+) {
+  spec before = (old together).entries()
+  spec were_same = (old together).is_valid()
+    and (old singly).is_valid()
+    and identical((old singly).entries(), before)
+  claim if were_same { identical(together.entries(), singly.entries()) }
+
+  together.remove_all(keys.list())
+  for index, key in keys {
+    invariant if were_same { singly.is_valid() }
+    invariant if were_same {
+      every other: K {
+        identical(
+          value_in(singly.entries(), other),
+          if keys[..index].has(other) { none } else { value_in(before, other) },
+        )
+      }
+    }
+
+    singly.remove(key)
+  }
+
+  proof if were_same {
+    together.entries_ascend()
+    singly.entries_ascend()
+    prove identical(together.entries(), before.filter(entry => not keys.has(entry.key)))
+    prove every key: K {
+      identical(value_in(together.entries(), key), value_in(singly.entries(), key))
+    } by {
+      value_without(before, keys, key)
+    }
+
+    same_values(together.entries(), singly.entries())
+  }
+}

@@ -76,6 +76,44 @@ spec fn GappedMap.is_local_merge(
   }
 }
 
+pub spec fn is_within<K: Plain + Ordered>(key: K, low: RangeEnd<K>, high: RangeEnd<K>) -> Bool {
+  is_past_low = match low {
+    :inclusive(end) => key >= end
+    :exclusive(end) => key > end
+    :open => true
+  }
+
+  is_past_low and match high {
+    :inclusive(end) => key <= end
+    :exclusive(end) => key < end
+    :open => true
+  }
+}
+
+// Just the chosen entries have gone. The array is as it would be if they had all left their
+// segments first, and it had then been put right.
+pub spec fn GappedMap.has_removed(
+  self,
+  before: GappedMap<K, V>,
+  goes: fn(Entry<K, V>) -> Bool,
+) -> Bool {
+  @is_valid()
+    and identical(@entries(), before.entries().filter(entry => not goes(entry)))
+    and any thinned: GappedMap<K, V> { thinned.is_thinned(before, goes) and @is_put_right(thinned) }
+}
+
+// Each segment has closed up without its chosen entries, and is untouched if it had none.
+spec fn GappedMap.is_thinned(self, before: GappedMap<K, V>, goes: fn(Entry<K, V>) -> Bool) -> Bool {
+  @is_sound([])
+    and @shape == before.shape
+    and @spans.size == before.spans.size
+    and every segment in 0..@spans.size {
+      had = row(before.slots, before.spans[segment], [])
+      identical(row(@slots, @spans[segment], []), had.filter(entry => not goes(entry)))
+        and (had.any(goes) or @has_segment_of(before, segment))
+    }
+}
+
 // This has the entries of a map that had just lost some. Unless that one was too empty, all that
 // has changed is in the smallest windows around the segments that it had under their lower limit.
 spec fn GappedMap.is_put_right(self, thinned: GappedMap<K, V>) -> Bool {

@@ -11,15 +11,36 @@ pub type RangeEnd<K: Plain> = inclusive(K) | exclusive(K) | open
 // Removes the entries in a range, and returns how many there were, as in
 // "map.remove_range(:inclusive(10), :exclusive(20))". The ends mean what they do in a scan.
 pub fn GappedMap.remove_range(edit self, low: RangeEnd<K>, high: RangeEnd<K>) -> ignorable Size {
-  @depart(@find_range(low, high))
+  spec was_valid = (old self).is_valid()
+  claim result == old @size - @size
+  claim if was_valid {
+    @has_removed(old self, entry => is_within(entry.key, low, high))
+  }
+
+  departures = @find_range(low, high)
+  removed = @depart(departures)
+  proof if was_valid {
+    @removed_many(old self, departures, entry => is_within(entry.key, low, high))
+  }
+
+  removed
 }
 
 // Removes keys that may be in any order, and returns how many entries that was. A key that isn't
 // there is ignored, and so is a repeat.
 pub fn GappedMap.remove_all(edit self, take keys: List<K>) -> ignorable Size {
-  if not keys.is_sorted() { keys.sort() }
-  keys.dedup()
-  @depart(@find_keys(keys))
+  spec was_valid = (old self).is_valid()
+  claim result == old @size - @size
+  claim if was_valid { @has_removed(old self, entry => (old keys).has(entry.key)) }
+
+  sort_without_repeats(edit keys)
+  departures = @find_keys(keys)
+  removed = @depart(departures)
+  proof if was_valid {
+    @removed_many(old self, departures, entry => (old keys).has(entry.key))
+  }
+
+  removed
 }
 
 // Removes the entries of a range that `picks` returns true for, and returns how many that was. It's
@@ -30,11 +51,33 @@ pub fn GappedMap.remove_where<K: Plain + Key + Ordered, V: Plain, E>(
   high: RangeEnd<K>,
   picks: fn(K, V) -> Bool fails E,
 ) -> ignorable Size fails E {
-  @depart(@find_picked(@find_range(low, high), picks))
+  spec was_valid = (old self).is_valid()
+  claim if succeeds { result == old @size - @size } else { identical(self, old self) }
+  claim if was_valid and succeeds {
+    @has_removed(
+      old self,
+      entry => is_within(entry.key, low, high) and picks(entry.key, entry.value) returns true,
+    )
+  }
+
+  departures = @find_picked(@find_range(low, high), picks)
+  removed = @depart(departures)
+  proof if was_valid {
+    @removed_many(
+      old self,
+      departures,
+      entry => is_within(entry.key, low, high) and picks(entry.key, entry.value) returns true,
+    )
+  }
+
+  removed
 }
 
 // Gives a departure for each segment that has entries in the range, without reading them.
 fn GappedMap.find_range(self, low: RangeEnd<K>, high: RangeEnd<K>) -> List<Departure> {
+  claim if @is_valid() { @can_lose(result) }
+  claim if @is_valid() { @lists(result, entry => is_within(entry.key, low, high)) }
+
   first = match low {
     :inclusive(key) => @locate(key)
     :exclusive(key) => @after(@locate(key), key)
@@ -47,8 +90,32 @@ fn GappedMap.find_range(self, low: RangeEnd<K>, high: RangeEnd<K>) -> List<Depar
     :open => @scan().end
   }
 
+  proof if @is_valid() {
+    @spans_ascend()
+    if low.key() is some(key) and @locate(key) returns at { @slots_around(at, key) }
+    if high.key() is some(key) and @locate(key) returns at { @slots_around(at, key) }
+    prove @has_position(first) and @has_position(last)
+    prove every segment, span in @spans {
+      every slot in span.start..span.end {
+        is_within(@slots[slot].key, low, high) == (first.slot <= slot < last.slot)
+      }
+    }
+  }
+
   var departures = List<Departure>()
   for segment in first.segment..last.segment + 1 {
+    invariant if @is_valid() {
+      @can_lose(departures) and every departure in departures { departure.segment < segment }
+    }
+
+    invariant if @is_valid() {
+      every other, span in @spans {
+        every slot in span.start..span.end {
+          is_leaving(departures, slot) == (other < segment and first.slot <= slot < last.slot)
+        }
+      }
+    }
+
     start = max(@spans[segment].start, first.slot)
     end = min(@spans[segment].end, last.slot)
     if start < end { departures.push(Departure { segment, start, end }) }
@@ -57,13 +124,43 @@ fn GappedMap.find_range(self, low: RangeEnd<K>, high: RangeEnd<K>) -> List<Depar
   departures
 }
 
+inline fn sort_without_repeats<K: Plain + Key + Ordered>(edit keys: List<K>) {
+  claim every later in 0..keys.size {
+    every earlier in 0..later { keys[earlier] < keys[later] }
+  }
+
+  claim every key: K { keys.has(key) == (old keys).has(key) }
+
+  if not keys.is_sorted() { keys.sort() }
+  keys.dedup()
+}
+
 // The keys are in ascending order, so each is often in the same segment as the one before it.
 simd fn GappedMap.find_keys(self, keys: [K]) -> List<Departure> {
+  spec is_sound = @is_valid() and every later in 0..keys.size {
+    every earlier in 0..later { keys[earlier] < keys[later] }
+  }
+
+  claim if is_sound {
+    @can_lose(result) and @lists(result, entry => keys.has(entry.key))
+  }
+
+  proof if is_sound { @spans_ascend() }
   var departures = List<Departure>(), segment: Size = 0
-  for key in keys {
+  for index, key in keys {
+    invariant if is_sound { @can_lose(departures) }
+    invariant if is_sound { @lists(departures, entry => keys[..index].has(entry.key)) }
+
     at = @locate_to_edit(segment, key)
+    proof if is_sound {
+      @slots_around(at, key)
+      prove every departure in departures { departure.end <= at.slot } by {
+        prove is_leaving(departures, departure.end - 1)
+      }
+    }
+
     segment = at.segment
-    if @is_at(at, key) { add_departure(edit departures, at) }
+    if @is_at(at, key) { @add_departure(edit departures, at) }
   }
 
   departures
@@ -74,11 +171,49 @@ fn GappedMap.find_picked<K: Plain + Key + Ordered, V: Plain, E>(
   candidates: [Departure],
   picks: fn(K, V) -> Bool fails E,
 ) -> List<Departure> fails E {
+  spec is_sound = @is_valid() and @can_lose(candidates)
+  claim if is_sound and succeeds { @can_lose(result) }
+  claim if is_sound and succeeds {
+    every slot in 0..@slots.size {
+      is_leaving(result, slot)
+        == (is_leaving(candidates, slot)
+          and picks(@slots[slot].key, @slots[slot].value) returns true)
+    }
+  }
+
   var departures = List<Departure>()
-  for candidate in candidates {
+  for index, candidate in candidates {
+    spec next = candidates.get(index)?.start else @slots.size
+
+    invariant if is_sound {
+      @can_lose(departures) and every departure in departures { departure.end <= next }
+    }
+
+    invariant if is_sound {
+      every other in 0..@slots.size {
+        is_leaving(departures, other)
+          == (other < next
+            and is_leaving(candidates, other)
+            and picks(@slots[other].key, @slots[other].value) returns true)
+      }
+    }
+
     for slot in candidate.start..candidate.end {
+      invariant if is_sound {
+        @can_lose(departures) and every departure in departures { departure.end <= slot }
+      }
+
+      invariant if is_sound {
+        every other in 0..@slots.size {
+          is_leaving(departures, other)
+            == (other < slot
+              and is_leaving(candidates, other)
+              and picks(@slots[other].key, @slots[other].value) returns true)
+        }
+      }
+
       if picks(@slots[slot].key, @slots[slot].value) {
-        add_departure(edit departures, Position { segment: candidate.segment, slot })
+        @add_departure(edit departures, Position { segment: candidate.segment, slot })
       }
     }
   }
@@ -87,7 +222,23 @@ fn GappedMap.find_picked<K: Plain + Key + Ordered, V: Plain, E>(
 }
 
 // Adds an entry that's after all the others. Neighbors in a segment share one departure.
-inline fn add_departure(edit departures: List<Departure>, at: Position) {
+inline fn GappedMap.add_departure(self, edit departures: List<Departure>, at: Position) {
+  spec is_sound = @is_valid()
+    and @can_lose(old departures)
+    and @has_position(at)
+    and at.slot < @spans[at.segment].end
+    and every departure in old departures { departure.end <= at.slot }
+  claim if is_sound {
+    @can_lose(departures) and every departure in departures { departure.end <= at.slot + 1 }
+  }
+
+  claim if is_sound {
+    every slot: Int {
+      is_leaving(departures, slot) == (slot == at.slot or is_leaving(old departures, slot))
+    }
+  }
+
+  proof if is_sound { @spans_ascend() }
   if edit departures.last() is some(last) and last.segment == at.segment and last.end == at.slot {
     last.end += 1
   } else {

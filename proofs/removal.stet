@@ -216,3 +216,138 @@ proof fn GappedMap.lost_more(
     @keeps_segment(before, other, [])
   }
 }
+
+spec fn RangeEnd.key(self) -> K? {
+  match self {
+    :inclusive(key) | :exclusive(key) => key
+    :open => none
+  }
+}
+
+// The departures have just the chosen entries.
+spec fn GappedMap.lists(self, departures: [Departure], goes: fn(Entry<K, V>) -> Bool) -> Bool {
+  every span in @spans {
+    span.end <= @slots.size
+      and every slot in span.start..span.end { is_leaving(departures, slot) == goes(@slots[slot]) }
+  }
+}
+
+// The entries in the slots before a key's place are just those with lower keys.
+proof fn GappedMap.slots_around(self, at: Position, key: K) {
+  require @is_valid(), @is_place(at, key)
+  claim every segment, span in @spans {
+    span.end <= @slots.size and every slot in span.start..span.end {
+      (@slots[slot].key < key) == (slot < at.slot)
+        and (@slots[slot].key != key or (segment == at.segment and slot == at.slot))
+    }
+  } by {
+    @open_segment(segment)
+    unfold @is_sound_at(segment, [])
+    prove identical(row(@slots, span, []), @slots[span.start..span.end])
+  }
+
+  @spans_ascend()
+}
+
+proof fn staying_is_filter<K: Plain, V: Plain>(
+  slots: [Entry<K, V>],
+  start: Int,
+  end: Int,
+  departures: [Departure],
+  goes: fn(Entry<K, V>) -> Bool,
+) {
+  require 0 <= start <= end <= slots.size
+  require every slot in start..end { is_leaving(departures, slot) == goes(slots[slot]) }
+  decreases end - start
+  claim identical(
+    staying(slots, start, end, departures),
+    slots[start..end].filter(entry => not goes(entry)),
+  )
+
+  if start < end { staying_is_filter(slots, start, end - 1, departures, goes) }
+}
+
+proof fn GappedMap.lost_the_chosen(
+  self,
+  before: GappedMap<K, V>,
+  departures: [Departure],
+  goes: fn(Entry<K, V>) -> Bool,
+) {
+  require before.is_valid(), before.can_lose(departures), before.lists(departures, goes)
+  require @has_lost(before, departures, @spans.size)
+  claim @is_thinned(before, goes)
+
+  before.spans_ascend()
+  prove every segment in 0..@spans.size {
+    had = row(before.slots, before.spans[segment], [])
+    identical(row(@slots, @spans[segment], []), had.filter(entry => not goes(entry)))
+      and (had.any(goes) or @has_segment_of(before, segment))
+  } by {
+    was = before.spans[segment]
+    before.open_segment(segment)
+    prove identical(row(before.slots, was, []), before.slots[was.start..was.end])
+    staying_is_filter(before.slots, was.start, was.end, departures, goes)
+    if departures.first_where(departure => departure.segment == segment) is some(first) {
+      prove is_leaving(departures, first.start)
+      prove goes(before.slots[was.start..was.end][first.start - was.start])
+      unfold @has_what_stays(before, departures, segment)
+    } else {
+      segments.all_stay(before.slots, was.start, was.end, departures)
+      unfold @has_segment_of(before, segment)
+      prove identical(row(@slots, was, []), before.slots[was.start..was.end])
+    }
+  }
+}
+
+// Thinning the first `count` segments thins their entries.
+proof fn GappedMap.thinned_entries(
+  self,
+  before: GappedMap<K, V>,
+  goes: fn(Entry<K, V>) -> Bool,
+  count: Int,
+) {
+  require @is_thinned(before, goes), 0 <= count <= @spans.size
+  decreases count
+  claim identical(
+    @stretch([], 0, count),
+    before.stretch([], 0, count).filter(entry => not goes(entry)),
+  )
+
+  if count > 0 { @thinned_entries(before, goes, count - 1) }
+}
+
+proof fn GappedMap.removed_many(
+  self,
+  before: GappedMap<K, V>,
+  departures: [Departure],
+  goes: fn(Entry<K, V>) -> Bool,
+) {
+  require before.is_valid(), before.can_lose(departures), before.lists(departures, goes)
+  require @is_valid(), @has_departed(before, departures)
+  claim @has_removed(before, goes)
+
+  prove every thinned: GappedMap<K, V> {
+    if thinned.has_lost(before, departures, thinned.spans.size) {
+      thinned.is_thinned(before, goes)
+        and identical(thinned.entries(), before.entries().filter(entry => not goes(entry)))
+    }
+  } by {
+    thinned.lost_the_chosen(before, departures, goes)
+    thinned.thinned_entries(before, goes, thinned.spans.size)
+  }
+}
+
+proof fn value_without<K: Plain + Key, V: Plain>(entries: [Entry<K, V>], keys: [K], key: K) {
+  decreases entries.size
+  claim identical(
+    value_in(entries.filter(entry => not keys.has(entry.key)), key),
+    if keys.has(key) { none } else { value_in(entries, key) },
+  )
+
+  if entries.last() is some(last) {
+    earlier = entries[..entries.size - 1]
+    value_without(earlier, keys, key)
+    value_of_joined(earlier, [last], key)
+    value_of_joined(earlier.filter(entry => not keys.has(entry.key)), [last], key)
+  }
+}
