@@ -469,6 +469,7 @@ fn GappedMap.respread(edit self, window: Window, arrivals: [Arrival<Entry<K, V>>
   spec was_ready = (old self).can_respread(window, arrivals)
   claim @size == old @size and @shape == old @shape and @slots.size == old @slots.size
   claim if was_ready { @has_settled(old self, arrivals, window.first, window.end()) }
+  claim if was_ready { @moves - old @moves <= density.total_in(old @spans, window) }
 
   spec items = @stretch(arrivals, window.first, window.end())
   proof if was_ready {
@@ -486,6 +487,7 @@ fn GappedMap.respread(edit self, window: Window, arrivals: [Arrival<Entry<K, V>>
 fn GappedMap.resize(edit self, shape: Shape, arrivals: [Arrival<Entry<K, V>>]) {
   spec was_ready = (old self).is_sound(arrivals) and suits(shape, old @size)
   claim @shape == shape and @capacity() == shape.capacity() and @size == old @size
+  claim if was_ready { @moves - old @moves <= @size }
   claim if was_ready {
     @is_valid() and identical(@entries(), gathered(old @slots, 0, old @spans, arrivals))
   }
@@ -532,6 +534,11 @@ fn GappedMap.reshape(edit self, shape: Shape, arrivals: [Arrival<Entry<K, V>>]) 
 
   claim if was_ready { @is_sound_in([], 0, @spans.size) and @is_dense() }
   claim if was_ready {
+    @moves - old @moves
+      <= density.total_in(old @spans, Window { first: 0, level: old @shape.height })
+  }
+
+  claim if was_ready {
     identical(@entries(), gathered(old @slots, 0, old @spans, arrivals))
   }
 
@@ -567,6 +574,7 @@ fn GappedMap.move_entries(edit self, from: Window, to: Window, arrivals: [Arriva
   claim identical(@fences, old @fences) and identical(@signposts, old @signposts)
   claim @mover.is_idle() and @plan.size == to.segments()
   claim if was_ready { @has_moved(from.first, items) }
+  claim if was_ready { @moves - old @moves <= items.size }
   claim if was_ready {
     is_same_outside(
       old @slots,
@@ -593,6 +601,7 @@ fn GappedMap.adopt_plan(edit self, window: Window) {
     and (every count in old @plan { count >= 1 or old @plan.size == 1 })
   claim identical(@slots, old @slots) and @plan == old @plan and identical(@mover, old @mover)
   claim @size == old @size and @shape == old @shape and @spans.size == old @spans.size
+  claim @moves == old @moves
   claim if was_ready {
     @fences.is_valid(@spans.size) and @differs_only_in(old self, window.first, end)
   }

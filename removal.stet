@@ -13,6 +13,7 @@ pub type RangeEnd<K: Plain> = inclusive(K) | exclusive(K) | open
 pub fn GappedMap.remove_range(edit self, low: RangeEnd<K>, high: RangeEnd<K>) -> ignorable Size {
   spec was_valid = (old self).is_valid()
   claim result == old @size - @size
+  claim if was_valid { @moves - old @moves <= @size }
   claim if was_valid {
     @has_removed(old self, entry => is_within(entry.key, low, high))
   }
@@ -31,6 +32,7 @@ pub fn GappedMap.remove_range(edit self, low: RangeEnd<K>, high: RangeEnd<K>) ->
 pub fn GappedMap.remove_all(edit self, take keys: List<K>) -> ignorable Size {
   spec was_valid = (old self).is_valid()
   claim result == old @size - @size
+  claim if was_valid { @moves - old @moves <= @size }
   claim if was_valid { @has_removed(old self, entry => (old keys).has(entry.key)) }
 
   sort_without_repeats(edit keys)
@@ -53,6 +55,7 @@ pub fn GappedMap.remove_where<K: Plain + Key + Ordered, V: Plain, E>(
 ) -> ignorable Size fails E {
   spec was_valid = (old self).is_valid()
   claim if succeeds { result == old @size - @size } else { identical(self, old self) }
+  claim if was_valid { @moves - old @moves <= @size }
   claim if was_valid and succeeds {
     @has_removed(
       old self,
@@ -252,6 +255,7 @@ fn GappedMap.depart(edit self, departures: [Departure]) -> Size {
   claim if (old self).is_compact() { @is_compact() }
   claim result == old @size - @size
   claim if was_ready { @is_valid() and @has_departed(old self, departures) }
+  claim if was_ready { @moves - old @moves <= @size }
 
   if departures.is_empty() {
     proof if was_ready { @departed(self, self, departures) }
@@ -275,7 +279,7 @@ fn GappedMap.depart(edit self, departures: [Departure]) -> Size {
 // Closes up each segment that loses entries, however few that leaves it.
 fn GappedMap.take_out(edit self, departures: [Departure]) {
   spec was_ready = (old self).is_valid() and (old self).can_lose(departures)
-  claim @shape == old @shape and @slots.size == old @slots.size
+  claim @shape == old @shape and @slots.size == old @slots.size and @moves == old @moves
   claim if was_ready { @has_lost(old self, departures, @spans.size) }
 
   var rest = departures
@@ -313,6 +317,7 @@ fn GappedMap.respread_sparse(edit self, departures: [Departure]) {
     and (old self).is_dense_except(departures)
   claim @size == old @size and @shape == old @shape and @slots.size == old @slots.size
   claim if was_ready { @is_valid() and @is_put_right(old self) }
+  claim if was_ready { @moves - old @moves <= @size }
 
   windows = density.sparse_windows(@spans, @shape, departures)
   for index, window in windows {
@@ -327,6 +332,10 @@ fn GappedMap.respread_sparse(edit self, departures: [Departure]) {
       @is_local_respread(old self) and is_same_outside(old @spans, @spans, 0, done)
     }
 
+    invariant if was_ready {
+      @moves - old @moves <= (old @spans)[..done].sum(span => span.size()) <= @size
+    }
+
     invariant if was_ready and @shape.height > 0 {
       every segment in 0..@spans.size {
         @spans[segment].size() >= @shape.fewest_in_segment()
@@ -338,6 +347,8 @@ fn GappedMap.respread_sparse(edit self, departures: [Departure]) {
     proof if was_ready {
       prove @spans[window.first..window.end()] == (old @spans)[window.first..window.end()]
       @can_respread_sparse(window)
+      (old self).totals_grow(done, window)
+      prove density.total_in(@spans, window) == density.total_in(old @spans, window)
     }
 
     @respread(window, [])

@@ -155,6 +155,8 @@ pub fn Mover.relocate<T: Plain>(
     is_same_outside(original, slots, first * width, (first + after.size) * width)
   }
 
+  claim if is_sound { result <= items.size }
+
   var destination = Destination { counts: after, width, first }, next = 0, moved = 0
   @landings.clear()
 
@@ -174,6 +176,7 @@ pub fn Mover.relocate<T: Plain>(
     }
 
     invariant if is_sound { is_cut_at(arrivals, first + index, next) }
+    invariant if is_sound { moved <= destination.taken() }
 
     segment = first + index
     spec stop = next + arriving(arrivals, segment).size
@@ -204,6 +207,7 @@ pub fn Mover.relocate<T: Plain>(
         destination.taken() == row_end - left and row_end - left >= 0
       }
 
+      invariant if is_sound { moved <= row_end - left }
       invariant if is_sound { can_merge(original, from, end, arrivals[next..stop]) }
       invariant if is_sound {
         identical(items[row_end - left..row_end], merged(original, from, end, arrivals[next..stop]))

@@ -351,3 +351,21 @@ proof fn value_without<K: Plain + Key, V: Plain>(entries: [Entry<K, V>], keys: [
     value_of_joined(earlier.filter(entry => not keys.has(entry.key)), [last], key)
   }
 }
+
+// The entries up to a window's end include its own, and those of any segments before it.
+proof fn GappedMap.totals_grow(self, done: Int, window: Window) {
+  spec through = @spans[..window.end()].sum(span => span.size())
+
+  require @is_sound([]), 0 <= done <= window.first, window.end() <= @spans.size
+
+  claim @spans[..done].sum(span => span.size()) + density.total_in(@spans, window)
+    <= through
+    <= @size
+
+  prove every segment in 0..@spans.size { @spans[segment].size() >= 0 } by {
+    unfold @is_sound_at(segment, [])
+  }
+
+  prove @spans[done..window.first].sum(span => span.size()) >= 0
+  prove @spans[window.end()..].sum(span => span.size()) >= 0
+}

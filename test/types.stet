@@ -34,8 +34,8 @@ fn Pair.remove(edit self, key: K) {
   @check_capacity()
 }
 
-// Removes the entries from `low` to `high` in all three ways: every third by a test, then a batch
-// of some of them, and then what's left as a range.
+// Removes the entries from `low` to `high` in all three ways: every third by a test, some as a
+// batch, the last ones by another test, and what's left as a range.
 fn Pair.remove_many(edit self, low: K, high: K) {
   inside = @map.scan().at_least(low).at_most(high).list()
   var shown = List<Entry<K, V>>()
@@ -51,6 +51,13 @@ fn Pair.remove_many(edit self, low: K, high: K) {
   batch = List.filled_by(inside.size / 4, i => inside[i * 7919 % (inside.size / 2)].key)
   @follow(@map.remove_all(batch), batch)
   @compare(low, high)
+
+  // The claim on what's removed only covers a test that edits nothing, as this one does.
+  late = inside.get(inside.size * 3 / 4)?.key else high
+  @follow(
+    @map.remove_where(:exclusive(low), :exclusive(high), (key, _) => key > late),
+    inside.map(entry => entry.key).filter(key => late < key < high),
+  )
 
   between = inside.map(entry => entry.key).filter(key => low < key < high)
   @follow(@map.remove_range(:exclusive(low), :exclusive(high)), between)
