@@ -522,7 +522,6 @@ fn GappedMap.free_spare_memory(edit self) {
 
   @slots.shrink_to_fit()
   @reserved = @capacity()
-  proof if (old self).is_valid() { @keeps_all(old self, []) }
 }
 
 fn GappedMap.reshape(edit self, shape: Shape, arrivals: [Arrival<Entry<K, V>>]) {

@@ -111,8 +111,6 @@ internal fn remove_both_ways<K: Plain + Key + Ordered, V: Plain>(
 
   proof if were_same {
     together.entries_ascend()
-    singly.entries_ascend()
-    prove identical(together.entries(), before.filter(entry => not keys.has(entry.key)))
     prove every key: K {
       identical(value_in(together.entries(), key), value_in(singly.entries(), key))
     } by {

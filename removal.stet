@@ -148,7 +148,6 @@ simd fn GappedMap.find_keys(self, keys: [K]) -> List<Departure> {
     @can_lose(result) and @lists(result, entry => keys.has(entry.key))
   }
 
-  proof if is_sound { @spans_ascend() }
   var departures = List<Departure>(), segment: Size = 0
   for index, key in keys {
     invariant if is_sound { @can_lose(departures) }
@@ -287,7 +286,6 @@ fn GappedMap.take_out(edit self, departures: [Departure]) {
     spec done = departures.size - rest.size
     spec next = rest.first()?.segment else @spans.size
 
-    invariant @shape == old @shape and @slots.size == old @slots.size
     invariant if was_ready { @has_lost(old self, departures, next) }
     invariant if was_ready {
       every departure in departures[..done] { departure.segment < next }
@@ -323,7 +321,6 @@ fn GappedMap.respread_sparse(edit self, departures: [Departure]) {
   for index, window in windows {
     spec done = if index == 0 { 0 } else { windows[index - 1].end() }
 
-    invariant @size == old @size and @shape == old @shape and @slots.size == old @slots.size
     invariant if was_ready {
       @is_sound([]) and identical(@entries(), (old self).entries())
     }
@@ -345,10 +342,8 @@ fn GappedMap.respread_sparse(edit self, departures: [Departure]) {
 
     spec before = self
     proof if was_ready {
-      prove @spans[window.first..window.end()] == (old @spans)[window.first..window.end()]
       @can_respread_sparse(window)
       (old self).totals_grow(done, window)
-      prove density.total_in(@spans, window) == density.total_in(old @spans, window)
     }
 
     @respread(window, [])

@@ -207,7 +207,6 @@ pub fn Mover.relocate<T: Plain>(
         destination.taken() == row_end - left and row_end - left >= 0
       }
 
-      invariant if is_sound { moved <= row_end - left }
       invariant if is_sound { can_merge(original, from, end, arrivals[next..stop]) }
       invariant if is_sound {
         identical(items[row_end - left..row_end], merged(original, from, end, arrivals[next..stop]))

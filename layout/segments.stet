@@ -323,6 +323,8 @@ pub fn remove_all<T: Plain>(edit slots: [T], edit span: Span, departures: [Depar
   span.start = close_rightward(edit slots, span.start, front)
   spec closed = slots
   span.end = close_leftward(edit slots, span.end, back)
+
+  // What stays is what the front has kept, then a middle that's untouched, then what the back has.
   proof if is_sound {
     spec later = if back.is_empty() { old_end } else { back[0].start }
     spec earlier = if front.is_empty() { old_start } else { front[middle - 1].end }
@@ -331,12 +333,6 @@ pub fn remove_all<T: Plain>(edit slots: [T], edit span: Span, departures: [Depar
     same_staying(old slots, old slots, old_start, earlier, departures, front)
     all_stay(old slots, earlier, later, departures)
     same_staying(old slots, closed, later, old_end, departures, back)
-    prove identical(slots[span.start..earlier], closed[span.start..earlier])
-    prove identical(slots[earlier..later], (old slots)[earlier..later])
-    prove identical(
-      slots[span.start..span.end],
-      slots[span.start..earlier] + (slots[earlier..later] + slots[later..span.end]),
-    )
   }
 
   Span {
@@ -369,7 +365,6 @@ fn close_rightward<T: Plain>(edit slots: [T], start: Slot, departures: [Departur
       identical(slots[done + shift..end], staying(old slots, done, end, departures))
     }
 
-    spec earlier = slots
     from = if index == 0 { start } else { departures[index - 1].end }
     shift += departure.size()
     slots.copy_items(from, from + shift, departure.start - from)
@@ -378,10 +373,6 @@ fn close_rightward<T: Plain>(edit slots: [T], start: Slot, departures: [Departur
       split_staying(old slots, departure.start, departure.end, end, departures)
       all_stay(old slots, from, departure.start, departures)
       none_stay(old slots, departure.start, departure.end, departures)
-      prove identical(
-        slots[from + shift..end],
-        (old slots)[from..departure.start] + earlier[departure.start + shift..end],
-      )
     }
   }
 
@@ -412,7 +403,6 @@ fn close_leftward<T: Plain>(edit slots: [T], end: Slot, departures: [Departure])
       identical(slots[start..done - shift], staying(old slots, start, done, departures))
     }
 
-    spec earlier = slots
     until = if index + 1 == departures.size { end } else { departures[index + 1].start }
     shift += departure.size()
     slots.copy_items(departure.end, departure.end - shift, until - departure.end)
@@ -421,10 +411,6 @@ fn close_leftward<T: Plain>(edit slots: [T], end: Slot, departures: [Departure])
       split_staying(old slots, start, departure.start, departure.end, departures)
       none_stay(old slots, departure.start, departure.end, departures)
       all_stay(old slots, departure.end, until, departures)
-      prove identical(
-        slots[start..until - shift],
-        earlier[start..departure.end - shift] + (old slots)[departure.end..until],
-      )
     }
   }
 

@@ -87,10 +87,6 @@ proof fn GappedMap.spans_ascend(self) {
       and every earlier in 0..later { @spans[earlier].end <= @spans[later].start }
   } by {
     @open_segment(later)
-    prove every earlier in 0..later { @spans[earlier].end <= @spans[later].start } by {
-      @open_segment(earlier)
-      scaling_keeps_order(earlier + 1, later, @shape.width)
-    }
   }
 }
 
@@ -126,9 +122,6 @@ proof fn GappedMap.can_lose_first(
   )
 
   original.spans_ascend()
-  original.open_segment(segment)
-  unfold @has_segment_of(original, segment)
-  prove every slot in was.start..was.end { is_leaving(own, slot) == is_leaving(departures, slot) }
   segments.same_staying(@slots, original.slots, was.start, was.end, own, departures)
 }
 
@@ -166,9 +159,6 @@ proof fn GappedMap.thinned_one(
 
   @edited(before, segment, [], written)
   unfold before.is_sound_at(segment, [])
-  prove identical(row(before.slots, was, []), before.slots[was.start..was.end])
-  prove identical(row(@slots, span, []), @slots[span.start..span.end])
-  prove before.ascends_in(was)
   before.stay_in_order(was.start, was.end, own)
   prove @is_sound_at(segment, [])
   @keeps_outside(before, [], [], segment, segment + 1)
@@ -243,7 +233,6 @@ proof fn GappedMap.slots_around(self, at: Position, key: K) {
   } by {
     @open_segment(segment)
     unfold @is_sound_at(segment, [])
-    prove identical(row(@slots, span, []), @slots[span.start..span.end])
   }
 
   @spans_ascend()
@@ -285,16 +274,12 @@ proof fn GappedMap.lost_the_chosen(
   } by {
     was = before.spans[segment]
     before.open_segment(segment)
-    prove identical(row(before.slots, was, []), before.slots[was.start..was.end])
     staying_is_filter(before.slots, was.start, was.end, departures, goes)
     if departures.first_where(departure => departure.segment == segment) is some(first) {
       prove is_leaving(departures, first.start)
-      prove goes(before.slots[was.start..was.end][first.start - was.start])
       unfold @has_what_stays(before, departures, segment)
     } else {
       segments.all_stay(before.slots, was.start, was.end, departures)
-      unfold @has_segment_of(before, segment)
-      prove identical(row(@slots, was, []), before.slots[was.start..was.end])
     }
   }
 }
@@ -347,7 +332,6 @@ proof fn value_without<K: Plain + Key, V: Plain>(entries: [Entry<K, V>], keys: [
   if entries.last() is some(last) {
     earlier = entries[..entries.size - 1]
     value_without(earlier, keys, key)
-    value_of_joined(earlier, [last], key)
     value_of_joined(earlier.filter(entry => not keys.has(entry.key)), [last], key)
   }
 }
@@ -362,10 +346,5 @@ proof fn GappedMap.totals_grow(self, done: Int, window: Window) {
     <= through
     <= @size
 
-  prove every segment in 0..@spans.size { @spans[segment].size() >= 0 } by {
-    unfold @is_sound_at(segment, [])
-  }
-
-  prove @spans[done..window.first].sum(span => span.size()) >= 0
-  prove @spans[window.end()..].sum(span => span.size()) >= 0
+  prove every segment in 0..@spans.size { @spans[segment].size() >= 0 }
 }
