@@ -1,7 +1,12 @@
 # Notes
 
 ## Open questions about the spec
-None.
+- **Is closing up a segment a move?** It's taken not to be, since `moves` has never counted it, and
+  removing every tenth key has to add none. So an entry may shift within its segment as others go,
+  and then be moved once by a respread or a resize.
+- **Does a resize have to give its memory back at once?** After removing many it doesn't, until
+  that's over four slots for each entry. If it did, dropping the older half of a million entries
+  could be only eight times as fast as single removals, where ten is asked for.
 
 ## Rules that must always hold
 1. A scan yields exactly the live keys in its range, in order, each once and with its latest value.
@@ -31,15 +36,11 @@ None.
 - Removing makes no cluster and ends none. One that's in a respread window gets its room where its
   next key would go, even if all of its own entries have just been removed.
 - The first batch into a map of one segment is spread evenly.
-- The window is chosen by the one limit that the segment broke: the upper after an insertion, and the
-  lower after a removal. A batch respreads such a window for each segment that it overfills, except
-  one that's inside another, so it moves no entry twice.
-- Removing many puts the array right once, after they've all gone. If it's too empty, it's resized
-  once. Otherwise the window of each segment that's under its lower limit is respread, counting only
-  what remains, except one that's inside another. Nothing changes outside those windows and the
-  segments that lost entries. The layout and the capacity may differ from what single removals leave.
-- A move is what a respread or a resize does to an entry. Closing up a segment after a removal isn't
-  one. No call moves an entry that it removes.
+- The window is chosen by the one limit that the segment broke: the upper after an insertion, and
+  the lower after a removal. A batch respreads such a window for each segment that it overfills,
+  except one that's inside another, so it moves no entry twice.
+- Removing many chooses its windows by the entries that remain, and changes nothing outside them and
+  the segments that lost entries. The layout and the capacity may differ from what single removals
+  would leave.
 - A call that removes nothing leaves the layout, the capacity and the count of moves as they were.
-- If removing many shrinks the array, it keeps its memory until that's over four slots for each
-  entry. A single removal that shrinks it frees the spare memory at once.
+- A single removal that shrinks the array gives its spare memory back at once.

@@ -30,6 +30,9 @@ ordered, and can't be floats.
 | `put(key, value)` | Stores a value, and returns the one that it replaced, if any. |
 | `put_all(entries)` | Stores a batch in any order, and returns how many keys were new. A repeated key's last value wins. |
 | `remove(key)` | Removes a key, and returns its value, if any. |
+| `remove_range(low, high)` | Removes a range of keys, and returns how many entries went. |
+| `remove_all(keys)` | The same for a batch in any order. It ignores keys that are absent or repeated. |
+| `remove_where(low, high, test)` | The same for the entries of a range that `test(key, value)` picks. |
 | `scan()` | An iterator over the entries, in ascending order. |
 | `.at_least(key)`, `.greater_than(key)`, `.less_than(key)`, `.at_most(key)` | Narrow a scan. |
 | `.first()`, `.last()`, `.count()` | Answer without reading the rest of the scan's entries. |
@@ -38,6 +41,43 @@ ordered, and can't be floats.
 | `moves` | How many times respreads and resizes have moved an entry. |
 
 demo/main.stet draws where the gaps go: `stet build demo/main.stet -o tmp/demo && tmp/demo`.
+
+## Removing many entries
+Each end of a range is `:inclusive(key)`, `:exclusive(key)` or `:open`, and means what it does in a
+scan. If the low end is above the high end, nothing is removed.
+
+```stet
+import local/gapped { GappedMap }
+
+fn main() {
+  var sales = GappedMap<Int, Int>.new()  // From a time in seconds to the quantity sold.
+  for second in 0..7200 { sales.put(second, second % 3) }
+  now = 7200
+
+  expired = sales.remove_range(:open, :exclusive(now - 3600))  // Keep the last hour.
+  canceled = sales.remove_all([7100, 4000, 9999])
+
+  // Replace the next half hour with its total.
+  var total = 0
+  summed = sales.remove_where(:open, :exclusive(now - 1800), (_, quantity) => {
+    total += quantity
+    true
+  })
+
+  Console.print("{expired}, {canceled}, {summed} and {total}")  // 3600, 2, 1799 and 1799
+}
+```
+
+The test is shown each entry in its range once, in ascending order, before any is removed. If it
+fails, so does the call, and the map is as it was.
+
+The array is put right once, after all the entries have gone. If it's too empty, it's resized
+straight to the smallest capacity that fits. Otherwise the smallest window around each segment
+that's too empty is respread, unless it's inside another. So `moves` counts no entry twice, and none
+that was removed. As with `remove`, it doesn't count closing up the entries within a segment.
+
+When one of these calls shrinks the array, it keeps its memory for later entries until that's more
+than four slots for each entry, since giving it back costs more than the removal does.
 
 ## How it works
 The array is cut into segments, each with its entries in the middle and a gap at both ends. Most
@@ -55,8 +95,9 @@ a segment (1/8 to full) to the whole array (1/4 full up to the point where it gr
 At 65,536 slots it stops doubling, and once its segments have 512 slots, it grows by taking twice as
 many of 288. A large array is read at the speed of memory, which is why it has so few gaps.
 
-A respread is even, unless insertions have clustered in the window. Then the gaps go to the clusters,
-by how busy each is and as far as the limits allow. So appending a million keys costs 18 moves each.
+A respread is even, unless insertions have clustered in the window. Then the gaps go to the
+clusters, by how busy each is and as far as the limits allow. So appending a million keys costs 18
+moves each.
 
 A search compares 16 keys at a time, first in a tree over the segments, then among the segment's
 signposts, which are the keys of every 32nd slot, and then in the array.
@@ -82,6 +123,18 @@ on a shared machine with AVX-512. To repeat them, run
 
 So if you only append, or need a queue, SortedMap is the better choice.
 
+The same program times removing many of a million entries, in nanoseconds for each that's removed,
+as the median of seven runs. So dropping the older half takes 2.4 ms, and not 43.
+
+| | In one call | By `remove` |
+|-|-:|-:|
+| `remove_range`, the older half | 4.8 | 85 |
+| `remove_range`, the oldest tenth | 5.5 | 58 |
+| `remove_all`, a random half in batches of 1,000 | 164 | 224 |
+| `remove_all`, a random half in one batch | 78 | 217 |
+| `remove_where`, a random half of the whole map | 30 | 67 (with a scan) |
+| `remove_where`, a random sixteenth | 105 | 130 (with a scan) |
+
 bench/load.stet keeps two million entries through 12 million edits, 6 million lookups, 2 million
 range scans and 500 whole scans. That takes about 7 s on the same machine, or 8 s with only AVX2.
 The map then has 2,359,296 slots and takes 39 MB, of which 32 MB is the entries.
@@ -97,13 +150,18 @@ about 30 ns with Int keys, 65 ns with pairs and 185 ns with arrays of 32 bytes (
   through `get` change their own key and no other, and `put` and `remove` return its old value.
 - **Batches.** `put_all` leaves the same entries as putting them one at a time would, and returns
   how many the map gained.
+- **Removing many.** `remove_range`, `remove_all` and `remove_where` remove just the entries that
+  they're asked to, leave the others and their values as single removals would, and return how many
+  went. If `remove_where`'s test fails, the map is unchanged. Unless the array is then too empty,
+  they change no slot outside the segments that lost entries and the smallest windows that meet
+  their limit around those left too empty. They add no more to `moves` than there are entries left.
 - **The layout.** In a new map and after every edit, the index that searches use agrees with the
   array, and each segment is at least 1/8 full unless it's the only one. No answer depends on what's
   in the gaps.
-- **Locality.** `put` and `remove` only resize an array that's too full or too empty, or has no slots
-  yet. Otherwise they change no slot outside the smallest window around the key's segment that meets
-  its limit, and there always is one. When a batch adds its new keys, it keeps to their windows in
-  the same way. That the rest of `put_all` stays inside them is only tested.
+- **Locality.** `put` and `remove` only resize an array that's too full or too empty, or has no
+  slots yet. Otherwise they change no slot outside the smallest window around the key's segment that
+  meets its limit, and there always is one. When a batch adds its new keys, it keeps to their
+  windows in the same way. That the rest of `put_all` stays inside them is only tested.
 - **Capacity** is at most 64 slots, or four times the number of entries if that's more.
 - **Evenness.** The step that shares a window's entries among its segments gives them equal numbers,
   to within one, if it's told of no cluster. Noticing clusters is only tested.
@@ -114,6 +172,9 @@ The proofs stop here:
   the seven other pairs in test/types.stet, which include tuples, arrays, records and floats. `get`,
   `has` and an edit through `get` are proved for Int only. Any other type runs the same code, but
   with no proof of its own.
+- `remove_where` is proved with tests that this project gives it, and not for every test. Which
+  entries it removes and which slots it changes are only proved for a test that edits nothing and
+  uses no ports. With one that totals or saves, those are only tested.
 - The claims take the density limits from layout/density.stet, as the code does. That those are the
   figures given above is only tested.
 
@@ -126,7 +187,11 @@ model.stet defines the claims' terms, and `stet prove --list-claims` lists them.
   a million in an array at its limit takes about 160 for each key, and a longer one takes more. The
   running times aren't proved either.
 - That the array grows and shrinks just where the table says, up to 1.2 million entries.
-- That a whole batch keeps to its keys' windows, and moves no entry twice.
+- That a whole batch of puts keeps to its keys' windows, and moves no entry twice.
+- That removing many moves no entry twice and none that it removes, resizes straight to the smallest
+  capacity, makes no cluster, and gives one that's in its window room. Also that it changes nothing
+  at all if it removes nothing, and how much memory it keeps.
+- That `remove_where` shows its test each entry of the range once, in order, and no other.
 
 The proved rules are tested too, which covers panics and the machine code. Maps are compared with a
 plain sorted list on generated edits, also with misleading keys in their gaps, and with SortedMap on
