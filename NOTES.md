@@ -6,7 +6,7 @@
   and then be moved once by a respread or a resize.
 - **Does a resize have to give its memory back at once?** After removing many it doesn't, until
   that's over four slots for each entry. If it did, dropping the older half of a million entries
-  could be only eight times as fast as single removals, where ten is asked for.
+  in a new process would be eight times as fast as single removals, where ten is asked for.
 
 ## Rules that must always hold
 1. A scan yields exactly the live keys in its range, in order, each once and with its latest value.
