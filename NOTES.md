@@ -1,12 +1,12 @@
 # Notes
 
 ## Open questions about the spec
-- **Is closing up a segment a move?** It's taken not to be, since `moves` has never counted it, and
-  removing every tenth key has to add none. So an entry may shift within its segment as others go,
-  and then be moved once by a respread or a resize.
-- **Does a resize have to give its memory back at once?** After removing many it doesn't, until
-  that's over four slots for each entry. If it did, dropping the older half of a million entries
-  in a new process would be eight times as fast as single removals, where ten is asked for.
+- **What if a change of keys would give two entries the same key?** The ticket doesn't say, and one
+  of the values would have to be lost. So the call fails with `KeyClash`, and the map is as it was.
+  Rounding prices to coarser units can do this. Should a caller be able to merge such entries?
+- **May the new keys be in another order, or pass entries outside the range?** They're taken to be
+  allowed, since each entry has to get the key that the mapping gives it. Such a call removes the
+  range and puts it back as a batch, so it can add moves and resize, and is no faster than by hand.
 
 ## Rules that must always hold
 1. A scan yields exactly the live keys in its range, in order, each once and with its latest value.
@@ -24,12 +24,14 @@
 9. It respreads only the smallest windows that meet their limit, and moves no entry twice.
 10. When it returns, capacity is at most 64 slots, or four times the number of entries if that's
     more.
+11. When a key changes, its value goes with it.
+12. Entries outside the range whose keys I change keep their keys and values.
 
 ## Other rules
 - A new map has no slots. From its first insertion it has at least 64, even if it's emptied.
 - A resize goes to the smallest capacity that the entries don't make too full. So a large array that
   has just shrunk may be nearly full.
-- A range whose low end is above its high end is empty, and isn't an error, to scan or to remove.
+- A range whose low end is above its high end is empty, and isn't an error in any call.
 - Narrowing a scan never widens it or takes it back, and a scan that has ended stays ended.
 - A cluster is 8 or more new keys that go to one segment at 16 or more times its share. With fewer
   than 16 segments, it has to get all of them. Replacing a value doesn't count, nor does a removal.
@@ -43,4 +45,11 @@
   the segments that lost entries. The layout and the capacity may differ from what single removals
   would leave.
 - A call that removes nothing leaves the layout, the capacity and the count of moves as they were.
-- A single removal that shrinks the array gives its spare memory back at once.
+- Closing up the entries within a segment isn't a move. So an entry may shift within its segment as
+  others go, and then be moved once by a respread or a resize.
+- After removing many, the array may keep spare memory, until it has memory for more than four slots
+  for each entry. A single removal that shrinks the array gives its spare memory back at once.
+- A change of keys that leaves all the entries in the same order leaves each in its slot. It isn't an
+  insertion, so it makes no cluster and ends none. Any other counts as a removal and then a batch.
+- A mapping is shown its whole range before a clash is looked for, so its own failure comes first.
+  Of several keys that clash, the lowest is reported.
