@@ -15,6 +15,7 @@ pub module
 part scan
 part search
 part removal
+part rekeying
 part model
 part laws
 part proofs/search

@@ -46,6 +46,19 @@ fn Model.remove(edit self, key: Int) -> Int? {
   previous
 }
 
+// Gives each entry its new key. If two would then share one, it returns the lowest such key
+// instead.
+fn Model.change_keys(edit self, new_key: fn(Int) -> Int) -> Int? {
+  changed =
+    @entries.map(entry => Entry { ..entry, key: new_key(entry.key) }).sorted_by(it => it.key)
+  for index in 1..changed.size {
+    if changed[index - 1].key == changed[index].key { return changed[index].key }
+  }
+
+  @entries = changed
+  none
+}
+
 // Up to `count` keys in a row, from `start` 256ths of the way through.
 fn Model.run_of_keys(self, start: u8, count: u16) -> List<Int> {
   @entries[@entries.size * start / 256..].first_items(count).map(entry => entry.key)
@@ -61,6 +74,7 @@ type Step =
   | remove(Keys)
   | remove_run(u8, u16)
   | remove_many(Removal)
+  | change_keys(Range, Mapping)
 
 type Steps = List<Step> where it.size <= 24
 
@@ -135,6 +149,40 @@ fn Removal.apply(self, edit map: IntMap) -> Size {
   }
 }
 
+// Between them, these keep the order, break it, pass other entries and clash.
+type Mapping = shift(i8) | leap(i8) | stretch(u8) | mirror(u8) | flip_bits(u8) | halve
+
+fn Mapping.apply(self, key: Int) -> Int {
+  match self {
+    :shift(by_keys) => key + by_keys / 16
+    :leap(by_keys) => key + Int(by_keys) * 67
+    :stretch(center) => key + (key - Int(center) * 16) / 8
+    :mirror(center) => Int(center) * 32 - key
+    :flip_bits(bits) => key ^ Int(bits)
+    :halve => key / 2
+  }
+}
+
+fn expect_keys_change_alike(edit map: IntMap, edit model: Model, range: Range, mapping: Mapping) {
+  before = copy map
+  in_range = model.entries.map(entry => entry.key).filter(key => range.has(key))
+  expected_clash = model.change_keys(key => if range.has(key) { mapping.apply(key) } else { key })
+  var shown = List<Int>(), clash: Int? = none
+  {
+    count = map.change_keys(range.low(), range.high(), key => {
+      shown.push(key)
+      mapping.apply(key)
+    })
+
+    expect count == in_range.size
+  } catch e {
+    clash = e.key
+  }
+
+  expect shown == in_range and clash == expected_clash
+  if clash is not none or in_range.is_empty() { expect_same_layout(before, map) }
+}
+
 // Gives each key a value that's above `last_value` and above those before it.
 fn numbered(keys: [Int], last_value: Int = 0) -> List<Entry<Int, Int>> {
   List.filled_by(keys.size, i => Entry { key: keys[i], value: last_value + 1 + i })
@@ -195,6 +243,7 @@ fn expect_steps_agree(take map: IntMap, steps: [Step], spoils_gaps: Bool = false
         for key in removal.keys(model.entries) { removed += Int(model.remove(key) is not none) }
         expect removal.apply(edit map) == removed
       }
+      :change_keys(range, mapping) => expect_keys_change_alike(edit map, edit model, range, mapping)
     }
 
     if spoils_gaps { spoil_gaps(edit map, -value) }
@@ -530,6 +579,26 @@ fn remove_locally(edit map: IntMap, key: Int) {
   expect_local_change(before, map, [key], false)
 }
 
+// It changes just what removing the range and putting it back would, and each of those is local.
+fn change_keys_locally(edit map: IntMap, range: Range, mapping: Mapping) {
+  before = copy map
+  map.change_keys(range.low(), range.high(), key => mapping.apply(key)) catch _ {
+    expect_same_layout(before, map)
+    return
+  }
+
+  moved = before.scan()
+    .filter(entry => range.has(entry.key))
+    .map(entry => Entry { ..entry, key: mapping.apply(entry.key) })
+  var by_hand = copy before
+  by_hand.remove_range(range.low(), range.high())
+  expect_put_right_once(before, by_hand)
+  thinned = copy by_hand
+  by_hand.put_all(moved)
+  expect_local_change(thinned, by_hand, moved.map(entry => entry.key), true)
+  expect_same_layout(by_hand, map)
+}
+
 type FewSteps = List<Step> where it.size <= 8
 
 test "an edit changes nothing outside the smallest window that fits" (
@@ -561,6 +630,7 @@ test "an edit changes nothing outside the smallest window that fits" (
         _ = removal.apply(edit map)
         expect_put_right_once(before, map)
       }
+      :change_keys(range, mapping) => change_keys_locally(edit map, range, mapping)
     }
   }
 }
@@ -1105,4 +1175,94 @@ test "a cluster in a window that a range thins gets room where its next key goes
   (first, end) = try expect_put_right_once(before, map).first()
   even_share = map.counts()[first..end].sum() / (end - first)
   expect map.counts()[map.locate(start + 11).segment] <= even_share * 2 / 3
+}
+
+// What follows changes the keys of a range.
+
+const one_to_ten: List<Int> = [1, 2, 3, 4, 5, 6, 7, 8, 9, 10]
+
+fn values_of(map: IntMap) -> List<Int> { map.scan().map(entry => entry.value) }
+
+test "the keys from one on can be shifted, and take their values along" {
+  var map = map_of(tens)
+  expect map.change_keys(:inclusive(50), :open, key => key + 1000) == 6
+  expect keys_of(map.scan()) == [10, 20, 30, 40, 1050, 1060, 1070, 1080, 1090, 1100]
+  expect values_of(map) == one_to_ten and map.get(1050) == 5 and map.get(50) is none
+}
+
+test "a mapping is shown just its range, in order" {
+  var map = map_of(tens), shown = List<Int>()
+  count = map.change_keys(:exclusive(30), :inclusive(60), key => {
+    shown.push(key)
+    key + 5
+  })
+
+  expect count == 3 and shown == [40, 50, 60] and values_of(map) == one_to_ten
+  expect keys_of(map.scan()) == [10, 20, 30, 45, 55, 65, 70, 80, 90, 100]
+}
+
+test "every key can be changed, and one that stays the same is counted" {
+  var map = map_of(tens)
+  thousands = numbered(one_to_ten.map(n => 1000 * n))
+  expect map.change_keys(:open, :open, key => key * 100) == 10 and map.scan().list() == thousands
+  expect map.change_keys(:open, :open, key => key) == 10 and map.scan().list() == thousands
+}
+
+fn never_shown(key: Int) -> Int { panic("the mapping was shown {key}") }
+
+test "an empty range changes no keys, and never calls the mapping" {
+  before = map_of(tens)
+  var map = copy before
+  expect map.change_keys(:exclusive(50), :exclusive(60), never_shown) == 0
+  expect map.change_keys(:inclusive(70), :inclusive(30), never_shown) == 0
+  expect_same_layout(before, map)
+
+  var empty = IntMap.new()
+  expect empty.change_keys(:open, :open, never_shown) == 0 and empty.capacity() == 0
+}
+
+test "if a mapping fails, its failure is passed on and no key changes" {
+  before = map_of(tens)
+  var map = copy before
+  expect map.change_keys(:open, :open, key => {
+    if key == 70 { fail CannotSave { key } }
+    key + 1
+  }) fails CannotSave { key: 70 }
+
+  expect map.scan().list() == numbered(tens)
+  expect_same_layout(before, map)
+}
+
+test "keys that are pairs can be changed" {
+  var pairs = GappedMap<(Int, Int), Int>.new()
+  for index, key in [(1, 5), (2, 0), (2, 9), (4, 0)] { pairs.put(key, index + 1) }
+  expect pairs.change_keys(:inclusive((2, 0)), :inclusive((2, 9)), key => (3, key.1)) == 2
+  expect pairs.scan().map(entry => entry.key) == [(1, 5), (3, 0), (3, 9), (4, 0)]
+  expect pairs.scan().map(entry => entry.value) == [1, 2, 3, 4]
+}
+
+// Gives 40, 50 and 60 these keys. Returns the key that clashed, if any, and the values in order.
+fn tens_with_keys(a: Int, b: Int, c: Int) -> (Int?, List<Int>) {
+  var map = map_of(tens)
+  map.change_keys(:inclusive(40), :inclusive(60), key => [a, b, c][key / 10 - 4]) catch e {
+    expect_same_layout(map_of(tens), map)
+    return (e.key, values_of(map))
+  }
+
+  expect keys_of(map.scan()) == [10, 20, 30, a, b, c, 70, 80, 90, 100].sorted()
+  (none, values_of(map))
+}
+
+test tens_with_keys {
+  31, 32, 69  => (none, one_to_ten)
+  50, 60, 65  => (none, one_to_ten)
+  60, 50, 40  => (none, [1, 2, 3, 6, 5, 4, 7, 8, 9, 10])
+  29, 50, 60  => (none, [1, 2, 4, 3, 5, 6, 7, 8, 9, 10])
+  40, 50, 71  => (none, [1, 2, 3, 4, 5, 7, 6, 8, 9, 10])
+  101, 5, 85  => (none, [5, 1, 2, 3, 7, 8, 6, 9, 10, 4])
+  30, 50, 60  => (30, one_to_ten)
+  40, 50, 70  => (70, one_to_ten)
+  40, 50, 50  => (50, one_to_ten)
+  45, 55, 45  => (45, one_to_ten)
+  100, 55, 10 => (10, one_to_ten)
 }

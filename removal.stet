@@ -76,11 +76,8 @@ pub fn GappedMap.remove_where<K: Plain + Key + Ordered, V: Plain, E>(
   removed
 }
 
-// Gives a departure for each segment that has entries in the range, without reading them.
-fn GappedMap.find_range(self, low: RangeEnd<K>, high: RangeEnd<K>) -> List<Departure> {
-  claim if @is_valid() { @can_lose(result) }
-  claim if @is_valid() { @lists(result, entry => is_within(entry.key, low, high)) }
-
+// Where a range's entries start, and where they stop. If it has none, the start may be the later.
+inline fn GappedMap.ends_of(self, low: RangeEnd<K>, high: RangeEnd<K>) -> (Position, Position) {
   first = match low {
     :inclusive(key) => @locate(key)
     :exclusive(key) => @after(@locate(key), key)
@@ -93,6 +90,15 @@ fn GappedMap.find_range(self, low: RangeEnd<K>, high: RangeEnd<K>) -> List<Depar
     :open => @scan().end
   }
 
+  (first, last)
+}
+
+// Gives a departure for each segment that has entries in the range, without reading them.
+fn GappedMap.find_range(self, low: RangeEnd<K>, high: RangeEnd<K>) -> List<Departure> {
+  claim if @is_valid() { @can_lose(result) }
+  claim if @is_valid() { @lists(result, entry => is_within(entry.key, low, high)) }
+
+  (first, last) = @ends_of(low, high)
   proof if @is_valid() {
     @spans_ascend()
     if low.key() is some(key) and @locate(key) returns at { @slots_around(at, key) }
