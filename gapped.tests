@@ -579,11 +579,23 @@ fn remove_locally(edit map: IntMap, key: Int) {
   expect_local_change(before, map, [key], false)
 }
 
-// It changes just what removing the range and putting it back would, and each of those is local.
+// If the entries stay in order, none leaves its slot. Otherwise it changes just what removing the
+// range and putting it back would, and each of those is local.
 fn change_keys_locally(edit map: IntMap, range: Range, mapping: Mapping) {
   before = copy map
   map.change_keys(range.low(), range.high(), key => mapping.apply(key)) catch _ {
     expect_same_layout(before, map)
+    return
+  }
+
+  keys = keys_of(before.scan()).map(key => if range.has(key) { mapping.apply(key) } else { key })
+  if keys.is_sorted() {
+    expect map.spans == before.spans and map.moves == before.moves
+    expect map.capacity() == before.capacity()
+    for slot, was in before.slots {
+      expect map.slots[slot] == was or (map.slots[slot].value == was.value and range.has(was.key))
+    }
+
     return
   }
 
@@ -1265,4 +1277,52 @@ test tens_with_keys {
   40, 50, 50  => (50, one_to_ten)
   45, 55, 45  => (45, one_to_ten)
   100, 55, 10 => (10, one_to_ten)
+}
+
+test "correcting the newest keys of a million moves nothing" {
+  var map = IntMap.new()
+  map.put_all(List.filled_by(1_000_000, key => Entry { key, value: key }))
+  moves = map.moves
+  expect map.change_keys(:inclusive(400_000), :open, key => key + 3600) == 600_000
+  expect map.moves == moves and map.capacity() == 1_179_648
+  expect map.get(403_600) == 400_000 and map.get(1_003_599) == 999_999
+  expect map.get(400_000) is none and map.get(403_599) is none
+}
+
+// The keys are packed against one neighbor or the other, so they pass any fence that's on the way.
+test "keys that stay in order can go anywhere between their neighbors, wherever the range falls" {
+  var original = map_of(List.filled_by(150, i => 1000 * i))
+  original.remove_where(:open, :open, (key, _) => key % 3000 != 2000 and key % 7000 != 3000)
+  spoil_gaps(edit original, 1)
+  expect original.spans.size == 4
+  entries = original.scan().list()
+  (count, goes_up, ends_at_neighbors) = (each(1, 2, 25), each(true, false), each(true, false))
+  for first in 0..=entries.size - count {
+    below = entries.get(first - 1)?.key else -5000
+    above = entries.get(first + count)?.key else 500_000
+    start = if goes_up { above - count } else { below + 1 }
+    var map = copy original, model = Model { entries }, next = start
+    for offset in 0..count { model.entries[first + offset].key = start + offset }
+    (low, high) = if ends_at_neighbors {
+      (EndKind.exclusive.at(below), EndKind.exclusive.at(above))
+    } else {
+      (
+        EndKind.inclusive.at(entries[first].key),
+        EndKind.inclusive.at(entries[first + count - 1].key),
+      )
+    }
+
+    expect map.change_keys(low, high, _ => replace(edit next, next + 1)) == count
+    expect map.spans == original.spans and map.moves == original.moves
+    expect_sound(map)
+    expect_same_entries(map, model)
+  }
+}
+
+test "keys that stay in order make no cluster, and end none" {
+  var map = map_of(List.filled_by(2000, i => i * 1000))
+  for n in 1..=10 { map.put(500_000 + n, 0) }
+  before = copy map
+  map.change_keys(:inclusive(400_000), :open, key => key + 3600)
+  expect map.clusters == before.clusters
 }

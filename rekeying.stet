@@ -1,7 +1,8 @@
 // Changing the keys of a range.
 //
 // The new keys are all worked out and checked before the map is touched, so a failure changes
-// nothing.
+// nothing. If the entries stay in the same order, each key is then overwritten in its slot.
+// Otherwise the range is removed and put back.
 
 part of gapped
 
@@ -22,11 +23,18 @@ pub fn GappedMap.change_keys<K: Plain + Key + Ordered, V: Plain, E>(
   keys = mapped_keys(@scan_between(first, end), mapping)
   if keys.is_empty() { return 0 }
 
-  var moved = with_keys(@scan_between(first, end), keys)
-  sort_by_key(edit moved)
-  if @first_clash(moved, @neighbors(first, end)) is some(key) { fail KeyClash<K> { key } }
-  @remove_range(low, high)
-  @put_all(moved)
+  neighbors = @neighbors(first, end)
+  if ascend_between(keys, neighbors) {
+    @overwrite_keys(first, end, keys)
+    @reset_fences(first.segment, end.segment + 1)
+  } else {
+    var moved = with_keys(@scan_between(first, end), keys)
+    sort_by_key(edit moved)
+    if @first_clash(moved, neighbors) is some(key) { fail KeyClash<K> { key } }
+    @remove_range(low, high)
+    @put_all(moved)
+  }
+
   keys.size
 }
 
@@ -69,6 +77,35 @@ fn GappedMap.neighbors(self, first: Position, end: Position) -> Neighbors<K> {
 fn Neighbors.enclose(self, key: K) -> Bool {
   if @below is some(below) and key <= below { return false }
   not (@above is some(above) and above <= key)
+}
+
+// Whether a range's new keys leave all of the map's entries in the same order.
+fn ascend_between<K: Plain + Ordered>(keys: [K], neighbors: Neighbors<K>) -> Bool {
+  if not (neighbors.enclose(keys[0]) and neighbors.enclose(keys[keys.size - 1])) { return false }
+  for index in 1..keys.size {
+    if keys[index] <= keys[index - 1] { return false }
+  }
+
+  true
+}
+
+fn GappedMap.overwrite_keys(edit self, first: Position, end: Position, keys: [K]) {
+  var done = 0
+  for segment in first.segment..end.segment + 1 {
+    span = @spans[segment]
+    written = Span { start: max(span.start, first.slot), end: min(span.end, end.slot) }
+    for offset in 0..written.size() { @slots[written.start + offset].key = keys[done + offset] }
+    @set_signposts(written)
+    done += written.size()
+  }
+}
+
+// Call this for segments whose keys have changed. The next one's fence is reset too, since their
+// keys may have passed it.
+fn GappedMap.reset_fences(edit self, first: Size, end: Size) {
+  for segment in max(first, 1)..min(end + 1, @spans.size) {
+    @fences.set(segment, @slots[@spans[segment].start].key)
+  }
 }
 
 // The lowest key that's repeated among a range's new entries, which are sorted, or that belongs to
