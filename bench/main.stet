@@ -243,6 +243,35 @@ fn time_removals_of_many(size: Size) {
   }
 }
 
+// Times two ways to change the newest three fifths of the keys, each in a map of its own.
+fn compare_changes(name: Str, size: Size, mapping: fn(Int) -> Int) {
+  stored = List.filled_by(size, i => Entry { key: 2 * i, value: i })
+  low = 2 * (size * 2 / 5)
+  count = size - size * 2 / 5
+  var map = Gapped.new(), other = Gapped.new()
+  map.put_all(stored)
+  (call_time, changed) = time_each(count, () => {
+    map.change_keys(:inclusive(low), :open, mapping) catch _ { panic("two keys clash") }
+  })
+
+  other.put_all(stored)
+  (hand_time, added) = time_each(count, () => {
+    moved = other.scan().at_least(low).map(entry => Entry { ..entry, key: mapping(entry.key) })
+    other.remove_range(:inclusive(low), :open)
+    other.put_all(moved)
+  })
+
+  if changed != added or map.scan().list() != other.scan().list() { panic("the two ways disagree") }
+  Console.print("{name.pad_end(32)}{call_time}{hand_time}")
+}
+
+fn time_changes_of_keys(size: Size) {
+  Console.print("\n{"nanoseconds each".pad_end(32)}  one call   by hand")
+  compare_changes("change_keys, later", size, key => key + 3600)
+  compare_changes("change_keys, among the older", size, key => key - 3601)
+  compare_changes("change_keys, reversed", size, key => -1 - key)
+}
+
 fn main() -> u8 {
   size = match Env.args() {
     [] => 1_000_000
@@ -263,5 +292,6 @@ fn main() -> u8 {
   time_reads_and_removals(size)
   time_queue(size)
   time_removals_of_many(size)
+  time_changes_of_keys(size)
   0
 }

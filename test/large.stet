@@ -73,6 +73,49 @@ fn Pair.drain(edit self, edit rng: random.Rng) {
   @follow(@reference.keys(), (edit map) => map.remove_range(:open, :open))
 }
 
+// The reference takes all the old keys out, and then puts the new ones in, unless one is taken.
+// Returns whether the keys changed.
+fn Pair.change_keys(edit self, low: Int, high: Int, mapping: fn(Int) -> Int) -> Bool {
+  was = @reference.iter().at_least(low).at_most(high).map((key, value) => (key, value))
+  for (key, _) in was { _ = @reference.remove(key) }
+  new_keys = Set.of(was.map(((key, _)) => mapping(key)))
+  clashes = new_keys.size < was.size or new_keys.any(key => @reference.has(key))
+  for (key, value) in was {
+    _ = @reference.put(if clashes { key } else { mapping(key) }, value)
+  }
+
+  count = @map.change_keys(:inclusive(low), :inclusive(high), mapping) catch _ { -1 }
+  insist(count == if clashes { -1 } else { was.size })
+  insist(@map.capacity() <= max(64, 4 * @map.size))
+  not clashes
+}
+
+// Spreads the keys out, and then changes ever larger stretches of them. In turn they stay in order,
+// are reversed, land among other entries, and are rounded so that they clash.
+fn Pair.restate(edit self, edit rng: random.Rng) {
+  places = @reference.keys().map(key => key << 10)
+  moves = @map.moves
+  insist(@change_keys(Int.min_value(), Int.max_value(), key => key << 10) and @map.moves == moves)
+  var changes = [0; 4]
+  for round in 1..=120 {
+    stretch = places[rng.below(places.size)..].first_items(round * round * round / 8 + 2)
+    (low, high) = (stretch[0], stretch[stretch.size - 1])
+    offset = places[rng.below(places.size)] - low + round
+    changes[round % 4] += Int(@change_keys(low, high, key => match round % 4 {
+      0 => key + 1
+      1 => low + high - key
+      2 => key + offset
+      else => key >> 20
+    }))
+
+    @compare_range(low, 1000)
+    @compare_range(high, 1000)
+    if round % 60 == 0 { @compare("{round} changes of keys") }
+  }
+
+  insist(changes[..3].all(count => count >= 20) and changes[3] <= 10)
+}
+
 // Compares the range that starts at `low` and has `count` entries, or all that are left.
 fn Pair.compare_range(self, low: Int, count: Size) {
   var expected = List<Entry<Int, Int>>()
@@ -164,6 +207,9 @@ fn main() {
   var drained = copy pair, its_rng = random.new(2)
   drained.drain(edit its_rng)
   drained.compare("emptied by removals of many")
+
+  var restated = copy pair
+  restated.restate(edit its_rng)
 
   var keys = pair.reference.keys()
   middle = keys.size / 2

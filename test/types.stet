@@ -64,6 +64,48 @@ fn Pair.remove_many(edit self, low: K, high: K) {
   @compare(low, high)
 }
 
+// Gives the entries from `low` to `high` these keys, in turn.
+fn Pair.change_keys(edit self, low: K, high: K, keys: [K]) {
+  inside = @map.scan().at_least(low).at_most(high).list()
+  var shown = List<K>()
+  count = @map.change_keys(:inclusive(low), :inclusive(high), key => {
+    shown.push(key)
+    keys[shown.size - 1]
+  }) catch _ {
+    panic("keys that differ were said to clash")
+  }
+
+  insist(
+    count == inside.size and shown == inside.map(entry => entry.key),
+    "what a mapping is shown",
+  )
+  for entry in inside { _ = @reference.remove(entry.key) }
+  for index, entry in inside { _ = @reference.put(keys[index], entry.value) }
+  @check_capacity()
+  @compare(low, high)
+}
+
+// Empties the second quarter of the map, and gives its keys to the third: in order, reversed, and
+// then from beyond other entries. Last, it tries to give them a key that's taken.
+fn Pair.change_many(edit self) {
+  all = @reference.keys()
+  size = all.size / 4
+  (second, third) = (all[size..2 * size], all[2 * size..3 * size])
+  @follow(@map.remove_all(second.list()), second)
+  moves = @map.moves
+  @change_keys(third[0], third[size - 1], second)
+  insist(@map.moves == moves, "the number of moves")
+  @change_keys(second[0], second[size - 1], second.reversed())
+  @change_keys(all[0], all[size - 1], third)
+
+  // The claims on the new keys only cover a mapping that edits nothing, as this one does.
+  taken = all[all.size - 1]
+  var clash: K? = none
+  _ = @map.change_keys(:open, :inclusive(second[0]), _ => taken) catch e { clash = e.key }
+  insist(clash == taken, "a clash")
+  @compare(second[0], taken)
+}
+
 // Takes the keys that one call has removed out of the reference, one at a time.
 fn Pair.follow(edit self, removed: Size, keys: [K]) {
   var expected = 0
@@ -120,6 +162,9 @@ fn exercise<K: Plain + Key + Ordered, V: Plain + Equal>(
   for (low, high) in [(40, 41), (50, 60), (1, 30), (0, 64)] {
     thinned.remove_many(keys[(keys.size - 1) * low / 64], keys[(keys.size - 1) * high / 64])
   }
+
+  var changed = copy pair
+  changed.change_many()
 
   rng.shuffle(edit keys[keys.size / 4..])
   for index, key in keys {
