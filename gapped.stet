@@ -25,6 +25,7 @@ part proofs/edits
 part proofs/batches
 part proofs/locality
 part proofs/removal
+part proofs/rekeying
 
 import masks
 import cpu/simd512

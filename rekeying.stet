@@ -26,7 +26,6 @@ pub fn GappedMap.change_keys<K: Plain + Key + Ordered, V: Plain, E>(
   neighbors = @neighbors(first, end)
   if ascend_between(keys, neighbors) {
     @overwrite_keys(first, end, keys)
-    @reset_fences(first.segment, end.segment + 1)
   } else {
     var moved = with_keys(@scan_between(first, end), keys)
     sort_by_key(edit moved)
@@ -89,21 +88,71 @@ fn ascend_between<K: Plain + Ordered>(keys: [K], neighbors: Neighbors<K>) -> Boo
   true
 }
 
+// Gives a range new keys that leave all the entries in order.
 fn GappedMap.overwrite_keys(edit self, first: Position, end: Position, keys: [K]) {
+  spec had = (old self).entries()
+  spec wanted = rekeyed(had, (old self).rank(first), keys)
+  spec was_ready = (old self).can_rekey(first, end, keys) and is_in_order(wanted)
+  claim identical(self, GappedMap {
+    ..old self,
+    slots: @slots,
+    signposts: @signposts,
+    fences: @fences,
+  })
+
+  claim @slots.size == old @slots.size
+  claim if was_ready { @is_valid() and identical(@entries(), wanted) }
+
+  proof if was_ready {
+    @shows_its_entries()
+    @ranks_ascend(end, first)
+  }
+
   var done = 0
   for segment in first.segment..end.segment + 1 {
+    invariant @slots.size == old @slots.size and @signposts.size == old @signposts.size
+    invariant if was_ready and segment <= end.segment {
+      done == max(@first_rank(segment) - @rank(first), 0)
+    }
+
+    invariant if was_ready { @shows_between(first.segment, segment, wanted, had) }
+
+    spec before = self
     span = @spans[segment]
     written = Span { start: max(span.start, first.slot), end: min(span.end, end.slot) }
-    for offset in 0..written.size() { @slots[written.start + offset].key = keys[done + offset] }
+    proof if was_ready { (old self).part_of_range(first, end, segment) }
+    write_keys(edit @slots[written.start..written.end], keys[done..])
     @set_signposts(written)
+    proof if was_ready {
+      @overwrote_one(before, old self, first, end, keys, segment, written)
+    }
+
     done += written.size()
   }
+
+  spec overwritten = self
+  @reset_fences(first.segment, end.segment + 1)
+  proof if was_ready { @overwrote_all(overwritten, old self, first, end, keys) }
+}
+
+inline fn write_keys<K: Plain, V: Plain>(edit entries: [Entry<K, V>], keys: [K]) {
+  claim every index, entry in entries {
+    index < keys.size and identical(entry, Entry { ..(old entries)[index], key: keys[index] })
+  }
+
+  for index in 0..entries.size { entries[index].key = keys[index] }
 }
 
 // Call this for segments whose keys have changed. The next one's fence is reset too, since their
 // keys may have passed it.
 fn GappedMap.reset_fences(edit self, first: Size, end: Size) {
+  spec was_ready = (old @fences).is_valid(old @spans.size)
+  claim identical(self, GappedMap { ..old self, fences: @fences })
+  claim if was_ready { @has_reset(old @fences, first, end + 1) }
+
   for segment in max(first, 1)..min(end + 1, @spans.size) {
+    invariant if was_ready { @has_reset(old @fences, first, segment) }
+
     @fences.set(segment, @slots[@spans[segment].start].key)
   }
 }
