@@ -233,7 +233,7 @@ pub fn GappedMap.remove(edit self, key: K) -> ignorable V? {
 
 // The sort is stable, so each key's last value is still its last.
 inline fn sort_by_key<K: Plain + Key + Ordered, V: Plain>(edit batch: [Entry<K, V>]) {
-  claim is_by_key(batch)
+  claim is_by_key(batch) and is_permutation(batch, old batch)
   claim every key: K { identical(value_in(batch, key), value_in(old batch, key)) }
 
   if batch.is_sorted_by(entry => entry.key) { return }

@@ -31,6 +31,21 @@ pub spec fn is_in_order<K: Plain + Ordered, V: Plain>(entries: [Entry<K, V>]) ->
   }
 }
 
+// No two entries have the same key. They may be in any order.
+pub spec fn has_no_clash<K: Plain + Key, V: Plain>(entries: [Entry<K, V>]) -> Bool {
+  every later in 0..entries.size {
+    every earlier in 0..later { entries[earlier].key != entries[later].key }
+  }
+}
+
+// Each value is in both as many times, under whatever keys.
+pub spec fn has_same_values<K: Plain, V: Plain>(a: [Entry<K, V>], b: [Entry<K, V>]) -> Bool {
+  every value: V {
+    a.count(entry => identical(entry.value, value))
+      == b.count(entry => identical(entry.value, value))
+  }
+}
+
 // The spans, the fences and the signposts agree with the slots, and each segment and the whole
 // array are within their density limits. It says nothing about what's in the gaps, so no claim that
 // starts from it depends on that.
@@ -128,6 +143,17 @@ spec fn GappedMap.is_local_respread(self, thinned: GappedMap<K, V>) -> Bool {
         and density.is_in_smallest(thinned.spans, @shape, segment, 0, :sparse, other)
     }
   }
+}
+
+// This has just the wanted entries. If they were already in order, each is in the slot that it had.
+pub spec fn GappedMap.has_rekeyed(self, before: GappedMap<K, V>, wanted: [Entry<K, V>]) -> Bool {
+  @is_valid()
+    and is_permutation(@entries(), wanted)
+    and (not is_in_order(wanted)
+      or (identical(@entries(), wanted)
+        and @spans == before.spans
+        and @capacity() == before.capacity()
+        and @moves == before.moves))
 }
 
 // A segment's span and all of its slots, gaps included, are as they were.

@@ -19,36 +19,152 @@ pub fn GappedMap.change_keys<K: Plain + Key + Ordered, V: Plain, E>(
   high: RangeEnd<K>,
   mapping: fn(K) -> K fails E,
 ) -> ignorable Size fails E | KeyClash<K> {
+  spec was_valid = (old self).is_valid()
+  spec had = (old self).entries()
+  spec inside = had.filter(entry => is_within(entry.key, low, high))
+  spec wanted = had.map(entry => {
+    if is_within(entry.key, low, high) and mapping(entry.key) returns key {
+      Entry { ..entry, key }
+    } else {
+      entry
+    }
+  })
+
+  claim if was_valid { @size == old @size }
+  claim if was_valid and succeeds { result == inside.size }
+  claim if fails or result == 0 { identical(self, old self) }
+  claim if was_valid and succeeds { @has_rekeyed(old self, wanted) }
+  claim if was_valid {
+    succeeds == ((every entry in inside { mapping(entry.key) returns _ }) and has_no_clash(wanted))
+  }
+
+  // Whatever the mapping does, no value is lost or doubled, and no entry outside the range changes.
+  claim if was_valid { has_same_values(@entries(), had) }
+  claim if was_valid {
+    every entry in had {
+      is_within(entry.key, low, high)
+        or (value_in(@entries(), entry.key) is some(value) and identical(value, entry.value))
+    }
+  }
+
   (first, end) = @ends_of(low, high)
-  keys = mapped_keys(@scan_between(first, end), mapping)
+  proof if was_valid {
+    @range_of_ends(first, end, low, high)
+    value_of_each(had)
+  }
+
+  keys = @mapped_keys(first, end, mapping)
+  spec changed = rekeyed(had, @rank(first), keys)
+  prove if was_valid { identical(wanted, changed) } by {
+    prove every index in 0..had.size { identical(wanted[index], changed[index]) } by {
+      if is_within(had[index].key, low, high) {
+        prove mapping(had[index].key) returns key and key == keys[index - @rank(first)]
+      }
+    }
+  }
+
   if keys.is_empty() { return 0 }
 
-  neighbors = @neighbors(first, end)
-  if ascend_between(keys, neighbors) {
-    @overwrite_keys(first, end, keys)
-  } else {
-    var moved = with_keys(@scan_between(first, end), keys)
-    sort_by_key(edit moved)
-    if @first_clash(moved, neighbors) is some(key) { fail KeyClash<K> { key } }
-    @remove_range(low, high)
-    @put_all(moved)
+  @assign_keys(low, high, first, end, keys)
+  proof if was_valid {
+    @finds_each(changed)
+    keeps_values(@entries(), had, (old self).rank(first), keys)
   }
 
   keys.size
 }
 
 fn GappedMap.scan_between(self, first: Position, end: Position) -> Scan<K, V> {
+  claim if @is_valid() and @has_position(first) and @has_position(end) {
+    result.is_valid() and identical(result.remaining(), @between(@rank(first), @rank(end)))
+  }
+
   Scan { map: self, rest: first, end }
 }
 
-fn mapped_keys<K: Plain + Key + Ordered, V: Plain, E>(
-  range: Scan<K, V>,
+fn GappedMap.mapped_keys<K: Plain + Key + Ordered, V: Plain, E>(
+  self,
+  first: Position,
+  end: Position,
   mapping: fn(K) -> K fails E,
 ) -> List<K> fails E {
+  spec is_sound = @is_valid() and @has_position(first) and @has_position(end)
+  spec start = @rank(first)
+  claim if is_sound and succeeds { result.size == max(@rank(end) - start, 0) }
+  claim if is_sound and succeeds {
+    every index in start..start + result.size {
+      mapping(@entries()[index].key) returns key and key == result[index - start]
+    }
+  }
+
+  claim if is_sound and fails {
+    any index in start..@rank(end) { not (mapping(@entries()[index].key) returns _) }
+  }
+
+  proof if is_sound {
+    @entries_at(first)
+    @entries_at(end)
+  }
+
+  range = @scan_between(first, end)
   var keys = List<K>()
   keys.reserve_exact(range.count())
-  for entry in range { keys.push(mapping(entry.key)) }
+  for entry in range {
+    invariant if is_sound {
+      _rest.is_valid()
+        and keys.size <= range.remaining().size
+        and identical(_rest.remaining(), range.remaining()[keys.size..])
+    }
+
+    invariant if is_sound {
+      every index in start..start + keys.size {
+        mapping(@entries()[index].key) returns key and key == keys[index - start]
+      }
+    }
+
+    prove if is_sound { identical(entry, @entries()[start + keys.size]) }
+    keys.push(mapping(entry.key))
+  }
+
   keys
+}
+
+// Gives the entries of a range these keys, in turn. `first` and `end` are the range's ends.
+fn GappedMap.assign_keys(
+  edit self,
+  low: RangeEnd<K>,
+  high: RangeEnd<K>,
+  first: Position,
+  end: Position,
+  keys: [K],
+) fails KeyClash<K> {
+  spec was_ready =
+    (old self).can_rekey(first, end, keys) and (old self).are_ends(first, end, low, high)
+  spec wanted = rekeyed((old self).entries(), (old self).rank(first), keys)
+  claim if (old self).is_compact() { @is_compact() }
+  claim if fails { identical(self, old self) }
+  claim if was_ready { succeeds == has_no_clash(wanted) }
+  claim if was_ready and succeeds { @has_rekeyed(old self, wanted) }
+
+  neighbors = @neighbors(first, end)
+  proof if was_ready { @stays_in_order(first, end, keys, neighbors) }
+  if ascend_between(keys, neighbors) {
+    @overwrite_keys(first, end, keys)
+    return
+  }
+
+  var moved = with_keys(@scan_between(first, end), keys)
+  spec unsorted = moved
+  sort_by_key(edit moved)
+  proof if was_ready { @clashes_alike(first, end, keys, neighbors, unsorted, moved) }
+  if @first_clash(moved, neighbors) is some(key) { fail KeyClash<K> { key } }
+  @remove_range(low, high)
+  spec thinned = self
+  @put_all(moved)
+  proof if was_ready {
+    (old self).range_of_ends(first, end, low, high)
+    @put_back(thinned, old self, first, end, keys, unsorted)
+  }
 }
 
 // The range's values, each under its new key.
@@ -56,9 +172,22 @@ fn with_keys<K: Plain + Key + Ordered, V: Plain>(
   range: Scan<K, V>,
   keys: [K],
 ) -> List<Entry<K, V>> {
+  spec wanted = rekeyed(range.remaining(), 0, keys)
+  claim if range.is_valid() { identical(result, wanted) }
+
   var moved = List<Entry<K, V>>()
   moved.reserve_exact(keys.size)
-  for entry in range { moved.push(Entry { ..entry, key: keys[moved.size] }) }
+  for entry in range {
+    invariant if range.is_valid() {
+      _rest.is_valid()
+        and moved.size <= wanted.size
+        and identical(_rest.remaining(), range.remaining()[moved.size..])
+        and identical(moved, wanted[..moved.size])
+    }
+
+    moved.push(Entry { ..entry, key: keys[moved.size] })
+  }
+
   moved
 }
 
@@ -66,7 +195,17 @@ fn with_keys<K: Plain + Key + Ordered, V: Plain>(
 data Neighbors<K: Plain + Ordered> { below: K?, above: K? }
 
 fn GappedMap.neighbors(self, first: Position, end: Position) -> Neighbors<K> {
+  claim if @is_valid() and @has_position(first) and @has_position(end) {
+    @are_neighbors(result, first, end)
+  }
+
   all = @scan()
+  proof if @is_valid() and @has_position(first) and @has_position(end) {
+    @rank_of_ends()
+    @entries_at(first)
+    @entries_at(end)
+  }
+
   Neighbors {
     below: @scan_between(all.rest, first).last()?.key,
     above: @scan_between(end, all.end).first()?.key,
@@ -80,8 +219,14 @@ fn Neighbors.enclose(self, key: K) -> Bool {
 
 // Whether a range's new keys leave all of the map's entries in the same order.
 fn ascend_between<K: Plain + Ordered>(keys: [K], neighbors: Neighbors<K>) -> Bool {
+  claim result == are_between(keys, neighbors)
+
   if not (neighbors.enclose(keys[0]) and neighbors.enclose(keys[keys.size - 1])) { return false }
   for index in 1..keys.size {
+    invariant every later in 0..index {
+      every earlier in 0..later { keys[earlier] < keys[later] }
+    }
+
     if keys[index] <= keys[index - 1] { return false }
   }
 
@@ -160,7 +305,12 @@ fn GappedMap.reset_fences(edit self, first: Size, end: Size) {
 // The lowest key that's repeated among a range's new entries, which are sorted, or that belongs to
 // an entry outside the range.
 fn GappedMap.first_clash(self, moved: [Entry<K, V>], neighbors: Neighbors<K>) -> K? {
+  spec is_sound = @is_valid() and is_by_key(moved)
+  claim if is_sound { (result is none) == @can_take(moved, neighbors) }
+
   for index, entry in moved {
+    invariant if is_sound { @can_take(moved[..index], neighbors) }
+
     if index > 0 and moved[index - 1].key == entry.key { return entry.key }
     if not neighbors.enclose(entry.key) and @has(entry.key) { return entry.key }
   }

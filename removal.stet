@@ -78,6 +78,8 @@ pub fn GappedMap.remove_where<K: Plain + Key + Ordered, V: Plain, E>(
 
 // Where a range's entries start, and where they stop. If it has none, the start may be the later.
 inline fn GappedMap.ends_of(self, low: RangeEnd<K>, high: RangeEnd<K>) -> (Position, Position) {
+  claim if @is_valid() { @are_ends(result.0, result.1, low, high) }
+
   first = match low {
     :inclusive(key) => @locate(key)
     :exclusive(key) => @after(@locate(key), key)
@@ -88,6 +90,12 @@ inline fn GappedMap.ends_of(self, low: RangeEnd<K>, high: RangeEnd<K>) -> (Posit
     :inclusive(key) => @after(@locate(key), key)
     :exclusive(key) => @locate(key)
     :open => @scan().end
+  }
+
+  proof if @is_valid() {
+    @rank_of_ends()
+    if low.key() is some(key) and @locate(key) returns at { @rank_of_place(at, key) }
+    if high.key() is some(key) and @locate(key) returns at { @rank_of_place(at, key) }
   }
 
   (first, last)

@@ -298,3 +298,261 @@ proof fn GappedMap.overwrote_all(
 
   @shows_all(original, wanted)
 }
+
+// A range has just the entries from `first` up to `end`.
+spec fn GappedMap.are_ends(
+  self,
+  first: Position,
+  end: Position,
+  low: RangeEnd<K>,
+  high: RangeEnd<K>,
+) -> Bool {
+  @has_position(first) and @has_position(end) and every index, entry in @entries() {
+    is_within(entry.key, low, high) == (@rank(first) <= index < @rank(end))
+  }
+}
+
+// The entries before `first`, and those from `end` on.
+spec fn GappedMap.outside(self, first: Position, end: Position) -> [Entry<K, V>] {
+  @between(0, @rank(first)) + @between(@rank(end), @entries().size)
+}
+
+proof fn GappedMap.range_of_ends(
+  self,
+  first: Position,
+  end: Position,
+  low: RangeEnd<K>,
+  high: RangeEnd<K>,
+) {
+  require @is_valid(), @are_ends(first, end, low, high)
+  claim is_in_order(@entries()) and @entries().size == @size
+  claim 0 <= @rank(first) <= @size and 0 <= @rank(end) <= @size
+  claim identical(
+    @entries().filter(entry => is_within(entry.key, low, high)),
+    @between(@rank(first), @rank(end)),
+  )
+
+  claim if @rank(first) <= @rank(end) {
+    identical(@entries().filter(entry => not is_within(entry.key, low, high)), @outside(first, end))
+  } by {
+    filter_out_stretch(
+      @entries(),
+      @rank(first),
+      @rank(end),
+      entry => not is_within(entry.key, low, high),
+    )
+  }
+
+  @entries_at(first)
+  @entries_at(end)
+  filter_to_stretch(
+    @entries(),
+    min(@rank(first), @rank(end)),
+    @rank(end),
+    entry => is_within(entry.key, low, high),
+  )
+}
+
+// A filter that keeps all but the entries from one rank up to another.
+proof fn filter_out_stretch<K: Plain, V: Plain>(
+  entries: [Entry<K, V>],
+  first: Int,
+  end: Int,
+  keeps: fn(Entry<K, V>) -> Bool,
+) {
+  require 0 <= first <= end <= entries.size
+  require every index, entry in entries { keeps(entry) != (first <= index < end) }
+  claim identical(entries.filter(keeps), entries[..first] + entries[end..])
+
+  filter_to_stretch(entries[..end], 0, first, keeps)
+  filter_to_stretch(entries[end..], 0, entries.size - end, keeps)
+  prove identical(entries, entries[..end] + entries[end..])
+}
+
+spec fn GappedMap.are_neighbors(
+  self,
+  neighbors: Neighbors<K>,
+  first: Position,
+  end: Position,
+) -> Bool {
+  identical(neighbors.below, @entries().get(@rank(first) - 1)?.key)
+    and identical(neighbors.above, @entries().get(@rank(end))?.key)
+}
+
+spec fn is_between<K: Plain + Ordered>(key: K, neighbors: Neighbors<K>) -> Bool {
+  (if neighbors.below is some(below) { below < key } else { true })
+    and if neighbors.above is some(above) { key < above } else { true }
+}
+
+spec fn are_between<K: Plain + Ordered>(keys: [K], neighbors: Neighbors<K>) -> Bool {
+  every later in 0..keys.size {
+    is_between(keys[later], neighbors) and every earlier in 0..later { keys[earlier] < keys[later] }
+  }
+}
+
+proof fn GappedMap.stays_in_order(
+  self,
+  first: Position,
+  end: Position,
+  keys: [K],
+  neighbors: Neighbors<K>,
+) {
+  spec wanted = rekeyed(@entries(), @rank(first), keys)
+
+  require @can_rekey(first, end, keys), @are_neighbors(neighbors, first, end)
+
+  claim are_between(keys, neighbors) == is_in_order(wanted)
+
+  @entries_at(first)
+  @entries_at(end)
+  prove every index, key in keys { wanted[@rank(first) + index].key == key }
+}
+
+// The entries ascend, and none has the key of one that's beyond the neighbors.
+spec fn GappedMap.can_take(self, moved: [Entry<K, V>], neighbors: Neighbors<K>) -> Bool {
+  is_in_order(moved) and every entry in moved {
+    is_between(entry.key, neighbors) or value_in(@entries(), entry.key) is none
+  }
+}
+
+// Sorting a range's new entries shows any clash that the whole map would have.
+proof fn GappedMap.clashes_alike(
+  self,
+  first: Position,
+  end: Position,
+  keys: [K],
+  neighbors: Neighbors<K>,
+  unsorted: [Entry<K, V>],
+  sorted: [Entry<K, V>],
+) {
+  spec had = @entries()
+  spec wanted = rekeyed(had, @rank(first), keys)
+
+  require @can_rekey(first, end, keys), @are_neighbors(neighbors, first, end)
+  require identical(unsorted, rekeyed(@between(@rank(first), @rank(end)), 0, keys))
+  require is_by_key(sorted), is_permutation(sorted, unsorted)
+
+  claim @can_take(sorted, neighbors) == has_no_clash(wanted)
+
+  @entries_at(first)
+  @entries_at(end)
+  permutation_distinct(sorted, unsorted, entry => entry.key)
+  prove is_in_order(sorted) == has_no_clash(unsorted)
+  prove every index, entry in had {
+    is_between(entry.key, neighbors) == (@rank(first) <= index < @rank(end))
+  }
+
+  prove every index, entry in unsorted { wanted[@rank(first) + index].key == entry.key }
+  prove every index in @rank(first)..@rank(end) {
+    wanted[index].key == unsorted[index - @rank(first)].key
+  }
+
+  prove every entry in unsorted {
+    (value_in(had, entry.key) is none) == every other in had { other.key != entry.key }
+  } by {
+    value_is_missing(had, entry.key)
+  }
+
+  permutation_has_same_items(sorted, unsorted)
+  permutation_has_same_items(unsorted, sorted)
+  prove if @can_take(sorted, neighbors) { has_no_clash(wanted) }
+}
+
+proof fn value_of_each<K: Plain + Key, V: Plain>(entries: [Entry<K, V>]) {
+  require has_no_clash(entries)
+  claim every index, entry in entries {
+    value_in(entries, entry.key) is some(value) and identical(value, entry.value)
+  } by {
+    value_is_at(entries, index)
+  }
+}
+
+// Without a clash, entries that give each key the same value are the same but for their order.
+proof fn same_but_for_order<K: Plain + Key, V: Plain>(a: [Entry<K, V>], b: [Entry<K, V>]) {
+  require has_no_clash(a), has_no_clash(b)
+  require every key: K { identical(value_in(a, key), value_in(b, key)) }
+  claim is_permutation(a, b)
+
+  prove every entry in a + b { a.count_of(entry) == b.count_of(entry) } by {
+    count_by_value(a, entry)
+    count_by_value(b, entry)
+  }
+}
+
+proof fn count_by_value<K: Plain + Key, V: Plain>(entries: [Entry<K, V>], entry: Entry<K, V>) {
+  require has_no_clash(entries)
+  decreases entries.size
+  claim entries.count_of(entry)
+    == Int(value_in(entries, entry.key) is some(value) and identical(value, entry.value))
+
+  if entries.last() is some(last) {
+    earlier = entries[..entries.size - 1]
+    count_by_value(earlier, entry)
+    value_is_missing(earlier, entry.key)
+    value_after_one_more(entries, entries.size - 1)
+  }
+}
+
+// The range has been removed, which left `thinned`, and then put back with its new keys.
+proof fn GappedMap.put_back(
+  self,
+  thinned: GappedMap<K, V>,
+  original: GappedMap<K, V>,
+  first: Position,
+  end: Position,
+  keys: [K],
+  moved: [Entry<K, V>],
+) {
+  spec wanted = rekeyed(original.entries(), original.rank(first), keys)
+
+  require original.can_rekey(first, end, keys), @is_valid(), has_no_clash(wanted)
+  require identical(
+    moved,
+    rekeyed(original.between(original.rank(first), original.rank(end)), 0, keys),
+  )
+  require identical(thinned.entries(), original.outside(first, end))
+  require every key: K {
+    identical(value_in(@entries(), key), value_in(moved, key) else value_in(thinned.entries(), key))
+  }
+
+  claim is_permutation(@entries(), wanted)
+
+  original.entries_at(first)
+  original.entries_at(end)
+  @entries_ascend()
+  below = original.entries()[..original.rank(first)]
+  above = original.entries()[original.rank(end)..]
+  prove identical(wanted, below + moved + above)
+  prove every key: K { identical(value_in(@entries(), key), value_in(wanted, key)) } by {
+    value_of_joined(below, above, key)
+    value_of_joined(below, moved, key)
+    value_of_joined(below + moved, above, key)
+    value_is_missing(moved, key)
+    value_is_missing(above, key)
+  }
+
+  same_but_for_order(@entries(), wanted)
+}
+
+// A lookup finds each of the wanted entries.
+proof fn GappedMap.finds_each(self, wanted: [Entry<K, V>]) {
+  require @is_valid(), is_permutation(@entries(), wanted)
+  claim @size == wanted.size
+  claim every entry in wanted {
+    value_in(@entries(), entry.key) is some(value) and identical(value, entry.value)
+  }
+
+  @entries_ascend()
+  value_of_each(@entries())
+  permutation_has_same_items(wanted, @entries())
+}
+
+proof fn keeps_values<K: Plain, V: Plain>(
+  after: [Entry<K, V>],
+  before: [Entry<K, V>],
+  first: Int,
+  keys: [K],
+) {
+  require is_permutation(after, rekeyed(before, first, keys))
+  claim has_same_values(after, before)
+}
