@@ -8,6 +8,8 @@ import sorted { SortedMap }
 data Version { major: u16, minor: i32 }
 Version is Ordered
 
+type Refused {}
+
 fn insist(holds: Bool, what: Str) {
   if not holds { panic("{what} differs from the reference") }
 }
@@ -86,7 +88,7 @@ fn Pair.change_keys(edit self, low: K, high: K, keys: [K]) {
 }
 
 // Empties the second quarter of the map, and gives its keys to the third: in order, reversed, and
-// then from beyond other entries. Last, it tries to give them a key that's taken.
+// then from beyond other entries. Last, two calls fail: by a clash, and by their mapping.
 fn Pair.change_many(edit self) {
   all = @reference.keys()
   size = all.size / 4
@@ -98,11 +100,19 @@ fn Pair.change_many(edit self) {
   @change_keys(second[0], second[size - 1], second.reversed())
   @change_keys(all[0], all[size - 1], third)
 
-  // The claims on the new keys only cover a mapping that edits nothing, as this one does.
+  // The claims on the new keys only cover mappings that edit nothing, such as these two.
   taken = all[all.size - 1]
   var clash: K? = none
   _ = @map.change_keys(:open, :inclusive(second[0]), _ => taken) catch e { clash = e.key }
   insist(clash == taken, "a clash")
+  count = @map.change_keys(:open, :open, key => {
+    if key == taken { fail Refused {} }
+    taken
+  }) catch e {
+    if e is Refused(_) { -1 } else { 0 }
+  }
+
+  insist(count == -1, "a mapping's failure")
   @compare(second[0], taken)
 }
 
