@@ -55,6 +55,8 @@ pub fn GappedMap.change_keys<K: Plain + Key + Ordered, V: Plain, E>(
 
   keys = @mapped_keys(first, end, mapping)
   spec changed = rekeyed(had, @rank(first), keys)
+
+  // From here on, the proof needs only the list of keys, and not the mapping.
   prove if was_valid { identical(wanted, changed) } by {
     prove every index in 0..had.size { identical(wanted[index], changed[index]) } by {
       if is_within(had[index].key, low, high) {
@@ -66,10 +68,7 @@ pub fn GappedMap.change_keys<K: Plain + Key + Ordered, V: Plain, E>(
   if keys.is_empty() { return 0 }
 
   @assign_keys(low, high, first, end, keys)
-  proof if was_valid {
-    @finds_each(changed)
-    keeps_values(@entries(), had, (old self).rank(first), keys)
-  }
+  proof if was_valid { @finds_each(changed) }
 
   keys.size
 }
@@ -116,13 +115,6 @@ fn GappedMap.mapped_keys<K: Plain + Key + Ordered, V: Plain, E>(
         and identical(_rest.remaining(), range.remaining()[keys.size..])
     }
 
-    invariant if is_sound {
-      every index in start..start + keys.size {
-        mapping(@entries()[index].key) returns key and key == keys[index - start]
-      }
-    }
-
-    prove if is_sound { identical(entry, @entries()[start + keys.size]) }
     keys.push(mapping(entry.key))
   }
 
@@ -223,10 +215,6 @@ fn ascend_between<K: Plain + Ordered>(keys: [K], neighbors: Neighbors<K>) -> Boo
 
   if not (neighbors.enclose(keys[0]) and neighbors.enclose(keys[keys.size - 1])) { return false }
   for index in 1..keys.size {
-    invariant every later in 0..index {
-      every earlier in 0..later { keys[earlier] < keys[later] }
-    }
-
     if keys[index] <= keys[index - 1] { return false }
   }
 
@@ -248,18 +236,15 @@ fn GappedMap.overwrite_keys(edit self, first: Position, end: Position, keys: [K]
   claim @slots.size == old @slots.size
   claim if was_ready { @is_valid() and identical(@entries(), wanted) }
 
-  proof if was_ready {
-    @shows_its_entries()
-    @ranks_ascend(end, first)
-  }
+  proof if was_ready { @shows_its_entries() }
 
   var done = 0
   for segment in first.segment..end.segment + 1 {
-    invariant @slots.size == old @slots.size and @signposts.size == old @signposts.size
     invariant if was_ready and segment <= end.segment {
       done == max(@first_rank(segment) - @rank(first), 0)
     }
 
+    // The segments that it has passed have their new keys, and the others their old ones.
     invariant if was_ready { @shows_between(first.segment, segment, wanted, had) }
 
     spec before = self
@@ -296,8 +281,6 @@ fn GappedMap.reset_fences(edit self, first: Size, end: Size) {
   claim if was_ready { @has_reset(old @fences, first, end + 1) }
 
   for segment in max(first, 1)..min(end + 1, @spans.size) {
-    invariant if was_ready { @has_reset(old @fences, first, segment) }
-
     @fences.set(segment, @slots[@spans[segment].start].key)
   }
 }
@@ -309,8 +292,6 @@ fn GappedMap.first_clash(self, moved: [Entry<K, V>], neighbors: Neighbors<K>) ->
   claim if is_sound { (result is none) == @can_take(moved, neighbors) }
 
   for index, entry in moved {
-    invariant if is_sound { @can_take(moved[..index], neighbors) }
-
     if index > 0 and moved[index - 1].key == entry.key { return entry.key }
     if not neighbors.enclose(entry.key) and @has(entry.key) { return entry.key }
   }

@@ -63,7 +63,6 @@ spec fn GappedMap.shows_between(
 proof fn GappedMap.shows_its_entries(self) {
   require @is_valid()
   claim every segment in 0..@spans.size { @shows(segment, @entries()) } by {
-    @open_segment(segment)
     @entries_at(Position { segment, slot: @spans[segment].start })
   }
 }
@@ -83,7 +82,6 @@ proof fn GappedMap.part_of_range(self, first: Position, end: Position, segment: 
   claim @first_rank(segment + 1) == @first_rank(segment) + span.size()
   claim segment == end.segment or @first_rank(segment + 1) <= @rank(end)
 
-  @open_segment(segment)
   @ranks_ascend(first, Position { segment, slot: span.start })
   @ranks_ascend(Position { segment, slot: span.start }, end)
 }
@@ -116,24 +114,13 @@ proof fn GappedMap.overwrote_one(
 
   claim @shows_between(first.segment, segment + 1, wanted, had)
 
-  original.part_of_range(first, end, segment)
   original.spans_ascend()
-  prove @shows(segment, wanted) by {
-    prove before.shows(segment, had)
-    unfold before.shows(segment, had)
-    unfold @shows(segment, wanted)
-  }
+  prove @shows(segment, wanted) by { prove before.shows(segment, had) }
 
   prove every other in 0..@spans.size {
     if other != segment and before.shows(other, had) { @shows(other, had) }
   } by {
     @still_shows(before, other, had, written)
-  }
-
-  prove every other in 0..@spans.size {
-    if other != segment and before.shows(other, wanted) { @shows(other, wanted) }
-  } by {
-    @still_shows(before, other, wanted, written)
   }
 }
 
@@ -180,10 +167,7 @@ proof fn GappedMap.first_ranks_ascend(self, earlier: Int, later: Int) {
   claim 0 <= @first_rank(earlier) < @first_rank(earlier + 1) <= @first_rank(later) <= @size
   claim @first_rank(earlier + 1) == @first_rank(earlier) + @spans[earlier].size()
 
-  @open_segment(earlier)
-  prove every segment in 0..@spans.size { @spans[segment].size() >= 0 } by {
-    @open_segment(segment)
-  }
+  prove every segment in 0..@spans.size { @spans[segment].size() >= 0 }
 }
 
 proof fn GappedMap.fences_its_entries(self, segment: Int) {
@@ -192,7 +176,6 @@ proof fn GappedMap.fences_its_entries(self, segment: Int) {
 
   @open_segment(segment)
   @open_segment(segment - 1)
-  @first_ranks_ascend(segment - 1, segment)
   @entries_at(Position { segment, slot: @spans[segment].start })
   @entry_before(Position { segment, slot: @spans[segment].start })
   unfold @is_sound_at(segment, [])
@@ -206,12 +189,7 @@ proof fn GappedMap.gather_shown(self, entries: [Entry<K, V>], count: Int) {
   claim 0 <= @first_rank(count) <= entries.size
   claim identical(@stretch([], 0, count), entries[..@first_rank(count)])
 
-  if count > 0 {
-    @gather_shown(entries, count - 1)
-    span = @spans[count - 1]
-    unfold @shows(count - 1, entries)
-    prove identical(row(@slots, span, []), entries[@first_rank(count - 1)..@first_rank(count)])
-  }
+  if count > 0 { @gather_shown(entries, count - 1) }
 }
 
 // Only the keys and the index differ from a map's that was in good order.
@@ -281,19 +259,13 @@ proof fn GappedMap.overwrote_all(
     original.ranks_ascend(Position { segment, slot: @spans[segment].start }, first)
     original.ranks_ascend(end, Position { segment, slot: @spans[segment].start })
     unfold overwritten.shows(segment, had)
-    unfold overwritten.shows(segment, wanted)
-    unfold @shows(segment, wanted)
   }
 
   prove every segment in 1..@spans.size { @is_fenced(segment, wanted) } by {
     original.open_segment(segment)
     original.fences_its_entries(segment)
-    unfold @shows(segment, wanted)
     if segment < first.segment { original.first_ranks_ascend(segment, first.segment) }
-    if segment > end.segment + 1 {
-      original.first_ranks_ascend(end.segment, segment)
-      original.first_ranks_ascend(end.segment + 1, segment)
-    }
+    if segment > end.segment + 1 { original.first_ranks_ascend(end.segment + 1, segment) }
   }
 
   @shows_all(original, wanted)
@@ -344,7 +316,6 @@ proof fn GappedMap.range_of_ends(
   }
 
   @entries_at(first)
-  @entries_at(end)
   filter_to_stretch(
     @entries(),
     min(@rank(first), @rank(end)),
@@ -363,10 +334,6 @@ proof fn filter_out_stretch<K: Plain, V: Plain>(
   require 0 <= first <= end <= entries.size
   require every index, entry in entries { keeps(entry) != (first <= index < end) }
   claim identical(entries.filter(keeps), entries[..first] + entries[end..])
-
-  filter_to_stretch(entries[..end], 0, first, keeps)
-  filter_to_stretch(entries[end..], 0, entries.size - end, keeps)
-  prove identical(entries, entries[..end] + entries[end..])
 }
 
 spec fn GappedMap.are_neighbors(
@@ -405,7 +372,6 @@ proof fn GappedMap.stays_in_order(
 
   @entries_at(first)
   @entries_at(end)
-  prove every index, key in keys { wanted[@rank(first) + index].key == key }
 }
 
 // The entries ascend, and none has the key of one that's beyond the neighbors.
@@ -436,7 +402,6 @@ proof fn GappedMap.clashes_alike(
 
   @entries_at(first)
   @entries_at(end)
-  permutation_distinct(sorted, unsorted, entry => entry.key)
   prove is_in_order(sorted) == has_no_clash(unsorted)
   prove every index, entry in had {
     is_between(entry.key, neighbors) == (@rank(first) <= index < @rank(end))
@@ -449,12 +414,9 @@ proof fn GappedMap.clashes_alike(
 
   prove every entry in unsorted {
     (value_in(had, entry.key) is none) == every other in had { other.key != entry.key }
-  } by {
-    value_is_missing(had, entry.key)
   }
 
   permutation_has_same_items(sorted, unsorted)
-  permutation_has_same_items(unsorted, sorted)
   prove if @can_take(sorted, neighbors) { has_no_clash(wanted) }
 }
 
@@ -475,7 +437,6 @@ proof fn same_but_for_order<K: Plain + Key, V: Plain>(a: [Entry<K, V>], b: [Entr
 
   prove every entry in a + b { a.count_of(entry) == b.count_of(entry) } by {
     count_by_value(a, entry)
-    count_by_value(b, entry)
   }
 }
 
@@ -488,8 +449,6 @@ proof fn count_by_value<K: Plain + Key, V: Plain>(entries: [Entry<K, V>], entry:
   if entries.last() is some(last) {
     earlier = entries[..entries.size - 1]
     count_by_value(earlier, entry)
-    value_is_missing(earlier, entry.key)
-    value_after_one_more(entries, entries.size - 1)
   }
 }
 
@@ -526,9 +485,6 @@ proof fn GappedMap.put_back(
   prove every key: K { identical(value_in(@entries(), key), value_in(wanted, key)) } by {
     value_of_joined(below, above, key)
     value_of_joined(below, moved, key)
-    value_of_joined(below + moved, above, key)
-    value_is_missing(moved, key)
-    value_is_missing(above, key)
   }
 
   same_but_for_order(@entries(), wanted)
@@ -543,16 +499,4 @@ proof fn GappedMap.finds_each(self, wanted: [Entry<K, V>]) {
   }
 
   @entries_ascend()
-  value_of_each(@entries())
-  permutation_has_same_items(wanted, @entries())
-}
-
-proof fn keeps_values<K: Plain, V: Plain>(
-  after: [Entry<K, V>],
-  before: [Entry<K, V>],
-  first: Int,
-  keys: [K],
-) {
-  require is_permutation(after, rekeyed(before, first, keys))
-  claim has_same_values(after, before)
 }
