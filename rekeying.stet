@@ -287,13 +287,20 @@ fn GappedMap.reset_fences(edit self, first: Size, end: Size) {
 
 // The lowest key that's repeated among a range's new entries, which are sorted, or that belongs to
 // an entry outside the range.
-fn GappedMap.first_clash(self, moved: [Entry<K, V>], neighbors: Neighbors<K>) -> K? {
+simd fn GappedMap.first_clash(self, moved: [Entry<K, V>], neighbors: Neighbors<K>) -> K? {
   spec is_sound = @is_valid() and is_by_key(moved)
   claim if is_sound { (result is none) == @can_take(moved, neighbors) }
 
+  var segment: Size = 0
   for index, entry in moved {
+    invariant if is_sound { @can_take(moved[..index], neighbors) }
+
     if index > 0 and moved[index - 1].key == entry.key { return entry.key }
-    if not neighbors.enclose(entry.key) and @has(entry.key) { return entry.key }
+    if neighbors.enclose(entry.key) { continue }
+    at = @locate_to_edit(segment, entry.key)
+    proof if is_sound { @value_at_place(at, entry.key) }
+    if @is_at(at, entry.key) { return entry.key }
+    segment = at.segment
   }
 
   none
