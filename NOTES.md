@@ -6,7 +6,8 @@
   Rounding prices to coarser units can do this. Should a caller be able to merge such entries?
 - **May the new keys be in another order, or pass entries outside the range?** They're taken to be
   allowed, since each entry has to get the key that the mapping gives it. Such a call removes the
-  range and puts it back as a batch, so it can add moves and resize, and is no faster than by hand.
+  range and puts it back as a batch, so it can add moves and resize, and takes about as long as by
+  hand.
 
 ## Rules that must always hold
 1. A scan yields exactly the live keys in its range, in order, each once and with its latest value.
@@ -49,7 +50,8 @@
   others go, and then be moved once by a respread or a resize.
 - After removing many, the array may keep spare memory, until it has memory for more than four slots
   for each entry. A single removal that shrinks the array gives its spare memory back at once.
-- A change of keys that leaves all the entries in the same order leaves each in its slot. It isn't an
-  insertion, so it makes no cluster and ends none. Any other counts as a removal and then a batch.
+- A change of keys that leaves all the entries in the same order leaves each in its slot. It isn't
+  an insertion, so it makes no cluster and ends none. Any other counts as a removal and then a
+  batch.
 - A mapping is shown its whole range before a clash is looked for, so its own failure comes first.
   Of several keys that clash, the lowest is reported.

@@ -33,6 +33,7 @@ ordered, and can't be floats.
 | `remove_range(low, high)` | Removes a range of keys, and returns how many entries went. |
 | `remove_all(keys)` | The same for a batch in any order. It ignores keys that are absent or repeated. |
 | `remove_where(low, high, test)` | The same for the entries of a range that `test(key, value)` picks. |
+| `change_keys(low, high, mapping)` | Gives each entry of a range the key `mapping(key)`, and returns how many the range had. |
 | `scan()` | An iterator over the entries, in ascending order. |
 | `.at_least(key)`, `.greater_than(key)`, `.less_than(key)`, `.at_most(key)` | Narrow a scan. |
 | `.first()`, `.last()`, `.count()` | Answer without reading the rest of the scan's entries. |
@@ -78,6 +79,38 @@ that was removed. As with `remove`, it doesn't count closing up the entries with
 
 When one of these calls shrinks the array, it keeps its memory for later entries until that's more
 than four slots for each entry, since giving it back costs more than the removal does.
+
+## Changing keys
+`change_keys` takes the same ends as a range to remove. Each entry in the range gets the key that
+the mapping returns and keeps its value, and the other entries keep both.
+
+```stet
+import local/gapped { GappedMap }
+
+fn main() {
+  var readings = GappedMap<Int, Int>.new()  // From a time in seconds to what was measured.
+  for second in 0..100 { readings.put(second, 500 + second) }
+
+  // The clock was an hour slow from second 40 on.
+  corrected = readings.change_keys(:inclusive(40), :open, time => time + 3600)
+  Console.print("{corrected} and {readings.get(3640) else 0}")  // 60 and 540
+
+  // Whole minutes would give many readings the same key, so this changes nothing.
+  _ = readings.change_keys(:open, :open, time => time / 60) catch clash {
+    Console.print("two readings at minute {clash.key}")  // two readings at minute 0
+  }
+}
+```
+
+The mapping is shown each key in its range once, in ascending order, before any is changed. If it
+fails, so does the call. If two entries would have the same key, whether both are in the range or
+not, the call fails with `KeyClash { key }`. Either way the map is as it was. A new key may be one
+that another entry of the range is giving up.
+
+If all the map's entries stay in the same order, the keys are overwritten where they are, with no
+moves and no change of capacity. Otherwise the range is removed and put back as a batch, which can
+respread and resize as those calls do. The call needs memory for a copy of the range's keys, and in
+the second case for its entries too.
 
 ## How it works
 The array is cut into segments, each with its entries in the middle and a gap at both ends. Most
@@ -135,6 +168,16 @@ as the median of seven runs. So dropping the older half takes 2.4 ms, and not 43
 | `remove_where`, a random half of the whole map | 30 | 67 (with a scan) |
 | `remove_where`, a random sixteenth | 105 | 130 (with a scan) |
 
+It also times changing the newest 600,000 keys of a million, in nanoseconds for each, as the median
+of seven runs on a noisier machine. By hand means copying the entries out, removing them and putting
+them back. So adding 3,600 to those keys takes 3.6 ms, and not 39.
+
+| | `change_keys` | By hand |
+|-|-:|-:|
+| They stay in order | 6.0 | 65 |
+| A few land among the older keys | 70 | 89 |
+| They're reversed, and go before the older keys | 90 | 67 |
+
 bench/load.stet keeps two million entries through 12 million edits, 6 million lookups, 2 million
 range scans and 500 whole scans. That takes about 7 s on the same machine, or 8 s with only AVX2.
 The map then has 2,359,296 slots and takes 39 MB, of which 32 MB is the entries.
@@ -155,6 +198,12 @@ about 30 ns with Int keys, 65 ns with pairs and 185 ns with arrays of 32 bytes (
   went. If `remove_where`'s test fails, the map is unchanged. Unless the array is then too empty,
   they change no slot outside the segments that lost entries and the smallest windows that meet
   their limit around those left too empty. They add no more to `moves` than there are entries left.
+- **Changing keys.** `change_keys` leaves just the entries that there were, with those of the range
+  under the keys that the mapping gives them, and returns how many the range had. It fails just if
+  the mapping does or two entries would have the same key. Then, and for an empty range, the map is
+  unchanged. If the entries stay in order, each stays in its slot, and `moves` and the capacity are
+  as they were. No value is lost or doubled, and entries outside the range keep their keys and
+  values.
 - **The layout.** In a new map and after every edit, the index that searches use agrees with the
   array, and each segment is at least 1/8 full unless it's the only one. No answer depends on what's
   in the gaps.
@@ -175,6 +224,10 @@ The proofs stop here:
 - `remove_where` is proved with tests that this project gives it, and not for every test. Which
   entries it removes and which slots it changes are only proved for a test that edits nothing and
   uses no ports. With one that totals or saves, those are only tested.
+- `change_keys` is proved for Int keys and values with any mapping that edits nothing and uses no
+  ports, and for the other types with the mappings in test/types.stet. With one that counts or logs,
+  it's only tested which keys the range gets, when the call fails, and that entries which stay in
+  order don't move.
 - The claims take the density limits from layout/density.stet, as the code does. That those are the
   figures given above is only tested.
 
@@ -192,6 +245,9 @@ model.stet defines the claims' terms, and `stet prove --list-claims` lists them.
   capacity, makes no cluster, and gives one that's in its window room. Also that it changes nothing
   at all if it removes nothing, and how much memory it keeps.
 - That `remove_where` shows its test each entry of the range once, in order, and no other.
+- The same of `change_keys` and its mapping. Also which failure it gives and which key a clash
+  names, that keys which stay in order make no cluster and end none, and that other changes of keys
+  respread only what removing the range and putting it back would.
 
 The proved rules are tested too, which covers panics and the machine code. Maps are compared with a
 plain sorted list on generated edits, also with misleading keys in their gaps, and with SortedMap on
