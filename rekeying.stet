@@ -61,6 +61,9 @@ pub fn GappedMap.change_keys<K: Plain + Key + Ordered, V: Plain, E>(
     prove every index in 0..had.size { identical(wanted[index], changed[index]) } by {
       if is_within(had[index].key, low, high) {
         prove mapping(had[index].key) returns key and key == keys[index - @rank(first)]
+        prove wanted[index].key == keys[index - @rank(first)]
+      } else {
+        prove identical(wanted[index], had[index])
       }
     }
   }
