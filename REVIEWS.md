@@ -33,3 +33,40 @@ only cost moves.
   `remove` can take O(n). NOTES.md takes that to be outside rule 3.
 - **Text and List can't be keys or values.** The compiler refuses them, so nothing goes wrong
   silently, but SPEC.md doesn't rule them out.
+
+## 2027-01-07, after removing many and changing keys were added
+I found no bug. I saw no wrong answer, lost entry or panic.
+
+### What I tried
+- README's three examples from another project, and a release and an ARM build of the last.
+- About 5 million random calls that edit, against a sorted list, on maps of up to 3.6 million
+  entries. The mappings shifted, packed, reversed, scattered, clashed and failed. I checked what
+  each mapping and test was shown, the counts, the key that clashed, the moves and the capacity.
+- That was for Int, at both of its ends too, and 11 more pairs of types, which include `()`, Bool,
+  Decimal, times, records, optional values and 4 KB keys. All but two also ran without AVX-512.
+  Apart from those, 256 KB values.
+- 15 patterns of repeated calls in arrays at their limit, of up to four million entries, such as
+  moving the oldest keys to the end, or a run there and back. None slowed down badly with size.
+- Changing 30 million keys, which took 0.24 s in order and up to 4 s otherwise. The ticket's
+  correction was 11 times as fast as by hand.
+- The memory that 90 maps keep after removing many, and a test or mapping that reads its own map,
+  which the compiler refuses.
+
+### For the owner to decide
+- **Reordering keys takes a lot of memory.** Reversing 30 million Int keys took the program from
+  545 MiB to 2,352 MiB. That's 63 bytes more for each entry, where README.md implied 24. I corrected
+  README.md. Keys that stay in order take 8.
+- **One pair out of order costs as much as reordering the whole range.** The ticket's correction
+  adds no moves, but it adds 800,000 if its last two keys also swap places. NOTES.md allows that.
+- **A test that saves what it picks can save an entry twice.** One that saved 999 entries and then
+  failed left all 1,000 in the map, as README.md says, so a retry is shown them again.
+
+### Gaps in the proofs
+The program was right in each of these cases, and README.md now names them.
+- A copy whose `remove_where` ignores its test's failure, and removes the other entries, still
+  proves. One test catches it.
+- A copy that doesn't count leftward moves in `moves` still proves, and passes every test and
+  script. The limits on moves all rely on that count. In the real program it was exact for each of
+  711 respreads and resizes.
+- For types other than Int, the new keys from `change_keys` are only proved for two mappings, and
+  both give every entry the same key.
