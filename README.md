@@ -109,8 +109,9 @@ that another entry of the range is giving up.
 
 If all the map's entries stay in the same order, the keys are overwritten where they are, with no
 moves and no change of capacity. Otherwise the range is removed and put back as a batch, which can
-respread and resize as those calls do. The call needs memory for a copy of the range's keys, and in
-the second case for its entries too.
+respread and resize as those calls do. The call needs memory for a copy of the range's keys. In the
+second case it needs much more: with Int keys and values, about 64 bytes for each entry of the
+range.
 
 ## How it works
 The array is cut into segments, each with its entries in the middle and a gap at both ends. Most
@@ -195,15 +196,13 @@ about 30 ns with Int keys, 65 ns with pairs and 185 ns with arrays of 32 bytes (
   how many the map gained.
 - **Removing many.** `remove_range`, `remove_all` and `remove_where` remove just the entries that
   they're asked to, leave the others and their values as single removals would, and return how many
-  went. If `remove_where`'s test fails, the map is unchanged. Unless the array is then too empty,
-  they change no slot outside the segments that lost entries and the smallest windows that meet
-  their limit around those left too empty. They add no more to `moves` than there are entries left.
-- **Changing keys.** `change_keys` leaves just the entries that there were, with those of the range
-  under the keys that the mapping gives them, and returns how many the range had. It fails just if
-  the mapping does or two entries would have the same key. Then, and for an empty range, the map is
-  unchanged. If the entries stay in order, each stays in its slot, and `moves` and the capacity are
-  as they were. No value is lost or doubled, and entries outside the range keep their keys and
-  values.
+  went. If `remove_where` fails, the map is unchanged. That it fails whenever its test does is only
+  tested.
+- **Changing keys.** `change_keys` gives each entry of the range the key that the mapping returns,
+  and returns how many there were. Every entry keeps its value, and those outside the range keep
+  their keys. It fails if the mapping does or two entries would have the same key, and never
+  otherwise. A call that fails, or has an empty range, changes nothing. If the entries stay in
+  order, each stays in its slot, and `moves` and the capacity don't change.
 - **The layout.** In a new map and after every edit, the index that searches use agrees with the
   array, and each segment is at least 1/8 full unless it's the only one. No answer depends on what's
   in the gaps.
@@ -211,6 +210,9 @@ about 30 ns with Int keys, 65 ns with pairs and 185 ns with arrays of 32 bytes (
   slots yet. Otherwise they change no slot outside the smallest window around the key's segment that
   meets its limit, and there always is one. When a batch adds its new keys, it keeps to their
   windows in the same way. That the rest of `put_all` stays inside them is only tested.
+- **Locality when removing many.** Unless the array is left too empty, only two kinds of place
+  change: the segments that lost entries and, around each that's now too empty, the smallest window
+  that meets its limit. A call adds no more to `moves` than there are entries left.
 - **Capacity** is at most 64 slots, or four times the number of entries if that's more.
 - **Evenness.** The step that shares a window's entries among its segments gives them equal numbers,
   to within one, if it's told of no cluster. Noticing clusters is only tested.
@@ -221,13 +223,11 @@ The proofs stop here:
   the seven other pairs in test/types.stet, which include tuples, arrays, records and floats. `get`,
   `has` and an edit through `get` are proved for Int only. Any other type runs the same code, but
   with no proof of its own.
-- `remove_where` is proved with tests that this project gives it, and not for every test. Which
-  entries it removes and which slots it changes are only proved for a test that edits nothing and
-  uses no ports. With one that totals or saves, those are only tested.
-- `change_keys` is proved for Int keys and values with any mapping that edits nothing and uses no
-  ports, and for the other types with the mappings in test/types.stet. With one that counts or logs,
-  it's only tested which keys the range gets, when the call fails, and that entries which stay in
-  order don't move.
+- `remove_where` and `change_keys` are proved for Int keys and values, with any test or mapping that
+  edits nothing and uses no ports. Take them as only tested with one that totals, logs or saves, and
+  with other types, whose proofs cover just the few calls in test/types.stet.
+- Nothing proves that `moves` counts every move, and the tests barely check it. The limits on moves,
+  here and below, rely on that count.
 - The claims take the density limits from layout/density.stet, as the code does. That those are the
   figures given above is only tested.
 
