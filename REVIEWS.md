@@ -70,3 +70,46 @@ The program was right in each of these cases, and README.md now names them.
   711 respreads and resizes.
 - For types other than Int, the new keys from `change_keys` are only proved for two mappings, and
   both give every entry the same key.
+
+## 2027-01-07, a second look at the same code
+I found one bug, which only costs moves. I saw no wrong answer, lost entry or panic.
+
+### What I tried
+- Where a cluster's room ends up after removals, falling batches and stray keys.
+- Random calls of every kind against SortedMap, built as JavaScript, as Wasm, and with `--min` and
+  `--dev`. That was 11 pairs of types, with distinct, refined and nested keys, on maps of up to
+  220,000 entries and on copies of them. Each build gave the same answers and moves as a plain one.
+- A map as a constant, one that 16 tasks share, a mapping that runs out of time, and one that changes
+  another map's keys. Also `stet prove deps` in a project that imports the package.
+- The benchmark from before each of the last two tickets. No older call has got noticeably slower.
+- The peak memory of loading and thinning 20 million entries.
+
+### The bug
+**After a single `remove`, a cluster's room can go to the wrong segment.** NOTES.md says that a
+cluster in a respread window "gets its room where its next key would go, even if all of its own
+entries have just been removed" (see rule 6 too).
+1. In one batch, put the million keys 0, 1,000, 2,000 and so on in a new map.
+2. `put` the 8 keys from 500,239,001 to 500,239,008, which makes a cluster.
+3. `remove(500_000_000)`, which is in the same segment.
+4. `remove` the 209 keys 500,244,000, 500,245,000 and so on. The last one respreads two segments.
+5. `put` 500,239,009 and the keys after it, until `moves` changes.
+
+There should be room for 248 keys, as there is without step 3, or with `remove_all([500_000_000])`
+in its place. There was room for 41. That's less than the 145 of an even spread, which is what 7
+keys in step 2 get. If step 3 removes the cluster's own 8 keys, there's room for 48 after `remove`,
+and 248 after `remove_range`.
+
+I tried 1,685 such cases, in maps of 26,000 to 1.9 million entries. The cluster's segment was left
+fuller than an even spread in 1,180 with `remove`, and in none with `remove_all`. On streams that
+also remove some of their recent keys, `remove` cost at most 3% more moves.
+
+### For the owner to decide
+- **A batch's room goes after its highest key in the segment,** which may not be where the next keys
+  go. In the map of step 1, two batches of 1,000 above all the keys leave room for 249 more. Two
+  that go on down below all the keys, as when older history is loaded, leave room for 3. The 500
+  keys after 500,010,000 leave room for 68, or for 3 if the batch also has 500,200,001. Falling
+  batches cost up to 14% more moves than rising ones.
+- **A large `put_all` takes a lot of memory,** which README.md doesn't say. Loading 20 million sorted
+  Int entries peaked at 1,424 MiB, of which the batch itself is 305. By `put` it was 373.
+- **As JavaScript, a `put` takes 5 to 13 µs,** about 30 to 60 times as long as in a plain build.
+  As Wasm, my random calls took only 1.5 times as long as in a plain build.
