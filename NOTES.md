@@ -1,13 +1,7 @@
 # Notes
 
 ## Open questions about the spec
-- **What if a change of keys would give two entries the same key?** The ticket doesn't say, and one
-  of the values would have to be lost. So the call fails with `KeyClash`, and the map is as it was.
-  Rounding prices to coarser units can do this. Should a caller be able to merge such entries?
-- **May the new keys be in another order, or pass entries outside the range?** They're taken to be
-  allowed, since each entry has to get the key that the mapping gives it. Such a call removes the
-  range and puts it back as a batch, so it can add moves and resize, and takes about as long as by
-  hand.
+None.
 
 ## Rules that must always hold
 1. A scan yields exactly the live keys in its range, in order, each once and with its latest value.
@@ -27,6 +21,17 @@
     more.
 11. When a key changes, its value goes with it.
 12. Entries outside the range whose keys I change keep their keys and values.
+13. A change of keys that would give two entries the same key fails and changes nothing. Entries are
+    never merged.
+14. New keys may be in any order, and may pass entries outside the range.
+15. A cluster of single puts gets its room where its next key would go, whether its keys rise or
+    fall, and whichever call has removed keys near it. A window's only cluster gets as much as the
+    density limits allow. Where it lies so that it can't get extra, it may be two slots short of an
+    even spread, and no more.
+16. A batch has no direction, so its room goes at its highest key in the segment.
+17. If my test fails, the removal fails and the map is as it was.
+18. The count of moves is exact. It rises by the number of entries that a respread or a resize
+    leaves in another slot, not counting new ones.
 
 ## Other rules
 - A new map has no slots. From its first insertion it has at least 64, even if it's emptied.
