@@ -1326,3 +1326,56 @@ test "keys that stay in order make no cluster, and end none" {
   map.change_keys(:inclusive(400_000), :open, key => key + 3600)
   expect map.clusters == before.clusters
 }
+
+// What follows checks the room that a cluster of single puts gets.
+
+// The keys 0, 1,000, 2,000 and so on.
+fn thousands(count: Size) -> IntMap { map_of(List.filled_by(count, i => 1000 * i)) }
+
+// Keys that rise or fall by one.
+data Stream { next: Int, step: Int }
+
+fn Stream.put(edit self, edit map: IntMap, count: Size) {
+  for _ in 0..count {
+    map.put(@next, 0)
+    @next += @step
+  }
+}
+
+// How many more of its keys go in before the count of moves changes.
+fn Stream.room(take self, take map: IntMap) -> Int {
+  var room = 0
+  moves = map.moves
+  loop {
+    @put(edit map, 1)
+    if map.moves != moves { return room }
+    room += 1
+  }
+}
+
+// An even spread leaves room for 16.
+test "a run that overfills its segment gets extra room, whether it rises or falls" {
+  var map = thousands(1000)
+  var stream = each(Stream { next: 59_999, step: -1 }, Stream { next: 59_001, step: 1 })
+  stream.put(edit map, 33)
+  expect map.moves == 0
+  stream.put(edit map, 1)
+  expect map.moves > 0 and stream.room(map) > 16
+}
+
+// The last of these removals respreads the segment of 500,239,000 and the one after it.
+fn thin_million(edit map: IntMap) {
+  for key in 500_244_000..=500_452_000 by 1000 { map.remove(key) }
+}
+
+fn room_after_falling_keys(count: Size) -> Int {
+  var map = thousands(1_000_000), stream = Stream { next: 500_239_999, step: -1 }
+  stream.put(edit map, count)
+  thin_million(edit map)
+  stream.room(map)
+}
+
+test "falling keys get room when removals respread them, if they're a cluster" {
+  expect room_after_falling_keys(7) == 145
+  expect room_after_falling_keys(8) >= 200
+}
