@@ -1379,3 +1379,75 @@ test "falling keys get room when removals respread them, if they're a cluster" {
   expect room_after_falling_keys(7) == 145
   expect room_after_falling_keys(8) >= 200
 }
+
+// An evenly spread map of 2 to 16 segments, which may be narrow or wide, and nearly empty or full.
+fn drawn_map(edit rng: random.Rng) -> IntMap {
+  width = if rng.chance(0.5) { 64 } else { 32 * rng.between(3, 9) }
+  shape = Shape { height: rng.between(1, 4), width }
+  var map = thousands(rng.between((width / 2 - 16) << shape.height, (width - 16) << shape.height))
+  map.resize(shape, [])
+  map
+}
+
+// It starts between any two of the map's keys, or beyond them all.
+fn drawn_stream(edit rng: random.Rng, map: IntMap) -> Stream {
+  Stream { next: 1000 * rng.between(0, map.size) - 500, step: if rng.chance(0.5) { 1 } else { -1 } }
+}
+
+// The fewest entries that can be in the same segment as the one of this rank. It tries every way to
+// halve a window that's even, or that keeps both halves as dense as the window itself has to be.
+fn fewest_beside(rank: Int, total: Int, level: Int, shape: Shape) -> Int {
+  if level == 0 { return total }
+  var fewest = total
+  for left in 0..=total {
+    (smaller, larger) = (min(left, total - left), max(left, total - left))
+    is_allowed = larger - smaller <= 1
+      or (meets_limit(2 * smaller, level, shape, false)
+        and meets_limit(2 * larger, level, shape, true))
+    if not is_allowed { continue }
+    (its_rank, its_total) = if rank < left { (rank, left) } else { (rank - left, total - left) }
+    fewest = min(fewest, fewest_beside(its_rank, its_total, level - 1, shape))
+  }
+
+  fewest
+}
+
+// Checks a window that has just been respread, and whose only cluster is about to get this key. It
+// may be one slot short, as the room has to suit a run in either direction.
+fn expect_room_for(key: Int, map: IntMap, first: Int, end: Int) {
+  at = map.locate(key)
+  counts = map.counts()
+  total = counts[first..end].sum()
+  expect first <= at.segment < end and counts[at.segment] <= total / (end - first) + 1
+
+  // A larger window has too many layouts to try.
+  if end - first <= 4 {
+    follows = counts[first..at.segment].sum() + at.slot - map.spans[at.segment].start - 1
+    level = (end - first).trailing_zeros()
+    expect counts[at.segment] <= fewest_beside(follows, total, level, map.shape) + 1
+  }
+}
+
+test "wherever a run lies, each respread gives its next key all the room that it can" (seed: u64) {
+  var rng = random.new(Int.wrap(seed)), map = drawn_map(edit rng)
+  var stream = drawn_stream(edit rng, map), respreads = 0
+  for _ in 0..400 {
+    segment = map.locate(stream.next).segment
+    shape = map.shape
+    var counts = map.counts()
+    counts[segment] += 1
+    stream.put(edit map, 1)
+    (first, end) = if map.shape != shape {
+      (0, map.spans.size)
+    } else {
+      smallest_fit(counts, shape, segment, true)
+    }
+
+    if end - first > 1 {
+      expect_room_for(stream.next, map, first, end)
+      respreads += 1
+    }
+  }
+
+  expect respreads >= 1
+}

@@ -111,3 +111,25 @@ test "the spots of emptied segments are at the entries before them, and in order
   clusters.find_spots(whole, spans)
   expect clusters.spots.map(spot => spot.rank) == [0, 0, 28, 29, 29, 29]
 }
+
+// The size of the segment that has the entry of this rank.
+fn count_at(counts: [Int], rank: Int) -> Int {
+  if rank < counts[0] { counts[0] } else { count_at(counts[1..], rank - counts[0]) }
+}
+
+// A rising key would follow the cluster's latest entry, and a falling key the one before it.
+test "wherever a sole cluster lies, its next key is at most one slot short of an even spread" {
+  shape = density.Shape { height: 6, width: each(64, 96) }
+  level = each(1, 2, 3)
+  var clusters = of_64_segments(), counts = List.filled(1 << level, 0)
+  clusters.insert(0, 7)
+  for total in shape.limits(level).fewest..=shape.limits(level).most {
+    for latest in 1..total {
+      clusters.advance(1)
+      clusters.record(0, 1, latest, 1)
+      clusters.find_spots(whole, [Span { start: 0, end: total }])
+      spread.around_spots(edit counts, level, shape, 0, total, clusters.spots)
+      expect max(count_at(counts, latest - 1), count_at(counts, latest)) <= total / counts.size + 1
+    }
+  }
+}
