@@ -1431,7 +1431,7 @@ fn expect_room_for(key: Int, map: IntMap, first: Int, end: Int) {
 test "wherever a run lies, each respread gives its next key all the room that it can" (seed: u64) {
   var rng = random.new(Int.wrap(seed)), map = drawn_map(edit rng)
   var stream = drawn_stream(edit rng, map), respreads = 0
-  for _ in 0..400 {
+  for count in 1..=400 {
     segment = map.locate(stream.next).segment
     shape = map.shape
     var counts = map.counts()
@@ -1443,7 +1443,8 @@ test "wherever a run lies, each respread gives its next key all the room that it
       smallest_fit(counts, shape, segment, true)
     }
 
-    if end - first > 1 {
+    // A map that starts at its limit grows before the run is a cluster.
+    if end - first > 1 and count >= 8 {
       expect_room_for(stream.next, map, first, end)
       respreads += 1
     }

@@ -82,7 +82,8 @@ pub fn Clusters.find_spots(edit self, window: Window, spans: [Span]) {
       // An emptied segment's spots are among the entries before it, and mustn't be out of order.
       earliest = @spots.last()?.rank else 0
       for spot in [latest - 1, latest] {
-        @spots.push(Spot { rank: max(spot, earliest), low, high: low + weight })
+        is_tied = spot == latest
+        @spots.push(Spot { rank: max(spot, earliest), low, high: low + weight, is_tied })
         low += weight
       }
     }

@@ -133,3 +133,19 @@ test "wherever a sole cluster lies, its next key is at most one slot short of an
     }
   }
 }
+
+test "no cluster of several is cut in two, if the limits leave a choice" (seed: Int) {
+  var rng = random.new(seed), clusters = of_64_segments()
+  spans = List.filled_by(rng.between(2, 4), _ => Span { start: 0, end: rng.between(11, 30) })
+  for segment, span in spans {
+    count = rng.between(9, 11)
+    clusters.advance(count)
+    clusters.record(segment, count, rng.between(1, span.end - 1), count)
+  }
+
+  var counts = [0, 0]
+  shape = density.Shape { height: 6, width: 64 }
+  clusters.find_spots(whole, spans)
+  spread.around_spots(edit counts, 1, shape, 0, density.entries_in(spans), clusters.spots)
+  for pair in clusters.spots.chunks(2) { expect pair[1].rank != counts[0] }
+}

@@ -4,7 +4,8 @@ import ./density { Level, Shape }
 
 // The rank of an entry that more are expected to arrive next to. The spots' weights are laid end to
 // end, so that any run of them is quick to add up, and this one's is from `low` to `high`.
-pub data Spot { rank: Int, low: Int, high: Int }
+// A tied spot is the same cluster's as the one before it, and the next key may follow either.
+pub data Spot { rank: Int, low: Int, high: Int, is_tied: Bool = false }
 
 // Shares `total` among the segments so that any two stretches of the same length differ by at most
 // one entry.
@@ -67,7 +68,7 @@ pub fn around_spots(
 }
 
 // Returns the rank at which the right half of a window starts. It gives the halves gaps in
-// proportion to the weight of their spots.
+// proportion to the weight of their spots, and keeps tied spots in one half if the limits allow.
 fn split(level: Level, shape: Shape, start: Size, end: Size, spots: [Spot]) -> Int {
   claim if shape.is_regular() and level >= 1 and shape.can_spread(level, end - start) {
     shape.can_spread(level - 1, result - start) and shape.can_spread(level - 1, end - result)
@@ -85,7 +86,12 @@ fn split(level: Level, shape: Shape, start: Size, end: Size, spots: [Spot]) -> I
     if left_need < right_need { low = middle + 1 } else { high = middle }
   }
 
-  low
+  // Parted spots would each get half of their cluster's room, and only one would use it. The search
+  // stops where the left half is the needier, so they go right if they can.
+  on_left = spots.partition_point(spot => spot.rank < low)
+  parts_a_cluster = 0 < on_left < spots.size and spots[on_left].is_tied
+  if not parts_a_cluster { return low }
+  if low > start + margin { low - 1 } else { min(low + 1, end - margin) }
 }
 
 // How uneven a split may be. Both halves keep to the density limits of the window itself, and not
