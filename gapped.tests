@@ -1452,3 +1452,46 @@ test "wherever a run lies, each respread gives its next key all the room that it
 
   expect respreads >= 1
 }
+
+// Removes keys that are next to each other, singly or by one of the calls that remove many.
+fn remove_by(edit map: IntMap, keys: [Int], way: Way?) {
+  (low, high) = (EndKind.inclusive.at(keys[0]), EndKind.inclusive.at(keys[keys.size - 1]))
+  match way {
+    none => for key in keys { map.remove(key) }
+    some(:range) => map.remove_range(low, high)
+    some(:batch) => map.remove_all(keys.list())
+    some(:picked) => map.remove_where(low, high, (_, _) => true)
+  }
+}
+
+fn room_in_million_without(keys: [Int], way: Way?) -> Int {
+  var map = thousands(1_000_000), stream = Stream { next: 500_239_001, step: 1 }
+  stream.put(edit map, 8)
+  remove_by(edit map, keys, way)
+  thin_million(edit map)
+  stream.room(map)
+}
+
+test "a cluster keeps its room when a key below it is removed singly" {
+  room = room_in_million_without([500_000_000], none)
+  expect room >= 200 and room == room_in_million_without([500_000_000], :batch)
+}
+
+test "so it does when its own keys are" {
+  own = List.filled_by(8, i => 500_239_001 + i)
+  room = room_in_million_without(own, none)
+  expect room >= 200 and room == room_in_million_without(own, :range)
+}
+
+fn room_in_thousand_without_0(way: Way?) -> Int {
+  var map = thousands(1000), stream = Stream { next: 27_001, step: 1 }
+  stream.put(edit map, 8)
+  remove_by(edit map, [0], way)
+  for key in 31_000..=54_000 by 1000 { map.remove(key) }
+  stream.room(map)
+}
+
+test "so it does in a small array" {
+  room = room_in_thousand_without_0(none)
+  expect room >= 50 and room == room_in_thousand_without_0(:batch)
+}
