@@ -1495,3 +1495,34 @@ test "so it does in a small array" {
   room = room_in_thousand_without_0(none)
   expect room >= 50 and room == room_in_thousand_without_0(:batch)
 }
+
+// Removes keys from around a cluster, and from among its own, until a respread or a resize takes in
+// its segment.
+test "whichever calls remove keys near a cluster, its next key gets all the room that it can" (
+  seed: u64,
+) {
+  var rng = random.new(Int.wrap(seed)), map = drawn_map(edit rng)
+  var stream = drawn_stream(edit rng, map)
+  shape = map.shape
+  stream.put(edit map, 8)
+  if map.shape != shape { stream.put(edit map, 8) }  // It grew, so the cluster starts again.
+  var by_batches = copy map
+  loop {
+    segment = map.locate(stream.next).segment
+    near = map.entries_in((segment + rng.between(-1, 1)).clamp(0, map.spans.size - 1))
+    way: Way? = if rng.chance(0.7) { none } else { Way.all[rng.below(3)] }
+    count = if way is none { 1 } else { rng.between(1, map.shape.width / 4) }
+    keys = near[rng.below(near.size)..].first_items(count).map(entry => entry.key)
+    before = copy map
+    remove_by(edit map, keys, way)
+    remove_by(edit by_batches, keys, :batch)
+    expect map.counts() == by_batches.counts()
+    if map.moves == before.moves and not was_resized(before, map) { continue }
+    for (first, end) in expect_put_right_once(before, map) {
+      if was_resized(before, map) or first <= segment < end {
+        expect_room_for(stream.next, map, first, end)
+        return
+      }
+    }
+  }
+}
