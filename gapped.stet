@@ -207,6 +207,8 @@ pub fn GappedMap.remove(edit self, key: K) -> ignorable V? {
   proof if was_valid { @edited_one_segment(old self, at.segment, key) }
   if not @is_at(at, key) { return none }
   value = @slots[at.slot].value
+  departure = Departure { segment: at.segment, start: at.slot, end: at.slot + 1 }
+  @clusters.follow_departures(@spans[at.segment], [departure])
   written = segments.remove(edit @slots, edit @spans[at.segment], at.slot)
   @set_signposts(written)
   @size -= 1

@@ -17,7 +17,7 @@ const burst_rate = 16
 const settling_time = 64
 
 // `size` insertions have gone to the segment since the clock read `start`, and the latest went to
-// `offset`. Single removals aren't followed, so the offset can be a little off.
+// `offset`, which follows that entry as others are removed.
 type Burst { start: Int = 0, size: Int = 0, offset: Int = 0 }
 
 pub type Clusters {
