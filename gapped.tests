@@ -1015,6 +1015,37 @@ test "if a test fails, its failure is passed on and nothing is removed" {
   expect_same_layout(before, map)
 }
 
+test "so it is if the test fails before it has picked anything" {
+  (picks, failing_key) = each((true, 0), (false, 2999))
+  before = map_of(keys_below(3000))
+  var map = copy before
+  expect map.remove_where(:open, :open, (key, _) => {
+    if key == failing_key { fail CannotSave { key } }
+    picks
+  }) fails CannotSave { key: failing_key }
+
+  expect_same_layout(before, map)
+}
+
+// The proof leaves out a test that saves what it's shown. This one fails just once, as a disk may.
+test "wherever a test that saves fails, the call stops there and changes nothing" (
+  range: Range,
+  bits: u8,
+) {
+  before = map_of(List.filled_by(150, i => 27 * i))
+  in_range = keys_of(before.scan()).filter(key => range.has(key))
+  for index, failing_key in in_range {
+    var map = copy before, saved = List<Int>()
+    expect map.remove_where(range.low(), range.high(), (key, value) => {
+      saved.push(key)
+      if saved.size == index + 1 { fail CannotSave { key } }
+      is_picked(bits, key, value)
+    }) fails CannotSave { key: failing_key }
+
+    expect saved == in_range[..index + 1] and map == before
+  }
+}
+
 test "a call that removes nothing changes nothing" {
   before = each(IntMap.new(), thinned_map().0, widened(5, 2))
   var map = copy before

@@ -55,6 +55,12 @@ pub fn GappedMap.remove_where<K: Plain + Key + Ordered, V: Plain, E>(
 ) -> ignorable Size fails E {
   spec was_valid = (old self).is_valid()
   claim if succeeds { result == old @size - @size } else { identical(self, old self) }
+  claim if was_valid {
+    succeeds == every entry in (old self).entries() {
+      not is_within(entry.key, low, high) or picks(entry.key, entry.value) returns _
+    }
+  }
+
   claim if was_valid { @moves - old @moves <= @size }
   claim if was_valid and succeeds {
     @has_removed(
@@ -63,6 +69,7 @@ pub fn GappedMap.remove_where<K: Plain + Key + Ordered, V: Plain, E>(
     )
   }
 
+  proof if was_valid { @slots_are_entries(@spans.size) }
   departures = @find_picked(@find_range(low, high), picks)
   removed = @depart(departures)
   proof if was_valid {
@@ -188,6 +195,12 @@ fn GappedMap.find_picked<K: Plain + Key + Ordered, V: Plain, E>(
   picks: fn(K, V) -> Bool fails E,
 ) -> List<Departure> fails E {
   spec is_sound = @is_valid() and @can_lose(candidates)
+  claim if is_sound {
+    succeeds == every slot in 0..@slots.size {
+      not is_leaving(candidates, slot) or picks(@slots[slot].key, @slots[slot].value) returns _
+    }
+  }
+
   claim if is_sound and succeeds { @can_lose(result) }
   claim if is_sound and succeeds {
     every slot in 0..@slots.size {
@@ -214,6 +227,12 @@ fn GappedMap.find_picked<K: Plain + Key + Ordered, V: Plain, E>(
       }
     }
 
+    invariant if is_sound {
+      every other in 0..next {
+        not is_leaving(candidates, other) or picks(@slots[other].key, @slots[other].value) returns _
+      }
+    }
+
     for slot in candidate.start..candidate.end {
       invariant if is_sound {
         @can_lose(departures) and every departure in departures { departure.end <= slot }
@@ -225,6 +244,13 @@ fn GappedMap.find_picked<K: Plain + Key + Ordered, V: Plain, E>(
             == (other < slot
               and is_leaving(candidates, other)
               and picks(@slots[other].key, @slots[other].value) returns true)
+        }
+      }
+
+      invariant if is_sound {
+        every other in 0..slot {
+          not is_leaving(candidates, other)
+            or picks(@slots[other].key, @slots[other].value) returns _
         }
       }
 

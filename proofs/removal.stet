@@ -238,6 +238,28 @@ proof fn GappedMap.slots_around(self, at: Position, key: K) {
   @spans_ascend()
 }
 
+// The entries of the first `count` segments are just what's in their spans.
+proof fn GappedMap.slots_are_entries(self, count: Int) {
+  require @is_valid(), 0 <= count <= @spans.size
+  decreases count
+  claim every span in @spans[..count] {
+    span.end <= @slots.size and every slot in span.start..span.end {
+      any entry in @stretch([], 0, count) { identical(entry, @slots[slot]) }
+    }
+  }
+
+  claim every entry in @stretch([], 0, count) {
+    any span in @spans[..count] {
+      any slot in span.start..span.end { identical(entry, @slots[slot]) }
+    }
+  }
+
+  if count > 0 {
+    @slots_are_entries(count - 1)
+    @open_segment(count - 1)
+  }
+}
+
 proof fn staying_is_filter<K: Plain, V: Plain>(
   slots: [Entry<K, V>],
   start: Int,

@@ -37,8 +37,18 @@ fn Pair.remove(edit self, key: K) {
 }
 
 // Removes the entries from `low` to `high` in all three ways: every third by a test, some as a
-// batch, the last ones by another test, and what's left as a range.
+// batch, the last ones by another test, and what's left as a range. First a test fails at `high`.
 fn Pair.remove_many(edit self, low: K, high: K) {
+  count = @map.remove_where(:inclusive(low), :inclusive(high), (key, _) => {
+    if key == high { fail Refused {} }
+    true
+  }) catch _ {
+    -1
+  }
+
+  insist(count == -1, "a test's failure")
+  @compare(low, high)
+
   inside = @map.scan().at_least(low).at_most(high).list()
   var shown = List<Entry<K, V>>()
   picked = @map.remove_where(:inclusive(low), :inclusive(high), (key, value) => {
