@@ -1557,3 +1557,128 @@ test "whichever calls remove keys near a cluster, its next key gets all the room
     }
   }
 }
+
+// What follows checks the count of moves against the slots that the entries end up in.
+
+fn capacity_and_moves_without_keys_below(end: Int) -> (Int, Int) {
+  var map = map_of(keys_below(1000))
+  map.remove_range(:open, :exclusive(end))
+  (map.capacity(), map.moves)
+}
+
+test capacity_and_moves_without_keys_below {
+  0   => (2048, 0)
+  900 => (256, 100)
+  31  => (2048, 31)
+}
+
+test "growing counts each old entry that it moves, and not the new one" {
+  var map = map_of(keys_below(48))
+  expect map.capacity() == 64 and map.moves == 0
+  map.put(-1, 0)
+  expect map.capacity() == 128 and map.moves == 48
+}
+
+// `start` has the entries where they were when any respreads began: without the new keys, but
+// closed up after any removals. An entry that shifts in a segment that isn't respread hasn't moved.
+fn expect_exact_moves(start: IntMap, after: IntMap, new_keys: [Int]) {
+  var counts = start.counts(), moved = 0
+  for key in new_keys { counts[start.locate(key).segment] += 1 }
+  var is_respread = List.filled(counts.size, was_resized(start, after))
+  for segment in 0..counts.size {
+    if is_respread[segment] { continue }
+    (first, end) = smallest_fit(counts, start.shape, segment, not new_keys.is_empty())
+    if end - first > 1 { is_respread[first..end].fill(true) }
+  }
+
+  for segment, span in start.spans {
+    if not is_respread[segment] { continue }
+    for slot in span.start..span.end {
+      moved += Int(after.locate(start.slots[slot].key).slot != slot)
+    }
+  }
+
+  expect after.moves - start.moves == moved
+}
+
+fn put_and_count(edit map: IntMap, key: Int) {
+  start = copy map
+  is_new = map.put(key, 0) is none
+  expect_exact_moves(start, map, if is_new { [key].list() } else { [] })
+}
+
+fn put_all_and_count(edit map: IntMap, keys: [Int]) {
+  start = copy map
+  map.put_all(numbered(keys))
+  expect_exact_moves(start, map, Set.of(keys).keys().filter(key => not start.has(key)))
+}
+
+fn remove_and_count(edit map: IntMap, key: Int) {
+  var start = copy map
+  at = map.locate(key)
+  if map.remove(key) is not none {
+    _ = segments.remove(edit start.slots, edit start.spans[at.segment], at.slot)
+  }
+
+  expect_exact_moves(start, map, [])
+}
+
+fn remove_many_and_count(edit map: IntMap, remove_many: fn(edit IntMap) -> Size) {
+  var start = copy map
+  moves = map.moves
+  _ = remove_many(edit map)
+  start.take_out(start.find_keys(keys_of(start.scan()).filter(key => not map.has(key))))
+  expect start.moves == moves
+  expect_exact_moves(start, map, [])
+}
+
+test "every call counts just the entries that it respreads or resizes to another slot" (
+  blocks: u8,
+  steps: FewSteps,
+) {
+  set_time_limit(120s)
+
+  var map = if blocks % 3 == 0 { IntMap.new() } else { widened(2 + blocks / 3 % 4, 4) }
+  for step in steps {
+    match step {
+      :put(keys) => for key in keys.list() { put_and_count(edit map, key) }
+      :put_all(some_keys, more_keys) =>
+        put_all_and_count(edit map, some_keys.list() + more_keys.list())
+      :remove(keys) => for key in keys.list() { remove_and_count(edit map, key) }
+      :remove_run(start, count) => {
+        keys = Model { entries: map.scan().list() }.run_of_keys(start, count)
+        for key in keys { remove_and_count(edit map, key) }
+      }
+      :remove_many(removal) => remove_many_and_count(edit map, (edit it) => removal.apply(edit it))
+
+      // This compares its count with that of a removal and a batch.
+      :change_keys(range, mapping) => change_keys_locally(edit map, range, mapping)
+    }
+  }
+}
+
+test "so it does in a large array, as it's respread, grows and shrinks" {
+  set_time_limit(120s)
+
+  var map = nearly_full(each(96, 512), 3000)
+  (size, capacity) = (map.size, map.capacity())
+  for (place, count) in [(size / 2, 400), (size / 3, 2600)] {
+    put_all_and_count(edit map, List.filled_by(count, i => place * large_spacing + 1 + i))
+  }
+
+  expect map.capacity() == capacity and map.moves > 0
+  put_and_count(edit map, -1)
+  expect map.capacity() > capacity
+
+  // The first of these is respread, and the second shrinks the array.
+  for end in [size / 10, size * 2 / 3] {
+    remove_many_and_count(
+      edit map,
+      (edit it) => it.remove_range(:open, :exclusive(end * large_spacing)),
+    )
+  }
+
+  expect map.capacity() < capacity
+  while not map.shape.is_too_empty(map.size - 1) { map.remove((try map.scan().last()).key) }
+  remove_and_count(edit map, (try map.scan().last()).key)
+}
