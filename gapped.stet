@@ -578,6 +578,12 @@ fn GappedMap.move_entries(edit self, from: Window, to: Window, arrivals: [Arriva
   claim @mover.is_idle() and @plan.size == to.segments()
   claim if was_ready { @has_moved(from.first, items) }
   claim if was_ready { @moves - old @moves <= items.size }
+  claim if was_ready and is_in_order(items) {
+    spans = @spans[from.first..from.end()]
+    @moves - old @moves
+      == moves.displaced(old @slots, from.first, spans, arrivals, @plan, @shape.width, items)
+  }
+
   claim if was_ready {
     is_same_outside(
       old @slots,
@@ -587,6 +593,7 @@ fn GappedMap.move_entries(edit self, from: Window, to: Window, arrivals: [Arriva
     )
   }
 
+  prove if is_in_order(items) { moves.are_distinct(items) } by { unfold moves.are_distinct(items) }
   before = @spans[from.first..from.end()]
   @plan.clear()
   @plan.grow_to(to.segments(), 0)

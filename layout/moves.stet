@@ -83,6 +83,54 @@ pub spec fn centered_start(width: Int, segment: Int, size: Int) -> Int {
   segment * width + (width - size) / 2
 }
 
+// No item is there twice, so each can be told from the others.
+pub spec fn are_distinct<T: Plain>(items: [T]) -> Bool {
+  opaque
+
+  every later in 0..items.size {
+    every earlier in 0..later { not identical(items[earlier], items[later]) }
+  }
+}
+
+// How many of the old items in these spans are in another slot once the segments that start at
+// `first` hold all the items, in centered spans of these sizes. No arrival is counted.
+pub spec fn displaced<T: Plain>(
+  slots: [T],
+  first: Int,
+  spans: [Span],
+  arrivals: [Arrival<T>],
+  counts: [Int],
+  width: Int,
+  items: [T],
+) -> Int {
+  decreases spans.size
+
+  span = spans.last() else return 0
+  end = span.end - arriving(arrivals, first + spans.size - 1).size
+  displaced(slots, first, spans[..spans.size - 1], arrivals, counts, width, items)
+    + displaced_between(slots, span.start, end, first, counts, width, items)
+}
+
+// The same of the items in the slots from `start` up to `end`.
+spec fn displaced_between<T: Plain>(
+  slots: [T],
+  start: Int,
+  end: Int,
+  first: Int,
+  counts: [Int],
+  width: Int,
+  items: [T],
+) -> Int {
+  decreases max(end - start, 0)
+
+  if not 0 <= start < end <= slots.size { return 0 }
+  stays = any rank, item in items {
+    identical(item, slots[end - 1]) and slot_of(counts, width, first, rank) == end - 1
+  }
+
+  displaced_between(slots, start, end - 1, first, counts, width, items) + Int(not stays)
+}
+
 // Hands out the slots of the new layout in order.
 type Destination {
   counts: [Int],
@@ -156,6 +204,9 @@ pub fn Mover.relocate<T: Plain>(
   }
 
   claim if is_sound { result <= items.size }
+  claim if is_sound and are_distinct(items) {
+    result == displaced(original, first, before, arrivals, after, width, items)
+  }
 
   var destination = Destination { counts: after, width, first }, next = 0, moved = 0
   @landings.clear()
@@ -177,6 +228,9 @@ pub fn Mover.relocate<T: Plain>(
 
     invariant if is_sound { is_cut_at(arrivals, first + index, next) }
     invariant if is_sound { moved <= destination.taken() }
+    invariant if is_sound and are_distinct(items) {
+      moved == displaced(original, first, before[..index], arrivals, after, width, items)
+    }
 
     segment = first + index
     spec stop = next + arriving(arrivals, segment).size
@@ -187,6 +241,7 @@ pub fn Mover.relocate<T: Plain>(
       row_of_gathered(original, first, before, arrivals, index)
     }
 
+    spec moved_earlier = moved
     var from: Int = span.start, left = span.size()
     while left > 0 {
       invariant 0 <= next <= arrivals.size and @landings.size == next
@@ -210,6 +265,12 @@ pub fn Mover.relocate<T: Plain>(
       invariant if is_sound { can_merge(original, from, end, arrivals[next..stop]) }
       invariant if is_sound {
         identical(items[row_end - left..row_end], merged(original, from, end, arrivals[next..stop]))
+      }
+
+      invariant if is_sound and are_distinct(items) {
+        span.start <= from
+          and moved - moved_earlier
+            == displaced_between(original, span.start, from, first, after, width, items)
       }
 
       until_arrival = if next < arrivals.size and arrivals[next].segment == segment {
@@ -250,6 +311,10 @@ pub fn Mover.relocate<T: Plain>(
       proof if is_sound {
         take_run(original, from, end, arrivals[next..stop], size, items, row_end - left)
         fill_more(earlier, destination, goal, items, original, original[from..from + size])
+      }
+
+      proof if is_sound and are_distinct(items) {
+        count_run(original, span.start, from, to, size, first, after, width, items, row_end - left)
       }
 
       spec goal = if is_sound { overwritten(goal, to, original[from..from + size]) } else { goal }

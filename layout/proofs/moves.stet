@@ -243,6 +243,37 @@ proof fn take_run<T: Plain>(
   claim identical(items[rank + size..row_end], merged(slots, from + size, end, arrivals))
 }
 
+// A run's items all go the same distance, so either all of them move or none does.
+proof fn count_run<T: Plain>(
+  slots: [T],
+  start: Int,
+  from: Int,
+  to: Int,
+  size: Int,
+  first: Int,
+  counts: [Int],
+  width: Int,
+  items: [T],
+  rank: Int,
+) {
+  require 0 <= start <= from <= from + size <= slots.size, 0 <= rank <= items.size - size
+  require are_distinct(items), identical(items[rank..rank + size], slots[from..from + size])
+  require every later in rank..rank + size {
+    slot_of(counts, width, first, later) == to + later - rank
+  }
+
+  decreases size
+  claim displaced_between(slots, start, from + size, first, counts, width, items)
+    == displaced_between(slots, start, from, first, counts, width, items)
+      + if to == from { 0 } else { size }
+
+  if size > 0 {
+    unfold are_distinct(items)
+    prove identical(items[rank + size - 1], slots[from + size - 1])
+    count_run(slots, start, from, to, size - 1, first, counts, width, items, rank)
+  }
+}
+
 // Just the first `count` arrivals belong before this segment.
 pub spec fn is_cut_at<T: Plain>(arrivals: [Arrival<T>], segment: Int, count: Int) -> Bool {
   0 <= count <= arrivals.size
