@@ -39,9 +39,23 @@ ordered, and can't be floats.
 | `.first()`, `.last()`, `.count()` | Answer without reading the rest of the scan's entries. |
 | `.runs()` | The scan as slices of the array, which is the fastest way to read it. |
 | `size`, `is_empty()`, `capacity()` | The number of entries, and of slots. |
-| `moves` | How many times respreads and resizes have moved an entry. |
+| `moves` | How many times a respread or a resize has left an old entry in another slot. |
 
 demo/main.stet draws where the gaps go: `stet build demo/main.stet -o tmp/demo && tmp/demo`.
+
+## Loading many entries
+While it runs, `put_all` needs memory for a second copy of each entry of the batch, and up to 24
+bytes more. With the batch itself and the array, loading an empty map in one call takes about 75
+bytes for each entry of 16 bytes, sorted or not. The map then keeps about 19 of them.
+
+To load with less, make the entries in batches of about 100,000 and put each in turn, or use `put`.
+These are the peaks for 20 million sorted entries of 16 bytes.
+
+| | Peak memory | For each entry |
+|-|-:|-:|
+| One batch | 1,424 MiB | 75 bytes |
+| Batches of 100,000 | 374 MiB | 20 bytes |
+| `put` | 373 MiB | 20 bytes |
 
 ## Removing many entries
 Each end of a range is `:inclusive(key)`, `:exclusive(key)` or `:open`, and means what it does in a
