@@ -41,9 +41,11 @@ None.
 - Narrowing a scan never widens it or takes it back, and a scan that has ended stays ended.
 - A cluster is 8 or more new keys that go to one segment at 16 or more times its share. With fewer
   than 16 segments, it has to get all of them. Replacing a value doesn't count, nor does a removal.
+- A run of keys starts again as a cluster if it passes into another segment, or if it's respread or
+  resized before its eighth key. Until it has 8 keys there, it may get less than an even spread.
 - Removing makes no cluster and ends none. One that's in a respread window gets its room where its
   next key would go, even if all of its own entries have just been removed.
-- The first batch into a map of one segment is spread evenly.
+- A map of one segment has no cluster, so it's spread evenly when it grows, by a batch or a put.
 - The window is chosen by the one limit that the segment broke: the upper after an insertion, and
   the lower after a removal. A batch respreads such a window for each segment that it overfills,
   except one that's inside another, so it moves no entry twice.

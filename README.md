@@ -147,6 +147,12 @@ A respread is even, unless insertions have clustered in the window. Then the gap
 clusters, by how busy each is and as far as the limits allow. So appending a million keys costs 18
 moves each.
 
+A cluster of single puts gets its room where its next key would go, whether its keys rise or fall.
+One that lies where it can't get extra, such as the middle of two segments, may be up to two slots
+short of an even spread. A batch has no direction, so its room goes at its highest key in the
+segment. So batches that go downward, or one with a stray key above its run, may get no extra room
+where the run goes on, and can get less than an even spread would leave.
+
 A search compares 16 keys at a time, first in a tree over the segments, then among the segment's
 signposts, which are the keys of every 32nd slot, and then in the array.
 
@@ -210,8 +216,8 @@ about 30 ns with Int keys, 65 ns with pairs and 185 ns with arrays of 32 bytes (
   how many the map gained.
 - **Removing many.** `remove_range`, `remove_all` and `remove_where` remove just the entries that
   they're asked to, leave the others and their values as single removals would, and return how many
-  went. If `remove_where` fails, the map is unchanged. That it fails whenever its test does is only
-  tested.
+  went. `remove_where` fails if its test does for any entry of the range, and never otherwise, and
+  then the map is unchanged.
 - **Changing keys.** `change_keys` gives each entry of the range the key that the mapping returns,
   and returns how many there were. Every entry keeps its value, and those outside the range keep
   their keys. It fails if the mapping does or two entries would have the same key, and never
@@ -227,6 +233,9 @@ about 30 ns with Int keys, 65 ns with pairs and 185 ns with arrays of 32 bytes (
 - **Locality when removing many.** Unless the array is left too empty, only two kinds of place
   change: the segments that lost entries and, around each that's now too empty, the smallest window
   that meets its limit. A call adds no more to `moves` than there are entries left.
+- **The count of moves.** The step that moves the entries for a respread or a resize adds to `moves`
+  exactly the number of old entries that it leaves in another slot. That nothing else changes the
+  count is only tested.
 - **Capacity** is at most 64 slots, or four times the number of entries if that's more.
 - **Evenness.** The step that shares a window's entries among its segments gives them equal numbers,
   to within one, if it's told of no cluster. Noticing clusters is only tested.
@@ -240,8 +249,6 @@ The proofs stop here:
 - `remove_where` and `change_keys` are proved for Int keys and values, with any test or mapping that
   edits nothing and uses no ports. Take them as only tested with one that totals, logs or saves, and
   with other types, whose proofs cover just the few calls in test/types.stet.
-- Nothing proves that `moves` counts every move, and the tests barely check it. The limits on moves,
-  here and below, rely on that count.
 - The claims take the density limits from layout/density.stet, as the code does. That those are the
   figures given above is only tested.
 
@@ -250,6 +257,10 @@ model.stet defines the claims' terms, and `stet prove --list-claims` lists them.
 ## What's only tested
 - That clusters are noticed and get extra room, even several in one batch, and that scattered
   insertions are spread evenly. This is tested on small arrays, and on large ones at their limit.
+- That a window's only cluster gets its room at its next key, whether it rises or falls and
+  whichever calls remove keys near it. In windows of two or four segments, the room is compared with
+  the most that any layout within the limits would give.
+- That each call's `moves` match the slots that its entries end up in, in small and large arrays.
 - That edits need few moves, on maps of up to a million entries (test/limits.stet). A queue of half
   a million in an array at its limit takes about 160 for each key, and a longer one takes more. The
   running times aren't proved either.
@@ -258,10 +269,11 @@ model.stet defines the claims' terms, and `stet prove --list-claims` lists them.
 - That removing many moves no entry twice and none that it removes, resizes straight to the smallest
   capacity, makes no cluster, and gives one that's in its window room. Also that it changes nothing
   at all if it removes nothing, and how much memory it keeps.
-- That `remove_where` shows its test each entry of the range once, in order, and no other.
-- The same of `change_keys` and its mapping. Also which failure it gives and which key a clash
-  names, that keys which stay in order make no cluster and end none, and that other changes of keys
-  respread only what removing the range and putting it back would.
+- That `remove_where` shows its test each entry of the range once, in order, and no other, stops at
+  the first failure, and passes that same failure on.
+- That `change_keys` shows its mapping its range in the same way. Also which failure it gives and
+  which key a clash names, that keys which stay in order make no cluster and end none, and that
+  other changes of keys respread only what removing the range and putting it back would.
 
 The proved rules are tested too, which covers panics and the machine code. Maps are compared with a
 plain sorted list on generated edits, also with misleading keys in their gaps, and with SortedMap on
