@@ -593,7 +593,6 @@ fn GappedMap.move_entries(edit self, from: Window, to: Window, arrivals: [Arriva
     )
   }
 
-  prove if is_in_order(items) { moves.are_distinct(items) } by { unfold moves.are_distinct(items) }
   before = @spans[from.first..from.end()]
   @plan.clear()
   @plan.grow_to(to.segments(), 0)

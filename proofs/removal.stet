@@ -254,10 +254,7 @@ proof fn GappedMap.slots_are_entries(self, count: Int) {
     }
   }
 
-  if count > 0 {
-    @slots_are_entries(count - 1)
-    @open_segment(count - 1)
-  }
+  if count > 0 { @slots_are_entries(count - 1) }
 }
 
 proof fn staying_is_filter<K: Plain, V: Plain>(

@@ -268,8 +268,6 @@ proof fn count_run<T: Plain>(
       + if to == from { 0 } else { size }
 
   if size > 0 {
-    unfold are_distinct(items)
-    prove identical(items[rank + size - 1], slots[from + size - 1])
     count_run(slots, start, from, to, size - 1, first, counts, width, items, rank)
   }
 }
