@@ -45,7 +45,7 @@ None.
   resized before its eighth key. Until it has 8 keys there, it may get less than an even spread.
 - Removing makes no cluster and ends none. One that's in a respread window gets its room where its
   next key would go, even if all of its own entries have just been removed.
-- A map of one segment has no cluster, so it's spread evenly when it grows, by a batch or a put.
+- A map of one segment is spread evenly when it grows, whether by a batch or by a put.
 - The window is chosen by the one limit that the segment broke: the upper after an insertion, and
   the lower after a removal. A batch respreads such a window for each segment that it overfills,
   except one that's inside another, so it moves no entry twice.

@@ -44,7 +44,7 @@ ordered, and can't be floats.
 demo/main.stet draws where the gaps go: `stet build demo/main.stet -o tmp/demo && tmp/demo`.
 
 ## Loading many entries
-While it runs, `put_all` needs memory for a second copy of each entry of the batch, and up to 24
+While it runs, `put_all` needs memory for a second copy of each entry of the batch, and about 24
 bytes more. With the batch itself and the array, loading an empty map in one call takes about 75
 bytes for each entry of 16 bytes, sorted or not. The map then keeps about 19 of them.
 
