@@ -1,12 +1,54 @@
-// Removing many entries in one call.
+// Removing one entry, or many in one call.
 //
-// Each way of choosing them only reads the map, and lists their slots as departures. Those then all
+// Each way of choosing many only reads the map, and lists their slots as departures. Those then all
 // go together, and the array is put right once.
 
 part of gapped
 
 // One end of a range of keys.
 pub type RangeEnd<K: Plain> = inclusive(K) | exclusive(K) | open
+
+// Removes a key and returns its value, or returns none if the key isn't there.
+pub fn GappedMap.remove(edit self, key: K) -> ignorable V? {
+  spec was_valid = (old self).is_valid()
+  claim if was_valid {
+    @is_valid() and identical(result, value_in((old self).entries(), key))
+  }
+
+  claim if was_valid { is_update(@entries(), (old self).entries(), key, none) }
+  claim if was_valid { @is_local_edit(old self, key) }
+
+  at = @locate_to_edit(@removal_hint, key)
+  proof if was_valid { @value_at_place(at, key) }
+  @removal_hint = at.segment
+  proof if was_valid { @edited_one_segment(old self, at.segment, key) }
+  if not @is_at(at, key) { return none }
+  value = @slots[at.slot].value
+  departure = Departure { segment: at.segment, start: at.slot, end: at.slot + 1 }
+  @clusters.follow_departures(@spans[at.segment], [departure])
+  written = segments.remove(edit @slots, edit @spans[at.segment], at.slot)
+  @set_signposts(written)
+  @size -= 1
+  @limit_memory()
+  spec thinned = self
+  proof if was_valid { @removed(old self, at, key, written) }
+
+  if @shape.is_too_empty(@size) {
+    @resize(Shape.for_size(@size), [])
+    @free_spare_memory()
+  } else if @spans[at.segment].size() < @shape.fewest_in_segment() and @shape.height > 0 {
+    window = density.smallest_window(@spans, @shape, at.segment, :sparse)
+    proof if was_valid { @can_respread_sparse(window) }
+    @respread(window, [])
+    proof if was_valid {
+      @settled(thinned, [], 0, window.first, window.end())
+      density.found_smallest(thinned.spans, @shape, at.segment, :sparse, window)
+      @respread_one_window(thinned, old self, at.segment, key, window)
+    }
+  }
+
+  value
+}
 
 // Removes the entries in a range, and returns how many there were, as in
 // "map.remove_range(:inclusive(10), :exclusive(20))". The ends mean what they do in a scan.
