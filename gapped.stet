@@ -17,6 +17,7 @@ pub module
 
 part search
 part scan
+part ranges
 part insertion
 part batches
 part removal
@@ -27,6 +28,7 @@ part model
 part laws
 part proofs/search
 part proofs/scan
+part proofs/ranges
 part proofs/windows
 part proofs/edits
 part proofs/batches

@@ -76,14 +76,6 @@ pub fn GappedMap.change_keys<K: Plain + Key + Ordered, V: Plain, E>(
   keys.size
 }
 
-fn GappedMap.scan_between(self, first: Position, end: Position) -> Scan<K, V> {
-  claim if @is_valid() and @has_position(first) and @has_position(end) {
-    result.is_valid() and identical(result.remaining(), @between(@rank(first), @rank(end)))
-  }
-
-  Scan { map: self, rest: first, end }
-}
-
 fn GappedMap.mapped_keys<K: Plain + Key + Ordered, V: Plain, E>(
   self,
   first: Position,

@@ -50,6 +50,15 @@ pub fn GappedMap.scan(self) -> Scan<K, V> {
   }
 }
 
+// The entries from `first` up to `end`.
+fn GappedMap.scan_between(self, first: Position, end: Position) -> Scan<K, V> {
+  claim if @is_valid() and @has_position(first) and @has_position(end) {
+    result.is_valid() and identical(result.remaining(), @between(@rank(first), @rank(end)))
+  }
+
+  Scan { map: self, rest: first, end }
+}
+
 fn Scan.start(self) -> Position { Position { ..@rest, slot: @rest.slot - @ready.size } }
 
 pub fn Scan.at_least(self, key: K) -> Scan<K, V> {

@@ -207,13 +207,6 @@ proof fn GappedMap.lost_more(
   }
 }
 
-spec fn RangeEnd.key(self) -> K? {
-  match self {
-    :inclusive(key) | :exclusive(key) => key
-    :open => none
-  }
-}
-
 // The departures have just the chosen entries.
 spec fn GappedMap.lists(self, departures: [Departure], goes: fn(Entry<K, V>) -> Bool) -> Bool {
   every span in @spans {
