@@ -6,8 +6,7 @@
 // (layout/density.stet), with extra room where insertions have clustered (layout/clusters.stet and
 // layout/spread.stet).
 //
-// This file has the map and its lookups. Each of its other jobs is in one of the parts listed
-// below.
+// This file has the map and its lookups, and each of its other jobs is in a part.
 //
 // The claims use the terms in model.stet, and their lemmas are in proofs/. Each starts from a map
 // that `is_valid`, as every map is. That's a condition of the claims, and not a `proved require` or

@@ -316,7 +316,7 @@ test "every kind of search finds the same place, whatever it guesses" {
     rank = map.counts()[..at.segment].sum() + at.slot - span.start
     expect span.start <= at.slot <= span.end and rank == stored.partition_point(it => it < key)
     expect map.locate_to_scan(key) == at
-    for guess in 0..=map.spans.size { expect map.locate_to_edit(guess, key) == at }
+    for guess in 0..=map.spans.size { expect map.locate_from_guess(guess, key) == at }
 
     // A batch's search stores the keys that it finds, and lists the places of the others.
     if map.has(key) {

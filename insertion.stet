@@ -15,7 +15,7 @@ pub fn GappedMap.put(edit self, key: K, value: V) -> ignorable V? {
   claim if was_valid { is_update(@entries(), (old self).entries(), key, value) }
   claim if was_valid { @is_local_edit(old self, key) }
 
-  at = @locate_to_edit(@put_hint, key)
+  at = @locate_from_guess(@put_hint, key)
   proof if was_valid { @value_at_place(at, key) }
   @put_hint = at.segment
   if @is_at(at, key) {

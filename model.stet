@@ -168,8 +168,9 @@ spec fn GappedMap.has_segment_of(self, before: GappedMap<K, V>, segment: Int) ->
     }
 }
 
-// The same without the limits, for the middle of an edit, when the spans count arrivals that aren't
-// in the slots yet.
+// The spans, the fences and the signposts agree with the slots. Unlike `is_valid`, this leaves out
+// the density limits, and lets the spans count arrivals that aren't in the slots yet. So it also
+// holds in the middle of an edit.
 spec fn GappedMap.is_sound(self, arrivals: [Arrival<Entry<K, V>>]) -> Bool {
   @has_its_parts()
     and @size == @spans.sum(span => span.size())

@@ -292,7 +292,7 @@ simd fn GappedMap.first_clash(self, moved: [Entry<K, V>], neighbors: Neighbors<K
 
     if index > 0 and moved[index - 1].key == entry.key { return entry.key }
     if neighbors.enclose(entry.key) { continue }
-    at = @locate_to_edit(segment, entry.key)
+    at = @locate_from_guess(segment, entry.key)
     proof if is_sound { @value_at_place(at, entry.key) }
     if @is_at(at, entry.key) { return entry.key }
     segment = at.segment

@@ -15,7 +15,7 @@ pub fn GappedMap.remove(edit self, key: K) -> ignorable V? {
   claim if was_valid { is_update(@entries(), (old self).entries(), key, none) }
   claim if was_valid { @is_local_edit(old self, key) }
 
-  at = @locate_to_edit(@removal_hint, key)
+  at = @locate_from_guess(@removal_hint, key)
   proof if was_valid { @value_at_place(at, key) }
   @removal_hint = at.segment
   proof if was_valid { @edited_one_segment(old self, at.segment, key) }
@@ -188,7 +188,7 @@ simd fn GappedMap.find_keys(self, keys: [K]) -> List<Departure> {
     invariant if is_sound { @can_lose(departures) }
     invariant if is_sound { @lists(departures, entry => keys[..index].has(entry.key)) }
 
-    at = @locate_to_edit(segment, key)
+    at = @locate_from_guess(segment, key)
     proof if is_sound {
       @slots_around(at, key)
       prove every departure in departures { departure.end <= at.slot } by {

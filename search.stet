@@ -24,8 +24,9 @@ simd fn GappedMap.locate_to_scan(self, key: K) -> Position {
 }
 
 // Gives the same answer as `locate` for any guess, and gives it sooner if the guess is right. If
-// it's wrong, the segment is probably not in the cache, so what an edit would shift is fetched too.
-simd fn GappedMap.locate_to_edit(self, guess: Size, key: K) -> Position {
+// it's wrong, the segment is probably not in the cache. Most callers go on to edit it, so what an
+// edit would shift is fetched too.
+simd fn GappedMap.locate_from_guess(self, guess: Size, key: K) -> Position {
   claim if @is_valid() { @is_place(result, key) }
 
   if @shape.height == 0 or not @fences.encloses(guess, key) {
@@ -43,7 +44,7 @@ simd fn GappedMap.locate_to_edit(self, guess: Size, key: K) -> Position {
 pub proof fn GappedMap.searches_agree(self, guess: Size, key: K) {
   require @is_valid()
   claim if @locate(key) returns plain and @locate_to_scan(key) returns other { plain == other }
-  claim if @locate(key) returns plain and @locate_to_edit(guess, key) returns other {
+  claim if @locate(key) returns plain and @locate_from_guess(guess, key) returns other {
     plain == other
   }
 }

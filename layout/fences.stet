@@ -1,8 +1,8 @@
 // The index that says which segment a key belongs in.
 //
 // Each segment but the first has a fence: a key that's above every key in the segments before it,
-// and not above any of its own. That stays true when the segment gains or loses an entry, so only a
-// respread has to move a fence.
+// and not above any of its own. That stays true when the segment gains or loses an entry. So fences
+// only have to be set when entries are respread or resized, or when their keys are overwritten.
 
 part proofs/fences
 
