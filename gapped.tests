@@ -374,6 +374,8 @@ test "a batch that dwarfs the map can land before, inside or after it" {
 
 fn keys_of(scan: Scan<Int, Int>) -> List<Int> { scan.map(entry => entry.key) }
 
+fn run_sizes(map: IntMap) -> List<Int> { map.scan().runs().map(run => Int(run.size)) }
+
 test "a scan can be narrowed at either end, by keys that are there or not" {
   var map = IntMap.new()
   expect keys_of(map.scan()) == [] and keys_of(map.scan().at_least(1).at_most(9)) == []
