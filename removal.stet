@@ -1,7 +1,8 @@
 // Removing one entry, or many in one call.
 //
-// Each way of choosing many only reads the map, and lists their slots as departures. Those then all
-// go together, and the array is put right once.
+// Each call first only reads the map, and lists the slots that are to go as departures. Then each
+// segment that loses any is closed up, by `close_up`, and the array is put right once, by
+// `put_right`. A step that every removal needs belongs in one of those two.
 
 part of gapped
 
@@ -22,28 +23,18 @@ pub fn GappedMap.remove(edit self, key: K) -> ignorable V? {
   if not @is_at(at, key) { return none }
   value = @slots[at.slot].value
   departure = Departure { segment: at.segment, start: at.slot, end: at.slot + 1 }
-  @clusters.follow_departures(@spans[at.segment], [departure])
-  written = segments.remove(edit @slots, edit @spans[at.segment], at.slot)
-  @set_signposts(written)
+
+  // One slot has a quicker shift than a list of them. In the very middle of a segment the two shift
+  // opposite sides, so using the other here would change the count of later moves.
+  written = @close_up([departure], (edit slots, edit span) => {
+    segments.remove(edit slots, edit span, at.slot)
+  })
+
   @size -= 1
-  @limit_memory()
   spec thinned = self
   proof if was_valid { @removed(old self, at, key, written) }
-
-  if @shape.is_too_empty(@size) {
-    @resize(Shape.for_size(@size), [])
-    @free_spare_memory()
-  } else if @spans[at.segment].size() < @shape.fewest_in_segment() and @shape.height > 0 {
-    window = density.smallest_window(@spans, @shape, at.segment, :sparse)
-    proof if was_valid { @can_respread_sparse(window) }
-    @respread(window, [])
-    proof if was_valid {
-      @settled(thinned, [], 0, window.first, window.end())
-      density.found_smallest(thinned.spans, @shape, at.segment, :sparse, window)
-      @respread_one_window(thinned, old self, at.segment, key, window)
-    }
-  }
-
+  @put_right([departure], :freed)
+  proof if was_valid { @put_right_around(thinned, old self, at.segment, key) }
   value
 }
 
@@ -318,13 +309,7 @@ fn GappedMap.depart(edit self, departures: [Departure]) -> Size {
   size = @size
   @take_out(departures)
   spec thinned = self
-  if @shape.is_too_empty(@size) {
-    @resize(Shape.for_size(@size), [])
-  } else {
-    @respread_sparse(departures)
-  }
-
-  @limit_memory()
+  @put_right(departures, :kept)
   proof if was_ready { @departed(thinned, old self, departures) }
   size - @size
 }
@@ -348,17 +333,87 @@ fn GappedMap.take_out(edit self, departures: [Departure]) {
     spec before = self
     segment = rest[0].segment
     count = rest.find_where(departure => departure.segment != segment) else rest.size
-    span = @spans[segment]
+    (span, own) = (@spans[segment], rest[..count])
     proof if was_ready { @can_lose_first(old self, departures, done, count) }
-    @clusters.follow_departures(span, rest[..count])
-    written = segments.remove_all(edit @slots, edit @spans[segment], rest[..count])
-    @set_signposts(written)
+    written = @close_up(own, (edit slots, edit its_span) => {
+      segments.remove_all(edit slots, edit its_span, own)
+    })
+
     @size -= span.size() - @spans[segment].size()
     proof if was_ready {
       @lost_more(before, old self, departures, done, count, written)
     }
 
     rest = rest[count..]
+  }
+}
+
+// Takes one segment's departures out of it. `shift` closes up the entries that stay, and returns
+// the slots that it wrote, as this does. The caller updates the size, which is quicker for one key.
+inline fn GappedMap.close_up(
+  edit self,
+  own: [Departure],
+  shift: fn(edit [Entry<K, V>], edit Span) -> Span,
+) -> Span {
+  segment = own[0].segment
+  @clusters.follow_departures(@spans[segment], own)
+  written = shift(edit @slots, edit @spans[segment])
+  @set_signposts(written)
+  written
+}
+
+// What becomes of the memory that a shrink leaves spare. Freeing it copies the array, which would
+// be most of the cost of a call that removes many, so that keeps it up to a limit. It takes many
+// single removals to shrink an array, and they share the cost, so they free it at once.
+type SpareMemory = kept | freed
+
+// Brings the array and its memory back within their limits, once these departures have gone.
+inline fn GappedMap.put_right(edit self, departures: [Departure], spare: SpareMemory) {
+  spec was_ready = (old self).is_sound([])
+    and not (old @shape).is_too_full(old @size)
+    and (old self).is_dense_except(departures)
+  claim if old @slots.size <= (old @shape).capacity() { @is_compact() }
+  claim @size == old @size
+  claim if was_ready { @is_valid() and @is_put_right(old self) }
+  claim if was_ready { @moves - old @moves <= @size }
+
+  if @shape.is_too_empty(@size) {
+    @resize(Shape.for_size(@size), [])
+    match spare {
+      :kept => @limit_memory()
+      :freed => @free_spare_memory()
+    }
+
+    return
+  }
+
+  // What an earlier call kept may now be over the limit.
+  @limit_memory()
+  if departures is [only] { @respread_if_sparse(only) } else { @respread_sparse(departures) }
+}
+
+// Does what `respread_sparse` does for one departure, without the cost of a list of windows.
+inline fn GappedMap.respread_if_sparse(edit self, departure: Departure) {
+  spec was_ready = (old self).is_sound([])
+    and (old @shape).can_keep(old @size)
+    and (old self).is_dense_except([departure])
+  claim @size == old @size and @shape == old @shape and @slots.size == old @slots.size
+  claim if was_ready { @is_valid() and @is_put_right(old self) }
+  claim if was_ready { @moves - old @moves <= @size }
+
+  segment = departure.segment
+  if @spans[segment].size() >= @shape.fewest_in_segment() or @shape.height == 0 { return }
+  window = density.smallest_window(@spans, @shape, segment, :sparse)
+  proof if was_ready {
+    @can_respread_sparse(window)
+    @totals_grow(0, window)
+    density.found_smallest(@spans, @shape, segment, :sparse, window)
+  }
+
+  @respread(window, [])
+  proof if was_ready {
+    @settled(old self, [], 0, window.first, window.end())
+    @spares(old self, old self, window.first, window.end())
   }
 }
 

@@ -46,37 +46,38 @@ proof fn GappedMap.edited_one_segment(self, before: GappedMap<K, V>, segment: Si
   before.has_one_home(segment, key)
 }
 
-// A removal has left `thinned`, and then the smallest window around its segment has been respread.
-proof fn GappedMap.respread_one_window(
+// One removal from this segment has left `thinned`, which has then been put right.
+proof fn GappedMap.put_right_around(
   self,
   thinned: GappedMap<K, V>,
   before: GappedMap<K, V>,
   segment: Size,
   key: K,
-  window: Window,
 ) {
   require before.is_valid(),
     segment < before.spans.size,
     is_home(before.fences.keys(), segment, key)
   require thinned.differs_only_in(before, segment, segment + 1),
     thinned.spans[segment].size() == before.spans[segment].size() - 1
-  require @size == before.size - 1,
-    window.first <= segment < window.end(),
-    @differs_only_in(thinned, window.first, window.end())
-  require every other in window.first..window.end() {
-    density.is_in_smallest(thinned.spans, @shape, segment, 0, :sparse, other)
-  }
+  require thinned.size == before.size - 1, @size == thinned.size, @is_put_right(thinned)
 
   claim @is_local_edit(before, key)
 
   before.has_one_home(segment, key)
   thinned.spares(before, before, segment, segment + 1)
-  @spares(thinned, before, window.first, window.end())
-  density.totals_follow(thinned.spans, before.spans, @shape, segment, -1)
-  prove every other in window.first..window.end() {
-    density.is_in_smallest(before.spans, @shape, segment, -1, :sparse, other)
-  } by {
-    density.same_smallest(thinned.spans, before.spans, @shape, segment, -1, :sparse, other)
+  density.totals_follow(thinned.spans, before.spans, before.shape, segment, -1)
+  if before.shape.can_keep(@size) {
+    // No other segment can have called for a window.
+    prove every other in 0..before.spans.size {
+      other == segment or not density.is_strained(thinned.spans, @shape, other, :sparse)
+    }
+
+    prove every other in 0..before.spans.size {
+      @has_segment_of(before, other)
+        or density.is_in_smallest(before.spans, @shape, segment, -1, :sparse, other)
+    } by {
+      density.same_smallest(thinned.spans, before.spans, @shape, segment, -1, :sparse, other)
+    }
   }
 }
 
