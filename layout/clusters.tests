@@ -149,3 +149,23 @@ test "no cluster of several is cut in two, if the limits leave a choice" (seed: 
   spread.around_spots(edit counts, 1, shape, 0, density.entries_in(spans), clusters.spots)
   for pair in clusters.spots.chunks(2) { expect pair[1].rank != counts[0] }
 }
+
+// The cluster's two entries have the ranks 34 and 35.
+test "a cluster that a respread has to part goes on in both of its segments" {
+  var clusters = of_64_segments()
+  clusters.insert(3, 8)
+  expect clusters.found() == [34, 35]
+  clusters.follow_spots(whole, List.filled(64, 35))
+  expect clusters.bursts[..3].map(burst => (burst.size, burst.offset)) == [(7, 34), (7, 0), (0, 0)]
+}
+
+test "of two clusters that a respread brings to one segment, the higher goes on" {
+  var clusters = of_64_segments()
+  for _ in 0..8 {
+    for segment in [2, 3] { clusters.insert(segment) }
+  }
+
+  expect clusters.found() == [24, 25, 34, 35]
+  clusters.follow_spots(whole, List.filled(64, 20))
+  expect clusters.bursts[..3].map(burst => (burst.size, burst.offset)) == [(0, 0), (7, 15), (0, 0)]
+}

@@ -6,13 +6,23 @@ test "the odd entries are scattered, and not heaped at one end" {
   expect counts == [10, 11, 10, 11, 10, 11, 10, 11]
 }
 
+// The spots of clusters whose latest entries have these ranks, as the map makes them.
 fn weighted(ranks: [Int], weight_of: fn(Int) -> Int) -> List<Spot> {
-  var high = 0
-  ranks.map(rank => {
-    low = high
-    high += weight_of(rank)
-    Spot { rank, low, high }
-  })
+  var spots = List<Spot>()
+  for latest in ranks {
+    weight = weight_of(latest)
+    for rank in [latest - 1, latest] {
+      (earliest, low) = (spots.last()?.rank else 0, spots.last()?.high else 0)
+      spots.push(Spot {
+        rank: max(rank, earliest),
+        low,
+        high: low + weight,
+        is_tied: rank == latest,
+      })
+    }
+  }
+
+  spots
 }
 
 fn spread_over_eight(total: Size, spots: List<Int>) -> List<Int> {
@@ -26,6 +36,25 @@ test spread_over_eight {
   320, [319]    => [54, 54, 54, 55, 40, 40, 13, 10]
   320, [0]      => [10, 13, 40, 40, 54, 54, 54, 55]
   320, [0, 319] => [10, 35, 57, 58, 57, 58, 35, 10]
+}
+
+fn spread_over_two(total: Size, spots: List<Int>) -> List<Int> {
+  var counts = List.filled(2, 0)
+  around_spots(edit counts, 1, Shape { height: 5, width: 64 }, 0, total, weighted(spots, _ => 1))
+  counts
+}
+
+// Each half may have from 20 to 60 of 80 entries, and 122 can only be halved. A cut at a cluster's
+// latest entry parts it from the one before.
+test spread_over_two {
+  80, [19]  => [20, 60]
+  80, [20]  => [21, 59]
+  80, [21]  => [22, 58]
+  80, [40]  => [39, 41]
+  80, [59]  => [58, 22]
+  80, [60]  => [59, 21]
+  80, [61]  => [60, 20]
+  122, [61] => [61, 61]
 }
 
 test "a spot with twice the weight gets twice the gaps" {
