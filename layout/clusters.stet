@@ -3,6 +3,11 @@
 //
 // A segment is in a burst while it gets many times its share of the insertions, and is a cluster
 // once the burst is too long to be chance. So scattered insertions leave the array evenly spread.
+//
+// A cluster's place is its latest entry. Between respreads, that's an offset in its segment, which
+// `record` sets and `follow_departures` keeps up to date. For a respread, `find_spots` turns it
+// into a `Spot` among the window's entries, spread.stet leaves room there, and `follow_spots` turns
+// it back into an offset.
 
 import ./density { Window }
 import ./segments { Departure, Span }
@@ -67,25 +72,15 @@ fn Clusters.weight(self, burst: Burst) -> Int {
   1 + Int(i128(insertions) * 1_000_000 / (@clock - burst.start + settling_time))
 }
 
-// Finds the entries of a window that more are expected to arrive next to. Each cluster gives two:
-// its latest entry, which rising keys will follow, and the one before, which falling keys will.
+// Finds the spot of each cluster in a window.
 pub fn Clusters.find_spots(edit self, window: Window, spans: [Span]) {
   @spots.clear()
-  var rank = 0, low = 0
+  var rank = 0
   for index, span in spans {
     count = span.size()
     burst = @bursts[window.first + index]
     if burst.size >= cluster_size and @is_intense(burst) {
-      latest = rank + min(burst.offset, count - 1)
-      weight = @weight(burst)
-
-      // An emptied segment's spots are among the entries before it, and mustn't be out of order.
-      earliest = @spots.last()?.rank else 0
-      for spot in [latest - 1, latest] {
-        is_tied = spot == latest
-        @spots.push(Spot { rank: max(spot, earliest), low, high: low + weight, is_tied })
-        low += weight
-      }
+      spread.add_spot(edit @spots, rank + min(burst.offset, count - 1), @weight(burst))
     }
 
     rank += count
@@ -96,18 +91,20 @@ pub fn Clusters.find_spots(edit self, window: Window, spans: [Span]) {
 pub fn Clusters.resize(edit self, segments: Size) { @bursts = List.filled(segments, Burst {}) }
 
 // Moves the clusters to the segments that hold their spots after a respread. Each is left one
-// insertion short, so a cluster that has gone quiet gets no more room.
+// insertion short, so a cluster that has gone quiet gets no more room. A segment follows only its
+// highest spot, and a spot that was parted goes on in both of its segments.
 pub fn Clusters.follow_spots(edit self, window: Window, counts: [Int]) {
-  var rank = 0, next = 0
+  var start = 0, reached = 0
   for index, count in counts {
+    end = start + count
+    while reached < @spots.size and @spots[reached].previous < end { reached += 1 }
     var burst = Burst { start: @clock }
-    while next < @spots.size and @spots[next].rank < rank + count {
+    if @spots.get(reached - 1) is some(spot) and spot.latest >= start {
       burst.size = cluster_size - 1
-      burst.offset = @spots[next].rank - rank
-      next += 1
+      burst.offset = min(spot.latest, end - 1) - start
     }
 
     @bursts[window.first + index] = burst
-    rank += count
+    start = end
   }
 }

@@ -15,10 +15,13 @@ fn Clusters.insert(edit self, segment: Size, times: Int = 1) {
   }
 }
 
+// The ranks of each spot's two entries.
+fn Clusters.ranks(self) -> List<(Int, Int)> { @spots.map(spot => (spot.previous, spot.latest)) }
+
 // The spots, supposing that each segment has ten entries.
-fn Clusters.found(edit self) -> List<Int> {
+fn Clusters.found(edit self) -> List<(Int, Int)> {
   @find_spots(whole, List.filled(64, Span { start: 0, end: 10 }))
-  @spots.map(spot => spot.rank)
+  @ranks()
 }
 
 test "eight insertions in one place are a cluster, and seven aren't" {
@@ -26,7 +29,7 @@ test "eight insertions in one place are a cluster, and seven aren't" {
   clusters.insert(3, 7)
   expect clusters.found() == []
   clusters.insert(3)
-  expect clusters.found() == [34, 35]
+  expect clusters.found() == [(34, 35)]
 }
 
 test "clusters that take turns are all found" {
@@ -35,31 +38,27 @@ test "clusters that take turns are all found" {
     for segment in [60, 1, 30] { clusters.insert(segment) }
   }
 
-  expect clusters.found() == [14, 15, 304, 305, 604, 605]
+  expect clusters.found() == [(14, 15), (304, 305), (604, 605)]
 }
 
-test "a busier cluster has heavier spots" {
+test "a busier cluster has a heavier spot" {
   var clusters = of_64_segments()
   for _ in 0..100 {
     clusters.insert(3, 2)
     clusters.insert(9)
   }
 
-  expect clusters.found() == [34, 35, 94, 95] and clusters.spots[0].low == 0
-  for index in 1..4 {
-    expect clusters.spots[index].low == clusters.spots[index - 1].high
-  }
-
-  weights = clusters.spots.map(spot => spot.high - spot.low)
-  expect weights[0] == weights[1] and weights[2] == weights[3]
-  expect (10 * weights[0] / weights[2]) == 20
+  expect clusters.found() == [(34, 35), (94, 95)]
+  (busier, quieter) = (clusters.spots[0], clusters.spots[1])
+  expect busier.earlier_weight == 0 and quieter.earlier_weight == 2 * busier.weight
+  expect (10 * busier.weight / quieter.weight) == 20
 }
 
 test "a cluster fades once the insertions move on" {
   var clusters = of_64_segments()
   clusters.insert(3, 8)
   clusters.insert(9, 25)
-  expect clusters.found() == [94, 95]
+  expect clusters.found() == [(94, 95)]
 }
 
 test "scattered insertions are no cluster, singly or in a batch" {
@@ -77,15 +76,15 @@ test "scattered insertions are no cluster, singly or in a batch" {
 test "a cluster follows its entries through a respread, and needs one more insertion" {
   var clusters = of_64_segments()
   clusters.insert(3, 8)
-  expect clusters.found() == [34, 35]
+  expect clusters.found() == [(34, 35)]
   clusters.follow_spots(whole, List.filled(64, 20))
   expect clusters.found() == []
   clusters.insert(1)
-  expect clusters.found() == [14, 15]
+  expect clusters.found() == [(14, 15)]
 }
 
-// The spots of a cluster at slot 105 of a span from 100 up to 110, once these slots have gone.
-fn spots_without(stretches: List<(Int, Int)>) -> List<Int> {
+// The spot of a cluster at slot 105 of a span from 100 up to 110, once these slots have gone.
+fn spots_without(stretches: List<(Int, Int)>) -> List<(Int, Int)> {
   var clusters = of_64_segments()
   clusters.insert(0, 8)
   departures = stretches.map(((start, end)) => Departure { segment: 0, start, end })
@@ -94,11 +93,11 @@ fn spots_without(stretches: List<(Int, Int)>) -> List<Int> {
 }
 
 test spots_without {
-  [(106, 110)]                         => [4, 5]
-  [(100, 103)]                         => [1, 2]
-  [(100, 101), (103, 104), (107, 109)] => [2, 3]
-  [(104, 108)]                         => [2, 3]
-  [(100, 106)]                         => [0, 0]
+  [(106, 110)]                         => [(4, 5)]
+  [(100, 103)]                         => [(1, 2)]
+  [(100, 101), (103, 104), (107, 109)] => [(2, 3)]
+  [(104, 108)]                         => [(2, 3)]
+  [(100, 106)]                         => [(0, 0)]
 }
 
 test "the spots of emptied segments are at the entries before them, and in order" {
@@ -109,7 +108,7 @@ test "the spots of emptied segments are at the entries before them, and in order
 
   for segment in [0, 4, 5] { spans[segment].end = 0 }
   clusters.find_spots(whole, spans)
-  expect clusters.spots.map(spot => spot.rank) == [0, 0, 28, 29, 29, 29]
+  expect clusters.ranks() == [(0, 0), (28, 29), (29, 29)]
 }
 
 // The size of the segment that has the entry of this rank.
@@ -147,14 +146,13 @@ test "no cluster of several is cut in two, if the limits leave a choice" (seed: 
   shape = density.Shape { height: 6, width: 64 }
   clusters.find_spots(whole, spans)
   spread.around_spots(edit counts, 1, shape, 0, density.entries_in(spans), clusters.spots)
-  for pair in clusters.spots.chunks(2) { expect pair[1].rank != counts[0] }
+  for spot in clusters.spots { expect spot.latest != counts[0] }
 }
 
-// The cluster's two entries have the ranks 34 and 35.
 test "a cluster that a respread has to part goes on in both of its segments" {
   var clusters = of_64_segments()
   clusters.insert(3, 8)
-  expect clusters.found() == [34, 35]
+  expect clusters.found() == [(34, 35)]
   clusters.follow_spots(whole, List.filled(64, 35))
   expect clusters.bursts[..3].map(burst => (burst.size, burst.offset)) == [(7, 34), (7, 0), (0, 0)]
 }
@@ -165,7 +163,7 @@ test "of two clusters that a respread brings to one segment, the higher goes on"
     for segment in [2, 3] { clusters.insert(segment) }
   }
 
-  expect clusters.found() == [24, 25, 34, 35]
+  expect clusters.found() == [(24, 25), (34, 35)]
   clusters.follow_spots(whole, List.filled(64, 20))
   expect clusters.bursts[..3].map(burst => (burst.size, burst.offset)) == [(0, 0), (7, 15), (0, 0)]
 }

@@ -2,10 +2,29 @@
 
 import ./density { Level, Shape }
 
-// The rank of an entry that more are expected to arrive next to. The spots' weights are laid end to
-// end, so that any run of them is quick to add up, and this one's is from `low` to `high`.
-// A tied spot is the same cluster's as the one before it, and the next key may follow either.
-pub data Spot { rank: Int, low: Int, high: Int, is_tied: Bool = false }
+// A cluster's place among a window's entries. Its next key will follow its `latest` entry if its
+// keys rise, and the `previous` one if they fall, so a spot has the ranks of both. They're the same
+// rank only if there's no previous entry that it can have.
+//
+// Each of the two entries has this `weight`. `earlier_weight` is the total for the spots before
+// this one, so that any run of them is quick to add up.
+pub data Spot { previous: Int, latest: Int, weight: Int, earlier_weight: Int }
+
+// Adds a spot after the others. A cluster whose segment has been emptied lies among the entries
+// before it, so its ranks are raised if they'd be out of order.
+pub fn add_spot(edit spots: List<Spot>, latest: Int, weight: Int) {
+  (earliest, earlier_weight) = match spots.last() {
+    some(last) => (last.latest, last.earlier_weight + 2 * last.weight)
+    none => (0, 0)
+  }
+
+  spots.push(Spot {
+    previous: max(latest - 1, earliest),
+    latest: max(latest, earliest),
+    weight,
+    earlier_weight,
+  })
+}
 
 // Shares `total` among the segments so that any two stretches of the same length differ by at most
 // one entry.
@@ -60,38 +79,57 @@ pub fn around_spots(
     return
   }
 
+  // A spot that has to be parted is in both halves.
   middle = split(level, shape, start, end, spots)
-  on_left = spots.partition_point(spot => spot.rank < middle)
+  on_left = spots[..spots.partition_point(spot => spot.previous < middle)]
+  on_right = spots[spots.partition_point(spot => spot.latest < middle)..]
   half = counts.size / 2
-  around_spots(edit counts[..half], level - 1, shape, start, middle, spots[..on_left])
-  around_spots(edit counts[half..], level - 1, shape, middle, end, spots[on_left..])
+  around_spots(edit counts[..half], level - 1, shape, start, middle, on_left)
+  around_spots(edit counts[half..], level - 1, shape, middle, end, on_right)
 }
 
 // Returns the rank at which the right half of a window starts. It gives the halves gaps in
-// proportion to the weight of their spots, and keeps tied spots in one half if the limits allow.
+// proportion to the weight of their spots, and parts no spot if the limits allow.
 fn split(level: Level, shape: Shape, start: Size, end: Size, spots: [Spot]) -> Int {
   claim if shape.is_regular() and level >= 1 and shape.can_spread(level, end - start) {
     shape.can_spread(level - 1, result - start) and shape.can_spread(level - 1, end - result)
   }
 
   margin = fewest_in_half(level, shape, end - start)
+  (lowest, highest) = (start + margin, end - margin)
   half_slots = shape.slots_at(level) / 2
-  var low = start + margin, high = end - margin
+  at_start = spots[0].weight_below(start)
+  at_end = spots[spots.size - 1].weight_below(end)
+  var low = lowest, high = highest
   while low < high {
     middle = low + (high - low) / 2
-    on_left = spots.partition_point(spot => spot.rank < middle)
-    weight_before = if on_left == 0 { spots[0].low } else { spots[on_left - 1].high }
-    left_need = i128(weight_before - spots[0].low) * (half_slots - (end - middle))
-    right_need = i128(spots[spots.size - 1].high - weight_before) * (half_slots - (middle - start))
+    at_middle = spot_at(spots, middle).weight_below(middle)
+    left_need = i128(at_middle - at_start) * (half_slots - (end - middle))
+    right_need = i128(at_end - at_middle) * (half_slots - (middle - start))
     if left_need < right_need { low = middle + 1 } else { high = middle }
   }
 
-  // Parted spots would each get half of their cluster's room, and only one would use it. The search
-  // stops where the left half is the needier, so they go right if they can.
-  on_left = spots.partition_point(spot => spot.rank < low)
-  parts_a_cluster = 0 < on_left < spots.size and spots[on_left].is_tied
-  if not parts_a_cluster { return low }
-  if low > start + margin { low - 1 } else { min(low + 1, end - margin) }
+  spot_at(spots, low).cut_beside(low, lowest, highest)
+}
+
+// The first spot that isn't wholly below a rank, or else the last one.
+fn spot_at(spots: [Spot], rank: Int) -> read Spot {
+  spots[spots[..spots.size - 1].partition_point(spot => spot.latest < rank)]
+}
+
+// The weight of this spot's entries that are below a rank, and of all the spots before it.
+fn Spot.weight_below(self, rank: Int) -> Int {
+  @earlier_weight + @weight * (Int(@previous < rank) + Int(@latest < rank))
+}
+
+// The balance often falls between a spot's two entries. Then each would get half of its room, and
+// only one would use it, so the cut goes beside the spot instead. The spot goes right if it can,
+// since the balance is the first cut at which the left half is the needier.
+fn Spot.cut_beside(self, balance: Int, lowest: Int, highest: Int) -> Int {
+  claim if lowest <= balance <= highest { lowest <= result <= highest }
+
+  if not (@previous < balance <= @latest) { return balance }
+  if @previous >= lowest { @previous } else { min(@latest + 1, highest) }
 }
 
 // How uneven a split may be. Both halves keep to the density limits of the window itself, and not

@@ -6,22 +6,10 @@ test "the odd entries are scattered, and not heaped at one end" {
   expect counts == [10, 11, 10, 11, 10, 11, 10, 11]
 }
 
-// The spots of clusters whose latest entries have these ranks, as the map makes them.
+// The spots of clusters whose latest entries have these ranks.
 fn weighted(ranks: [Int], weight_of: fn(Int) -> Int) -> List<Spot> {
   var spots = List<Spot>()
-  for latest in ranks {
-    weight = weight_of(latest)
-    for rank in [latest - 1, latest] {
-      (earliest, low) = (spots.last()?.rank else 0, spots.last()?.high else 0)
-      spots.push(Spot {
-        rank: max(rank, earliest),
-        low,
-        high: low + weight,
-        is_tied: rank == latest,
-      })
-    }
-  }
-
+  for latest in ranks { add_spot(edit spots, latest, weight_of(latest)) }
   spots
 }
 
