@@ -201,7 +201,7 @@ pub fn crowded_windows<T: Plain>(
   }
 
   claim if is_sound {
-    every window in result { is_called_for(window, spans, shape, arrivals) }
+    every window in result { is_for_a_crowded_one(window, spans, shape, arrivals) }
   }
 
   var windows = List<Window>()
@@ -211,7 +211,7 @@ pub fn crowded_windows<T: Plain>(
     }
 
     invariant if is_sound {
-      every window in windows { is_called_for(window, spans, shape, arrivals) }
+      every window in windows { is_for_a_crowded_one(window, spans, shape, arrivals) }
     }
 
     invariant if is_sound and index < arrivals.size {
@@ -359,7 +359,8 @@ pub spec fn is_strained(spans: [Span], shape: Shape, segment: Int, strain: Strai
   }
 }
 
-// A window meets its limit, and is inside all those around the segment that do.
+// The segment is under this strain. The window meets its limit, and is inside all those around the
+// segment that do.
 pub spec fn is_window_of(
   window: Window,
   spans: [Span],
@@ -367,7 +368,8 @@ pub spec fn is_window_of(
   segment: Size,
   strain: Strain,
 ) -> Bool {
-  window.is_aligned()
+  is_strained(spans, shape, segment, strain)
+    and window.is_aligned()
     and 1 <= window.level <= shape.height
     and window.end() <= spans.size
     and relieves(spans, shape, window, strain)
@@ -376,7 +378,20 @@ pub spec fn is_window_of(
     }
 }
 
-// Each segment that the departures have left under its lower limit is in one of the windows.
+// Each segment that the arrivals overfill is in one of the windows.
+pub spec fn covers_crowding<T: Plain>(
+  windows: [Window],
+  spans: [Span],
+  shape: Shape,
+  arrivals: [Arrival<T>],
+) -> Bool {
+  every arrival in arrivals {
+    covers(windows, arrival.segment) or not is_strained(spans, shape, arrival.segment, :crowded)
+  }
+}
+
+// The same for the segments that the departures have left under their lower limit. A sole segment
+// has none.
 pub spec fn covers_thinning(
   windows: [Window],
   spans: [Span],
@@ -388,54 +403,20 @@ pub spec fn covers_thinning(
   }
 }
 
-// It's the window of some segment that's under its lower limit.
-pub spec fn is_for_a_sparse_one(window: Window, spans: [Span], shape: Shape) -> Bool {
-  any segment in 0..spans.size {
-    is_strained(spans, shape, segment, :sparse)
-      and is_window_of(window, spans, shape, segment, :sparse)
-  }
-}
-
-// Each segment that the arrivals overfill is in one of the windows.
-pub spec fn covers_crowding<T: Plain>(
-  windows: [Window],
-  spans: [Span],
-  shape: Shape,
-  arrivals: [Arrival<T>],
-) -> Bool {
-  every arrival in arrivals {
-    arrival.segment >= spans.size
-      or spans[arrival.segment].size() <= shape.width
-      or any window in windows { window.first <= arrival.segment < window.end() }
-  }
-}
-
-// A window meets its upper limit, and is the smallest that does around some arrival.
-pub spec fn is_called_for<T: Plain>(
+// It's the window of some segment that the arrivals overfill.
+pub spec fn is_for_a_crowded_one<T: Plain>(
   window: Window,
   spans: [Span],
   shape: Shape,
   arrivals: [Arrival<T>],
 ) -> Bool {
-  window.is_aligned()
-    and 1 <= window.level <= shape.height
-    and window.end() <= spans.size
-    and relieves(spans, shape, window, :crowded)
-    and is_smallest_for_one(window, spans, shape, arrivals)
-}
-
-// The window is inside all those around one of the arrivals that meet their limit.
-pub spec fn is_smallest_for_one<T: Plain>(
-  window: Window,
-  spans: [Span],
-  shape: Shape,
-  arrivals: [Arrival<T>],
-) -> Bool {
-  opaque
-
   any arrival in arrivals {
-    every other in window.first..window.end() {
-      is_in_smallest(spans, shape, arrival.segment, 0, :crowded, other)
-    }
+    is_window_of(window, spans, shape, arrival.segment, :crowded)
   }
+}
+
+// The same for a segment that's under its lower limit. The claims on removing don't say which
+// segments lost entries, so here it may be any.
+pub spec fn is_for_a_sparse_one(window: Window, spans: [Span], shape: Shape) -> Bool {
+  any segment in 0..spans.size { is_window_of(window, spans, shape, segment, :sparse) }
 }

@@ -134,7 +134,7 @@ spec fn GappedMap.awaits(
   density.are_apart(windows)
     and density.covers_crowding(windows, @spans, @shape, rest)
     and every window in windows {
-      window.first >= done and density.is_called_for(window, @spans, @shape, arrivals)
+      window.first >= done and density.is_for_a_crowded_one(window, @spans, @shape, arrivals)
     }
 }
 
@@ -151,7 +151,12 @@ proof fn GappedMap.stays_local(
 ) {
   require before.is_local_so_far(counted, arrivals, rest, done), done <= window.first
   require is_cut_at(rest, window.end(), count), @differs_only_in(before, window.first, window.end())
-  require density.is_smallest_for_one(window, counted.spans, @shape, arrivals)
+  require every other in window.first..window.end() {
+    any arrival in arrivals {
+      density.is_in_smallest(counted.spans, @shape, arrival.segment, 0, :crowded, other)
+    }
+  }
+
   claim @is_local_so_far(counted, arrivals, rest[count..], window.end())
 
   // Only this window has changed, and it's one that an arrival may change.

@@ -47,11 +47,7 @@ pub proof fn found_smallest(
   require segment < spans.size,
     1 <= window.level <= shape.height,
     window == Window.enclosing(segment, window.level)
-  require match strain {
-    :crowded => spans[segment].size() > shape.width
-    :sparse => spans[segment].size() < shape.fewest_in_segment()
-  }
-
+  require is_strained(spans, shape, segment, strain)
   require every level in 1..window.level {
     not relieves(spans, shape, Window.enclosing(segment, level), strain)
   }
