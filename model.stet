@@ -261,9 +261,10 @@ spec fn GappedMap.is_block(self, span: Span, block: Int, key: K) -> Bool {
     and (block + block_slots >= span.end or key < @slots[block + block_slots].key)
 }
 
-spec fn GappedMap.ascends_in(self, span: Span) -> Bool {
-  span.start <= span.end <= @slots.size and every later in span.start..span.end {
-    every earlier in span.start..later { @slots[earlier].key < @slots[later].key }
+// The keys in the slots from `start` up to `end` ascend.
+spec fn GappedMap.ascends_in(self, start: Int, end: Int) -> Bool {
+  0 <= start <= end <= @slots.size and every later in start..end {
+    every earlier in start..later { @slots[earlier].key < @slots[later].key }
   }
 }
 

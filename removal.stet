@@ -32,7 +32,11 @@ pub fn GappedMap.remove(edit self, key: K) -> ignorable V? {
 
   @size -= 1
   spec thinned = self
-  proof if was_valid { @removed(old self, at, key, written) }
+  proof if was_valid {
+    (old self).open_segment(at.segment)
+    @removed(old self, at, key, written)
+  }
+
   @put_right([departure], :freed)
   proof if was_valid { @put_right_around(thinned, old self, at.segment, key) }
   value
@@ -438,9 +442,7 @@ fn GappedMap.respread_sparse(edit self, departures: [Departure]) {
       @is_local_respread(old self) and is_same_outside(old @spans, @spans, 0, done)
     }
 
-    invariant if was_ready {
-      @moves - old @moves <= (old @spans)[..done].sum(span => span.size()) <= @size
-    }
+    invariant if was_ready { @moves - old @moves <= (old self).first_rank(done) <= @size }
 
     invariant if was_ready and @shape.height > 0 {
       every segment in 0..@spans.size {

@@ -99,7 +99,9 @@ inline fn GappedMap.block_in(self, segment: Size, key: K) -> Slot {
 }
 
 inline fn GappedMap.slot_in(self, span: Span, block: Slot, key: K) -> Slot {
-  claim if @ascends_in(span) and @is_block(span, block, key) { @is_slot(span, result, key) }
+  claim if @ascends_in(span.start, span.end) and @is_block(span, block, key) {
+    @is_slot(span, result, key)
+  }
 
   simd512.enable()
   fetch(@slots, block, block_slots)

@@ -103,12 +103,7 @@ proof fn GappedMap.removed(self, before: GappedMap<K, V>, at: Position, key: K, 
   spec span = @spans[at.segment]
 
   require before.is_valid(), before.has_key_at(at, key), @size == before.size - 1
-  require @shape == before.shape, identical(@fences, before.fences), identical(@mover, before.mover)
-  require is_same_outside(before.spans, @spans, at.segment, at.segment + 1),
-    was.start <= span.start,
-    span.end <= was.end
-  require segments.wrote_only(before.slots, @slots, was.start, was.end, span, written),
-    @has_marked(before.signposts, written)
+  require @has_edited(before, at.segment, 0, written)
   require identical(
     @slots[span.start..span.end],
     before.slots[was.start..was.end].without(at.slot - was.start),
@@ -166,9 +161,7 @@ spec fn GappedMap.falls_among(
 ) -> Bool {
   can_merge(@slots, start, end, arrivals)
     and keys_ascend(arrivals)
-    and (every later in start..end {
-      every earlier in start..later { @slots[earlier].key < @slots[later].key }
-    })
+    and @ascends_in(start, end)
     and every arrival in arrivals {
       every slot in start..end {
         if slot < arrival.slot {

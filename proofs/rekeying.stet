@@ -30,11 +30,6 @@ spec fn GappedMap.can_rekey(self, first: Position, end: Position, keys: [K]) -> 
     and keys.size > 0
 }
 
-// The number of entries before a segment.
-spec fn GappedMap.first_rank(self, segment: Int) -> Int {
-  if 0 <= segment <= @spans.size { @spans[..segment].sum(span => span.size()) } else { 0 }
-}
-
 // A segment has its own stretch of these entries, and the signposts to match.
 spec fn GappedMap.shows(self, segment: Int, entries: [Entry<K, V>]) -> Bool {
   opaque

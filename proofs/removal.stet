@@ -114,6 +114,7 @@ proof fn GappedMap.can_lose_first(
   require @has_lost(original, departures, segment)
 
   claim @spans[segment] == was
+    and was.fits(@shape.width, segment, 0)
     and segments.can_depart(was.start, was.end, own)
     and was.end <= @slots.size
   claim identical(
@@ -122,15 +123,12 @@ proof fn GappedMap.can_lose_first(
   )
 
   original.spans_ascend()
+  original.open_segment(segment)
   segments.same_staying(@slots, original.slots, was.start, was.end, own, departures)
 }
 
 proof fn GappedMap.stay_in_order(self, start: Int, end: Int, departures: [Departure]) {
-  require 0 <= start <= end <= @slots.size
-  require every later in start..end {
-    every earlier in start..later { @slots[earlier].key < @slots[later].key }
-  }
-
+  require @ascends_in(start, end)
   decreases end - start
   claim is_in_order(staying(@slots, start, end, departures))
   claim every entry in staying(@slots, start, end, departures) {
@@ -181,14 +179,8 @@ proof fn GappedMap.lost_more(
   require original.is_valid(),
     original.can_lose(departures),
     are_one_segments(departures, done, count)
-  require before.has_lost(original, departures, segment)
-  require @shape == before.shape, identical(@fences, before.fences), identical(@mover, before.mover)
-  require is_same_outside(before.spans, @spans, segment, segment + 1),
-    was.start <= span.start,
-    span.end <= was.end
-  require segments.wrote_only(before.slots, @slots, was.start, was.end, span, written),
-    @has_marked(before.signposts, written)
-  require @size == before.size - (was.size() - span.size())
+  require before.has_lost(original, departures, segment), @has_edited(before, segment, 0, written)
+  require @size == before.size - (was.size() - span.size()), span.size() <= was.size()
   require identical(@slots[span.start..span.end], staying(before.slots, was.start, was.end, own))
 
   claim @has_lost(original, departures, departures.get(done + count)?.segment else @spans.size)
@@ -350,13 +342,11 @@ proof fn value_without<K: Plain + Key, V: Plain>(entries: [Entry<K, V>], keys: [
 
 // The entries up to a window's end include its own, and those of any segments before it.
 proof fn GappedMap.totals_grow(self, done: Int, window: Window) {
-  spec through = @spans[..window.end()].sum(span => span.size())
+  spec through = @first_rank(window.end())
 
   require @is_sound([]), 0 <= done <= window.first, window.end() <= @spans.size
 
-  claim @spans[..done].sum(span => span.size()) + density.total_in(@spans, window)
-    <= through
-    <= @size
+  claim @first_rank(done) + density.total_in(@spans, window) <= through <= @size
 
   prove every segment in 0..@spans.size { @spans[segment].size() >= 0 }
 }

@@ -6,10 +6,15 @@ spec fn GappedMap.has_position(self, at: Position) -> Bool {
   @spans.get(at.segment) is some(span) and span.start <= at.slot <= span.end <= @slots.size
 }
 
+// The number of entries before a segment.
+spec fn GappedMap.first_rank(self, segment: Int) -> Int {
+  if 0 <= segment <= @spans.size { @spans[..segment].sum(span => span.size()) } else { 0 }
+}
+
 // The number of entries before a position.
 spec fn GappedMap.rank(self, at: Position) -> Int {
   span = @spans.get(at.segment) else return 0
-  @spans[..at.segment].sum(each => each.size()) + at.slot - span.start
+  @first_rank(at.segment) + at.slot - span.start
 }
 
 spec fn GappedMap.between(self, first: Int, end: Int) -> [Entry<K, V>] {
@@ -64,7 +69,7 @@ proof fn GappedMap.rank_of_ends(self) {
   claim last >= 0
     and @spans[0].start <= @spans[0].end <= @slots.size
     and @spans[last].start <= @spans[last].end <= @slots.size
-  claim @entries().size == @spans[..last].sum(span => span.size()) + @spans[last].size()
+  claim @entries().size == @first_rank(last) + @spans[last].size()
 
   @count_window([], 0, @spans.size)
 }

@@ -6,7 +6,8 @@ part of gapped
 proof fn GappedMap.open_segment(self, segment: Int) {
   require @is_valid(), 0 <= segment < @spans.size
   claim @is_sound([]) and @is_sound_at(segment, [])
-  claim @spans[segment].fits(@shape.width, segment, 0) and @ascends_in(@spans[segment])
+  claim @spans[segment].fits(@shape.width, segment, 0)
+  claim @ascends_in(@spans[segment].start, @spans[segment].end)
   claim @has_signposts(@spans[segment].start, @spans[segment].end)
   claim @spans[segment].size() > 0 or @size == 0 and @shape.height == 0
 }
