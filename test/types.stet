@@ -1,45 +1,19 @@
 // Runs every kind of edit and scan on maps of other types than Int, and compares them with the
 // standard SortedMap. It's a script so that it runs the vector code that each type is compiled to.
 
-import gapped { Entry, GappedMap }
+import gapped { Entry }
 import random
-import sorted { SortedMap }
+import ./pair { Pair, insist }
 
 data Version { major: u16, minor: i32 }
 Version is Ordered
 
 type Refused {}
 
-fn insist(holds: Bool, what: Str) {
-  if not holds { panic("{what} differs from the reference") }
-}
-
-type Pair<K: Plain + Key + Ordered, V: Plain + Equal> {
-  map: GappedMap<K, V>,
-  reference: SortedMap<K, V>,
-}
-
-fn Pair.put(edit self, entry: Entry<K, V>) {
-  insist(@map.put(entry.key, entry.value) == @reference.put(entry.key, entry.value), "a put")
-  @check_capacity()
-}
-
-fn Pair.put_all(edit self, batch: List<Entry<K, V>>) {
-  var added = 0
-  for entry in batch { added += Int(@reference.put(entry.key, entry.value) is none) }
-  insist(@map.put_all(batch) == added, "a batch")
-  @check_capacity()
-}
-
-fn Pair.remove(edit self, key: K) {
-  insist(@map.remove(key) == @reference.remove(key), "a removal")
-  @check_capacity()
-}
-
 // Removes the entries from `low` to `high` in all three ways: every third by a test, some as a
 // batch, the last ones by another test, and what's left as a range. First a test fails at `high`.
-fn Pair.remove_many(edit self, low: K, high: K) {
-  count = @map.remove_where(:inclusive(low), :inclusive(high), (key, _) => {
+fn remove_many<K: Plain + Key + Ordered, V: Plain + Equal>(edit pair: Pair<K, V>, low: K, high: K) {
+  count = pair.map.remove_where(:inclusive(low), :inclusive(high), (key, _) => {
     if key == high { fail Refused {} }
     true
   }) catch _ {
@@ -47,40 +21,46 @@ fn Pair.remove_many(edit self, low: K, high: K) {
   }
 
   insist(count == -1, "a test's failure")
-  @compare(low, high)
+  pair.compare(low, high)
 
-  inside = @map.scan().at_least(low).at_most(high).list()
+  inside = pair.map.scan().at_least(low).at_most(high).list()
   var shown = List<Entry<K, V>>()
-  picked = @map.remove_where(:inclusive(low), :inclusive(high), (key, value) => {
-    shown.push(Entry { key, value })
-    shown.size % 3 == 1
+  thirds = List.filled_by(inside.size.ceil_div(3), i => inside[3 * i].key)
+  pair.remove_by(thirds, (edit map) => {
+    map.remove_where(:inclusive(low), :inclusive(high), (key, value) => {
+      shown.push(Entry { key, value })
+      shown.size % 3 == 1
+    })
   })
 
   insist(shown == inside, "what a test is shown")
-  @follow(picked, List.filled_by(inside.size.ceil_div(3), i => inside[3 * i].key))
-  @compare(low, high)
+  pair.compare(low, high)
 
   batch = List.filled_by(inside.size / 4, i => inside[i * 7919 % (inside.size / 2)].key)
-  @follow(@map.remove_all(batch), batch)
-  @compare(low, high)
+  pair.remove_by(batch, (edit map) => map.remove_all(batch))
+  pair.compare(low, high)
 
   // The claim on what's removed only covers a test that edits nothing, as this one does.
   late = inside.get(inside.size * 3 / 4)?.key else high
-  @follow(
-    @map.remove_where(:exclusive(low), :exclusive(high), (key, _) => key > late),
-    inside.map(entry => entry.key).filter(key => late < key < high),
-  )
+  pair.remove_by(inside.map(entry => entry.key).filter(key => late < key < high), (edit map) => {
+    map.remove_where(:exclusive(low), :exclusive(high), (key, _) => key > late)
+  })
 
   between = inside.map(entry => entry.key).filter(key => low < key < high)
-  @follow(@map.remove_range(:exclusive(low), :exclusive(high)), between)
-  @compare(low, high)
+  pair.remove_by(between, (edit map) => map.remove_range(:exclusive(low), :exclusive(high)))
+  pair.compare(low, high)
 }
 
 // Gives the entries from `low` to `high` these keys, in turn.
-fn Pair.change_keys(edit self, low: K, high: K, keys: [K]) {
-  inside = @map.scan().at_least(low).at_most(high).list()
+fn change_keys<K: Plain + Key + Ordered, V: Plain + Equal>(
+  edit pair: Pair<K, V>,
+  low: K,
+  high: K,
+  keys: [K],
+) {
+  inside = pair.map.scan().at_least(low).at_most(high).list()
   var shown = List<K>()
-  count = @map.change_keys(:inclusive(low), :inclusive(high), key => {
+  count = pair.map.change_keys(:inclusive(low), :inclusive(high), key => {
     shown.push(key)
     keys[shown.size - 1]
   }) catch _ {
@@ -91,31 +71,30 @@ fn Pair.change_keys(edit self, low: K, high: K, keys: [K]) {
     count == inside.size and shown == inside.map(entry => entry.key),
     "what a mapping is shown",
   )
-  for entry in inside { _ = @reference.remove(entry.key) }
-  for index, entry in inside { _ = @reference.put(keys[index], entry.value) }
-  @check_capacity()
-  @compare(low, high)
+  for entry in inside { _ = pair.reference.remove(entry.key) }
+  for index, entry in inside { _ = pair.reference.put(keys[index], entry.value) }
+  pair.compare(low, high)
 }
 
 // Empties the second quarter of the map, and gives its keys to the third: in order, reversed, and
 // then from beyond other entries. Last, two calls fail: by a clash, and by their mapping.
-fn Pair.change_many(edit self) {
-  all = @reference.keys()
+fn change_many<K: Plain + Key + Ordered, V: Plain + Equal>(edit pair: Pair<K, V>) {
+  all = pair.reference.keys()
   size = all.size / 4
   (second, third) = (all[size..2 * size], all[2 * size..3 * size])
-  @follow(@map.remove_all(second.list()), second)
-  moves = @map.moves
-  @change_keys(third[0], third[size - 1], second)
-  insist(@map.moves == moves, "the number of moves")
-  @change_keys(second[0], second[size - 1], second.reversed())
-  @change_keys(all[0], all[size - 1], third)
+  pair.remove_by(second, (edit map) => map.remove_all(second.list()))
+  moves = pair.map.moves
+  change_keys(edit pair, third[0], third[size - 1], second)
+  insist(pair.map.moves == moves, "the number of moves")
+  change_keys(edit pair, second[0], second[size - 1], second.reversed())
+  change_keys(edit pair, all[0], all[size - 1], third)
 
   // The claims on the new keys only cover mappings that edit nothing, such as these two.
   taken = all[all.size - 1]
   var clash: K? = none
-  _ = @map.change_keys(:open, :inclusive(second[0]), _ => taken) catch e { clash = e.key }
+  _ = pair.map.change_keys(:open, :inclusive(second[0]), _ => taken) catch e { clash = e.key }
   insist(clash == taken, "a clash")
-  count = @map.change_keys(:open, :open, key => {
+  count = pair.map.change_keys(:open, :open, key => {
     if key == taken { fail Refused {} }
     taken
   }) catch e {
@@ -123,37 +102,7 @@ fn Pair.change_many(edit self) {
   }
 
   insist(count == -1, "a mapping's failure")
-  @compare(second[0], taken)
-}
-
-// Takes the keys that one call has removed out of the reference, one at a time.
-fn Pair.follow(edit self, removed: Size, keys: [K]) {
-  var expected = 0
-  for key in keys { expected += Int(@reference.remove(key) is not none) }
-  insist(removed == expected, "the number removed")
-  @check_capacity()
-}
-
-fn Pair.check_capacity(self) {
-  insist(@map.size == @reference.size and @map.capacity() <= max(64, 4 * @map.size), "the size")
-}
-
-// Compares a whole scan, each lookup, and the ranges between two keys.
-fn Pair.compare(self, low: K, high: K) {
-  all = @reference.pairs().map(((key, value)) => Entry<K, V> { key, value })
-  insist(@map.scan().list() == all, "a scan")
-  insist(all.all(entry => @map.get(entry.key) == entry.value), "a lookup")
-  insist(@map.get(low) == @reference.get(low), "a lookup")
-
-  closed = all.filter(entry => low <= entry.key <= high)
-  scan = @map.scan().at_least(low).at_most(high)
-  var by_runs = List<Entry<K, V>>()
-  for run in scan.runs() { by_runs.extend(run) }
-  insist(by_runs == closed and scan.count() == closed.size, "a range")
-  insist(scan.first() == closed.first() and scan.last() == closed.last(), "a range's end")
-
-  open = all.filter(entry => low < entry.key < high)
-  insist(@map.scan().greater_than(low).less_than(high).list() == open, "an open range")
+  pair.compare(second[0], taken)
 }
 
 // Fills a map and empties it again. `entry_for` makes an entry from two numbers of 64 random bits.
@@ -162,7 +111,7 @@ fn exercise<K: Plain + Key + Ordered, V: Plain + Equal>(
   least_capacity: Size,
   entry_for: fn(u64, u64) -> Entry<K, V>,
 ) {
-  var pair = Pair<K, V> { map: GappedMap.new(), reference: SortedMap.new() }, rng = random.new(1)
+  var pair = Pair<K, V>.new(), rng = random.new(1)
   for round in 0..18 {
     var entries = List.filled_by(2 << round, _ => entry_for(any_bits(edit rng), any_bits(edit rng)))
     half = entries.size / 2
@@ -180,11 +129,11 @@ fn exercise<K: Plain + Key + Ordered, V: Plain + Equal>(
 
   var keys = pair.reference.keys(), thinned = copy pair
   for (low, high) in [(40, 41), (50, 60), (1, 30), (0, 64)] {
-    thinned.remove_many(keys[(keys.size - 1) * low / 64], keys[(keys.size - 1) * high / 64])
+    remove_many(edit thinned, keys[(keys.size - 1) * low / 64], keys[(keys.size - 1) * high / 64])
   }
 
   var changed = copy pair
-  changed.change_many()
+  change_many(edit changed)
 
   rng.shuffle(edit keys[keys.size / 4..])
   for index, key in keys {
