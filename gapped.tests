@@ -1,4 +1,7 @@
 import random
+import ./helpers/model { Model }
+import ./helpers/steps { EndKind, FewSteps, Mapping, Range, Removal, Step, Steps, is_picked }
+import ./helpers/windows { kept_free, meets_limit, smallest_fit }
 
 type IntMap = GappedMap<Int, Int>
 
@@ -22,145 +25,6 @@ test "keys can be tuples, or as large or small as their type allows" {
   for n in -200..200 { map.put((n, 7), F64(n)) }
   expect map.get((Int.max_value(), 255)) == 0.5 and map.get((Int.min_value(), 0)) == 0.5
   expect map.get((-3, 7)) == -3.0 and map.get((-3, 8)) is none
-}
-
-// The plain version: a sorted list with no gaps, which shifts its entries on every edit.
-type Model { entries: List<Entry<Int, Int>> = [] }
-
-fn Model.rank(self, key: Int) -> Int { @entries.partition_point(entry => entry.key < key) }
-
-fn Model.get(self, key: Int) -> Int? {
-  entry = try @entries.get(@rank(key))
-  if entry.key == key { entry.value } else { none }
-}
-
-fn Model.put(edit self, key: Int, value: Int) -> Int? {
-  previous = @remove(key)
-  @entries.insert(@rank(key), Entry { key, value })
-  previous
-}
-
-fn Model.remove(edit self, key: Int) -> Int? {
-  previous = try @get(key)
-  @entries.remove(@rank(key))
-  previous
-}
-
-// Gives each entry its new key. If two would then share one, it returns the lowest such key
-// instead.
-fn Model.change_keys(edit self, new_key: fn(Int) -> Int) -> Int? {
-  changed =
-    @entries.map(entry => Entry { ..entry, key: new_key(entry.key) }).sorted_by(it => it.key)
-  for index in 1..changed.size {
-    if changed[index - 1].key == changed[index].key { return changed[index].key }
-  }
-
-  @entries = changed
-  none
-}
-
-// Up to `count` keys in a row, from `start` 256ths of the way through.
-fn Model.run_of_keys(self, start: u8, count: u16) -> List<Int> {
-  @entries[@entries.size * start / 256..].first_items(count).map(entry => entry.key)
-}
-
-// A step uses up to 255 keys, so that a short list of steps builds an array of several levels.
-type Pattern = ascending | descending | scattered | narrow
-data Keys { pattern: Pattern, start: u8, count: u8 }
-
-type Step =
-  | put(Keys)
-  | put_all(Keys, Keys)
-  | remove(Keys)
-  | remove_run(u8, u16)
-  | remove_many(Removal)
-  | change_keys(Range, Mapping)
-
-type Steps = List<Step> where it.size <= 24
-
-fn Keys.list(self) -> List<Int> {
-  var rng = random.new(Int(@start) * 256 + @count)
-  start = Int(@start) * 16
-  List.filled_by(@count, i => match @pattern {
-    :ascending => start + i
-    :descending => start - i
-    :scattered => rng.below(4096)
-    :narrow => start + rng.below(200)
-  })
-}
-
-// Its high end is sometimes below its low one.
-data Range { low_kind: EndKind, high_kind: EndKind, start: u8, length: u8 }
-type EndKind = inclusive | exclusive | open
-type Removal = range(Range) | batch(Keys, Keys) | picked(Range, u8)
-
-// Whether a test picks an entry, by the bit that its key and value choose.
-fn is_picked(bits: u8, key: Int, value: Int) -> Bool {
-  ((bits >> (key / 256 + value / 3).floor_mod(8)) & 1) == 1
-}
-
-fn EndKind.at(self, key: Int) -> RangeEnd<Int> {
-  match self {
-    :inclusive => :inclusive(key)
-    :exclusive => :exclusive(key)
-    :open => :open
-  }
-}
-
-fn Range.low(self) -> RangeEnd<Int> { @low_kind.at(Int(@start) * 17 % 4096) }
-
-fn Range.high(self) -> RangeEnd<Int> {
-  @high_kind.at(Int(@start) * 17 % 4096 + Int(@length) * @length / 32 - @length % 3)
-}
-
-fn Range.has(self, key: Int) -> Bool {
-  if @low() is :inclusive(low) and key < low { return false }
-  if @low() is :exclusive(low) and key <= low { return false }
-  if @high() is :inclusive(high) and key > high { return false }
-  not (@high() is :exclusive(high) and key >= high)
-}
-
-// The keys of these entries that would be removed one at a time.
-fn Removal.keys(self, entries: [Entry<Int, Int>]) -> List<Int> {
-  match self {
-    :range(range) => entries.map(entry => entry.key).filter(key => range.has(key))
-    :batch(some_keys, more_keys) => some_keys.list() + more_keys.list()
-    :picked(range, bits) => entries
-      .filter(entry => range.has(entry.key) and is_picked(bits, entry.key, entry.value))
-      .map(entry => entry.key)
-  }
-}
-
-fn Removal.apply(self, edit map: IntMap) -> Size {
-  match self {
-    :range(range) => map.remove_range(range.low(), range.high())
-    :batch(_, _) => map.remove_all(@keys([]))
-    :picked(range, bits) => {
-      in_range = map.scan().filter(entry => range.has(entry.key))
-      var shown = List<Entry<Int, Int>>()
-      removed = map.remove_where(range.low(), range.high(), (key, value) => {
-        shown.push(Entry { key, value })
-        is_picked(bits, key, value)
-      })
-
-      expect shown == in_range
-      removed
-    }
-  }
-}
-
-// Between them, these keep the order, break it, pass other entries and clash.
-type Mapping = shift(i8) | leap(i8) | stretch(u8) | mirror(u8) | flip_bits(u8) | halve
-
-fn Mapping.apply(self, key: Int) -> Int {
-  match self {
-    :shift(by_keys) => key + by_keys / 16
-    :leap(by_keys) => key + Int(by_keys) * 67
-    :stretch(center) => key + (key - Int(center) * 16) / 8
-    :mirror(center) => Int(center) * 32 - key
-    :flip_bits(bits) => key ^ Int(bits)
-    :halve => key / 2
-  }
 }
 
 fn expect_keys_change_alike(edit map: IntMap, edit model: Model, range: Range, mapping: Mapping) {
@@ -494,38 +358,6 @@ test "a scan can be narrowed and advanced in any order" (steps: List<ScanStep>) 
   }
 }
 
-// What follows checks where entries move. It has its own copy of the density limits, as fractions,
-// and its own search, so that it shares no mistake with layout/density.stet.
-
-// The whole array keeps this many of each segment's slots free.
-fn kept_free(shape: Shape) -> Int {
-  if shape.width <= 256 { 16 } else { shape.width / 16 }
-}
-
-fn meets_limit(total: Int, level: Int, shape: Shape, is_insertion: Bool) -> Bool {
-  slots = shape.width << level
-  height = shape.height
-  if is_insertion {
-    (slots - total) * shape.width * height >= slots * kept_free(shape) * level
-  } else {
-    (8 * total - slots) * height >= slots * level  // At least (1 + level / height) / 8 is in use.
-  }
-}
-
-// The smallest window around a segment that meets its limit, which may be the segment itself.
-fn smallest_fit(counts: [Int], shape: Shape, segment: Int, is_insertion: Bool) -> (Int, Int) {
-  if shape.height == 0 { return (0, 1) }
-  for level in 0..=shape.height {
-    width = 1 << level
-    first = segment - segment % width
-    if meets_limit(counts[first..first + width].sum(), level, shape, is_insertion) {
-      return (first, first + width)
-    }
-  }
-
-  panic("the whole array is outside its limits")
-}
-
 // A map from `widened` can shrink to narrow segments that have as many slots in all.
 fn was_resized(before: IntMap, after: IntMap) -> Bool {
   after.capacity() != before.capacity() or after.shape != before.shape
@@ -612,8 +444,6 @@ fn change_keys_locally(edit map: IntMap, range: Range, mapping: Mapping) {
   expect_local_change(thinned, by_hand, moved.map(entry => entry.key), true)
   expect_same_layout(by_hand, map)
 }
-
-type FewSteps = List<Step> where it.size <= 8
 
 test "an edit changes nothing outside the smallest window that fits" (
   is_wide: Bool,

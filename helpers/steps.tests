@@ -1,0 +1,104 @@
+// The edits that generated tests make.
+
+import gapped { Entry, GappedMap, RangeEnd }
+import random
+
+pub type Pattern = ascending | descending | scattered | narrow
+pub data Keys { pattern: Pattern, start: u8, count: u8 }
+
+pub fn Keys.list(self) -> List<Int> {
+  var rng = random.new(Int(@start) * 256 + @count)
+  start = Int(@start) * 16
+  List.filled_by(@count, i => match @pattern {
+    :ascending => start + i
+    :descending => start - i
+    :scattered => rng.below(4096)
+    :narrow => start + rng.below(200)
+  })
+}
+
+// Its high end is sometimes below its low one.
+pub data Range { low_kind: EndKind, high_kind: EndKind, start: u8, length: u8 }
+pub type EndKind = inclusive | exclusive | open
+pub type Removal = range(Range) | batch(Keys, Keys) | picked(Range, u8)
+
+// Whether a test picks an entry, by the bit that its key and value choose.
+pub fn is_picked(bits: u8, key: Int, value: Int) -> Bool {
+  ((bits >> (key / 256 + value / 3).floor_mod(8)) & 1) == 1
+}
+
+pub fn EndKind.at(self, key: Int) -> RangeEnd<Int> {
+  match self {
+    :inclusive => :inclusive(key)
+    :exclusive => :exclusive(key)
+    :open => :open
+  }
+}
+
+pub fn Range.low(self) -> RangeEnd<Int> { @low_kind.at(Int(@start) * 17 % 4096) }
+
+pub fn Range.high(self) -> RangeEnd<Int> {
+  @high_kind.at(Int(@start) * 17 % 4096 + Int(@length) * @length / 32 - @length % 3)
+}
+
+pub fn Range.has(self, key: Int) -> Bool {
+  if @low() is :inclusive(low) and key < low { return false }
+  if @low() is :exclusive(low) and key <= low { return false }
+  if @high() is :inclusive(high) and key > high { return false }
+  not (@high() is :exclusive(high) and key >= high)
+}
+
+// The keys of these entries that would be removed one at a time.
+pub fn Removal.keys(self, entries: [Entry<Int, Int>]) -> List<Int> {
+  match self {
+    :range(range) => entries.map(entry => entry.key).filter(key => range.has(key))
+    :batch(some_keys, more_keys) => some_keys.list() + more_keys.list()
+    :picked(range, bits) => entries
+      .filter(entry => range.has(entry.key) and is_picked(bits, entry.key, entry.value))
+      .map(entry => entry.key)
+  }
+}
+
+pub fn Removal.apply(self, edit map: GappedMap<Int, Int>) -> Size {
+  match self {
+    :range(range) => map.remove_range(range.low(), range.high())
+    :batch(_, _) => map.remove_all(@keys([]))
+    :picked(range, bits) => {
+      in_range = map.scan().filter(entry => range.has(entry.key))
+      var shown = List<Entry<Int, Int>>()
+      removed = map.remove_where(range.low(), range.high(), (key, value) => {
+        shown.push(Entry { key, value })
+        is_picked(bits, key, value)
+      })
+
+      expect shown == in_range
+      removed
+    }
+  }
+}
+
+// Between them, these keep the order, break it, pass other entries and clash.
+pub type Mapping = shift(i8) | leap(i8) | stretch(u8) | mirror(u8) | flip_bits(u8) | halve
+
+pub fn Mapping.apply(self, key: Int) -> Int {
+  match self {
+    :shift(by_keys) => key + by_keys / 16
+    :leap(by_keys) => key + Int(by_keys) * 67
+    :stretch(center) => key + (key - Int(center) * 16) / 8
+    :mirror(center) => Int(center) * 32 - key
+    :flip_bits(bits) => key ^ Int(bits)
+    :halve => key / 2
+  }
+}
+
+// A step uses up to 255 keys, so that a short list of steps builds an array of several levels.
+pub type Step =
+  | put(Keys)
+  | put_all(Keys, Keys)
+  | remove(Keys)
+  | remove_run(u8, u16)
+  | remove_many(Removal)
+  | change_keys(Range, Mapping)
+
+pub type Steps = List<Step> where it.size <= 24
+pub type FewSteps = List<Step> where it.size <= 8
