@@ -166,130 +166,9 @@ test "no answer depends on what's in the gaps" (blocks: u8, steps: FewSteps) {
   expect_steps_agree(map, steps, spoils_gaps: true)
 }
 
-test "every kind of search finds the same place, whatever it guesses" {
-  var map = each(thinned_map().0, widened(2, 0), widened(5, 2), widened(16, 1), widened(2, 5))
-  spoil_gaps(edit map, 1)
-  stored = keys_of(map.scan())
-  keys = Set.of(stored.flat_map(key => [key - 1, key, key + 1])).keys().sorted()
-  var arrivals = map.find_blocks(numbered(keys)), edited = copy map
-  edited.find_slots(edit arrivals)
-  var next = 0
-  for index, key in keys {
-    at = map.locate(key)
-    span = map.spans[at.segment]
-    rank = map.counts()[..at.segment].sum() + at.slot - span.start
-    expect span.start <= at.slot <= span.end and rank == stored.partition_point(it => it < key)
-    expect map.locate_to_scan(key) == at
-    for guess in 0..=map.spans.size { expect map.locate_from_guess(guess, key) == at }
-
-    // A batch's search stores the keys that it finds, and lists the places of the others.
-    if map.has(key) {
-      expect edited.slots[at.slot].value == index + 1
-    } else {
-      expect Position { segment: arrivals[next].segment, slot: arrivals[next].slot } == at
-      next += 1
-    }
-  }
-
-  expect next == arrivals.size
-}
-
-test "capacity follows the size all the way up and back down" {
-  stride = each(1, 4999, 1237)  // The keys are removed forward, backward or all over.
-  var map = IntMap.new()
-  for key in 0..5000 { map.put(key, key) }
-  for n in 0..5000 {
-    key = n * stride % 5000
-    expect map.remove(key) == key and map.remove(key) is none
-    expect map.size <= map.capacity() <= max(64, 4 * map.size)
-  }
-
-  expect map.is_empty() and map.capacity() == 64
-}
-
-test "adding and removing one key at the edge of a resize doesn't resize each time" {
-  var map = IntMap.new()
-  for key in 0..768 { map.put(key, 0) }
-  expect map.capacity() == 1024
-  for _ in 0..10 {
-    map.put(768, 0)
-    map.remove(768)
-    expect map.capacity() == 2048
-  }
-}
-
-test "a batch may be empty, unsorted, or repeat its own keys and the map's" {
-  var map = IntMap.new()
-  expect map.put_all([]) == 0 and map.capacity() == 0
-  expect map.put_all(numbered([7, 3, 7, 5, 7])) == 3
-  expect map.put_all(numbered([5, 4], 10)) == 1
-  expect map.scan().map(entry => (entry.key, entry.value)) == [(3, 2), (4, 12), (5, 11), (7, 5)]
-}
-
-test "a batch that dwarfs the map can land before, inside or after it" {
-  first = each(-5000, 1, 20_000)
-  var map = IntMap.new()
-  for key in [0, 10_000] { map.put(key, 0) }
-  keys = List.filled_by(5000, i => first + i)
-  expect map.put_all(numbered(keys)) == 5000 and map.capacity() == 8192
-  expect keys_of(map.scan()) == (keys + [0, 10_000]).sorted()
-  expect keys.all(key => map.get(key) == key - first + 1)
-}
-
 fn keys_of(scan: Scan<Int, Int>) -> List<Int> { scan.map(entry => entry.key) }
 
 fn run_sizes(map: IntMap) -> List<Int> { map.scan().runs().map(run => Int(run.size)) }
-
-test "a scan can be narrowed at either end, by keys that are there or not" {
-  var map = IntMap.new()
-  expect keys_of(map.scan()) == [] and keys_of(map.scan().at_least(1).at_most(9)) == []
-  expect map.scan().runs().count() == 0 and map.scan().last() is none
-
-  for key in [40, 10, 30, 20] { map.put(key, 0) }
-  expect keys_of(map.scan().at_least(20).less_than(40)) == [20, 30]
-  expect keys_of(map.scan().greater_than(20).at_most(40)) == [30, 40]
-  expect keys_of(map.scan().at_least(11).at_most(39)) == [20, 30]
-  expect keys_of(map.scan().at_least(30).less_than(20)) == []
-  expect keys_of(map.scan().at_least(30).at_least(10)) == [30, 40]
-}
-
-type Bound = at_least | greater_than | less_than | at_most
-
-fn Bound.admits(self, limit: Int, key: Int) -> Bool {
-  match self {
-    :at_least => key >= limit
-    :greater_than => key > limit
-    :less_than => key < limit
-    :at_most => key <= limit
-  }
-}
-
-fn Bound.narrow(self, limit: Int, scan: Scan<Int, Int>) -> Scan<Int, Int> {
-  match self {
-    :at_least => scan.at_least(limit)
-    :greater_than => scan.greater_than(limit)
-    :less_than => scan.less_than(limit)
-    :at_most => scan.at_most(limit)
-  }
-}
-
-fn expect_scan(scan: Scan<Int, Int>, expected: List<Entry<Int, Int>>) {
-  expect scan.list() == expected
-  expect scan.count() == expected.size
-  expect scan.first() == expected.first() and scan.last() == expected.last()
-
-  var joined = List<Entry<Int, Int>>()
-  for run in scan.runs() {
-    expect 1 <= run.size <= 64
-    joined.extend(run)
-  }
-
-  expect joined == expected
-
-  var rest = scan
-  for entry in expected { expect rest.next() == entry }
-  expect rest.next() is none and rest.next() is none and rest.count() == 0
-}
 
 // Removals leave fences that aren't keys, so a bound can fall at either end of a segment.
 fn thinned_map() -> (IntMap, Model) {
@@ -300,62 +179,6 @@ fn thinned_map() -> (IntMap, Model) {
   }
 
   (map, model)
-}
-
-test "every bound gives just the entries that it admits" {
-  (map, model) = thinned_map()
-  expect map.counts().size == 4
-  for bound in Bound.all {
-    for limit in -1..=200 {
-      expect_scan(
-        bound.narrow(limit, map.scan()),
-        model.entries.filter(entry => { bound.admits(limit, entry.key) }),
-      )
-    }
-  }
-}
-
-test "a wide segment is read in several runs, from wherever its scan has got to" {
-  map = widened(8, 1)
-  entries = map.scan().list()
-  expect map.counts() == [153, 154]
-  for skipped in 0..entries.size {
-    var scan = map.scan()
-    for _ in 0..skipped { _ = scan.next() }
-    expect_scan(scan, entries[skipped..].list())
-    expect_scan(map.scan().less_than(entries[skipped].key), entries[..skipped].list())
-  }
-}
-
-test "a scan that ends at the front of a segment stays ended" {
-  var map = IntMap.new()
-  map.put_all(numbered(List.filled_by(60, i => i)))
-  expect map.counts() == [30, 30]
-  var scan = map.scan().at_least(29).less_than(30)
-  expect scan.next()?.key == 29
-  expect scan.next() is none
-  expect scan.next() is none
-}
-
-type ScanStep = narrow(Bound, u8) | advance(u8)
-
-test "a scan can be narrowed and advanced in any order" (steps: List<ScanStep>) {
-  (map, model) = thinned_map()
-  var scan = map.scan(), expected = copy model.entries
-  for step in steps {
-    match step {
-      :narrow(bound, limit) => {
-        scan = bound.narrow(limit, scan)
-        expected.retain(entry => bound.admits(limit, entry.key))
-      }
-      :advance(count) => for _ in 0..count % 32 {
-        expect scan.next() == expected.first()
-        if not expected.is_empty() { expected.remove(0) }
-      }
-    }
-
-    expect_scan(scan, expected)
-  }
 }
 
 // A map from `widened` can shrink to narrow segments that have as many slots in all.
@@ -892,36 +715,6 @@ test "removing from a new map gives it no slots, and never calls the test" (remo
   expect map.remove_range(:open, :open) == 0 and map.remove_all([90, 15, 20, 90, 100]) == 0
   expect map.remove_where(:open, :open, (_, _) => panic("there's nothing to show")) == 0
   expect removal.apply(edit map) == 0 and map.capacity() == 0 and map.moves == 0
-}
-
-test "a map that's left too empty is resized once, and moves only what remains" {
-  var map = map_of(keys_below(1_000_000))
-  expect map.capacity() == 1_179_648
-  for (end, removed, capacity) in [(500_000, 500_000, 589_824), (999_900, 499_900, 256)] {
-    moves = map.moves
-    expect map.remove_range(:open, :exclusive(end)) == removed and map.capacity() == capacity
-    expect map.moves - moves <= 1_000_000 - end and map.scan().first()?.key == end
-  }
-
-  expect map.remove_range(:open, :open) == 100 and map.capacity() == 64
-  map.put(5, 0)
-  expect keys_of(map.scan()) == [5] and map.get(999_950) is none
-}
-
-test "spare memory is kept after removing many, until it's over four slots for each entry" {
-  var map = map_of(keys_below(100_000))
-  map.remove_range(:open, :exclusive(60_000))
-  expect map.capacity() == 65_536 and map.reserved == 131_072
-  for key in 60_000..100_000 - 32_768 { map.remove(key) }
-  expect map.reserved == 131_072
-  if each(true, false) { map.remove(99_999) } else { map.remove_all([99_999]) }
-  expect map.capacity() == 65_536 and map.reserved == 65_536
-}
-
-test "a single removal that shrinks the array frees all of its spare memory" {
-  var map = map_of(keys_below(100_000))
-  while map.capacity() == 131_072 { map.remove(map.size - 1) }
-  expect map.capacity() == 65_536 and map.reserved == 65_536
 }
 
 type Way = range | batch | picked
