@@ -1,3 +1,7 @@
+// The helpers that several subjects' tests share, and then the tests of the map as a whole. Each
+// other subject's tests are beside its code, as removal.tests is. The helpers that need nothing
+// private from the map are in helpers/.
+
 import random
 import ./helpers/model { Model }
 import ./helpers/steps { EndKind, FewSteps, Mapping, Range, Step, Steps }
@@ -11,139 +15,76 @@ fn GappedMap.entries_in(self, segment: Size) -> [Entry<K, V>] {
   @slots[@spans[segment].start..@spans[segment].end]
 }
 
-test "a value can be stored, found, replaced and edited in place" {
-  var map = IntMap.new()
-  expect map.is_empty() and map.get(1) is none and not map.has(1)
-  expect map.put(1, 10) is none and map.put(1, 11) == 10
-  if edit map.get(1) is some(value) { value += 1 }
-  expect map.get(1) == 12 and map.has(1) and map.size == 1
-}
+fn keys_of(scan: Scan<Int, Int>) -> List<Int> { scan.map(entry => entry.key) }
 
-test "keys can be tuples, or as large or small as their type allows" {
-  var map = GappedMap<(Int, u8), F64>.new()
-  for key in [(Int.max_value(), u8(255)), (Int.min_value(), u8(0))] { map.put(key, 0.5) }
-  for n in -200..200 { map.put((n, 7), F64(n)) }
-  expect map.get((Int.max_value(), 255)) == 0.5 and map.get((Int.min_value(), 0)) == 0.5
-  expect map.get((-3, 7)) == -3.0 and map.get((-3, 8)) is none
-}
+fn run_sizes(map: IntMap) -> List<Int> { map.scan().runs().map(run => Int(run.size)) }
 
-fn expect_keys_change_alike(edit map: IntMap, edit model: Model, range: Range, mapping: Mapping) {
-  before = copy map
-  in_range = model.entries.map(entry => entry.key).filter(key => range.has(key))
-  expected_clash = model.change_keys(key => if range.has(key) { mapping.apply(key) } else { key })
-  var shown = List<Int>(), clash: Int? = none
-  {
-    count = map.change_keys(range.low(), range.high(), key => {
-      shown.push(key)
-      mapping.apply(key)
-    })
+type CannotSave { key: Int }
 
-    expect count == in_range.size
-  } catch e {
-    clash = e.key
+type Way = range | batch | picked
+
+// Removes keys that are next to each other, singly or by one of the calls that remove many.
+fn remove_by(edit map: IntMap, keys: [Int], way: Way?) {
+  (low, high) = (EndKind.inclusive.at(keys[0]), EndKind.inclusive.at(keys[keys.size - 1]))
+  match way {
+    none => for key in keys { map.remove(key) }
+    some(:range) => map.remove_range(low, high)
+    some(:batch) => map.remove_all(keys.list())
+    some(:picked) => map.remove_where(low, high, (_, _) => true)
   }
-
-  expect shown == in_range and clash == expected_clash
-  if clash is not none or in_range.is_empty() { expect_same_layout(before, map) }
 }
+
+// What follows makes maps.
 
 // Gives each key a value that's above `last_value` and above those before it.
 fn numbered(keys: [Int], last_value: Int = 0) -> List<Entry<Int, Int>> {
   List.filled_by(keys.size, i => Entry { key: keys[i], value: last_value + 1 + i })
 }
 
-fn expect_same_entries(map: IntMap, model: Model) {
-  expect map.size == model.entries.size
-  expect map.scan().list() == model.entries
-  for entry in model.entries {
-    expect map.get(entry.key) == entry.value
-    expect map.get(entry.key + 1) == model.get(entry.key + 1)
-  }
+// Each key's value is its position, from 1.
+fn map_of(keys: [Int]) -> IntMap {
+  var map = IntMap.new()
+  map.put_all(numbered(keys))
+  map
 }
 
-test "it behaves like a sorted list" (steps: Steps) { expect_steps_agree(IntMap.new(), steps) }
+fn keys_below(end: Size) -> List<Int> { List.filled_by(end, key => key) }
+
+const tens: List<Int> = [10, 20, 30, 40, 50, 60, 70, 80, 90, 100]
+
+// The keys 0, 1,000, 2,000 and so on.
+fn thousands(count: Size) -> IntMap { map_of(List.filled_by(count, i => 1000 * i)) }
+
+// Removals leave fences that aren't keys, so a bound can fall at either end of a segment.
+fn thinned_map() -> (IntMap, Model) {
+  var map = IntMap.new(), model = Model {}
+  for key in 0..200 { map.put(key, -key) }
+  for key in 0..200 {
+    if key % 4 == 2 or key % 7 == 3 { _ = model.put(key, -key) } else { map.remove(key) }
+  }
+
+  (map, model)
+}
 
 // Only a large array has wide segments, so this gives a small one the same until it's resized.
 fn widened(blocks: Int, height: Int) -> IntMap {
   shape = Shape { height, width: 32 * blocks }
-  var map = IntMap.new()
   size = shape.capacity() * 3 / 5
-  map.put_all(numbered(List.filled_by(size, i => i * 4096 / size)))
+  var map = map_of(List.filled_by(size, i => i * 4096 / size))
   map.resize(shape, [])
   map
 }
 
-test "so it does with wide segments" (blocks: u8, steps: FewSteps) {
-  expect_steps_agree(widened(3 + blocks % 14, 3), steps)
-}
+const large_spacing = 1 << 40
 
-fn expect_steps_agree(take map: IntMap, steps: [Step], spoils_gaps: Bool = false) {
-  var model = Model { entries: map.scan().list() }, value = 0
-  for step in steps {
-    if spoils_gaps { spoil_gaps(edit map, value) }
-    match step {
-      :put(keys) => for key in keys.list() {
-        value += 1
-        expect map.put(key, value) == model.put(key, value)
-        expect_sound_near(map, key)
-      }
-      :put_all(some_keys, more_keys) => {
-        batch = numbered(some_keys.list() + more_keys.list(), value)
-        value += batch.size
-        var added = 0
-        for entry in batch { added += Int(model.put(entry.key, entry.value) is none) }
-        expect map.put_all(batch) == added
-      }
-      :remove(keys) => for key in keys.list() {
-        expect map.remove(key) == model.remove(key)
-        expect_sound_near(map, key)
-      }
-      :remove_run(start, count) => for key in model.run_of_keys(start, count) {
-        expect map.remove(key) == model.remove(key)
-        expect_sound_near(map, key)
-      }
-      :remove_many(removal) => {
-        var removed = 0
-        for key in removal.keys(model.entries) { removed += Int(model.remove(key) is not none) }
-        expect removal.apply(edit map) == removed
-      }
-      :change_keys(range, mapping) => expect_keys_change_alike(edit map, edit model, range, mapping)
-    }
-
-    if spoils_gaps { spoil_gaps(edit map, -value) }
-    expect_sound(map)
-    expect_same_entries(map, model)
-  }
-}
-
-// Checks that the spans, the fences and the signposts agree with the slots.
-fn expect_sound<K: Plain + Key + Ordered, V: Plain>(map: GappedMap<K, V>) {
-  expect map.capacity() <= map.reserved <= max(64, 4 * map.size)
-  expect map.capacity() == map.spans.size * map.shape.width or map.capacity() + map.size == 0
-  expect map.spans.size == 1 << map.shape.height and map.counts().sum() == map.size
-  for segment in 0..map.spans.size { expect_sound_segment(map, segment) }
-}
-
-// Checks what an edit of this key is likeliest to have broken, before a later edit can hide it.
-fn expect_sound_near(map: IntMap, key: Int) {
-  expect map.capacity() <= map.reserved <= max(64, 4 * map.size)
-  expect_sound_segment(map, map.fences.segment_of(key))
-}
-
-fn expect_sound_segment<K: Plain + Key + Ordered, V: Plain>(map: GappedMap<K, V>, segment: Size) {
-  span = map.spans[segment]
-  width = map.shape.width
-  expect segment * width <= span.start <= span.end <= (segment + 1) * width
-  expect span.size() >= width / 8 or map.spans.size == 1
-  for slot in span.start..span.end {
-    key = map.slots[slot].key
-    if slot % 32 == 0 { expect map.signposts[slot / 32] == key }
-    if slot == span.start or slot == span.end - 1 {
-      expect map.fences.segment_of(key) == segment and map.fences.encloses(segment, key)
-    }
-
-    if slot > span.start { expect map.slots[slot - 1].key < key }
-  }
+// A real array with wide segments, which has 1,024 of them. It has room for just this many more
+// entries before it grows.
+fn nearly_full(width: Int, room: Int) -> IntMap {
+  shape = Shape { height: 10, width }
+  size = shape.capacity() - 1024 * kept_free(shape) - room
+  map = map_of(List.filled_by(size, i => i * large_spacing))
+  expect map.shape == shape
+  map
 }
 
 // Fills the gaps, and the signposts that point at them, with keys that would mislead a search: the
@@ -161,24 +102,50 @@ fn spoil_gaps(edit map: IntMap, seed: Int) {
   }
 }
 
-test "no answer depends on what's in the gaps" (blocks: u8, steps: FewSteps) {
-  map = if blocks % 2 == 0 { IntMap.new() } else { widened(3 + blocks / 2 % 14, 2) }
-  expect_steps_agree(map, steps, spoils_gaps: true)
+// What follows checks a map, or compares it before and after a call.
+
+fn expect_sound_segment<K: Plain + Key + Ordered, V: Plain>(map: GappedMap<K, V>, segment: Size) {
+  span = map.spans[segment]
+  width = map.shape.width
+  expect segment * width <= span.start <= span.end <= (segment + 1) * width
+  expect span.size() >= width / 8 or map.spans.size == 1
+  for slot in span.start..span.end {
+    key = map.slots[slot].key
+    if slot % 32 == 0 { expect map.signposts[slot / 32] == key }
+    if slot == span.start or slot == span.end - 1 {
+      expect map.fences.segment_of(key) == segment and map.fences.encloses(segment, key)
+    }
+
+    if slot > span.start { expect map.slots[slot - 1].key < key }
+  }
 }
 
-fn keys_of(scan: Scan<Int, Int>) -> List<Int> { scan.map(entry => entry.key) }
+// Checks that the spans, the fences and the signposts agree with the slots.
+fn expect_sound<K: Plain + Key + Ordered, V: Plain>(map: GappedMap<K, V>) {
+  expect map.capacity() <= map.reserved <= max(64, 4 * map.size)
+  expect map.capacity() == map.spans.size * map.shape.width or map.capacity() + map.size == 0
+  expect map.spans.size == 1 << map.shape.height and map.counts().sum() == map.size
+  for segment in 0..map.spans.size { expect_sound_segment(map, segment) }
+}
 
-fn run_sizes(map: IntMap) -> List<Int> { map.scan().runs().map(run => Int(run.size)) }
+// Checks what an edit of this key is likeliest to have broken, before a later edit can hide it.
+fn expect_sound_near(map: IntMap, key: Int) {
+  expect map.capacity() <= map.reserved <= max(64, 4 * map.size)
+  expect_sound_segment(map, map.fences.segment_of(key))
+}
 
-// Removals leave fences that aren't keys, so a bound can fall at either end of a segment.
-fn thinned_map() -> (IntMap, Model) {
-  var map = IntMap.new(), model = Model {}
-  for key in 0..200 { map.put(key, -key) }
-  for key in 0..200 {
-    if key % 4 == 2 or key % 7 == 3 { _ = model.put(key, -key) } else { map.remove(key) }
+fn expect_same_entries(map: IntMap, model: Model) {
+  expect map.size == model.entries.size
+  expect map.scan().list() == model.entries
+  for entry in model.entries {
+    expect map.get(entry.key) == entry.value
+    expect map.get(entry.key + 1) == model.get(entry.key + 1)
   }
+}
 
-  (map, model)
+fn expect_same_layout(before: IntMap, after: IntMap) {
+  expect after.slots == before.slots and after.spans == before.spans
+  expect after.size == before.size and after.moves == before.moves
 }
 
 // A map from `widened` can shrink to narrow segments that have as many slots in all.
@@ -224,38 +191,6 @@ fn expect_local_change(before: IntMap, after: IntMap, keys: [Int], is_insertion:
   }
 }
 
-const large_spacing = 1 << 40
-
-// A map that has room for just this many more entries before it grows.
-fn nearly_full(width: Int, room: Int) -> IntMap {
-  shape = Shape { height: 10, width }
-  var map = IntMap.new()
-  size = shape.capacity() - 1024 * kept_free(shape) - room
-  map.put_all(numbered(List.filled_by(size, i => i * large_spacing)))
-  expect map.shape == shape
-  map
-}
-
-// Each key's value is its position, from 1.
-fn map_of(keys: [Int]) -> IntMap {
-  var map = IntMap.new()
-  map.put_all(numbered(keys))
-  map
-}
-
-fn keys_below(end: Size) -> List<Int> { List.filled_by(end, key => key) }
-
-const tens: List<Int> = [10, 20, 30, 40, 50, 60, 70, 80, 90, 100]
-
-fn expect_same_layout(before: IntMap, after: IntMap) {
-  expect after.slots == before.slots and after.spans == before.spans
-  expect after.size == before.size and after.moves == before.moves
-}
-
-type CannotSave { key: Int }
-
-type Way = range | batch | picked
-
 // Compares the map before and after one call that removed many. Returns the windows that had to be
 // respread, as (first, end).
 fn expect_put_right_once(before: IntMap, after: IntMap) -> ignorable List<(Int, Int)> {
@@ -287,13 +222,90 @@ fn expect_put_right_once(before: IntMap, after: IntMap) -> ignorable List<(Int, 
   windows
 }
 
-// Removes keys that are next to each other, singly or by one of the calls that remove many.
-fn remove_by(edit map: IntMap, keys: [Int], way: Way?) {
-  (low, high) = (EndKind.inclusive.at(keys[0]), EndKind.inclusive.at(keys[keys.size - 1]))
-  match way {
-    none => for key in keys { map.remove(key) }
-    some(:range) => map.remove_range(low, high)
-    some(:batch) => map.remove_all(keys.list())
-    some(:picked) => map.remove_where(low, high, (_, _) => true)
+// What follows tests the map as a whole.
+
+test "a value can be stored, found, replaced and edited in place" {
+  var map = IntMap.new()
+  expect map.is_empty() and map.get(1) is none and not map.has(1)
+  expect map.put(1, 10) is none and map.put(1, 11) == 10
+  if edit map.get(1) is some(value) { value += 1 }
+  expect map.get(1) == 12 and map.has(1) and map.size == 1
+}
+
+test "keys can be tuples, or as large or small as their type allows" {
+  var map = GappedMap<(Int, u8), F64>.new()
+  for key in [(Int.max_value(), u8(255)), (Int.min_value(), u8(0))] { map.put(key, 0.5) }
+  for n in -200..200 { map.put((n, 7), F64(n)) }
+  expect map.get((Int.max_value(), 255)) == 0.5 and map.get((Int.min_value(), 0)) == 0.5
+  expect map.get((-3, 7)) == -3.0 and map.get((-3, 8)) is none
+}
+
+fn expect_keys_change_alike(edit map: IntMap, edit model: Model, range: Range, mapping: Mapping) {
+  before = copy map
+  in_range = model.entries.map(entry => entry.key).filter(key => range.has(key))
+  expected_clash = model.change_keys(key => if range.has(key) { mapping.apply(key) } else { key })
+  var shown = List<Int>(), clash: Int? = none
+  {
+    count = map.change_keys(range.low(), range.high(), key => {
+      shown.push(key)
+      mapping.apply(key)
+    })
+
+    expect count == in_range.size
+  } catch e {
+    clash = e.key
   }
+
+  expect shown == in_range and clash == expected_clash
+  if clash is not none or in_range.is_empty() { expect_same_layout(before, map) }
+}
+
+fn expect_steps_agree(take map: IntMap, steps: [Step], spoils_gaps: Bool = false) {
+  var model = Model { entries: map.scan().list() }, value = 0
+  for step in steps {
+    if spoils_gaps { spoil_gaps(edit map, value) }
+    match step {
+      :put(keys) => for key in keys.list() {
+        value += 1
+        expect map.put(key, value) == model.put(key, value)
+        expect_sound_near(map, key)
+      }
+      :put_all(some_keys, more_keys) => {
+        batch = numbered(some_keys.list() + more_keys.list(), value)
+        value += batch.size
+        var added = 0
+        for entry in batch { added += Int(model.put(entry.key, entry.value) is none) }
+        expect map.put_all(batch) == added
+      }
+      :remove(keys) => for key in keys.list() {
+        expect map.remove(key) == model.remove(key)
+        expect_sound_near(map, key)
+      }
+      :remove_run(start, count) => for key in model.run_of_keys(start, count) {
+        expect map.remove(key) == model.remove(key)
+        expect_sound_near(map, key)
+      }
+      :remove_many(removal) => {
+        var removed = 0
+        for key in removal.keys(model.entries) { removed += Int(model.remove(key) is not none) }
+        expect removal.apply(edit map) == removed
+      }
+      :change_keys(range, mapping) => expect_keys_change_alike(edit map, edit model, range, mapping)
+    }
+
+    if spoils_gaps { spoil_gaps(edit map, -value) }
+    expect_sound(map)
+    expect_same_entries(map, model)
+  }
+}
+
+test "it behaves like a sorted list" (steps: Steps) { expect_steps_agree(IntMap.new(), steps) }
+
+test "so it does with wide segments" (blocks: u8, steps: FewSteps) {
+  expect_steps_agree(widened(3 + blocks % 14, 3), steps)
+}
+
+test "no answer depends on what's in the gaps" (blocks: u8, steps: FewSteps) {
+  map = if blocks % 2 == 0 { IntMap.new() } else { widened(3 + blocks / 2 % 14, 2) }
+  expect_steps_agree(map, steps, spoils_gaps: true)
 }

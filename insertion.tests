@@ -3,9 +3,6 @@
 import random
 import ./helpers/windows { kept_free, meets_limit, smallest_fit }
 
-// The keys 0, 1,000, 2,000 and so on.
-fn thousands(count: Size) -> IntMap { map_of(List.filled_by(count, i => 1000 * i)) }
-
 // Keys that rise or fall by one.
 data Stream { next: Int, step: Int }
 
@@ -156,8 +153,7 @@ test "replacing a value makes no cluster" {
 test "the most room is left where the insertions cluster" {
   step = each(1, -1)
   center = each(0, 500_000_000, 2_000_000_000)
-  var map = IntMap.new(), key = center
-  map.put_all(numbered(List.filled_by(2000, i => (i + 1) * 700_001)))
+  var map = map_of(List.filled_by(2000, i => (i + 1) * 700_001)), key = center
   while map.capacity() == 4096 {
     key += step
     map.put(key, 0)
@@ -238,8 +234,7 @@ test "a batch's room goes at its highest key in the segment" {
 
 test "a batch leaves room at a cluster whose window is inside another's" {
   (on_left, on_right) = each((1500, 200), (200, 1500))
-  var map = IntMap.new()
-  map.put_all(numbered(List.filled_by(26_000, i => i * 10_000)))
+  var map = map_of(List.filled_by(26_000, i => i * 10_000))
   left = List.filled_by(on_left, i => 1_000_001 + i)
   right = List.filled_by(on_right, i => 8_000_001 + i)
   map.put_all(numbered(left + right))
@@ -254,8 +249,7 @@ test "a batch leaves room at a cluster whose window is inside another's" {
 // gets depends on the limits and on the other runs, but it's more than the segments beside it have,
 // unless they're all nearly empty.
 test "a batch leaves room at each of its clusters, however they lie" (seed: u64) {
-  var map = IntMap.new(), rng = random.new(Int.wrap(seed))
-  map.put_all(numbered(List.filled_by(26_000, i => i * 10_000)))
+  var map = map_of(List.filled_by(26_000, i => i * 10_000)), rng = random.new(Int.wrap(seed))
   var keys = List<Int>(), run_ends = List<Int>(), start = rng.below(20_000) * 10_000
   for _ in 0..rng.between(2, 5) {
     start += rng.between(100, 1000) * 10_000
@@ -392,8 +386,7 @@ fn opening(entries: [Entry<Int, Int>]) -> Int? {
 
 // Each burst earns room, and then the insertions move to wherever the array is most crowded.
 test "insertions that outwit the guesses still cost under log² n moves each" {
-  var map = IntMap.new()
-  map.put_all(numbered(List.filled_by(1000, i => i << 40)))
+  var map = map_of(List.filled_by(1000, i => i << 40))
   for _ in 0..1000 {
     fullest_first = map.counts().sorted_indexes((a, b) => a > b)
     target = try fullest_first.first_where(segment => opening(map.entries_in(segment)) is not none)

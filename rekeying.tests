@@ -27,9 +27,9 @@ test "a mapping is shown just its range, in order" {
 
 test "every key can be changed, and one that stays the same is counted" {
   var map = map_of(tens)
-  thousands = numbered(one_to_ten.map(n => 1000 * n))
-  expect map.change_keys(:open, :open, key => key * 100) == 10 and map.scan().list() == thousands
-  expect map.change_keys(:open, :open, key => key) == 10 and map.scan().list() == thousands
+  scaled = numbered(one_to_ten.map(n => 1000 * n))
+  expect map.change_keys(:open, :open, key => key * 100) == 10 and map.scan().list() == scaled
+  expect map.change_keys(:open, :open, key => key) == 10 and map.scan().list() == scaled
 }
 
 test "keys that are pairs can be changed" {
@@ -125,7 +125,7 @@ test "correcting the newest keys of a million moves nothing" {
 
 // The keys are packed against one neighbor or the other, so they pass any fence that's on the way.
 test "keys that stay in order can go anywhere between their neighbors, wherever the range falls" {
-  var original = map_of(List.filled_by(150, i => 1000 * i))
+  var original = thousands(150)
   original.remove_where(:open, :open, (key, _) => key % 3000 != 2000 and key % 7000 != 3000)
   spoil_gaps(edit original, 1)
   expect original.spans.size == 4
@@ -154,7 +154,7 @@ test "keys that stay in order can go anywhere between their neighbors, wherever 
 }
 
 test "keys that stay in order make no cluster, and end none" {
-  var map = map_of(List.filled_by(2000, i => i * 1000))
+  var map = thousands(2000)
   for n in 1..=10 { map.put(500_000 + n, 0) }
   before = copy map
   map.change_keys(:inclusive(400_000), :open, key => key + 3600)

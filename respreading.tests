@@ -56,8 +56,7 @@ test "an edit changes nothing outside the smallest window that fits" (
   set_time_limit(120s)
 
   // It starts well inside its limits, so that most strain is relieved without a resize.
-  var map = IntMap.new()
-  map.put_all(numbered(List.filled_by(820, i => 5 * i)))
+  var map = map_of(List.filled_by(820, i => 5 * i))
   if is_wide { map = widened(9, 3) }
   for step in steps {
     match step {

@@ -77,8 +77,7 @@ test "a wide segment is read in several runs, from wherever its scan has got to"
 }
 
 test "a scan that ends at the front of a segment stays ended" {
-  var map = IntMap.new()
-  map.put_all(numbered(List.filled_by(60, i => i)))
+  map = map_of(keys_below(60))
   expect map.counts() == [30, 30]
   var scan = map.scan().at_least(29).less_than(30)
   expect scan.next()?.key == 29
