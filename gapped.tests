@@ -299,9 +299,9 @@ fn expect_steps_agree(take map: IntMap, steps: [Step], spoils_gaps: Bool = false
   }
 }
 
-test "it behaves like a sorted list" (steps: Steps) { expect_steps_agree(IntMap.new(), steps) }
+test "a map behaves like a sorted list" (steps: Steps) { expect_steps_agree(IntMap.new(), steps) }
 
-test "so it does with wide segments" (blocks: u8, steps: FewSteps) {
+test "a map with wide segments behaves like a sorted list" (blocks: u8, steps: FewSteps) {
   expect_steps_agree(widened(3 + blocks % 14, 3), steps)
 }
 

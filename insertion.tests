@@ -302,7 +302,7 @@ test "a cluster keeps its room when a key below it is removed singly" {
   expect room >= 200 and room == room_in_million_without([500_000_000], :batch)
 }
 
-test "so it does when its own keys are" {
+test "a cluster keeps its room when its own keys are removed singly" {
   own = List.filled_by(8, i => 500_239_001 + i)
   room = room_in_million_without(own, none)
   expect room >= 200 and room == room_in_million_without(own, :range)
@@ -316,7 +316,7 @@ fn room_in_thousand_without_0(way: Way?) -> Int {
   stream.room(map)
 }
 
-test "so it does in a small array" {
+test "a cluster in a small array keeps its room when a key below it is removed singly" {
   room = room_in_thousand_without_0(none)
   expect room >= 50 and room == room_in_thousand_without_0(:batch)
 }

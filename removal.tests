@@ -93,7 +93,7 @@ test "if a test fails, its failure is passed on and nothing is removed" {
   expect_same_layout(before, map)
 }
 
-test "so it is if the test fails before it has picked anything" {
+test "a test's failure is passed on even if it has picked nothing yet" {
   (picks, failing_key) = each((true, 0), (false, 2999))
   before = map_of(keys_below(3000))
   var map = copy before

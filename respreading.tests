@@ -82,7 +82,7 @@ test "an edit changes nothing outside the smallest window that fits" (
   }
 }
 
-test "that also holds as a queue of keys grows, slides and drains" {
+test "a queue of keys changes only its smallest windows as it grows, slides and drains" {
   var map = IntMap.new()
   for key in 0..1200 { put_locally(edit map, key) }
   for key in 0..2400 {
@@ -218,7 +218,7 @@ test "removing many respreads each smallest window evenly, and makes no cluster"
 }
 
 // The runs empty some segments and thin others, so their windows lie beside and inside each other.
-test "so does a batch with many runs of keys" (seed: u64) {
+test "removing a batch with many runs of keys respreads each smallest window evenly" (seed: u64) {
   var rng = random.new(Int.wrap(seed))
   var map = if rng.chance(0.5) { map_of(keys_below(3000)) } else { widened(rng.between(3, 8), 4) }
   stored = keys_of(map.scan())
@@ -335,7 +335,7 @@ test "every call counts just the entries that it respreads or resizes to another
   }
 }
 
-test "so it does in a large array, as it's respread, grows and shrinks" {
+test "the count of moves is exact in a large array, as it's respread, grows and shrinks" {
   set_time_limit(120s)
 
   var map = nearly_full(each(96, 512), 3000)
