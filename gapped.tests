@@ -4,7 +4,7 @@
 
 import random
 import ./helpers/model { Model }
-import ./helpers/steps { EndKind, FewSteps, Mapping, Range, Step, Steps }
+import ./helpers/steps { FewSteps, Mapping, Range, Step, Steps }
 import ./helpers/windows { kept_free, smallest_fit }
 
 type IntMap = GappedMap<Int, Int>
@@ -20,19 +20,6 @@ fn keys_of(scan: Scan<Int, Int>) -> List<Int> { scan.map(entry => entry.key) }
 fn run_sizes(map: IntMap) -> List<Int> { map.scan().runs().map(run => Int(run.size)) }
 
 type CannotSave { key: Int }
-
-type Way = range | batch | picked
-
-// Removes keys that are next to each other, singly or by one of the calls that remove many.
-fn remove_by(edit map: IntMap, keys: [Int], way: Way?) {
-  (low, high) = (EndKind.inclusive.at(keys[0]), EndKind.inclusive.at(keys[keys.size - 1]))
-  match way {
-    none => for key in keys { map.remove(key) }
-    some(:range) => map.remove_range(low, high)
-    some(:batch) => map.remove_all(keys.list())
-    some(:picked) => map.remove_where(low, high, (_, _) => true)
-  }
-}
 
 // What follows makes maps.
 

@@ -1,6 +1,7 @@
 // Where the gaps go as keys are inserted: evenly, or to a cluster. Also what that costs in moves.
 
 import random
+import ./helpers/steps { Way, ways_to_remove_many }
 import ./helpers/windows { kept_free, meets_limit, smallest_fit }
 
 // Keys that rise or fall by one.
@@ -289,35 +290,35 @@ test "removing keys that aren't there leaves a cluster its room" {
   expect stream.room(map) == 247
 }
 
-fn room_in_million_without(keys: [Int], way: Way?) -> Int {
+fn room_in_million_without(keys: [Int], way: Way) -> Int {
   var map = thousands(1_000_000), stream = Stream { next: 500_239_001, step: 1 }
   stream.put(edit map, 8)
-  remove_by(edit map, keys, way)
+  way.remove(edit map, keys)
   thin_million(edit map)
   stream.room(map)
 }
 
 test "a cluster keeps its room when a key below it is removed singly" {
-  room = room_in_million_without([500_000_000], none)
+  room = room_in_million_without([500_000_000], :singly)
   expect room >= 200 and room == room_in_million_without([500_000_000], :batch)
 }
 
 test "a cluster keeps its room when its own keys are removed singly" {
   own = List.filled_by(8, i => 500_239_001 + i)
-  room = room_in_million_without(own, none)
+  room = room_in_million_without(own, :singly)
   expect room >= 200 and room == room_in_million_without(own, :range)
 }
 
-fn room_in_thousand_without_0(way: Way?) -> Int {
+fn room_in_thousand_without_0(way: Way) -> Int {
   var map = thousands(1000), stream = Stream { next: 27_001, step: 1 }
   stream.put(edit map, 8)
-  remove_by(edit map, [0], way)
+  way.remove(edit map, [0])
   for key in 31_000..=54_000 by 1000 { map.remove(key) }
   stream.room(map)
 }
 
 test "a cluster in a small array keeps its room when a key below it is removed singly" {
-  room = room_in_thousand_without_0(none)
+  room = room_in_thousand_without_0(:singly)
   expect room >= 50 and room == room_in_thousand_without_0(:batch)
 }
 
@@ -349,12 +350,12 @@ test "whichever calls remove keys near a cluster, its next key gets all the room
   loop {
     segment = map.locate(stream.next).segment
     near = map.entries_in((segment + rng.between(-1, 1)).clamp(0, map.spans.size - 1))
-    way: Way? = if rng.chance(0.7) { none } else { Way.all[rng.below(3)] }
-    count = if way is none { 1 } else { rng.between(1, map.shape.width / 4) }
+    way = if rng.chance(0.7) { Way.singly } else { ways_to_remove_many[rng.below(3)] }
+    count = if way is :singly { 1 } else { rng.between(1, map.shape.width / 4) }
     keys = near[rng.below(near.size)..].first_items(count).map(entry => entry.key)
     before = copy map
-    remove_by(edit map, keys, way)
-    remove_by(edit by_batches, keys, :batch)
+    way.remove(edit map, keys)
+    Way.batch.remove(edit by_batches, keys)
     expect map.counts() == by_batches.counts()
     if map.moves == before.moves and not was_resized(before, map) { continue }
     for (first, end) in expect_put_right_once(before, map) {

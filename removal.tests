@@ -1,6 +1,6 @@
 // What each way of removing takes out. Which windows it then respreads is in respreading.tests.
 
-import ./helpers/steps { EndKind, Range, Removal, is_picked }
+import ./helpers/steps { EndKind, Range, Removal, Way, is_picked }
 
 fn tens_without(low: RangeEnd<Int>, high: RangeEnd<Int>) -> (Int, List<Int>) {
   var map = map_of(tens)
@@ -141,16 +141,16 @@ test "removing from a new map gives it no slots, and never calls the test" (remo
 }
 
 test "removing keys singly respreads and shrinks just as batches of one do" {
-  way: Way? = if each(true, false) { none } else { :batch }
+  way = each(Way.singly, :batch)
   var map = map_of(keys_below(1000))
-  for key in 0..23 { remove_by(edit map, [key], way) }
+  for key in 0..23 { way.remove(edit map, [key]) }
   expect map.moves == 0
-  remove_by(edit map, [23], way)
+  way.remove(edit map, [23])
   expect map.moves == 38 and run_sizes(map)[..2] == [19, 19]
 
-  for key in 24..488 { remove_by(edit map, [key], way) }
+  for key in 24..488 { way.remove(edit map, [key]) }
   expect map.capacity() == 2048
   moves = map.moves
-  remove_by(edit map, [488], way)
+  way.remove(edit map, [488])
   expect map.capacity() == 1024 and map.moves - moves == 511
 }

@@ -1,5 +1,7 @@
 // The capacity, and the memory that the array keeps.
 
+import ./helpers/steps { Way }
+
 test "capacity follows the size all the way up and back down" {
   stride = each(1, 4999, 1237)  // The keys are removed forward, backward or all over.
   var map = IntMap.new()
@@ -44,7 +46,7 @@ test "spare memory is kept after removing many, until it's over four slots for e
   expect map.capacity() == 65_536 and map.reserved == 131_072
   for key in 60_000..100_000 - 32_768 { map.remove(key) }
   expect map.reserved == 131_072
-  if each(true, false) { map.remove(99_999) } else { map.remove_all([99_999]) }
+  each(Way.all).remove(edit map, [99_999])
   expect map.capacity() == 65_536 and map.reserved == 65_536
 }
 

@@ -2,7 +2,7 @@
 
 import random
 import ./helpers/model { Model }
-import ./helpers/steps { FewSteps, Mapping, Range, Removal }
+import ./helpers/steps { FewSteps, Mapping, Range, Removal, Way, ways_to_remove_many }
 import ./helpers/windows { smallest_fit }
 
 fn put_locally(edit map: IntMap, key: Int) {
@@ -170,13 +170,7 @@ test "removing the first keys respreads only their window" {
   before = map_of(keys_below(3000))
   expect before.capacity() == 4096 and before.counts()[..4].sum() == 187
   var map = copy before
-  removed = match each(Way.all) {
-    :range => map.remove_range(:open, :exclusive(90))
-    :batch => map.remove_all(keys_below(90))
-    :picked => map.remove_where(:open, :open, (key, _) => key < 90)
-  }
-
-  expect removed == 90
+  expect each(ways_to_remove_many).remove(edit map, keys_below(90)) == 90
   expect map.moves - before.moves <= 97 and map.capacity() == 4096
   for key in 187..3000 { expect map.locate(key) == before.locate(key) }
   expect keys_of(map.scan()) == keys_below(3000)[90..].list()
@@ -185,12 +179,7 @@ test "removing the first keys respreads only their window" {
 test "removing every tenth key moves nothing" {
   var map = map_of(keys_below(3000))
   moves = map.moves
-  removed = if each(true, false) {
-    map.remove_all(List.filled_by(300, i => 10 * i))
-  } else {
-    map.remove_where(:open, :open, (key, _) => key % 10 == 0)
-  }
-
+  removed = each(Way.batch, :picked).remove(edit map, List.filled_by(300, i => 10 * i))
   expect removed == 300 and map.moves == moves and map.capacity() == 4096
   expect keys_of(map.scan()) == keys_below(3000).filter(key => key % 10 != 0)
 }

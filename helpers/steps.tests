@@ -102,3 +102,23 @@ pub type Step =
 
 pub type Steps = List<Step> where it.size <= 24
 pub type FewSteps = List<Step> where it.size <= 8
+
+// The ways to remove some keys: one at a time, or by one of the calls that remove many.
+pub type Way = singly | range | batch | picked
+
+pub const ways_to_remove_many: List<Way> = [:range, :batch, :picked]
+
+// Returns how many entries went. The keys ascend, and for a range, the map has no others among
+// them.
+pub fn Way.remove(self, edit map: GappedMap<Int, Int>, keys: [Int]) -> ignorable Size {
+  match self {
+    :singly => {
+      var removed = 0
+      for key in keys { removed += Int(map.remove(key) is not none) }
+      removed
+    }
+    :range => map.remove_range(:inclusive(keys[0]), :inclusive(keys[keys.size - 1]))
+    :batch => map.remove_all(keys.list())
+    :picked => map.remove_where(:open, :open, (key, _) => keys.has(key))
+  }
+}
