@@ -4,7 +4,7 @@
 
 import random
 import ./helpers/model { Model }
-import ./helpers/steps { FewSteps, Mapping, Range, Step, Steps }
+import ./helpers/steps { Call, FewSteps, Mapping, Range, Step, Steps, walk }
 import ./helpers/windows { kept_free, smallest_fit }
 
 type IntMap = GappedMap<Int, Int>
@@ -247,39 +247,43 @@ fn expect_keys_change_alike(edit map: IntMap, edit model: Model, range: Range, m
   if clash is not none or in_range.is_empty() { expect_same_layout(before, map) }
 }
 
+// Makes a call on both. `value` is the last that was stored, so that each new one differs.
+fn expect_call_agrees(edit map: IntMap, edit model: Model, edit value: Int, call: Call) {
+  match call {
+    :put(key) => {
+      value += 1
+      expect map.put(key, value) == model.put(key, value)
+      expect_sound_near(map, key)
+    }
+    :put_all(keys) => {
+      batch = numbered(keys, value)
+      value += batch.size
+      var added = 0
+      for entry in batch { added += Int(model.put(entry.key, entry.value) is none) }
+      expect map.put_all(batch) == added
+    }
+    :remove(key) => {
+      expect map.remove(key) == model.remove(key)
+      expect_sound_near(map, key)
+    }
+    :remove_many(removal) => {
+      var removed = 0
+      for key in removal.keys(model.entries) { removed += Int(model.remove(key) is not none) }
+      expect removal.apply(edit map) == removed
+    }
+    :change_keys(range, mapping) => expect_keys_change_alike(edit map, edit model, range, mapping)
+  }
+}
+
 fn expect_steps_agree(take map: IntMap, steps: [Step], spoils_gaps: Bool = false) {
   var model = Model { entries: map.scan().list() }, value = 0
   for step in steps {
     if spoils_gaps { spoil_gaps(edit map, value) }
-    match step {
-      :put(keys) => for key in keys.list() {
-        value += 1
-        expect map.put(key, value) == model.put(key, value)
-        expect_sound_near(map, key)
-      }
-      :put_all(some_keys, more_keys) => {
-        batch = numbered(some_keys.list() + more_keys.list(), value)
-        value += batch.size
-        var added = 0
-        for entry in batch { added += Int(model.put(entry.key, entry.value) is none) }
-        expect map.put_all(batch) == added
-      }
-      :remove(keys) => for key in keys.list() {
-        expect map.remove(key) == model.remove(key)
-        expect_sound_near(map, key)
-      }
-      :remove_run(start, count) => for key in model.run_of_keys(start, count) {
-        expect map.remove(key) == model.remove(key)
-        expect_sound_near(map, key)
-      }
-      :remove_many(removal) => {
-        var removed = 0
-        for key in removal.keys(model.entries) { removed += Int(model.remove(key) is not none) }
-        expect removal.apply(edit map) == removed
-      }
-      :change_keys(range, mapping) => expect_keys_change_alike(edit map, edit model, range, mapping)
-    }
-
+    walk(
+      edit map,
+      [step],
+      (edit it, call) => expect_call_agrees(edit it, edit model, edit value, call),
+    )
     if spoils_gaps { spoil_gaps(edit map, -value) }
     expect_sound(map)
     expect_same_entries(map, model)

@@ -1,21 +1,8 @@
 // Which entries a call may move, and that `moves` counts just those that it does.
 
 import random
-import ./helpers/model { Model }
-import ./helpers/steps { FewSteps, Mapping, Range, Removal, Way, ways_to_remove_many }
+import ./helpers/steps { Call, FewSteps, Mapping, Range, Removal, Way, walk, ways_to_remove_many }
 import ./helpers/windows { smallest_fit }
-
-fn put_locally(edit map: IntMap, key: Int) {
-  before = copy map
-  map.put(key, 0)
-  expect_local_change(before, map, [key], true)
-}
-
-fn remove_locally(edit map: IntMap, key: Int) {
-  before = copy map
-  map.remove(key)
-  expect_local_change(before, map, [key], false)
-}
 
 // If the entries stay in order, none leaves its slot. Otherwise it changes just what removing the
 // range and putting it back would, and each of those is local.
@@ -49,6 +36,29 @@ fn change_keys_locally(edit map: IntMap, range: Range, mapping: Mapping) {
   expect_same_layout(by_hand, map)
 }
 
+fn make_locally(edit map: IntMap, call: Call) {
+  before = copy map
+  match call {
+    :put(key) => {
+      map.put(key, 0)
+      expect_local_change(before, map, [key], true)
+    }
+    :put_all(keys) => {
+      map.put_all(numbered(keys))
+      expect_local_change(before, map, keys, true)
+    }
+    :remove(key) => {
+      map.remove(key)
+      expect_local_change(before, map, [key], false)
+    }
+    :remove_many(removal) => {
+      _ = removal.apply(edit map)
+      expect_put_right_once(before, map)
+    }
+    :change_keys(range, mapping) => change_keys_locally(edit map, range, mapping)
+  }
+}
+
 test "an edit changes nothing outside the smallest window that fits" (
   is_wide: Bool,
   steps: FewSteps,
@@ -58,36 +68,15 @@ test "an edit changes nothing outside the smallest window that fits" (
   // It starts well inside its limits, so that most strain is relieved without a resize.
   var map = map_of(List.filled_by(820, i => 5 * i))
   if is_wide { map = widened(9, 3) }
-  for step in steps {
-    match step {
-      :put(keys) => for key in keys.list() { put_locally(edit map, key) }
-      :put_all(some_keys, more_keys) => {
-        before = copy map
-        keys = some_keys.list() + more_keys.list()
-        map.put_all(numbered(keys))
-        expect_local_change(before, map, keys, true)
-      }
-      :remove(keys) => for key in keys.list() { remove_locally(edit map, key) }
-      :remove_run(start, count) => {
-        keys = Model { entries: map.scan().list() }.run_of_keys(start, count)
-        for key in keys { remove_locally(edit map, key) }
-      }
-      :remove_many(removal) => {
-        before = copy map
-        _ = removal.apply(edit map)
-        expect_put_right_once(before, map)
-      }
-      :change_keys(range, mapping) => change_keys_locally(edit map, range, mapping)
-    }
-  }
+  walk(edit map, steps, make_locally)
 }
 
 test "a queue of keys changes only its smallest windows as it grows, slides and drains" {
   var map = IntMap.new()
-  for key in 0..1200 { put_locally(edit map, key) }
+  for key in 0..1200 { make_locally(edit map, :put(key)) }
   for key in 0..2400 {
-    if key < 1200 { put_locally(edit map, key + 1200) }
-    remove_locally(edit map, key)
+    if key < 1200 { make_locally(edit map, :put(key + 1200)) }
+    make_locally(edit map, :remove(key))
   }
 }
 
@@ -299,6 +288,18 @@ fn remove_many_and_count(edit map: IntMap, remove_many: fn(edit IntMap) -> Size)
   expect_exact_moves(start, map, [])
 }
 
+fn make_and_count(edit map: IntMap, call: Call) {
+  match call {
+    :put(key) => put_and_count(edit map, key)
+    :put_all(keys) => put_all_and_count(edit map, keys)
+    :remove(key) => remove_and_count(edit map, key)
+    :remove_many(removal) => remove_many_and_count(edit map, (edit it) => removal.apply(edit it))
+
+    // This compares its count with that of a removal and a batch.
+    :change_keys(range, mapping) => change_keys_locally(edit map, range, mapping)
+  }
+}
+
 test "every call counts just the entries that it respreads or resizes to another slot" (
   blocks: u8,
   steps: FewSteps,
@@ -306,22 +307,7 @@ test "every call counts just the entries that it respreads or resizes to another
   set_time_limit(120s)
 
   var map = if blocks % 3 == 0 { IntMap.new() } else { widened(2 + blocks / 3 % 4, 4) }
-  for step in steps {
-    match step {
-      :put(keys) => for key in keys.list() { put_and_count(edit map, key) }
-      :put_all(some_keys, more_keys) =>
-        put_all_and_count(edit map, some_keys.list() + more_keys.list())
-      :remove(keys) => for key in keys.list() { remove_and_count(edit map, key) }
-      :remove_run(start, count) => {
-        keys = Model { entries: map.scan().list() }.run_of_keys(start, count)
-        for key in keys { remove_and_count(edit map, key) }
-      }
-      :remove_many(removal) => remove_many_and_count(edit map, (edit it) => removal.apply(edit it))
-
-      // This compares its count with that of a removal and a batch.
-      :change_keys(range, mapping) => change_keys_locally(edit map, range, mapping)
-    }
-  }
+  walk(edit map, steps, make_and_count)
 }
 
 test "the count of moves is exact in a large array, as it's respread, grows and shrinks" {

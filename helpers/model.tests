@@ -36,8 +36,3 @@ pub fn Model.change_keys(edit self, new_key: fn(Int) -> Int) -> Int? {
   @entries = changed
   none
 }
-
-// Up to `count` keys in a row, from `start` 256ths of the way through.
-pub fn Model.run_of_keys(self, start: u8, count: u16) -> List<Int> {
-  @entries[@entries.size * start / 256..].first_items(count).map(entry => entry.key)
-}

@@ -103,6 +103,39 @@ pub type Step =
 pub type Steps = List<Step> where it.size <= 24
 pub type FewSteps = List<Step> where it.size <= 8
 
+// One call of the map, of which a step may make many.
+pub type Call =
+  | put(Int)
+  | put_all(List<Int>)
+  | remove(Int)
+  | remove_many(Removal)
+  | change_keys(Range, Mapping)
+
+// Hands each of the steps' calls in turn to `make`, which makes it and checks what it did.
+pub fn walk(
+  edit map: GappedMap<Int, Int>,
+  steps: [Step],
+  make: fn(edit GappedMap<Int, Int>, Call),
+) {
+  for step in steps {
+    calls: List<Call> = match step {
+      :put(keys) => keys.list().map(key => Call.put(key))
+      :put_all(some_keys, more_keys) => [:put_all(some_keys.list() + more_keys.list())]
+      :remove(keys) => keys.list().map(key => Call.remove(key))
+
+      // Up to `count` keys in a row, from `start` 256ths of the way through.
+      :remove_run(start, count) => {
+        entries = map.scan().list()
+        entries[entries.size * start / 256..].first_items(count).map(it => Call.remove(it.key))
+      }
+      :remove_many(removal) => [:remove_many(removal)]
+      :change_keys(range, mapping) => [:change_keys(range, mapping)]
+    }
+
+    for call in calls { make(edit map, call) }
+  }
+}
+
 // The ways to remove some keys: one at a time, or by one of the calls that remove many.
 pub type Way = singly | range | batch | picked
 
