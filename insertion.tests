@@ -385,16 +385,26 @@ fn opening(entries: [Entry<Int, Int>]) -> Int? {
   if high - low > 24 { (low + high) / 2 } else { none }
 }
 
-// Each burst earns room, and then the insertions move to wherever the array is most crowded.
-test "insertions that outwit the guesses still cost under log² n moves each" {
-  var map = map_of(List.filled_by(1000, i => i << 40))
-  for _ in 0..1000 {
-    fullest_first = map.counts().sorted_indexes((a, b) => a > b)
-    target = try fullest_first.first_where(segment => opening(map.entries_in(segment)) is not none)
-    start = try opening(map.entries_in(target))
-    for n in 0..12 { map.put(start + n, 0) }
+fn opening_in_fullest_segment(map: IntMap) -> Int {
+  for segment in map.counts().sorted_indexes((a, b) => a > b) {
+    if opening(map.entries_in(segment)) is some(key) { return key }
   }
 
+  panic("no segment has an opening")
+}
+
+// Each burst of 12 keys earns room, and then the insertions move to wherever the array is most
+// crowded.
+fn outwit_the_guesses(edit map: IntMap, bursts: Size) {
+  for _ in 0..bursts {
+    start = opening_in_fullest_segment(map)
+    for n in 0..12 { map.put(start + n, 0) }
+  }
+}
+
+test "insertions that outwit the guesses still cost under log² n moves each" {
+  var map = map_of(List.filled_by(1000, i => i << 40))
+  outwit_the_guesses(edit map, 1000)
   expect map.size == 13_000 and map.moves <= 13 * 13 * map.size
 }
 
@@ -405,12 +415,6 @@ test "outwitting the guesses in a nearly full large array costs under 2 log² n 
 
   var map = nearly_full(288, 6000)
   before = map.moves
-  for _ in 0..500 {
-    fullest_first = map.counts().sorted_indexes((a, b) => a > b)
-    target = try fullest_first.first_where(segment => opening(map.entries_in(segment)) is not none)
-    start = try opening(map.entries_in(target))
-    for n in 0..12 { map.put(start + n, 0) }
-  }
-
+  outwit_the_guesses(edit map, 500)
   expect map.shape.width == 288 and map.moves - before <= 2 * 18 * 18 * 6000
 }
