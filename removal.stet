@@ -393,6 +393,7 @@ inline fn GappedMap.put_right(edit self, departures: [Departure], spare: SpareMe
 
   // What an earlier call kept may now be over the limit.
   @limit_memory()
+  proof if was_ready { @keeps_all(old self, []) }
   if departures is [only] { @respread_if_sparse(only) } else { @respread_sparse(departures) }
 }
 

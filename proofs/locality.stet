@@ -21,6 +21,19 @@ proof fn GappedMap.spares(
   }
 }
 
+// A segment that neither of two changes has touched is as it was in the original.
+proof fn GappedMap.still_has_segment(
+  self,
+  before: GappedMap<K, V>,
+  original: GappedMap<K, V>,
+  segment: Int,
+) {
+  require before.shape == original.shape
+  claim if @has_segment_of(before, segment) and before.has_segment_of(original, segment) {
+    @has_segment_of(original, segment)
+  }
+}
+
 proof fn GappedMap.has_one_home(self, segment: Int, key: K) {
   require @is_valid(), 0 <= segment < @spans.size, is_home(@fences.keys(), segment, key)
   claim every other in 0..@spans.size {
@@ -73,10 +86,17 @@ proof fn GappedMap.put_right_around(
     }
 
     prove every other in 0..before.spans.size {
+      @has_segment_of(thinned, other)
+        or density.is_in_smallest(thinned.spans, @shape, segment, 0, :sparse, other)
+    }
+
+    prove density.is_in_smallest(thinned.spans, @shape, segment, 0, :sparse, segment)
+    prove every other in 0..before.spans.size {
       @has_segment_of(before, other)
         or density.is_in_smallest(before.spans, @shape, segment, -1, :sparse, other)
     } by {
       density.same_smallest(thinned.spans, before.spans, @shape, segment, -1, :sparse, other)
+      @still_has_segment(thinned, before, other)
     }
   }
 }
