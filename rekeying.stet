@@ -58,6 +58,7 @@ pub fn GappedMap.change_keys<K: Plain + Key + Ordered, V: Plain, E>(
 
   // From here on, the proof needs only the list of keys, and not the mapping.
   prove if was_valid { identical(wanted, changed) } by {
+    // Without this step for each entry, the proof needs the longer search.
     prove every index in 0..had.size { identical(wanted[index], changed[index]) } by {
       if is_within(had[index].key, low, high) {
         prove mapping(had[index].key) returns key and key == keys[index - @rank(first)]
@@ -288,6 +289,7 @@ simd fn GappedMap.first_clash(self, moved: [Entry<K, V>], neighbors: Neighbors<K
 
   var segment: Size = 0
   for index, entry in moved {
+    // None of the entries that it has passed clashes.
     invariant if is_sound { @can_take(moved[..index], neighbors) }
 
     if index > 0 and moved[index - 1].key == entry.key { return entry.key }

@@ -19,7 +19,6 @@ pub fn GappedMap.remove(edit self, key: K) -> ignorable V? {
   at = @locate_from_guess(@removal_hint, key)
   proof if was_valid { @value_at_place(at, key) }
   @removal_hint = at.segment
-  proof if was_valid { @edited_one_segment(old self, at.segment, key) }
   if not @is_at(at, key) { return none }
   value = @slots[at.slot].value
   departure = Departure { segment: at.segment, start: at.slot, end: at.slot + 1 }
@@ -32,11 +31,7 @@ pub fn GappedMap.remove(edit self, key: K) -> ignorable V? {
 
   @size -= 1
   spec thinned = self
-  proof if was_valid {
-    (old self).open_segment(at.segment)
-    @removed(old self, at, key, written)
-  }
-
+  proof if was_valid { @removed(old self, at, key, written) }
   @put_right([departure], :freed)
   proof if was_valid { @put_right_around(thinned, old self, at.segment, key) }
   value
@@ -305,10 +300,7 @@ fn GappedMap.depart(edit self, departures: [Departure]) -> Size {
   claim if was_ready { @is_valid() and @has_departed(old self, departures) }
   claim if was_ready { @moves - old @moves <= @size }
 
-  if departures.is_empty() {
-    proof if was_ready { @departed(self, self, departures) }
-    return 0
-  }
+  if departures.is_empty() { return 0 }
 
   size = @size
   @take_out(departures)

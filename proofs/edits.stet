@@ -113,7 +113,6 @@ proof fn GappedMap.removed(self, before: GappedMap<K, V>, at: Position, key: K, 
   claim @differs_only_in(before, at.segment, at.segment + 1)
   claim before.is_dense() and not @shape.is_too_full(@size)
 
-  @edited(before, at.segment, [], written)
   @spliced(before, at, key, [])
 }
 
@@ -207,8 +206,6 @@ proof fn GappedMap.value_in_merge(
     last = arrivals[count]
     @value_in_merge(arrivals[..count], start, last.slot, key)
     segments.split_merge(@slots, start, last.slot, end, arrivals, count)
-    (before, after) = (merged(@slots, start, last.slot, arrivals[..count]), @slots[last.slot..end])
-    value_of_joined(before + [last.item], after, key)
   }
 }
 
@@ -254,11 +251,6 @@ proof fn GappedMap.own_fall_among(self, arrivals: [Arrival<Entry<K, V>>], segmen
   @open_segment(segment)
   prove every arrival in own { arrival.segment == segment and @is_new(arrival) }
   prove keys_ascend(own)
-  prove every later in 0..own.size {
-    every earlier in 0..later {
-      own[earlier].slot <= own[later].slot or @slots[own[later].slot].key < own[earlier].item.key
-    }
-  }
 }
 
 // The spans and the size have counted the arrivals, and nothing else has changed.
@@ -311,7 +303,6 @@ proof fn GappedMap.counted(self, before: GappedMap<K, V>, arrivals: [Arrival<Ent
       before.spans[segment].start,
       before.spans[segment].end,
     )
-    unfold before.is_sound_at(segment, [])
     unfold @is_sound_at(segment, arriving(arrivals, segment))
     prove identical(
       row(before.slots, before.spans[segment], []),

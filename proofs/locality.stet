@@ -90,7 +90,6 @@ proof fn GappedMap.put_right_around(
         or density.is_in_smallest(thinned.spans, @shape, segment, 0, :sparse, other)
     }
 
-    prove density.is_in_smallest(thinned.spans, @shape, segment, 0, :sparse, segment)
     prove every other in 0..before.spans.size {
       @has_segment_of(before, other)
         or density.is_in_smallest(before.spans, @shape, segment, -1, :sparse, other)

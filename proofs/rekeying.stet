@@ -161,8 +161,6 @@ proof fn GappedMap.first_ranks_ascend(self, earlier: Int, later: Int) {
   require @is_valid(), 0 <= earlier < later <= @spans.size, @size > 0
   claim 0 <= @first_rank(earlier) < @first_rank(earlier + 1) <= @first_rank(later) <= @size
   claim @first_rank(earlier + 1) == @first_rank(earlier) + @spans[earlier].size()
-
-  prove every segment in 0..@spans.size { @spans[segment].size() >= 0 }
 }
 
 proof fn GappedMap.fences_its_entries(self, segment: Int) {
@@ -259,6 +257,8 @@ proof fn GappedMap.overwrote_all(
   prove every segment in 1..@spans.size { @is_fenced(segment, wanted) } by {
     original.open_segment(segment)
     original.fences_its_entries(segment)
+
+    // A fence on either side of the range lies between two keys that haven't changed.
     if segment < first.segment { original.first_ranks_ascend(segment, first.segment) }
     if segment > end.segment + 1 { original.first_ranks_ascend(end.segment + 1, segment) }
   }

@@ -186,7 +186,6 @@ proof fn GappedMap.lost_more(
   claim @has_lost(original, departures, departures.get(done + count)?.segment else @spans.size)
 
   before.can_lose_first(original, departures, done, count)
-  original.open_segment(segment)
   @thinned_one(before, segment, own, written)
   @spares(before, original, segment, segment + 1)
   prove @has_what_stays(original, departures, segment)
@@ -336,7 +335,6 @@ proof fn value_without<K: Plain + Key, V: Plain>(entries: [Entry<K, V>], keys: [
   if entries.last() is some(last) {
     earlier = entries[..entries.size - 1]
     value_without(earlier, keys, key)
-    value_of_joined(earlier.filter(entry => not keys.has(entry.key)), [last], key)
   }
 }
 

@@ -167,7 +167,6 @@ proof fn Scan.take_ready(self, after: Scan<K, V>, count: Int) {
     identical(after.ready, @ready[count..])
   claim after.is_valid() and identical(@remaining(), @ready[..count] + after.remaining())
 
-  unfold after.remaining()
   @map.entries_at(@rest)
   @map.entries_at(@end)
 }
